@@ -1,0 +1,131 @@
+// The referee. A hill may ask for any move, and this file decides what happens.
+import ./body { Lift, Pose, full_frost, lowest_lift }
+import ./hills { Hill }
+import ./point { Point, mm }
+import ./season { Tick, last_tick }
+import ./shadows { thief_of }
+import ./terrain
+
+// This is far less than any hill's width, so no hill can hop over another between two ticks.
+const longest_step = 3 * mm
+const crank_rate = 150
+const freezing_rate = 12
+const thawing_rate = 4
+
+// The hill takes the first of these steps that it has room for, and cranks towards this lift.
+pub data Move { steps: List<Point> = [], lift: Lift = lowest_lift }
+
+// All the hills at one tick, and who is taking each one's sunlight.
+pub type Field {
+  pub readonly tick: Tick,
+  pub readonly poses: List<Pose>,
+  pub readonly thieves: List<Hill?>,
+}
+  claim are_all_apart(@poses)
+  claim @thieves.size == @poses.size
+  claim every i, pose in @poses { @thieves[i] == thief_of(pose, @poses, @tick) }
+
+pub spec fn are_all_apart(poses: [Pose]) -> Bool {
+  every i, a in poses {
+    every j, b in poses { i == j or not overlap(a, b) }
+  }
+}
+
+spec fn overlap(a: Pose, b: Pose) -> Bool {
+  (south, east) = (a.at.south - b.at.south, a.at.east - b.at.east)
+  reach = a.hill.radius() + b.hill.radius()
+  south * south + east * east < reach * reach
+}
+
+// What the rules allow from one tick to the next. In a shadow, only a hill's frost may change.
+pub spec fn may_follow(before: Field, after: Field) -> Bool {
+  after.tick == before.tick + 1
+    and after.poses.size == before.poses.size
+    and every i, pose in before.poses { may_become(pose, after.poses[i], before.thieves[i]) }
+}
+
+spec fn may_become(before: Pose, after: Pose, thief: Hill?) -> Bool {
+  is_short_step(before, after) and (thief is none or after == Pose { ..before, frost: after.frost })
+}
+
+spec fn is_short_step(before: Pose, after: Pose) -> Bool {
+  after.hill == before.hill
+    and -300 <= after.at.south - before.at.south <= 300
+    and -300 <= after.at.east - before.at.east <= 300
+}
+
+// This is none if any two of the hills overlap.
+pub fn Field.of(tick: Tick, take poses: List<Pose>) -> Field? {
+  for i, pose in poses {
+    if not has_room(poses, i, pose.at) { return none }
+  }
+
+  surveyed(tick, poses)
+}
+
+fn surveyed(tick: Tick, take poses: List<Pose>) -> Field {
+  proved require are_all_apart(poses)
+
+  thieves = poses.map(pose => thief_of(pose, poses, tick))
+  Field { tick, poses, thieves }
+}
+
+// The hills move one at a time, so two of them can't step into the same gap.
+pub fn Field.after(self, moves: [Move]) -> Field {
+  require @tick < last_tick and moves.size == @poses.size
+  claim may_follow(self, result)
+
+  var poses = copy @poses
+  for i, move in moves {
+    invariant poses.size == @poses.size and are_all_apart(poses)
+    invariant every done in 0..i { may_become(@poses[done], poses[done], @thieves[done]) }
+    invariant every waiting in i..poses.size { poses[waiting] == @poses[waiting] }
+
+    if @thieves[i] is none {
+      walk(edit poses, i, move)
+    } else {
+      poses[i].frost = min(poses[i].frost + freezing_rate, full_frost)
+    }
+  }
+
+  surveyed(@tick + 1, poses)
+}
+
+fn walk(edit poses: List<Pose>, index: Int, move: Move) {
+  proved require 0 <= index < poses.size and are_all_apart(poses)
+  claim poses.size == old poses.size and are_all_apart(poses)
+  claim is_short_step(old poses[index], poses[index])
+  claim every i, other in old poses { i == index or poses[i] == other }
+
+  pose = poses[index]
+  step = move.steps.first_where(it => can_step(poses, index, it)) else Point {}
+  poses[index] = Pose {
+    hill: pose.hill,
+    at: pose.at.plus(step),
+    lift: move.lift.clamp(pose.lift - crank_rate, pose.lift + crank_rate),
+    walked: pose.walked + step.length_squared().isqrt(),
+    frost: max(pose.frost - thawing_rate, 0),
+  }
+}
+
+fn can_step(poses: [Pose], index: Int, step: Point) -> Bool {
+  spot = poses[index].at.plus(step)
+  max(step.south.abs(), step.east.abs()) <= longest_step
+    and terrain.is_on_table(spot, poses[index].hill.radius())
+    and has_room(poses, index, spot)
+}
+
+// Whether the hill at this index could stand at that spot without touching another.
+pub fn has_room(poses: [Pose], index: Int, spot: Point) -> Bool {
+  require 0 <= index < poses.size
+  spec moved = Pose { ..poses[index], at: spot }
+  claim result == every i, other in poses { i == index or not overlap(moved, other) }
+
+  radius = poses[index].hill.radius()
+  for i, other in poses {
+    reach = radius + other.hill.radius()
+    if i != index and spot.minus(other.at).length_squared() < reach * reach { return false }
+  }
+
+  true
+}
