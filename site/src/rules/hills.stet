@@ -20,18 +20,18 @@ pub table Family | legs: Int | stride: Int | material: Str {
 // millimeters, and a pace is how far the hill goes in a tick when nothing hinders it.
 pub table Hill | title: Str | family: Family | temper: Temper | cards: Int | girth: Int
     | pace: Int {
-  vic_tor     | "Vic Tor"     | :tor  | :spiteful | 10 | 58 | 88
-  sods_law    | "Sod’s Law"   | :law  | :spiteful | 9  | 60 | 90
-  eider_down  | "Eider Down"  | :down | :nosy     | 8  | 62 | 84
-  know_howe   | "Know Howe"   | :howe | :spiteful | 9  | 57 | 89
-  impos_tor   | "Impos Tor"   | :tor  | :nimble   | 9  | 52 | 104
-  bye_law     | "Bye Law"     | :law  | :nosy     | 8  | 54 | 106
-  sun_down    | "Sun Down"    | :down | :spiteful | 7  | 58 | 108
-  some_howe   | "Some Howe"   | :howe | :nosy     | 7  | 53 | 106
-  specta_tor  | "Specta Tor"  | :tor  | :nosy     | 8  | 48 | 124
-  out_law     | "Out Law"     | :law  | :nimble   | 7  | 49 | 122
-  tumble_down | "Tumble Down" | :down | :nimble   | 6  | 53 | 124
-  any_howe    | "Any Howe"    | :howe | :nimble   | 6  | 48 | 126
+  vic_tor     | "Vic Tor"     | :tor  | :spiteful | 10 | 58 | 110
+  sods_law    | "Sod’s Law"   | :law  | :spiteful | 9  | 60 | 112
+  eider_down  | "Eider Down"  | :down | :nosy     | 8  | 62 | 105
+  know_howe   | "Know Howe"   | :howe | :spiteful | 9  | 57 | 111
+  impos_tor   | "Impos Tor"   | :tor  | :nimble   | 9  | 52 | 130
+  bye_law     | "Bye Law"     | :law  | :nosy     | 8  | 54 | 132
+  sun_down    | "Sun Down"    | :down | :spiteful | 7  | 58 | 135
+  some_howe   | "Some Howe"   | :howe | :nosy     | 7  | 53 | 132
+  specta_tor  | "Specta Tor"  | :tor  | :nosy     | 8  | 48 | 155
+  out_law     | "Out Law"     | :law  | :nimble   | 7  | 49 | 152
+  tumble_down | "Tumble Down" | :down | :nimble   | 6  | 53 | 155
+  any_howe    | "Any Howe"    | :howe | :nimble   | 6  | 48 | 157
 }
 
 pub const hill_count = 12

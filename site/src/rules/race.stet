@@ -5,9 +5,9 @@ import ./field { Field, may_follow }
 import ./hills { Hill }
 import ./route { Route }
 import ./season { Tick, last_tick }
-import ./tactics
+import ./tactics { Intent, Plan }
 
-pub type Race { pub readonly fields: List<Field> }
+pub type Race { pub readonly fields: List<Field>, intents: List<List<Intent>> }
   claim @fields.size == last_tick + 1
   claim every tick, moment in @fields { moment.tick == tick }
   claim every tick in 0..last_tick { may_follow(@fields[tick], @fields[tick + 1]) }
@@ -17,15 +17,30 @@ pub fn usual_routes() -> List<Route> { Hill.all.map(Route.usual) }
 pub fn run(routes: [Route]) -> Race {
   starters = Hill.all.map(hill => Pose { hill, at: route.start_of(hill) })
   var fields: List<Field> = [Field.of(0, starters) else panic("two hills start in one place")]
+  var plans = List<Plan>(), intents = List<List<Intent>>()
   for tick in 0..last_tick {
+    invariant fields.size == tick + 1
+    invariant every i, moment in fields { moment.tick == i }
+    invariant every i in 0..tick { may_follow(fields[i], fields[i + 1]) }
+
     now = fields[tick]
-    next = now.after(now.poses.map(pose => tactics.move_for(pose, routes[Int(pose.hill)])))
+    if tick % tactics.attention_span == 0 {
+      plans = now.poses.map(pose => tactics.plan_for(pose, routes[Int(pose.hill)], now))
+      intents.push(plans.map(plan => plan.intent))
+    }
+
+    next = now.after(now.poses.map(pose => tactics.move_for(pose, plans[Int(pose.hill)], now)))
     fields.push(next)
   }
 
-  Race { fields }
+  Race { fields, intents }
 }
 
 pub fn Race.pose(self, hill: Hill, tick: Tick) -> Pose { @fields[tick].poses[Int(hill)] }
+
+// The last tick has no move of its own, so it shows the plan that led up to it.
+pub fn Race.intent(self, hill: Hill, tick: Tick) -> Intent {
+  @intents[min(tick, last_tick - 1) / tactics.attention_span][Int(hill)]
+}
 
 pub fn Race.thief(self, hill: Hill, tick: Tick) -> Hill? { @fields[tick].thieves[Int(hill)] }

@@ -1,16 +1,94 @@
 // What the hills try to do. Nothing here can break a rule, since field.stet judges every move.
 import ./body { Pose, full_frost, highest_lift, lowest_lift }
-import ./field { Move }
-import ./point { Point }
+import ./field { Field, Move }
+import ./hills { Hill }
+import ./season { Tick, post_shadow, throw, ticks_per_day }
+import ./shadows { thief_of }
+import ./point { Point, mm }
 import ./route { Route }
 import ./terrain
 
-pub fn move_for(pose: Pose, route: Route) -> Move {
-  Move { steps: steps_along(route.heading_from(pose.at), speed_of(pose)) }
+// A hill keeps to a plan for this many ticks, so a shadow can take it by surprise.
+pub const attention_span = 12
+
+pub type Intent = march | swerve(rival: Hill) | peer(rival: Hill) | spite(cousin: Hill)
+
+pub data Plan { intent: Intent, heading: Point }
+
+pub fn plan_for(pose: Pose, route: Route, field: Field) -> Plan {
+  heading = route.heading_from(pose.at)
+  march = Plan { intent: :march, heading }
+  if pose.at.south >= terrain.finish_line { return march }
+
+  // A hill can't so much as turn a crank once it's in a shadow, so it has to look ahead.
+  rival = thief_ahead(Pose { ..pose, lift: lowest_lift }, heading, field) else {
+    return spite(pose, field) else march
+  }
+
+  peer = Plan { intent: :peer(rival), heading }
+  if pose.hill.temper == :nosy and can_see_over(pose, heading, field) { return peer }
+  swerve(pose, heading, rival, field) else if pose.hill.temper == :nimble { march } else { peer }
+}
+
+fn thief_ahead(pose: Pose, heading: Point, field: Field) -> Hill? {
+  for distance in [14 * mm, 40 * mm] {
+    ahead = Pose { ..pose, at: pose.at.plus(heading.with_length(distance)) }
+    if thief_of(ahead, field.poses, field.tick) is some(thief) { return thief }
+  }
+
+  none
+}
+
+fn can_see_over(pose: Pose, heading: Point, field: Field) -> Bool {
+  thief_ahead(Pose { ..pose, lift: highest_lift }, heading, field) is none
+}
+
+// The smallest turn that leads into the light.
+fn swerve(pose: Pose, heading: Point, rival: Hill, field: Field) -> Plan? {
+  turns = [5, -5, 12, -12, 35, -35].map(veer => veered(heading, veer))
+  clear = try turns.first_where(turn => turn.south > 0 and thief_ahead(pose, turn, field) is none)
+  Plan { intent: :swerve(rival), heading: clear }
+}
+
+// A spiteful hill sidles across until its shadow lies on a cousin's sundial.
+fn spite(pose: Pose, field: Field) -> Plan? {
+  if not is_in_a_mood(pose.hill, field.tick) { return none }
+
+  cousin = try field.poses.filter(it => is_tempting(it, pose, field.tick)).max_by(it => it.at.south)
+  sidestep = miss(pose, cousin, field.tick).clamp(-40 * mm, 40 * mm)
+  heading = Point { south: 15 * mm, east: sidestep }
+  if thief_ahead(pose, heading, field) is not none { return none }
+  Plan { intent: :spite(cousin.hill), heading }
+}
+
+// A mood lasts for nine days in every three weeks, and each hill's comes at a different time.
+fn is_in_a_mood(hill: Hill, tick: Tick) -> Bool {
+  hill.temper == :spiteful and (tick / ticks_per_day + 5 * Int(hill)) % 21 < 9
+}
+
+fn is_tempting(other: Pose, pose: Pose, tick: Tick) -> Bool {
+  reach = -throw(tick, pose.height() - other.card_top(0)).south
+  other.hill.is_cousin_of(pose.hill)
+    and 40 * mm < pose.at.south - other.dial().south < reach
+    and miss(pose, other, tick).abs() < 170 * mm
+}
+
+// How far east of the middle of this hill's shadow the other's sundial is.
+fn miss(pose: Pose, other: Pose, tick: Tick) -> Int {
+  (gap, shadow) = (other.dial().minus(pose.at), post_shadow(tick))
+  gap.east - shadow.east * gap.south / shadow.south
+}
+
+pub fn move_for(pose: Pose, plan: Plan, field: Field) -> Move {
+  // A hill that has caught its cousin slows down to enjoy it.
+  is_gloating = plan.intent is :spite(cousin) and field.thieves[Int(cousin)] == pose.hill
+  speed = if is_gloating { speed_of(pose) / 2 } else { speed_of(pose) }
+  lift = if plan.intent is :peer(_) { highest_lift } else { lowest_lift }
+  Move { steps: steps_along(plan.heading, speed), lift }
 }
 
 // Long stilts, frost and water each take their share of a hill's pace.
-pub fn speed_of(pose: Pose) -> Int {
+fn speed_of(pose: Pose) -> Int {
   stilts = 100 - 45 * (pose.lift - lowest_lift) / (highest_lift - lowest_lift)
   frost = 100 - 85 * pose.frost / full_frost
   footing = if terrain.is_water(pose.at) { 55 } else { 100 }
