@@ -1,0 +1,47 @@
+// What part of the picture is in view. It depends on the date, and never on what was shown before.
+import ../rules/body { Pose }
+import ../rules/point { Point, mm }
+import ../rules/terrain { table_length, table_width }
+import ./projection { Spot, project }
+
+const aspect = 1.6
+
+pub data Camera { middle: Spot, width: F64 }
+
+pub fn Camera.size(self) -> Spot { Spot { x: @width, y: @width / aspect } }
+
+pub fn Camera.corner(self) -> Spot { @middle - @size() / 2.0 }
+
+pub fn Camera.view_box(self) -> Text { "{@corner().text()} {@size().text()}" }
+
+// Lettering is measured in thousandths of the view's width, so it stays one size on the screen.
+pub fn Camera.unit(self) -> F64 { @width / 1000.0 }
+
+pub fn Camera.lettering_at(self, spot: Spot) -> Text {
+  "translate({spot.text()}) scale({@unit().to_fixed(3)})"
+}
+
+pub fn whole_table() -> Camera {
+  corners = [
+    Point {},
+    Point { east: table_width },
+    Point { south: table_length },
+    Point { south: table_length, east: table_width },
+  ]
+  around(corners.map(corner => project(corner, 40 * mm)), 30.0)
+}
+
+pub fn following(poses: [Pose]) -> Camera {
+  around(poses.map(pose => project(pose.at, 90 * mm)), 135.0)
+}
+
+fn around(spots: [Spot], margin: F64) -> Camera {
+  var low = spots[0], high = spots[0]
+  for spot in spots {
+    low = Spot { x: min(low.x, spot.x), y: min(low.y, spot.y) }
+    high = Spot { x: max(high.x, spot.x), y: max(high.y, spot.y) }
+  }
+
+  size = high - low + 2.0 * margin
+  Camera { middle: (low + high) / 2.0, width: max(size.x, size.y * aspect) }
+}

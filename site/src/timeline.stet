@@ -1,0 +1,38 @@
+// The ruler along the bottom, on which the date is dragged.
+import icons { Icon }
+import ./clock
+import ./rules/season { Month, last_tick, long_date, ticks_per_day }
+
+pub view Timeline() {
+  <footer class="timeline">
+    <button class="primary play" on.click={clock.play_or_pause()}>
+      if clock.is_playing {
+        <Icon name={icons.pause}/>
+        "Pause"
+      } else {
+        <Icon name={icons.play}/>
+        if clock.tick == last_tick { "Replay" } else { "Play" }
+      }
+    </button>
+    <div class="ruler">
+      <div class="scale" aria-hidden="true">
+        for month in Month.all {
+          <span class="month" style.left="{percent(month.first_day * ticks_per_day)}%">
+            {month.title[..3]}<span class="wide-only">{month.title[3..]}</span>
+          </span>
+        }
+      </div>
+      <input
+        type="range"
+        aria-label="Date"
+        aria-valuetext={long_date(clock.tick)}
+        min="0"
+        max={last_tick}
+        value={clock.tick}
+        on.input={clock.scrub_to(value)}
+      />
+    </div>
+  </footer>
+}
+
+fn percent(ticks: Int) -> F64 { 100.0 * F64(ticks) / F64(last_tick) }
