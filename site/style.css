@@ -26,11 +26,16 @@
 
 /* The light warms as the sun sinks. */
 .model {
-  --sunlit-white: color-mix(in srgb, #fff6e6 var(--lateness), #fff);
+  --sunlit-white: color-mix(in srgb, #fffaf0 var(--lateness), #fff);
   display: block;
   width: 100%;
   height: 100%;
   user-select: none;
 }
 
-.shadow { fill: #1d2f63; fill-opacity: 0.32; }
+.shadow { fill: #1d2f63; fill-opacity: 0.37; }
+
+.family-tor { --material: #bdb6aa; }
+.family-law { --material: #d9a070; }
+.family-down { --material: #a4bd84; }
+.family-howe { --material: #e6c873; }

@@ -32,6 +32,7 @@
 }
 
 input {
+  --primary: var(--sun);
   position: absolute;
   inset: 0;
   width: 100%;
@@ -51,6 +52,7 @@ input::-webkit-slider-thumb {
   border: 1.5px solid var(--ink);
   border-radius: 50%;
   background: var(--sun);
+  box-shadow: none;
 }
 
 input::-moz-range-thumb {
@@ -60,4 +62,5 @@ input::-moz-range-thumb {
   border: 1.5px solid var(--ink);
   border-radius: 50%;
   background: var(--sun);
+  box-shadow: none;
 }

@@ -3,7 +3,8 @@ import ../rules/field { Field }
 import ../rules/season { last_tick }
 import ../rules/shadows
 import ./camera { Camera }
-import ./projection { polygon }
+import ./figure { Figure, shadow_path }
+import ./projection { project }
 import ./tabletop { Tabletop }
 
 pub view Model(field: Field, camera: Camera) {
@@ -17,7 +18,11 @@ pub view Model(field: Field, camera: Camera) {
     style.--lateness="{field.tick * 100 / last_tick}%"
   >
     <Tabletop>
-      <path class="shadow on-table" d={@on_table.map(it => polygon(it.polygon())).join("")}/>
+      <path class="shadow on-table" d={shadow_path(@on_table)}/>
     </Tabletop>
+    // The hills' circles never overlap, so it's enough to paint them from the back to the front.
+    for pose in field.poses.sorted_by(it => project(it.at).y) key pose.hill {
+      <Figure pose={pose} field={field}/>
+    }
   </svg>
 }

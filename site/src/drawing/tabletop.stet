@@ -75,7 +75,7 @@ view Marker(south: Int, label: Str) {
 }
 
 view Compass() {
-  middle = at_mm(1640, 810)
+  middle = at_mm(1640, 970)
 
   <g transform="translate({middle.south} {middle.east}) scale({mm} {-mm})">
     <circle class="marker" r="34"/>

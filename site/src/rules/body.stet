@@ -5,9 +5,9 @@ import ./hills { Hill }
 import ./outline { Outline }
 import ./point { Point, at_mm, mm }
 
-pub const card_thickness = 9 * mm
-pub const lowest_lift = 28 * mm
-pub const highest_lift = 84 * mm
+pub const card_thickness = 7 * mm
+pub const lowest_lift = 32 * mm
+pub const highest_lift = 88 * mm
 pub const full_frost = 100
 
 // How far the stilts hold the bottom card above the table.
@@ -69,7 +69,7 @@ pub fn Pose.stilts(self) -> List<Solid> {
 const cottage = square(450)
 const tower = square(330)
 const tower_height = 20 * mm
-const plots: List<Point> = [at_mm(-8, 7), at_mm(5, 8), at_mm(-6, -7), at_mm(7, -5)]
+const plots: List<Point> = [at_mm(-10, 8), at_mm(6, 11), at_mm(-7, -9), at_mm(9, -5)]
 
 // The village has three cottages and a church tower. It sways more on longer stilts.
 pub fn Pose.village(self) -> List<Solid> {

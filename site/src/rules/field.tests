@@ -1,7 +1,7 @@
 import ./body { highest_lift }
 import ./point { at_mm }
 
-// Vic Tor's radius is 58 mm, and Any Howe's is 48 mm.
+// Vic Tor's radius is 69 mm, and Any Howe's is 59 mm.
 fn pair(south: Int, east: Int) -> Field? {
   Field.of(429, [
     Pose { hill: :vic_tor, at: at_mm(1000, 500) },
@@ -13,27 +13,27 @@ fn after(field: Field?, first: Move, second: Move) -> List<Pose> {
   (field else panic("the hills overlap")).after([first, second]).poses
 }
 
-expect pair(1000, 394) is not none
-expect pair(1000, 395) is none
+expect pair(1000, 372) is not none
+expect pair(1000, 373) is none
 
 test "a sunlit hill walks and cranks, while a shaded one only gathers frost" {
   move = Move { steps: [at_mm(1, 0)], lift: highest_lift }
-  expect after(pair(860, 500), move, move) == [
+  expect after(pair(865, 500), move, move) == [
     Pose { hill: :vic_tor, at: at_mm(1001, 500), lift: lowest_lift + 150, walked: mm },
-    Pose { hill: :any_howe, at: at_mm(860, 500), frost: 12 },
+    Pose { hill: :any_howe, at: at_mm(865, 500), frost: 12 },
   ]
 }
 
 test "when two hills want the same gap, the second takes its next choice" {
   poses = after(
-    pair(1000, 392),
+    pair(1000, 370),
     Move { steps: [at_mm(0, -2)] },
     Move { steps: [at_mm(0, 2), at_mm(2, 0)] },
   )
-  expect poses.map(pose => pose.at) == [at_mm(1000, 498), at_mm(1002, 392)]
+  expect poses.map(pose => pose.at) == [at_mm(1000, 498), at_mm(1002, 370)]
 }
 
 test "a hill can't leap, or walk off the table" {
-  poses = after(pair(1000, 48), Move { steps: [at_mm(4, 0)] }, Move { steps: [at_mm(0, -1)] })
-  expect poses.map(pose => pose.at) == [at_mm(1000, 500), at_mm(1000, 48)]
+  poses = after(pair(1000, 59), Move { steps: [at_mm(4, 0)] }, Move { steps: [at_mm(0, -1)] })
+  expect poses.map(pose => pose.at) == [at_mm(1000, 500), at_mm(1000, 59)]
 }

@@ -8,30 +8,31 @@ pub table Temper | habit: Str {
   spiteful       | "Steps in front of its cousins."
 }
 
-// Cousins are cut from the same card, and share a gait. A stride is in millimeters.
-pub table Family | legs: Int | stride: Int | material: Str {
-  tor            | 4         | 22          | "grayboard"
-  law            | 3         | 20          | "cork"
-  down           | 6         | 13          | "green mountboard"
-  howe           | 5         | 16          | "manila"
+// Cousins are cut from the same card, and share a gait and a profile. A stride is in millimeters,
+// and a roundness above 1 makes a dome where one below it makes a peak.
+pub table Family | legs: Int | stride: Int | roundness: F64 {
+  tor            | 4         | 26          | 0.65
+  law            | 3         | 24          | 1.0
+  down           | 6         | 15          | 1.7
+  howe           | 5         | 19          | 1.25
 }
 
 // It's a handicap race, in which the tall, slow hills start in front. A girth is a radius in
 // millimeters, and a pace is how far the hill goes in a tick when nothing hinders it.
 pub table Hill | title: Str | family: Family | temper: Temper | cards: Int | girth: Int
     | pace: Int {
-  vic_tor     | "Vic Tor"     | :tor  | :spiteful | 10 | 58 | 110
-  sods_law    | "Sod’s Law"   | :law  | :spiteful | 9  | 60 | 112
-  eider_down  | "Eider Down"  | :down | :nosy     | 8  | 62 | 105
-  know_howe   | "Know Howe"   | :howe | :spiteful | 9  | 57 | 111
-  impos_tor   | "Impos Tor"   | :tor  | :nimble   | 9  | 52 | 130
-  bye_law     | "Bye Law"     | :law  | :nosy     | 8  | 54 | 132
-  sun_down    | "Sun Down"    | :down | :spiteful | 7  | 58 | 135
-  some_howe   | "Some Howe"   | :howe | :nosy     | 7  | 53 | 132
-  specta_tor  | "Specta Tor"  | :tor  | :nosy     | 8  | 48 | 155
-  out_law     | "Out Law"     | :law  | :nimble   | 7  | 49 | 152
-  tumble_down | "Tumble Down" | :down | :nimble   | 6  | 53 | 155
-  any_howe    | "Any Howe"    | :howe | :nimble   | 6  | 48 | 157
+  vic_tor     | "Vic Tor"     | :tor  | :spiteful | 10 | 69 | 110
+  sods_law    | "Sod’s Law"   | :law  | :spiteful | 9  | 71 | 112
+  eider_down  | "Eider Down"  | :down | :nosy     | 8  | 73 | 105
+  know_howe   | "Know Howe"   | :howe | :spiteful | 9  | 68 | 111
+  impos_tor   | "Impos Tor"   | :tor  | :nimble   | 9  | 63 | 130
+  bye_law     | "Bye Law"     | :law  | :nosy     | 8  | 65 | 132
+  sun_down    | "Sun Down"    | :down | :spiteful | 7  | 69 | 135
+  some_howe   | "Some Howe"   | :howe | :nosy     | 7  | 64 | 132
+  specta_tor  | "Specta Tor"  | :tor  | :nosy     | 8  | 59 | 155
+  out_law     | "Out Law"     | :law  | :nimble   | 7  | 60 | 152
+  tumble_down | "Tumble Down" | :down | :nimble   | 6  | 64 | 155
+  any_howe    | "Any Howe"    | :howe | :nimble   | 6  | 59 | 157
 }
 
 pub const hill_count = 12

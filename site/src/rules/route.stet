@@ -14,7 +14,7 @@ pub type Route { pub readonly pins: List<Point> }
 // A band's north-west and south-east corners.
 pub fn band(index: PinIndex) -> (Point, Point) {
   middle = 730 + 360 * index
-  (at_mm(middle - 160, 65), at_mm(middle + 160, 835))
+  (at_mm(middle - 160, 75), at_mm(middle + 160, 975))
 }
 
 spec fn is_in_band(index: PinIndex, pin: Point) -> Bool {
@@ -53,23 +53,23 @@ pub fn Route.heading_from(self, spot: Point) -> Point {
 // The hills start in three staggered ranks of four.
 pub fn start_of(hill: Hill) -> Point {
   (rank, file) = (Int(hill) / 4, Int(hill) % 4)
-  at_mm(440 - 145 * rank, 90 + 205 * file + 105 * (rank % 2))
+  at_mm(440 - 160 * rank, 105 + 240 * file + 120 * (rank % 2))
 }
 
 // How far east each pin is, in millimeters, until someone moves it.
 table usual_easts(hill: Hill) -> [Int; 4] {
-  :vic_tor     => [320, 360, 440, 420]
-  :sods_law    => [430, 480, 560, 600]
-  :eider_down  => [540, 560, 700, 720]
-  :know_howe   => [600, 640, 600, 520]
-  :impos_tor   => [310, 250, 400, 400]
-  :bye_law     => [400, 440, 500, 560]
-  :sun_down    => [520, 540, 640, 760]
-  :some_howe   => [700, 600, 560, 480]
-  :specta_tor  => [260, 330, 420, 380]
-  :out_law     => [360, 420, 520, 620]
-  :tumble_down => [500, 520, 680, 700]
-  :any_howe    => [580, 560, 480, 460]
+  :vic_tor     => [370, 420, 510, 490]
+  :sods_law    => [500, 560, 660, 700]
+  :eider_down  => [630, 660, 820, 840]
+  :know_howe   => [700, 750, 700, 610]
+  :impos_tor   => [360, 290, 470, 470]
+  :bye_law     => [470, 510, 580, 660]
+  :sun_down    => [610, 630, 750, 890]
+  :some_howe   => [820, 700, 660, 560]
+  :specta_tor  => [300, 390, 490, 440]
+  :out_law     => [420, 490, 610, 730]
+  :tumble_down => [580, 610, 800, 820]
+  :any_howe    => [680, 660, 560, 540]
 }
 
 pub fn Route.usual(hill: Hill) -> Route {

@@ -22,10 +22,10 @@ fn plans(other: Hill, south: Int, east: Int, tick: Tick = equinox) -> List<Plan>
 }
 
 test "a nosy hill peers over a shadow that lies ahead, and a nimble one goes round it" {
-  expect plans(:some_howe, 1750, 500)[1].intent == :peer(:vic_tor)
-  nimble = plans(:any_howe, 1750, 500)[1]
+  expect plans(:some_howe, 1790, 500)[1].intent == :peer(:vic_tor)
+  nimble = plans(:any_howe, 1790, 500)[1]
   expect nimble.intent == :swerve(:vic_tor) and nimble.heading.east != 0
-  expect plans(:any_howe, 1750, 300)[1].intent == :march
+  expect plans(:any_howe, 1790, 300)[1].intent == :march
 }
 
 test "a spiteful hill steps towards a cousin's side, and leaves strangers alone" {

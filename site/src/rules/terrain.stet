@@ -3,16 +3,16 @@ import ./contours
 import ./outline { Outline }
 import ./point { Point, at_mm, mm }
 
-pub const table_length = 2400 * mm
-pub const table_width = 900 * mm
+pub const table_length = 2500 * mm
+pub const table_width = 1050 * mm
 pub const finish_line = 2040 * mm
 
 pub data Mere { name: Text, middle: Point, shore: Outline }
 
 pub const meres: List<Mere> = [
-  mere("Mere Formality", at_mm(830, 150), 190, 135),
-  mere("Mere Detail", at_mm(1010, 745), 220, 145),
-  mere("Mere Trifle", at_mm(1560, 215), 230, 165),
+  mere("Mere Formality", at_mm(860, 175), 190, 150),
+  mere("Mere Detail", at_mm(1010, 875), 220, 160),
+  mere("Mere Trifle", at_mm(1560, 250), 230, 185),
 ]
 
 fn mere(name: Str, middle: Point, south_radius: Int, east_radius: Int) -> Mere {

@@ -1,0 +1,69 @@
+import test_tabs { BrowserTab, css, open_tab, wait }
+import ./reading { attribute, is_filled, number }
+import ./rules/hills { Hill }
+
+with test_tabs
+
+// Where the hill's body, its first leg and its last house are drawn.
+fn stance(tab: BrowserTab, hill: Hill) -> List<Text> {
+  [
+    attribute(tab, ".hill-{hill.name} .crank", "transform"),
+    attribute(tab, ".hill-{hill.name} > :first-child", "d"),
+    attribute(tab, ".hill-{hill.name} > :last-child", "d"),
+  ]
+}
+
+fn is_drawn_in_shadow(tab: BrowserTab, hill: Hill) -> Bool {
+  dial = ".hill-{hill.name} .dial"
+  shadow = attribute(tab, ".hill-{hill.name} .on-terrace", "d")
+  is_filled(shadow, number(tab, dial, "cx"), number(tab, dial, "cy"))
+}
+
+test "a hill stalls just when a shadow is drawn on its sundial" {
+  set_time_limit(120s)
+  tab = open_tab("/")
+  var shaded = 0, lit = 0, lit_and_moving = 0
+  for tick in 250..1500 by 125 {
+    tab.type("Date", "{tick}")
+    before = Hill.all.map(hill => (hill, stance(tab, hill), is_drawn_in_shadow(tab, hill)))
+    for (hill, _, is_shaded) in before {
+      expect is_shaded == (tab.count(css(".hill-{hill.name}.stalled")) == 1)
+    }
+
+    tab.type("Date", "{tick + 1}")
+    for (hill, old_stance, is_shaded) in before {
+      has_moved = stance(tab, hill) != old_stance
+      expect not (is_shaded and has_moved)
+      if is_shaded { shaded += 1 } else { lit += 1 }
+      if has_moved { lit_and_moving += 1 }
+    }
+  }
+
+  // Now and then, a sunlit hill is boxed in by its neighbors.
+  expect shaded >= 5 and lit_and_moving * 10 >= lit * 9
+}
+
+fn picture(tab: BrowserTab) -> List<Text> {
+  hills =
+    Hill.all.flat_map(hill => stance(tab, hill) + [attribute(tab, ".hill-{hill.name}", "style")])
+  hills + [attribute(tab, ".on-table", "d"), attribute(tab, ".model", "viewBox")]
+}
+
+test "a date looks the same after a jump, a rewind or a spell of playing" {
+  tab = open_tab("/")
+  tab.set_frame_rate(7)
+  tab.type("Date", "1200")
+  earlier = picture(tab)
+  tab.click("Play")
+  wait(2s)
+  tab.click("Pause")
+  (date, played) = (tab.value("Date"), picture(tab))
+  expect played != earlier
+
+  tab.type("Date", "2220")
+  tab.type("Date", date)
+  expect picture(tab) == played
+  tab.reload()
+  tab.type("Date", date)
+  expect picture(tab) == played
+}

@@ -1,0 +1,35 @@
+// Helpers that read the drawing back from the page, without any of the page's own geometry.
+import test_tabs { BrowserTab, css }
+
+pub fn attribute(tab: BrowserTab, selector: Str, name: Str) -> Text {
+  tab.attribute(css(selector), name) else panic("{selector} has no {name}")
+}
+
+pub fn numbers(text: Str) -> List<F64> {
+  var spaced = ""
+  for c in text.bytes {
+    spaced.push(if c is '0'..='9' | '.' | '-' { c } else { ' ' })
+  }
+
+  spaced.split(' ').list().filter_map(word => word.to_float())
+}
+
+pub fn number(tab: BrowserTab, selector: Str, name: Str) -> F64 {
+  numbers(attribute(tab, selector, name))[0]
+}
+
+// Whether path data is filled at a point, going by the angle through which it turns round it.
+pub fn is_filled(path: Str, x: F64, y: F64) -> Bool {
+  var angle = 0.0
+  for polygon in path.split('Z') {
+    corners = numbers(polygon)
+    for i in 0..corners.size by 2 {
+      next = (i + 2) % corners.size
+      (ax, ay, bx, by) =
+        (corners[i] - x, corners[i + 1] - y, corners[next] - x, corners[next + 1] - y)
+      angle += (ax * by - ay * bx).atan2(ax * bx + ay * by)
+    }
+  }
+
+  angle.abs() > 3.0
+}
