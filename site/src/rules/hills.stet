@@ -21,18 +21,18 @@ pub table Family | legs: Int | stride: Int | roundness: F64 {
 // millimeters, and a pace is how far the hill goes in a tick when nothing hinders it.
 pub table Hill | title: Str | family: Family | temper: Temper | cards: Int | girth: Int
     | pace: Int {
-  vic_tor     | "Vic Tor"     | :tor  | :spiteful | 10 | 69 | 110
-  sods_law    | "Sod’s Law"   | :law  | :spiteful | 9  | 71 | 112
-  eider_down  | "Eider Down"  | :down | :nosy     | 8  | 73 | 105
-  know_howe   | "Know Howe"   | :howe | :spiteful | 9  | 68 | 111
-  impos_tor   | "Impos Tor"   | :tor  | :nimble   | 9  | 63 | 130
-  bye_law     | "Bye Law"     | :law  | :nosy     | 8  | 65 | 132
-  sun_down    | "Sun Down"    | :down | :spiteful | 7  | 69 | 135
-  some_howe   | "Some Howe"   | :howe | :nosy     | 7  | 64 | 132
-  specta_tor  | "Specta Tor"  | :tor  | :nosy     | 8  | 59 | 155
-  out_law     | "Out Law"     | :law  | :nimble   | 7  | 60 | 152
-  tumble_down | "Tumble Down" | :down | :nimble   | 6  | 64 | 155
-  any_howe    | "Any Howe"    | :howe | :nimble   | 6  | 59 | 157
+  vic_tor     | "Vic Tor"     | :tor  | :spiteful | 10 | 69 | 122
+  sods_law    | "Sod’s Law"   | :law  | :spiteful | 9  | 71 | 97
+  eider_down  | "Eider Down"  | :down | :nosy     | 8  | 73 | 94
+  know_howe   | "Know Howe"   | :howe | :spiteful | 9  | 68 | 132
+  impos_tor   | "Impos Tor"   | :tor  | :nimble   | 9  | 63 | 144
+  bye_law     | "Bye Law"     | :law  | :nosy     | 8  | 65 | 145
+  sun_down    | "Sun Down"    | :down | :spiteful | 7  | 69 | 129
+  some_howe   | "Some Howe"   | :howe | :nosy     | 7  | 64 | 137
+  specta_tor  | "Specta Tor"  | :tor  | :nosy     | 8  | 59 | 163
+  out_law     | "Out Law"     | :law  | :nimble   | 7  | 60 | 160
+  tumble_down | "Tumble Down" | :down | :nimble   | 6  | 64 | 160
+  any_howe    | "Any Howe"    | :howe | :nimble   | 6  | 59 | 156
 }
 
 pub const hill_count = 12

@@ -5,3 +5,19 @@ test "every hill starts in the sun, and gets past its first pin" {
     expect race.pose(hill, last_tick).at.south > Route.usual(hill).pins[0].south
   }
 }
+
+test "the usual race has some of everything in it" {
+  race = run(usual_routes())
+  var swerves = 0, peers = 0, cousins_caught = 0, frozen = 0
+  for tick in 0..=last_tick {
+    for hill in Hill.all {
+      (pose, intent) = (race.pose(hill, tick), race.intent(hill, tick))
+      if intent is :swerve(_) { swerves += 1 }
+      if intent is :peer(_) and pose.lift == body.highest_lift { peers += 1 }
+      if intent is :spite(cousin) and race.thief(cousin, tick) == hill { cousins_caught += 1 }
+      if pose.frost == body.full_frost { frozen += 1 }
+    }
+  }
+
+  expect [swerves, peers, cousins_caught, frozen].all(ticks => ticks > 7 * season.ticks_per_day)
+}

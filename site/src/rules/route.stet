@@ -58,18 +58,18 @@ pub fn start_of(hill: Hill) -> Point {
 
 // How far east each pin is, in millimeters, until someone moves it.
 table usual_easts(hill: Hill) -> [Int; 4] {
-  :vic_tor     => [370, 420, 510, 490]
-  :sods_law    => [500, 560, 660, 700]
-  :eider_down  => [630, 660, 820, 840]
-  :know_howe   => [700, 750, 700, 610]
-  :impos_tor   => [360, 290, 470, 470]
+  :vic_tor     => [370, 420, 510, 570]
+  :sods_law    => [500, 560, 730, 590]
+  :eider_down  => [630, 670, 820, 840]
+  :know_howe   => [760, 750, 700, 610]
+  :impos_tor   => [360, 290, 520, 390]
   :bye_law     => [470, 510, 580, 660]
-  :sun_down    => [610, 630, 750, 890]
-  :some_howe   => [820, 700, 660, 560]
-  :specta_tor  => [300, 390, 490, 440]
-  :out_law     => [420, 490, 610, 730]
-  :tumble_down => [580, 610, 800, 820]
-  :any_howe    => [680, 660, 560, 540]
+  :sun_down    => [610, 690, 750, 890]
+  :some_howe   => [820, 700, 700, 620]
+  :specta_tor  => [300, 390, 460, 300]
+  :out_law     => [420, 640, 460, 660]
+  :tumble_down => [480, 610, 780, 840]
+  :any_howe    => [740, 580, 560, 600]
 }
 
 pub fn Route.usual(hill: Hill) -> Route {

@@ -1,6 +1,6 @@
 // What the hills try to do. Nothing here can break a rule, since field.stet judges every move.
 import ./body { Pose, full_frost, highest_lift, lowest_lift }
-import ./field { Field, Move }
+import ./field { Field, Move, has_room }
 import ./hills { Hill }
 import ./season { Tick, post_shadow, throw, ticks_per_day }
 import ./shadows { thief_of }
@@ -43,10 +43,16 @@ fn can_see_over(pose: Pose, heading: Point, field: Field) -> Bool {
   thief_ahead(Pose { ..pose, lift: highest_lift }, heading, field) is none
 }
 
-// The smallest turn that leads into the light.
+// The smallest turn that leads into the light, and not into a neighbor.
 fn swerve(pose: Pose, heading: Point, rival: Hill, field: Field) -> Plan? {
   turns = [5, -5, 12, -12, 35, -35].map(veer => veered(heading, veer))
-  clear = try turns.first_where(turn => turn.south > 0 and thief_ahead(pose, turn, field) is none)
+  index = try field.poses.find(pose)
+  clear = try turns.first_where(turn => {
+    turn.south > 0
+      and has_room(field.poses, index, pose.at.plus(turn.with_length(14 * mm)))
+      and thief_ahead(pose, turn, field) is none
+  })
+
   Plan { intent: :swerve(rival), heading: clear }
 }
 
