@@ -16,24 +16,57 @@
 
 .studio {
   display: grid;
-  grid-template: "stage" minmax(0, 1fr) "timeline" auto / minmax(0, 1fr);
+  grid-template:
+    "stage title" auto
+    "stage notes" minmax(0, 1fr)
+    "timeline notes" auto / minmax(0, 1fr) 24.5rem;
   height: 100dvh;
   color: var(--ink);
   background: var(--paper);
 }
 
-.stage { grid-area: stage; position: relative; background: linear-gradient(100deg, #d5d6d8, #e9e3d8); }
+.title-block { grid-area: title; padding: 14px 18px 12px; border-left: 1px solid var(--ink); }
+.title-block p { margin: 4px 0 0; color: var(--pencil); }
+
+.notes { grid-area: notes; overflow-y: auto; border-left: 1px solid var(--ink); }
+.notes > section { padding: 12px 18px; border-top: 1px solid var(--ink); }
+
+h1, h2, h3 { margin: 0; letter-spacing: 0.14em; text-transform: uppercase; }
+h1 { font-size: 1.2rem; font-weight: 500; }
+h2, h3 { font-size: 0.74rem; font-weight: 700; }
+
+/* A hill's name has a little stack of its family's card before it. */
+.name::before {
+  content: "";
+  display: inline-block;
+  width: 16px;
+  height: 11px;
+  background: var(--material);
+  clip-path: path("M0 11V7.5H2.5V4H5V0H11V4H13.5V7.5H16V11Z");
+}
 
 /* The light warms as the sun sinks. */
 .model {
   --sunlit-white: color-mix(in srgb, #fffaf0 var(--lateness), #fff);
   display: block;
-  width: 100%;
-  height: 100%;
+  width: 100cqw;
+  height: 100cqh;
   user-select: none;
 }
 
-.shadow { fill: #1d2f63; fill-opacity: 0.37; }
+.lettering {
+  fill: currentColor;
+  stroke: #fffffff0;
+  stroke-width: 3;
+  stroke-linejoin: round;
+  paint-order: stroke;
+  font-size: 9.5px;
+  letter-spacing: 0.07em;
+  text-transform: uppercase;
+  text-rendering: geometricPrecision;
+}
+
+.shadow { fill: #1d2f63; fill-opacity: 0.37; pointer-events: none; }
 
 .family-tor { --material: #bdb6aa; }
 .family-law { --material: #d9a070; }

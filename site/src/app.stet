@@ -1,21 +1,18 @@
 // The page: a model, a date to drag, and notes beside them.
-import ./clock
-import ./drawing/camera
-import ./drawing/model { Model }
-import ./rules/race
-import ./rules/season { long_date }
+import ./order { Order }
+import ./stage { Stage }
 import ./timeline { Timeline }
 
-live usual_race = race.run(race.usual_routes())
-
 view Page() {
-  live field = @usual_race.fields[clock.tick]
-
   <main class="studio light">
-    <section class="stage">
-      <Model field={@field} camera={camera.following(@field.poses)}/>
-      <p class="date">{long_date(clock.tick)}</p>
-    </section>
+    <header class="title-block">
+      <h1>"The Hills Race South"</h1>
+      <p>
+        "A hill moves only while the sun is on its brass sundial. Drag the date to run the race."
+      </p>
+    </header>
+    <Stage/>
     <Timeline/>
+    <aside class="notes"><Order/></aside>
   </main>
 }

@@ -30,3 +30,10 @@ test "the race stops at the solstice, and replays from the start" {
   tab.click("Replay")
   expect tab.texts(css(".date")) == ["1 September"] and tab.is_visible("Pause")
 }
+
+test "the sun sinks and the shadows lengthen" {
+  tab = open_tab("/")
+  expect tab.texts(css(".sun")) == ["Sun 33° · shadows 1.5 × height"]
+  tab.type("Date", "2220")
+  expect tab.texts(css(".sun")) == ["Sun 9° · shadows 6.1 × height"]
+}

@@ -1,4 +1,8 @@
-.hill { --board: color-mix(in srgb, #d8f1ff var(--frost), var(--material)); stroke-linejoin: round; }
+.hill {
+  --board: color-mix(in srgb, #d8f1ff var(--frost), var(--material));
+  stroke-linejoin: round;
+  cursor: pointer;
+}
 
 .face, .cut-edge { stroke: color-mix(in srgb, var(--board), #2b2118 45%); stroke-width: 45; }
 .face { fill: color-mix(in srgb, var(--board), #fff 35%); }

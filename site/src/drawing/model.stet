@@ -2,6 +2,8 @@
 import ../rules/field { Field }
 import ../rules/season { last_tick }
 import ../rules/shadows
+import ../studio
+import ./labels { NameTag }
 import ./camera { Camera }
 import ./figure { Figure, shadow_path }
 import ./projection { project }
@@ -22,7 +24,15 @@ pub view Model(field: Field, camera: Camera) {
     </Tabletop>
     // The hills' circles never overlap, so it's enough to paint them from the back to the front.
     for pose in field.poses.sorted_by(it => project(it.at).y) key pose.hill {
-      <Figure pose={pose} field={field}/>
+      <Figure pose={pose} field={field} on.click={studio.select(pose.hill)}/>
+    }
+    for pose in field.poses key pose.hill {
+      <NameTag
+        pose={pose}
+        camera={camera}
+        is_selected={studio.selected == pose.hill}
+        on.click={studio.select(pose.hill)}
+      />
     }
   </svg>
 }

@@ -1,0 +1,17 @@
+.order :global(div) { border: 0; background: none; box-shadow: none; }
+.order :global(table) { width: 100%; table-layout: fixed; font-size: 0.8rem; }
+.order :global(tr) { --row-background: transparent; position: relative; }
+.order :global(tr:hover) { --row-background: #f1eee6; }
+.order :global(tr:has([aria-pressed="true"])) { --row-background: #fdeec4; }
+.order :global(:is(th, td)) { height: 24px; padding: 0 4px; }
+.order :global(th) { background: none; font-size: 0.7rem; }
+.order :global(th:nth-child(1)) { width: 2.5rem; }
+.order :global(th:nth-child(2)) { width: 7.2rem; }
+
+.name { display: flex; align-items: center; gap: 6px; min-height: 0; font-weight: 600; }
+
+/* The whole row is the button's target. */
+.name::after { content: ""; position: absolute; inset: 0; }
+
+.doing { color: var(--pencil); }
+.frozen { color: var(--ice); font-weight: 600; }

@@ -1,0 +1,38 @@
+import test_tabs { css, open_tab, role }
+
+with test_tabs
+
+test "at the solstice, the table has the finishing order and how each hill did" {
+  tab = open_tab("/")
+  expect tab.is_visible("Running order")
+  tab.type("Date", "2220")
+  expect tab.is_visible("Finishing order")
+  expect tab.texts(css("td.place")) == List.filled_by(12, i => "{i + 1}")
+  expect tab.texts(css(".order .name")) == [
+    "Eider Down", "Specta Tor", "Vic Tor", "Sod’s Law", "Some Howe", "Sun Down", "Bye Law",
+    "Impos Tor", "Any Howe", "Know Howe", "Out Law", "Tumble Down",
+  ]
+  expect tab.texts(css(".doing")) == [
+    "finished 28 Nov", "finished 30 Nov", "finished 1 Dec", "finished 4 Dec", "finished 7 Dec",
+    "finished 10 Dec", "finished 14 Dec", "finished 17 Dec", "finished 20 Dec", "42 mm short",
+    "184 mm short", "306 mm short",
+  ]
+}
+
+test "the table calls a hill frozen when the model shows it stalled" {
+  tab = open_tab("/")
+  tab.type("Date", "900")
+  frozen = tab.texts(css("tr:has(.frozen) .name"))
+  expect not frozen.is_empty()
+  for hill in Hill.all {
+    expect frozen.has(hill.title) == (tab.count(css(".hill-{hill.name}.stalled")) == 1)
+  }
+}
+
+test "a hill is selected from the model or from the table" {
+  tab = open_tab("/")
+  tab.click(css(".hill-vic_tor"))
+  expect tab.texts(css(".name[aria-pressed=true]")) == ["Vic Tor"]
+  tab.click(role(:button, "Out Law"))
+  expect tab.texts(css(".tag.selected")) == ["Out Law"]
+}

@@ -1,0 +1,17 @@
+.stage {
+  grid-area: stage;
+  position: relative;
+  container-type: size;
+  overflow: hidden;
+  background: linear-gradient(100deg, #cfd1d5, #e8e2d6);
+}
+
+.almanac { position: absolute; bottom: 14px; left: 20px; pointer-events: none; }
+.almanac p { margin: 0; }
+.almanac svg { display: block; width: 170px; }
+.date { font-size: 2rem; font-weight: 300; line-height: 1.1; font-variant-numeric: tabular-nums; }
+.sun { font-size: 0.72rem; letter-spacing: 0.08em; text-transform: uppercase; }
+.section { fill: none; stroke: var(--ink); stroke-width: 0.8; }
+circle { fill: var(--sun); stroke: var(--ink); stroke-width: 0.8; }
+
+.views { position: absolute; top: 12px; right: 12px; }

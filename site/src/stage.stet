@@ -1,0 +1,64 @@
+// The model in its frame, with the date and the choice of view.
+import extra/zoomable { Zoomable }
+import ./clock
+import ./drawing/camera
+import ./drawing/model { Model }
+import ./rules/season { long_date, post_height, post_shadow }
+import ./studio
+
+pub view Stage() {
+  live field = studio.current_race.fields[clock.tick]
+  live framing = if studio.shows_whole_table {
+    camera.whole_table()
+  } else {
+    camera.following(@field.poses)
+  }
+
+  <section class="stage">
+    <Zoomable
+      label="The table"
+      fills={true}
+      wheel_zooms={true}
+      most={5.0}
+      key={studio.shows_whole_table}
+    >
+      <Model field={@field} camera={@framing}/>
+    </Zoomable>
+    <Almanac/>
+    <div class="segmented views" role="group" aria-label="View">
+      <button
+        class="small"
+        aria-pressed={not studio.shows_whole_table}
+        on.click={studio.show_whole_table(false)}
+      >
+        "The hills"
+      </button>
+      <button
+        class="small"
+        aria-pressed={studio.shows_whole_table}
+        on.click={studio.show_whole_table(true)}
+      >
+        "Whole table"
+      </button>
+    </div>
+  </section>
+}
+
+// The date, and a section through a post and its shadow.
+view Almanac() {
+  ratio = F64(post_shadow(clock.tick).length_squared()).sqrt() / F64(post_height)
+  angle = 1.0.atan2(ratio)
+  (sun_x, sun_y) = (24.0 * angle.cos(), -18.0 - 24.0 * angle.sin())
+
+  <div class="almanac">
+    <p class="date">{long_date(clock.tick)}</p>
+    <svg viewBox="-116 -40 150 44" aria-hidden="true">
+      <path class="shadow" d="M0 0V-18L{-18.0 * ratio} 0Z"/>
+      <path class="section" d="M-116 0H34M0 0V-18L{sun_x} {sun_y}"/>
+      <circle cx={sun_x} cy={sun_y} r="6"/>
+    </svg>
+    <p class="sun">
+      "Sun {angle.to_degrees().to_fixed(0)}° · shadows {ratio.to_fixed(1)} × height"
+    </p>
+  </div>
+}

@@ -1,0 +1,12 @@
+// The race that's on the table, and the hill that's being looked at.
+import ./rules/hills { Hill }
+import ./rules/race { run, usual_routes }
+
+pub live current_race = run(usual_routes())
+
+pub var selected: Hill? = none
+pub var shows_whole_table = false
+
+pub fn show_whole_table(shows: Bool) { @shows_whole_table = shows }
+
+pub fn select(hill: Hill?) { @selected = hill }

@@ -1,0 +1,32 @@
+// How the page words what the rules have worked out.
+import ./rules/body { Pose }
+import ./rules/hills { Hill }
+import ./rules/point { mm }
+import ./rules/race { Race }
+import ./rules/season { Tick, last_tick, short_date }
+import ./rules/standings { Standing }
+import ./rules/tactics { Intent }
+import ./rules/terrain
+
+pub fn status(entry: Standing, race: Race, tick: Tick) -> Text {
+  if entry.finish is not none or tick == last_tick { return outcome(entry) }
+  hill = entry.hill
+  activity(race.pose(hill, tick), race.thief(hill, tick), race.intent(hill, tick))
+}
+
+pub fn outcome(entry: Standing) -> Text {
+  if entry.finish is some(tick) { return "finished {short_date(tick)}" }
+  "{(terrain.finish_line - entry.south).ceil_div(mm)} mm short"
+}
+
+fn activity(pose: Pose, thief: Hill?, intent: Intent) -> Text {
+  if thief is some(rival) { return "frozen by {rival.title}" }
+  match intent {
+    :swerve(rival) => "dodging {rival.title}"
+    :peer(rival) => "peering over {rival.title}"
+    :spite(cousin) => "spiting {cousin.title}"
+    :march if pose.frost > 0 => "thawing"
+    :march if terrain.is_water(pose.at) => "wading"
+    :march => "in the sun"
+  }
+}

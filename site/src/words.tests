@@ -1,0 +1,14 @@
+import ./rules/point { at_mm }
+
+test "a hill's activity is put into words, and being frozen comes first" {
+  pose = Pose { hill: :vic_tor, at: at_mm(100, 100) }
+  expect activity(pose, :out_law, :peer(:bye_law)) == "frozen by Out Law"
+  expect activity(pose, none, :peer(:bye_law)) == "peering over Bye Law"
+  expect activity(pose, none, :swerve(:bye_law)) == "dodging Bye Law"
+  expect activity(pose, none, :spite(:impos_tor)) == "spiting Impos Tor"
+  expect activity(pose, none, :march) == "in the sun"
+  expect activity(Pose { ..pose, frost: 1 }, none, :march) == "thawing"
+  expect activity(Pose { ..pose, at: terrain.meres[0].middle }, none, :march) == "wading"
+}
+
+expect outcome(Standing { hill: :vic_tor, finish: none, south: 203_999 }) == "1 mm short"
