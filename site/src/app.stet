@@ -1,6 +1,7 @@
 // The page: a model, a date to drag, and notes beside them.
 import ./order { Order }
 import ./stage { Stage }
+import ./survey { Survey }
 import ./timeline { Timeline }
 
 view Page() {
@@ -13,6 +14,9 @@ view Page() {
     </header>
     <Stage/>
     <Timeline/>
-    <aside class="notes"><Order/></aside>
+    <aside class="notes">
+      <Order/>
+      <Survey/>
+    </aside>
   </main>
 }

@@ -6,10 +6,21 @@
   background: linear-gradient(100deg, #cfd1d5, #e8e2d6);
 }
 
-.almanac { position: absolute; bottom: 14px; left: 20px; pointer-events: none; }
+.almanac {
+  position: absolute;
+  bottom: 0;
+  left: 0;
+  min-width: 16.5rem;
+  padding: 12px 20px 8px;
+  border: solid var(--ink);
+  border-width: 1px 1px 0 0;
+  background: var(--paper);
+  pointer-events: none;
+}
+
 .almanac p { margin: 0; }
-.almanac svg { display: block; width: 170px; }
-.date { font-size: 2rem; font-weight: 300; line-height: 1.1; font-variant-numeric: tabular-nums; }
+.almanac svg { display: block; width: 130px; }
+.date { font-size: 1.8rem; font-weight: 300; line-height: 1.1; font-variant-numeric: tabular-nums; }
 .sun { font-size: 0.72rem; letter-spacing: 0.08em; text-transform: uppercase; }
 .section { fill: none; stroke: var(--ink); stroke-width: 0.8; }
 circle { fill: var(--sun); stroke: var(--ink); stroke-width: 0.8; }

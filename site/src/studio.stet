@@ -1,4 +1,5 @@
 // The race that's on the table, and the hill that's being looked at.
+import ./rules/daylight { record_of, thefts_in }
 import ./rules/hills { Hill }
 import ./rules/race { run, usual_routes }
 
@@ -6,6 +7,9 @@ pub live current_race = run(usual_routes())
 
 pub var selected: Hill? = none
 pub var shows_whole_table = false
+
+pub live record = @selected.map(hill => record_of(hill, @current_race)) else []
+pub live thefts = thefts_in(@record)
 
 pub fn show_whole_table(shows: Bool) { @shows_whole_table = shows }
 

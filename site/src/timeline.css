@@ -64,3 +64,8 @@ input::-moz-range-thumb {
   background: var(--sun);
   box-shadow: none;
 }
+
+/* The selected hill's autumn runs under the scale: gold for sun, and blue for shadow. */
+.daylight { position: absolute; top: calc(100% + 3px); width: 100%; height: 9px; }
+.sunlit { fill: var(--sun); }
+.shaded { fill: var(--ice); }

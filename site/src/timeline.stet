@@ -1,6 +1,8 @@
 // The ruler along the bottom, on which the date is dragged.
 import icons { Icon }
 import ./clock
+import ./studio
+import ./rules/hills { Hill }
 import ./rules/season { Month, last_tick, long_date, ticks_per_day }
 
 pub view Timeline() {
@@ -21,6 +23,7 @@ pub view Timeline() {
             {month.title[..3]}<span class="wide-only">{month.title[3..]}</span>
           </span>
         }
+        <Daylight/>
       </div>
       <input
         type="range"
@@ -33,6 +36,22 @@ pub view Timeline() {
       />
     </div>
   </footer>
+}
+
+view Daylight() {
+  <svg class="daylight" viewBox="0 0 {last_tick} 1" preserveAspectRatio="none">
+    <rect class="sunlit" width={studio.record.size} height="1"/>
+    <path class="shaded" d={shaded_ticks(studio.record)}/>
+  </svg>
+}
+
+fn shaded_ticks(record: [Hill?]) -> Text {
+  var path = ""
+  for tick, thief in record {
+    if thief is not none { path.add("M{tick} 0h1v1h-1Z") }
+  }
+
+  path
 }
 
 fn percent(ticks: Int) -> F64 { 100.0 * F64(ticks) / F64(last_tick) }

@@ -3,7 +3,7 @@ import ./rules/body { Pose }
 import ./rules/hills { Hill }
 import ./rules/point { mm }
 import ./rules/race { Race }
-import ./rules/season { Tick, last_tick, short_date }
+import ./rules/season { Tick, last_tick, short_date, ticks_per_day }
 import ./rules/standings { Standing }
 import ./rules/tactics { Intent }
 import ./rules/terrain
@@ -29,4 +29,10 @@ fn activity(pose: Pose, thief: Hill?, intent: Intent) -> Text {
     :march if terrain.is_water(pose.at) => "wading"
     :march => "in the sun"
   }
+}
+
+// A length of time, to the nearest tenth of a day.
+pub fn days(ticks: Int) -> Text {
+  tenths = (10 * ticks + ticks_per_day / 2) / ticks_per_day
+  "{tenths / 10}.{tenths % 10} days"
 }

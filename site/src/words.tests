@@ -12,3 +12,4 @@ test "a hill's activity is put into words, and being frozen comes first" {
 }
 
 expect outcome(Standing { hill: :vic_tor, finish: none, south: 203_999 }) == "1 mm short"
+expect [1, 20, 247].map(days) == ["0.1 days", "1.0 days", "12.4 days"]

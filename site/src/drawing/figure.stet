@@ -17,6 +17,7 @@ pub view Figure(pose: Pose, field: Field, ...g) {
     class="hill family-{pose.hill.family.name} hill-{pose.hill.name}"
     class.stalled={field.thieves[Int(pose.hill)] is not none}
     style.--frost="{pose.frost * 92 / full_frost}%"
+    role="presentation"
     ...
   >
     for i, stilt in pose.stilts() key i { <Stilt stilt={stilt}/> }

@@ -1,0 +1,33 @@
+.survey { outline: none; }
+header { display: flex; align-items: center; justify-content: space-between; height: 18px; }
+p { margin: 8px 0; }
+ol { margin: 0; padding: 0; list-style: none; }
+li { margin: 0; }
+
+.habit { margin-top: 2px; color: var(--pencil); font-style: italic; }
+
+.theft {
+  display: grid;
+  grid-template-columns: auto 1fr 1.1fr 4.4rem;
+  align-items: center;
+  gap: 8px;
+  width: 100%;
+  padding: 3px 4px;
+  font-size: 0.8rem;
+  text-align: left;
+}
+
+.theft:hover { background: #f1eee6; }
+.theft.now { background: #dfecf9; }
+.thief { font-weight: 600; }
+.lost { text-align: right; font-variant-numeric: tabular-nums; }
+
+.balloon {
+  width: 18px;
+  border: 1px solid;
+  border-radius: 50%;
+  color: var(--ice);
+  font-size: 10px;
+  line-height: 16px;
+  text-align: center;
+}

@@ -1,0 +1,57 @@
+// The panel about the selected hill.
+import icons { Icon }
+import ./clock
+import ./rules/daylight { Theft, stolen_by, worst_thief }
+import ./rules/hills { Hill }
+import ./rules/season { date_range }
+import ./studio
+import ./words { days }
+
+pub view Survey() {
+  <section class="survey" tabindex="-1">
+    if studio.selected is some(hill) {
+      <header>
+        <h2>"Daylight survey: {hill.title}"</h2>
+        <button
+          class="ghost icon small"
+          aria-label="Close the survey"
+          on.click={studio.select(none)}
+        >
+          <Icon name={icons.x}/>
+        </button>
+      </header>
+      <p class="habit">{hill.temper.habit}</p>
+      <p class="verdict">{verdict(hill, studio.thefts)}</p>
+      <ol>
+        for i, theft in studio.thefts { <Entry number={i + 1} theft={theft}/> }
+      </ol>
+    } else {
+      <h2>"Daylight survey"</h2>
+      <p>"Select any hill, on the table or in the list, to see who stole its daylight and when."</p>
+      <p>"Then adopt it, move the pins on its route, and see whether you can upset the order."</p>
+    }
+  </section>
+}
+
+fn verdict(hill: Hill, thefts: [Theft]) -> Text {
+  worst = worst_thief(thefts) else return "Nobody steals a minute of its daylight."
+  relation = if worst.is_cousin_of(hill) { "its own cousin " } else { "" }
+  "It loses {days(thefts.sum(theft => theft.ticks))} of sun. "
+    + "The worst thief is {relation}{worst.title}, with {days(stolen_by(worst, thefts))}."
+}
+
+// Pressing an entry goes to the moment when the theft began.
+view Entry(number: Int, theft: Theft) {
+  <li>
+    <button
+      class="plain theft"
+      class.now={theft.first <= clock.tick <= theft.last}
+      on.click={clock.scrub_to(theft.first)}
+    >
+      <span class="balloon">"{number}"</span>
+      <span class="thief">{theft.thief.title}</span>
+      <span class="when">{date_range(theft.first, theft.last)}</span>
+      <span class="lost">{days(theft.ticks)}</span>
+    </button>
+  </li>
+}
