@@ -25,4 +25,4 @@
 .section { fill: none; stroke: var(--ink); stroke-width: 0.8; }
 circle { fill: var(--sun); stroke: var(--ink); stroke-width: 0.8; }
 
-.views { position: absolute; top: 12px; right: 12px; }
+.views { position: absolute; right: 124px; bottom: 8px; }

@@ -45,3 +45,17 @@ test "a hill that's never shaded has an empty survey, which can be closed" {
   tab.click("Close the survey")
   expect tab.count(css(".verdict")) == 0
 }
+
+test "the notes on the model say the same, and each points at where the hill was standing" {
+  tab = open_tab("/")
+  tab.click("Whole table")
+  tab.click(role(:button, "Impos Tor"))
+  expect tab.texts(css(".who")) == tab.texts(css(".thief"))
+  expect tab.texts(css(".detail"))[2] == "12–25 Oct · 11.6 days"
+
+  tab.click(css("li:nth-child(6) .theft"))
+  expect tab.texts(css(".note.now .detail")) == ["26–30 Nov · 4.0 days"]
+  scene = numbers(attribute(tab, ".note.now .scene", "transform"))
+  bottom_card = numbers(attribute(tab, ".hill-impos_tor > g:has(.dial)", "transform"))
+  expect scene[0].is_near(bottom_card[4], 0.1)
+}

@@ -14,6 +14,11 @@ pub fn Camera.corner(self) -> Spot { @middle - @size() / 2.0 }
 
 pub fn Camera.view_box(self) -> Text { "{@corner().text()} {@size().text()}" }
 
+pub fn Camera.shows(self, spot: Spot) -> Bool {
+  (offset, size) = (spot - @corner(), @size())
+  0.0 <= offset.x <= size.x and 0.0 <= offset.y <= size.y
+}
+
 // Lettering is measured in thousandths of the view's width, so it stays one size on the screen.
 pub fn Camera.unit(self) -> F64 { @width / 1000.0 }
 
@@ -32,7 +37,8 @@ pub fn whole_table() -> Camera {
 }
 
 pub fn following(poses: [Pose]) -> Camera {
-  around(poses.map(pose => project(pose.at, 90 * mm)), 135.0)
+  // Aiming high leaves room for the notes along the top.
+  around(poses.map(pose => project(pose.at, 125 * mm)), 155.0)
 }
 
 fn around(spots: [Spot], margin: F64) -> Camera {

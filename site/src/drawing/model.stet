@@ -4,6 +4,7 @@ import ../rules/season { last_tick }
 import ../rules/shadows
 import ../studio
 import ./labels { NameTag }
+import ./annotations { Annotations, Track }
 import ./camera { Camera }
 import ./figure { Figure, shadow_path }
 import ./projection { project }
@@ -21,10 +22,22 @@ pub view Model(field: Field, camera: Camera) {
   >
     <Tabletop>
       <path class="shadow on-table" d={shadow_path(@on_table)}/>
+      if studio.selected is some(hill) {
+        <Track hill={hill} race={studio.current_race} tick={field.tick}/>
+      }
     </Tabletop>
     // The hills' circles never overlap, so it's enough to paint them from the back to the front.
     for pose in field.poses.sorted_by(it => project(it.at).y) key pose.hill {
       <Figure pose={pose} field={field} on.click={studio.select(pose.hill)}/>
+    }
+    if studio.selected is some(hill) {
+      <Annotations
+        hill={hill}
+        thefts={studio.thefts}
+        race={studio.current_race}
+        tick={field.tick}
+        camera={camera}
+      />
     }
     for pose in field.poses key pose.hill {
       <NameTag

@@ -3,6 +3,7 @@
 import ./body { Pose }
 import ./field { Field, may_follow }
 import ./hills { Hill }
+import ./point { Point }
 import ./route { Route }
 import ./season { Tick, last_tick }
 import ./tactics { Intent, Plan }
@@ -37,6 +38,12 @@ pub fn run(routes: [Route]) -> Race {
 }
 
 pub fn Race.pose(self, hill: Hill, tick: Tick) -> Pose { @fields[tick].poses[Int(hill)] }
+
+// The places that a hill has been, up to this tick. It only turns when it changes its plan or meets
+// a neighbor, so one place for every few ticks is enough.
+pub fn Race.track(self, hill: Hill, until: Tick) -> List<Point> {
+  List.filled_by(until.ceil_div(6) + 1, i => @pose(hill, min(6 * i, until)).at)
+}
 
 // The last tick has no move of its own, so it shows the plan that led up to it.
 pub fn Race.intent(self, hill: Hill, tick: Tick) -> Intent {

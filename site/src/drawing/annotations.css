@@ -1,0 +1,28 @@
+.track, .footprint, .leader { fill: none; vector-effect: non-scaling-stroke; }
+
+.track, .footprint { stroke: var(--red-ink); stroke-width: 1.6; stroke-linecap: round; stroke-linejoin: round; }
+.ahead { stroke-dasharray: 0.1 6; }
+
+.note { color: var(--ink); pointer-events: none; }
+.now { color: var(--ice); }
+.leader { stroke: currentColor; stroke-width: 0.8; }
+.now .leader { stroke-width: 1.6; }
+.to-come > .leader { stroke-dasharray: 4 4; }
+.scene { fill: var(--ice); stroke: #fff; }
+
+.slip rect { fill: #ffffffd9; }
+.now .slip rect { fill: #dfecf9; }
+.slip .lettering { stroke: none; }
+.slip .who { font-size: 10.5px; font-weight: 700; }
+.slip .detail { letter-spacing: 0; text-transform: none; }
+
+.balloon { transform: translate(12px, -22px); }
+.balloon circle { fill: #fff; stroke: currentColor; stroke-width: 0.8; }
+.balloon text { fill: currentColor; font-size: 9px; text-anchor: middle; }
+
+/* On a small stage there's room only for the numbers, which the survey explains. */
+@container (width < 640px) {
+  .slip { display: none; }
+  .balloon { transform: scale(3); }
+  .scene { r: 8px; }
+}

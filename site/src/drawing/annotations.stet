@@ -1,0 +1,55 @@
+// The architect's notes on the selected hill.
+import ../rules/daylight { Theft }
+import ../rules/hills { Hill }
+import ../rules/race { Race }
+import ../rules/season { Tick, date_range, last_tick }
+import ../words { days }
+import ./callouts { Callout, arranged, note_width }
+import ./camera { Camera }
+import ./projection { Spot, line, project }
+
+// The hill's way across the table is inked in as far as it has come, and dotted from there.
+pub view Track(hill: Hill, race: Race, tick: Tick) {
+  live whole_way = line(race.track(hill, last_tick))
+  live at = race.pose(hill, tick).at
+
+  <path class="track ahead" d={@whole_way}/>
+  <path class="track so-far" d={line(race.track(hill, tick))}/>
+  <circle class="footprint" cx={@at.south} cy={@at.east} r={hill.radius()}/>
+}
+
+pub view Annotations(hill: Hill, thefts: [Theft], race: Race, tick: Tick, camera: Camera) {
+  live callouts = List.filled_by(thefts.size, i => Callout {
+    number: i + 1,
+    theft: thefts[i],
+    scene: project(race.pose(hill, thefts[i].first).at),
+  })
+
+  for callout in arranged(@callouts, camera) {
+    <Note callout={callout} tick={tick} camera={camera}/>
+  }
+}
+
+view Note(callout: Callout, tick: Tick, camera: Camera) {
+  theft = callout.theft
+  elbow = callout.note + Spot { y: 14.0 * camera.unit() }
+
+  <g class="note" class.now={theft.first <= tick <= theft.last} class.to-come={tick < theft.first}>
+    <path class="leader" d="M{callout.note.text()}L{elbow.text()}L{callout.scene.text()}"/>
+    <circle class="scene" r="3.5" transform={camera.lettering_at(callout.scene)}/>
+    <g transform={camera.lettering_at(callout.note)}>
+      <g class="slip">
+        <rect y="-32" width={note_width - 8} height="32"/>
+        <path class="leader" d="M0 0H{note_width - 8}"/>
+        <text class="lettering who" x="24" y="-18">{theft.thief.title}</text>
+        <text class="lettering detail" x="4" y="-4.5">
+          "{date_range(theft.first, theft.last)} · {days(theft.ticks)}"
+        </text>
+      </g>
+      <g class="balloon">
+        <circle r="7"/>
+        <text y="3">"{callout.number}"</text>
+      </g>
+    </g>
+  </g>
+}

@@ -1,0 +1,42 @@
+// Lays out the notes about a hill's thefts in a row, along the top of the view.
+import ../rules/daylight { Theft }
+import ./camera { Camera }
+import ./projection { Spot }
+
+// These are in thousandths of the view's width.
+pub const note_width = 138
+const margin = 16
+const row_top = 42.0
+
+const most_notes = (1000 - 2 * margin) / note_width
+
+// `scene` is where in the picture the theft began, and `note` is where it's written up.
+pub data Callout { key number: Int, theft: Theft, scene: Spot, note: Spot = Spot {} }
+
+// Gives a note to each theft that's in view, or to the longest ones if there isn't room for all.
+pub fn arranged(callouts: [Callout], camera: Camera) -> List<Callout> {
+  var shown = callouts.filter(it => camera.shows(it.scene)).sorted_by(it => -it.theft.ticks)
+  shown.truncate(most_notes)
+  shown.sort_by(it => it.scene.x)
+  lefts =
+    spread(shown.map(it => ((it.scene.x - camera.corner().x) / camera.unit()).to_int_clamped()))
+  for i, left in lefts {
+    shown[i].note = camera.corner() + Spot { x: F64(left), y: row_top } * camera.unit()
+  }
+
+  shown
+}
+
+// Pushes the notes right until they're clear of each other, and then back from the right edge.
+fn spread(wanted: [Int]) -> List<Int> {
+  var lefts = List<Int>()
+  for left in wanted {
+    lefts.push(max(left, lefts.last().map(it => it + note_width) else margin))
+  }
+
+  for i in reverse 0..lefts.size {
+    lefts[i] = min(lefts[i], (lefts.get(i + 1) else (1000 - margin)) - note_width)
+  }
+
+  lefts
+}
