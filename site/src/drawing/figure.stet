@@ -2,15 +2,32 @@
 import ../rules/body { Pose, Solid, card_thickness, full_frost, lowest_lift }
 import ../rules/contours
 import ../rules/field { Field }
-import ../rules/hills { hill_count }
-import ../rules/outline { is_leading }
+import ../rules/hills { Hill, hill_count }
+import ../rules/outline { Outline, is_leading }
 import ../rules/point { Point, mm }
-import ../rules/season { post_shadow }
+import ../rules/season { Tick, post_shadow }
 import ../rules/shadows { Shadow }
 import ./projection { Spot, drop, polygon, project, surface }
 import ./village { Village }
 
 const card_drop = drop(card_thickness)
+
+// The path data for a card's face and its cut edge, and the stretches of its rim that can be seen.
+data Cutout { face: Text, edge: Text, rim: List<(Point, Point)> }
+
+const cutouts: List<List<Cutout>> = Hill.all.map(hill => {
+  List.filled_by(hill.cards, level => cutout_of(contours.card(hill, level)))
+})
+
+fn cutout_of(card: Outline) -> Cutout {
+  corners = card.corners
+  rim = List.filled_by(corners.size, i => (corners[i], corners[(i + 1) % corners.size]))
+  Cutout {
+    face: polygon(corners),
+    edge: polygon(card.swept(Point {}, card_drop)),
+    rim: rim.filter(((from, to)) => is_leading(from, to, card_drop)),
+  }
+}
 
 pub view Figure(pose: Pose, field: Field, ...g) {
   <g
@@ -53,25 +70,32 @@ view Crank(pose: Pose) {
 }
 
 view Card(pose: Pose, level: Int, field: Field) {
-  shape = polygon(contours.card(pose.hill, level).corners)
+  cutout = cutouts[Int(pose.hill)][level]
   height = pose.card_top(level)
   from_rivals = shadows.falling_on(pose, field.poses, field.tick, height)
-  own = shadows.cast_by(pose, field.tick, height)
   number = level * hill_count + Int(pose.hill)
 
   <g transform={surface(height, pose.at)}>
-    <clipPath id="card-{number}"><path d={shape}/></clipPath>
-    <path class="cut-edge" d={polygon(contours.card(pose.hill, level).swept(Point {}, card_drop))}/>
+    <clipPath id="card-{number}"><path d={cutout.face}/></clipPath>
+    <path class="cut-edge" d={cutout.edge}/>
     <path class="shadow" d={unlit_edges(pose, level, field)}/>
-    <path class="face" d={shape}/>
+    <path class="face" d={cutout.face}/>
     if level == 0 { <Dial at={pose.dial().minus(pose.at)}/> }
     <path
       class="shadow"
       class.on-terrace={level == 0}
       clip-path="url(#card-{number})"
-      d={shadow_path(from_rivals + own, pose.at)}
+      d={shadow_path(from_rivals + own_shadows(pose, level, field.tick), pose.at)}
     />
   </g>
+}
+
+// A terrace is narrow, so the shadows of the next two cards hide those of the higher ones. Leaving
+// those out halves what has to be drawn. No hill's own shadow ever reaches its sundial.
+fn own_shadows(pose: Pose, level: Int, tick: Tick) -> List<Shadow> {
+  var cast = shadows.cast_by(pose, tick, pose.card_top(level))
+  if level < pose.hill.cards - 2 { cast.truncate(2) }
+  cast
 }
 
 view Dial(at: Point) {
@@ -83,19 +107,12 @@ pub fn shadow_path(cast: [Shadow], origin: Point = Point {}) -> Text {
   cast.map(shadow => polygon(shadow.polygon(), origin)).join("")
 }
 
-// The stretches of a card's rim that face the viewer.
-fn visible_edges(pose: Pose, level: Int) -> List<(Point, Point)> {
-  corners = contours.card(pose.hill, level).corners
-  edges = List.filled_by(corners.size, i => (corners[i], corners[(i + 1) % corners.size]))
-  edges.filter(((from, to)) => is_leading(from, to, card_drop))
-}
-
 // A stretch of the rim is dark if it faces away from the sun, or if its middle is in a shadow.
 fn unlit_edges(pose: Pose, level: Int, field: Field) -> Text {
   cast =
     shadows.falling_on(pose, field.poses, field.tick, pose.card_top(level) - card_thickness / 2)
   var path = ""
-  for (from, to) in visible_edges(pose, level) {
+  for (from, to) in cutouts[Int(pose.hill)][level].rim {
     middle = pose.at.plus(from.plus(to).scaled(1, 2))
     if is_leading(from, to, post_shadow(field.tick)) or cast.any(it => it.covers(middle)) {
       path.add(polygon([from, to, to.plus(card_drop), from.plus(card_drop)]))
@@ -107,7 +124,7 @@ fn unlit_edges(pose: Pose, level: Int, field: Field) -> Text {
 
 fn icicles(pose: Pose) -> Text {
   var path = ""
-  for i, (from, to) in visible_edges(pose, 0) {
+  for i, (from, to) in cutouts[Int(pose.hill)][0].rim {
     along = to.minus(from)
     tip = from.plus(along.scaled(1, 4)).plus(drop((7 + i * 5 % 9) * mm * pose.frost / full_frost))
     path.add(polygon([from, from.plus(along.scaled(1, 2)), tip]))
