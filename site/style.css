@@ -35,6 +35,8 @@ h1, h2, h3 { margin: 0; letter-spacing: 0.14em; text-transform: uppercase; }
 h1 { font-size: 1.2rem; font-weight: 500; }
 h2, h3 { font-size: 0.74rem; font-weight: 700; }
 
+.pencil { color: var(--pencil); font-family: Georgia, serif; font-style: italic; }
+
 /* A hill's name has a little stack of its family's card before it. */
 .name::before {
   content: "";

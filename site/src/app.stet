@@ -1,11 +1,31 @@
 // The page: a model, a date to drag, and notes beside them.
+import widgets/shortcuts { Command }
+import ./adoption
+import ./ward_notes { WardNotes }
 import ./order { Order }
 import ./stage { Stage }
 import ./survey { Survey }
 import ./timeline { Timeline }
 
+type Shortcut = undo | cancel
+
+const commands: List<Command<Shortcut>> = [
+  Command { id: Shortcut.undo, label: "Undo", keys: "mod+z" },
+  Command { id: Shortcut.cancel, label: "Put the pin back", keys: "escape" },
+]
+
 view Page() {
-  <main class="studio light">
+  var listener = shortcuts.Listener()
+
+  fn press(key: KeyEvent) {
+    shortcut = @listener.press(key, commands) else return
+    match shortcut {
+      :undo => adoption.undo_last()
+      :cancel => adoption.put_pin_back()
+    }
+  }
+
+  <main class="studio light" on.keydown={press(event)}>
     <header class="title-block">
       <h1>"The Hills Race South"</h1>
       <p>
@@ -15,6 +35,7 @@ view Page() {
     <Stage/>
     <Timeline/>
     <aside class="notes">
+      if adoption.ward is some(ward) { <WardNotes hill={ward.hill}/> }
       <Order/>
       <Survey/>
     </aside>

@@ -19,14 +19,15 @@ pub fn play_or_pause() {
 task play {
   run while @is_playing
 
-  var position = F64(@tick), last_frame = await Window.next_frame()
+  var owed = 0.0, last_frame = await Window.next_frame()
   while @tick < last_tick {
     now = await Window.next_frame()
 
     // A hidden tab gets no frames, so a long gap counts as a short one.
-    position += min(now - last_frame, 250.0) / 1000.0 * ticks_per_second
+    owed += min(now - last_frame, 250.0) / 1000.0 * ticks_per_second
     last_frame = now
-    @tick = nearest_tick(position.to_int_clamped())
+    @tick = nearest_tick(@tick + owed.floor().to_int_clamped())
+    owed -= owed.floor()
   }
 
   @is_playing = false

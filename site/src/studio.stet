@@ -1,9 +1,18 @@
 // The race that's on the table, and the hill that's being looked at.
+import ./adoption
+import ./rules/route { Route }
 import ./rules/daylight { record_of, thefts_in }
 import ./rules/hills { Hill }
 import ./rules/race { run, usual_routes }
 
-pub live current_race = run(usual_routes())
+pub live usual_race = run(usual_routes())
+pub live current_race = if adoption.has_moved_pins { run(pinned_routes()) } else { @usual_race }
+
+fn pinned_routes() -> List<Route> {
+  var routes = usual_routes()
+  if adoption.ward is some(ward) { routes[Int(ward.hill)] = ward.route }
+  routes
+}
 
 pub var selected: Hill? = none
 pub var shows_whole_table = false

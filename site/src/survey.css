@@ -4,7 +4,9 @@ p { margin: 8px 0; }
 ol { margin: 0; padding: 0; list-style: none; }
 li { margin: 0; }
 
-.habit { margin-top: 2px; color: var(--pencil); font-style: italic; }
+.character { display: flex; align-items: center; justify-content: space-between; gap: 8px; margin-top: 6px; }
+.adopt { flex: none; border-color: var(--red-ink); color: #fff; background: var(--red-ink); }
+.habit { margin: 0; color: var(--pencil); font-style: italic; }
 
 .theft {
   display: grid;

@@ -1,5 +1,6 @@
 // The panel about the selected hill.
 import icons { Icon }
+import ./adoption
 import ./clock
 import ./rules/daylight { Theft, stolen_by, worst_thief }
 import ./rules/hills { Hill }
@@ -20,7 +21,15 @@ pub view Survey() {
           <Icon name={icons.x}/>
         </button>
       </header>
-      <p class="habit">{hill.temper.habit}</p>
+      <div class="character">
+        <p class="habit">{hill.temper.habit}</p>
+        if adoption.ward?.hill != hill {
+          <button class="small adopt" on.click={adopt(hill)}>
+            <Icon name={icons.pin}/>
+            if adoption.ward is none { "Adopt" } else { "Adopt instead" }
+          </button>
+        }
+      </div>
       <p class="verdict">{verdict(hill, studio.thefts)}</p>
       <ol>
         for i, theft in studio.thefts { <Entry number={i + 1} theft={theft}/> }
@@ -31,6 +40,11 @@ pub view Survey() {
       <p>"Then adopt it, move the pins on its route, and see whether you can upset the order."</p>
     }
   </section>
+}
+
+fn adopt(hill: Hill) {
+  adoption.adopt(hill)
+  studio.show_whole_table(true)
 }
 
 fn verdict(hill: Hill, thefts: [Theft]) -> Text {

@@ -36,3 +36,13 @@ pub fn days(ticks: Int) -> Text {
   tenths = (10 * ticks + ticks_per_day / 2) / ticks_per_day
   "{tenths / 10}.{tenths % 10} days"
 }
+
+// There are only twelve places.
+pub fn ordinal(place: Int) -> Text {
+  match place {
+    1 => "1st"
+    2 => "2nd"
+    3 => "3rd"
+    else => "{place}th"
+  }
+}

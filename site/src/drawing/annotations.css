@@ -20,8 +20,8 @@
 .balloon circle { fill: #fff; stroke: currentColor; stroke-width: 0.8; }
 .balloon text { fill: currentColor; font-size: 9px; text-anchor: middle; }
 
-/* On a small stage there's room only for the numbers, which the survey explains. */
-@container (width < 640px) {
+/* On a phone there's room only for the numbers, which the survey explains. */
+@media (width < 640px) {
   .slip { display: none; }
   .balloon { transform: scale(3); }
   .scene { r: 8px; }

@@ -5,6 +5,8 @@ import ../rules/shadows
 import ../studio
 import ./labels { NameTag }
 import ./annotations { Annotations, Track }
+import ../adoption
+import ./pins { Pins }
 import ./camera { Camera }
 import ./figure { Figure, shadow_path }
 import ./projection { project }
@@ -47,5 +49,6 @@ pub view Model(field: Field, camera: Camera) {
         on.click={studio.select(pose.hill)}
       />
     }
+    if adoption.ward is some(ward) { <Pins ward={ward} camera={camera}/> }
   </svg>
 }

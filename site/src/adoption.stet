@@ -1,0 +1,51 @@
+// The adopted hill, and the moving of its pins.
+import extra/undo
+import ./rules/hills { Hill }
+import ./rules/point { Point }
+import ./rules/route { PinIndex, Route }
+
+pub data Ward { hill: Hill, route: Route }
+
+// A pin that's on the move, and the route as it would be if the pin were let go now.
+pub data Draft { index: PinIndex, route: Route }
+
+pub var ward: Ward? = none
+pub var draft: Draft? = none
+var history = undo.History<Ward?>.new()
+
+pub live has_moved_pins = @ward is some(ward) and ward.route != Route.usual(ward.hill)
+
+// One hill is adopted at a time, so any other goes back to its usual route.
+pub fn adopt(hill: Hill) { change_to(Ward { hill, route: Route.usual(hill) }) }
+
+pub fn give_up() { change_to(none) }
+
+pub fn hold_pin(index: PinIndex, spot: Point) {
+  var route = copy (@ward else return).route
+  route.move_pin(index, spot)
+  @draft = Draft { index, route }
+}
+
+pub fn nudge_pin(index: PinIndex, step: Point) {
+  route = @draft?.route else @ward?.route else return
+  hold_pin(index, route.pins[index].plus(step))
+}
+
+// Running the race takes a moment, so that waits until the pin is pushed in.
+pub fn push_pin_in() {
+  if @ward is some(ward) and @draft is some(draft) {
+    change_to(Ward { ..ward, route: draft.route })
+  }
+}
+
+pub fn put_pin_back() { @draft = none }
+
+pub fn undo_last() {
+  @draft = none
+  @history.undo(edit @ward)
+}
+
+fn change_to(take next: Ward?) {
+  @draft = none
+  if next != @ward { @history.record(replace(edit @ward, next)) }
+}

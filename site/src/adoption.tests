@@ -1,0 +1,106 @@
+import test_tabs { BrowserTab, css, open_tab, role, wait }
+import ./reading { attribute, numbers }
+
+with test_tabs
+
+fn adopting(title: Str) -> BrowserTab {
+  tab = open_tab("/")
+  tab.click(role(:button, title))
+  tab.click("Adopt")
+  tab
+}
+
+// Where the thread meets the first pin, in millimeters south and east.
+fn first_pin(tab: BrowserTab) -> List<F64> {
+  numbers(attribute(tab, ".thread", "d"))[2..4].map(length => length / 100.0)
+}
+
+fn result(tab: BrowserTab) -> Text { tab.texts(css(".result"))[0] }
+
+// Takes the first pin by its head, and moves it by this many pixels without letting go.
+fn pull_first_pin(tab: BrowserTab, right: F64, down: F64) {
+  head = tab.bounding_box(css("[aria-label='Pin 1'] .head"))
+  tab.point_at(css(".studio"), head.x + 9.0, head.y + 9.0)
+  tab.pointer_down()
+  tab.point_at(css(".studio"), head.x + 9.0 + right, head.y + 9.0 + down)
+}
+
+test "a dragged pin stays under the pointer, and the race is run again when it's let go" {
+  tab = adopting("Specta Tor")
+  tab.resize(1440, 840)
+  if each(false, true) {
+    tab.click("Zoom in")
+    wait(1s)
+  }
+
+  before = tab.bounding_box("Pin 1")
+  pull_first_pin(tab, 40.0, -50.0)
+  expect result(tab) == "2nd, finished 30 Nov"
+  tab.pointer_up()
+  after = tab.bounding_box("Pin 1")
+  expect after.x.is_near(before.x + 40.0, 1.5) and after.y.is_near(before.y - 50.0, 1.5)
+  expect result(tab) != "2nd, finished 30 Nov"
+  expect tab.texts(css(".was")) == ["was 2nd, finished 30 Nov"]
+}
+
+test "Escape puts a pin back in the middle of a drag" {
+  tab = adopting("Specta Tor")
+  usual = first_pin(tab)
+  pull_first_pin(tab, 40.0, -50.0)
+  expect first_pin(tab) != usual
+  tab.press("escape")
+  tab.point_at(css(".studio"), 300.0, 300.0)
+  tab.pointer_up()
+  expect first_pin(tab) == usual and tab.is_disabled("Reset pins")
+}
+
+test "a pin that's dragged off the table stops at the corner of its band" {
+  tab = adopting("Specta Tor")
+  pull_first_pin(tab, 0.0, 0.0)
+  tab.point_at(css(".studio"), 300.0, 1.0)
+  tab.pointer_up()
+  expect first_pin(tab) == [570.0, 975.0]
+}
+
+test "clicking a pin without moving it changes nothing" {
+  tab = adopting("Specta Tor")
+  pull_first_pin(tab, 0.0, 0.0)
+  tab.pointer_up()
+  expect tab.is_disabled("Reset pins") and tab.count(css(".band")) == 0
+}
+
+test "the arrow keys move a pin, and each move or reset can be undone" {
+  tab = adopting("Vic Tor")
+  east = first_pin(tab)[1]
+  tab.press_in("Pin 1", "right")
+  tab.press_in("Pin 1", "up")
+  expect first_pin(tab) == [755.0, east + 25.0]
+  tab.click("Reset pins")
+  expect first_pin(tab) == [730.0, east] and result(tab) == "3rd, finished 1 Dec"
+  tab.click("Undo")
+  expect first_pin(tab) == [755.0, east + 25.0]
+  tab.press("ctrl+z")
+  expect first_pin(tab) == [755.0, east]
+}
+
+test "adopting another hill or giving one up brings back the usual race" {
+  tab = adopting("Vic Tor")
+  tab.press_in("Pin 1", "up")
+  tab.click(role(:button, "Out Law"))
+  tab.click("Adopt instead")
+  expect tab.is_visible("Adopted: Out Law") and result(tab) == "11th, 184 mm short"
+  expect tab.count(css(".pin")) == 4
+  tab.click("Give it up")
+  expect tab.count(css(".pin")) == 0
+}
+
+test "Watch it run starts from September, even if the race is already playing" {
+  tab = adopting("Vic Tor")
+  tab.set_frame_rate(10)
+  tab.type("Date", "1500")
+  tab.click("Play")
+  wait(500ms)
+  tab.click("Watch it run")
+  wait(500ms)
+  expect tab.texts(css(".date")) == ["2 September"]
+}

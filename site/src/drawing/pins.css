@@ -1,0 +1,15 @@
+.thread, .band { stroke: var(--red-ink); vector-effect: non-scaling-stroke; pointer-events: none; }
+.thread { fill: none; stroke-width: 1; stroke-dasharray: 12 3 2 3; }
+.band { fill: #b9362012; stroke-width: 0.6; }
+
+.pin { cursor: grab; outline: none; touch-action: none; }
+.pin:active { cursor: grabbing; }
+.target { fill: transparent; }
+.needle { fill: #555a63; }
+.head { fill: #d93a20; stroke: #fff; stroke-width: 1.5; }
+.pin:hover .head, .pin:focus-visible .head { stroke: var(--ink); stroke-width: 2.5; }
+text { fill: #fff; font-size: 11px; font-weight: 700; text-anchor: middle; }
+
+@media (width < 640px) {
+  .body { transform: scale(2.4); }
+}

@@ -1,0 +1,116 @@
+// The adopted hill's route: a thread, and pins to move by dragging or with the arrow keys.
+import page
+import ../adoption { Ward }
+import ../rules/point { Point, at_mm }
+import ../rules/route { PinIndex, band, pin_count, start_of }
+import ../rules/terrain { finish_line }
+import ./camera { Camera }
+import ./projection { Spot, line, project, surface, unproject }
+
+// The pointer that's dragging a pin, and the step from where it points to the pin's tip.
+data Grip { pointer: Int, index: PinIndex, to_tip: Point }
+
+var grip: Grip? = none
+
+pub view Pins(ward: Ward, camera: Camera) {
+  live pins = (adoption.draft?.route else ward.route).pins
+  live finish = Point { ..@pins[pin_count - 1], south: finish_line }
+
+  // Measuring this gives the picture's place on the screen, however it's zoomed or letterboxed.
+  <rect
+    id="view-frame"
+    x={camera.corner().x}
+    y={camera.corner().y}
+    width={camera.size().x}
+    height={camera.size().y}
+    fill="none"
+  />
+  <g transform={surface(0)}>
+    if adoption.draft is some(draft) { <Band index={draft.index}/> }
+    <path class="thread" d={line([start_of(ward.hill)] + @pins + [@finish])}/>
+  </g>
+  for index in 0..pin_count { <Pin index={index} at={@pins[index]} camera={camera}/> }
+}
+
+view Band(index: PinIndex) {
+  (low, high) = band(index)
+
+  <rect
+    class="band"
+    x={low.south}
+    y={low.east}
+    width={high.south - low.south}
+    height={high.east - low.east}
+  />
+}
+
+view Pin(index: PinIndex, at: Point, camera: Camera) {
+  <g
+    class="pin"
+    transform={camera.lettering_at(project(at))}
+    role="button"
+    tabindex="0"
+    aria-label="Pin {index + 1}"
+    aria-describedby="pin-help"
+    on.pointerdown={take_hold(event, index, at, camera)}
+    on.pointermove={drag(event, camera)}
+    on.pointerup={if let_go(event) { adoption.push_pin_in() }}
+    on.pointercancel={if let_go(event) { adoption.put_pin_back() }}
+    on.keydown={nudge(event, index)}
+    on.keyup={if @grip is none { adoption.push_pin_in() }}
+    on.blur={if @grip is none { adoption.push_pin_in() }}
+  >
+    <g class="body">
+      <circle class="target" cy="-20" r="22"/>
+      <path class="needle" d="M0 0L-1.4 -20H1.4Z"/>
+      <circle class="head" cy="-27" r="10"/>
+      <text y="-23">"{index + 1}"</text>
+    </g>
+  </g>
+}
+
+fn take_hold(event: PointerEvent, index: PinIndex, at: Point, camera: Camera) {
+  // The frame around the model would otherwise begin to pan.
+  event.stop_propagation()
+  if event.button != 0 or adoption.draft is not none { return }
+  spot = point_under(event, camera) else return
+  @grip = Grip { pointer: event.id, index, to_tip: at.minus(spot) }
+  adoption.hold_pin(index, at)
+}
+
+fn drag(event: PointerEvent, camera: Camera) {
+  held = @grip else return
+
+  // Escape or Undo may have ended the drag while the pointer is still down.
+  if held.pointer != event.id or adoption.draft is none { return }
+  spot = point_under(event, camera) else return
+  adoption.hold_pin(held.index, spot.plus(held.to_tip))
+}
+
+// Returns false if this pointer wasn't holding a pin.
+fn let_go(event: PointerEvent) -> Bool {
+  if @grip?.pointer != event.id { return false }
+  @grip = none
+  true
+}
+
+fn nudge(event: KeyEvent, index: PinIndex) {
+  step = match event.key {
+    "ArrowRight" => at_mm(25, 0)
+    "ArrowLeft" => at_mm(-25, 0)
+    "ArrowUp" => at_mm(0, 25)
+    "ArrowDown" => at_mm(0, -25)
+    else => return
+  }
+
+  event.prevent_default()
+  event.stop_propagation()
+  @grip = none
+  adoption.nudge_pin(index, step)
+}
+
+fn point_under(event: PointerEvent, camera: Camera) -> Point? {
+  frame = try page.rect("#view-frame")
+  pixels = Spot { x: event.client_x - frame.x, y: event.client_y - frame.y }
+  unproject(camera.corner() + pixels * (camera.width / frame.width))
+}

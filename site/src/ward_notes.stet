@@ -1,0 +1,45 @@
+// The panel about the adopted hill.
+import ./adoption
+import ./clock
+import ./rules/hills { Hill }
+import ./rules/race { Race }
+import ./rules/season { last_tick }
+import ./rules/standings { place_of }
+import ./studio
+import ./words
+
+pub view WardNotes(hill: Hill) {
+  live now = result_in(studio.current_race, hill)
+  live before = result_in(studio.usual_race, hill)
+
+  <section class="ward">
+    <h2>"Adopted: {hill.title}"</h2>
+    <p class="results">
+      <strong class="result">{@now}</strong>
+      if adoption.has_moved_pins { <span class="pencil was">"was {@before}"</span> }
+    </p>
+    <p id="pin-help">
+      "Drag a red pin, or give it the arrow keys. The race is run again when you let go."
+    </p>
+    <div class="row">
+      <button class="primary small" on.click={watch()}>"Watch it run"</button>
+      <button class="small" on.click={adoption.undo_last()}>"Undo"</button>
+      <button class="small" disabled={not adoption.has_moved_pins} on.click={adoption.adopt(hill)}>
+        "Reset pins"
+      </button>
+      <button class="small" on.click={adoption.give_up()}>"Give it up"</button>
+    </div>
+  </section>
+}
+
+fn result_in(race: Race, hill: Hill) -> Text {
+  order = standings.standings(race, last_tick)
+  place = place_of(hill, order)
+  "{words.ordinal(place)}, {words.outcome(order[place - 1])}"
+}
+
+fn watch() {
+  studio.show_whole_table(false)
+  clock.scrub_to(0)
+  clock.play_or_pause()
+}
