@@ -15,3 +15,9 @@
 
 .doing { color: var(--pencil); }
 .frozen { color: var(--ice); font-weight: 600; }
+
+.order :global(th:nth-child(4)) { width: 3.5rem; }
+.old-place { display: inline-block; width: 1.3em; }
+.gain, .loss { font-size: 0.66rem; }
+.gain { color: #27703a; }
+.loss { color: var(--red-ink); }

@@ -1,6 +1,7 @@
 // The table of who is where.
 import fields
 import extra/data_table
+import ./adoption
 import ./clock
 import ./rules/hills { Hill }
 import ./rules/season { last_tick }
@@ -8,14 +9,16 @@ import ./rules/standings { Standing, place_of }
 import ./studio
 import ./words
 
-data Row { place: Int, hill: Hill, status: Text, is_frozen: Bool }
+data Row { place: Int, old_place: Int, hill: Hill, status: Text, is_frozen: Bool }
 Row is fields.Fields
 
 live order = standings.standings(studio.current_race, clock.tick)
+live old_order = standings.standings(studio.usual_race, clock.tick)
 
 fn row_for(entry: Standing) -> Row {
   Row {
     place: place_of(entry.hill, @order),
+    old_place: place_of(entry.hill, @old_order),
     hill: entry.hill,
     status: words.status(entry, studio.current_race, clock.tick),
     is_frozen: entry.finish is none
@@ -29,6 +32,7 @@ pub view Order() {
     data_table.column("place", "Place", sortable: false, cell_class: "place"),
     data_table.column("hill", "Hill", sortable: false),
     data_table.column("status", "Doing", sortable: false),
+    data_table.column("old_place", "Was", sortable: false, hidden: not adoption.has_moved_pins),
   ]
   live table = data_table.table(@order.map(entry => row_for(entry)), row => row.hill.name, @columns)
 
@@ -39,11 +43,20 @@ pub view Order() {
         match field {
           "place" => "{row.place}"
           "hill" => <Name hill={row.hill}/>
+          "old_place" => <OldPlace row={row}/>
           else => <span class="doing" class.frozen={row.is_frozen}>{row.status}</span>
         }
       }
     </data_table.Table>
   </section>
+}
+
+view OldPlace(row: Row) {
+  gain = row.old_place - row.place
+
+  if gain > 0 { <span class="gain">"▲{gain}"</span> }
+  if gain < 0 { <span class="loss">"▼{-gain}"</span> }
+  <span class="pencil old-place">"{row.old_place}"</span>
 }
 
 view Name(hill: Hill) {

@@ -1,16 +1,17 @@
-// The model at one tick.
+// The model at one tick, layer by layer.
+import ../adoption
 import ../rules/field { Field }
 import ../rules/season { last_tick }
 import ../rules/shadows
 import ../studio
-import ./labels { NameTag }
 import ./annotations { Annotations, Track }
-import ../adoption
-import ./pins { Pins }
 import ./camera { Camera }
 import ./figure { Figure, shadow_path }
+import ./labels { NameTag }
+import ./pencil { OldRace }
+import ./pins { Pins }
 import ./projection { project }
-import ./tabletop { Tabletop }
+import ./tabletop { OnTable, Tabletop }
 
 pub view Model(field: Field, camera: Camera) {
   live on_table = field.poses.flat_map(pose => shadows.cast_by(pose, field.tick, 0))
@@ -22,12 +23,16 @@ pub view Model(field: Field, camera: Camera) {
     aria-label="The model"
     style.--lateness="{field.tick * 100 / last_tick}%"
   >
-    <Tabletop>
+    <Tabletop/>
+    if adoption.has_moved_pins and adoption.ward is some(ward) {
+      <OldRace old_race={studio.usual_race} field={field} ward={ward.hill} camera={camera}/>
+    }
+    <OnTable>
       <path class="shadow on-table" d={shadow_path(@on_table)}/>
       if studio.selected is some(hill) {
         <Track hill={hill} race={studio.current_race} tick={field.tick}/>
       }
-    </Tabletop>
+    </OnTable>
     // The hills' circles never overlap, so it's enough to paint them from the back to the front.
     for pose in field.poses.sorted_by(it => project(it.at).y) key pose.hill {
       <Figure pose={pose} field={field} on.click={studio.select(pose.hill)}/>

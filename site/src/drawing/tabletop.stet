@@ -10,7 +10,11 @@ const north_east = Point { east: table_width }
 const start_line = 520 * mm
 
 // The children are drawn flat on the table, and are cut off at its edges.
-pub view Tabletop(children: view()) {
+pub view OnTable(children: view()) {
+  <g transform={surface(0)} clip-path="url(#tabletop)">children()</g>
+}
+
+pub view Tabletop() {
   top = polygon([north_west, south_west, south_east, north_east])
 
   <g transform={surface(0)}>
@@ -24,7 +28,6 @@ pub view Tabletop(children: view()) {
       <Marker south={start_line} label="START"/>
       <Marker south={finish_line} label="FINISH"/>
       <path class="checkers" d={checkers()}/>
-      children()
     </g>
     <Compass/>
   </g>
