@@ -12,12 +12,11 @@ import ./words
 data Row { place: Int, old_place: Int, hill: Hill, status: Text, is_frozen: Bool }
 Row is fields.Fields
 
-live order = standings.standings(studio.current_race, clock.tick)
 live old_order = standings.standings(studio.usual_race, clock.tick)
 
 fn row_for(entry: Standing) -> Row {
   Row {
-    place: place_of(entry.hill, @order),
+    place: place_of(entry.hill, studio.order),
     old_place: place_of(entry.hill, @old_order),
     hill: entry.hill,
     status: words.status(entry, studio.current_race, clock.tick),
@@ -34,7 +33,8 @@ pub view Order() {
     data_table.column("status", "Doing", sortable: false),
     data_table.column("old_place", "Was", sortable: false, hidden: not adoption.has_moved_pins),
   ]
-  live table = data_table.table(@order.map(entry => row_for(entry)), row => row.hill.name, @columns)
+  live table =
+    data_table.table(studio.order.map(entry => row_for(entry)), row => row.hill.name, @columns)
 
   <section class="order">
     <h2>{@title}</h2>

@@ -36,3 +36,9 @@ test "a hill is selected from the model or from the table" {
   tab.click(role(:button, "Out Law"))
   expect tab.texts(css(".tag.selected")) == ["Out Law"]
 }
+
+test "a hill wears its place once it has finished" {
+  tab = open_tab("/")
+  tab.type("Date", "1850")
+  expect tab.texts(css(".tag:has(.rosette)")) == ["3rd Vic Tor", "1st Eider Down", "2nd Specta Tor"]
+}

@@ -1,5 +1,7 @@
 // The race that's on the table, and the hill that's being looked at.
 import ./adoption
+import ./clock
+import ./rules/standings
 import ./rules/route { Route }
 import ./rules/daylight { record_of, thefts_in }
 import ./rules/hills { Hill }
@@ -7,6 +9,7 @@ import ./rules/race { run, usual_routes }
 
 pub live usual_race = run(usual_routes())
 pub live current_race = if adoption.has_moved_pins { run(pinned_routes()) } else { @usual_race }
+pub live order = standings.standings(@current_race, clock.tick)
 
 fn pinned_routes() -> List<Route> {
   var routes = usual_routes()

@@ -3,6 +3,8 @@ header { display: flex; align-items: center; justify-content: space-between; hei
 p { margin: 8px 0; }
 ol { margin: 0; padding: 0; list-style: none; }
 li { margin: 0; }
+h3 { margin-top: 20px; }
+ul { margin: 6px 0 0; padding-left: 1.1em; color: var(--pencil); font-size: 0.8rem; }
 
 .character { display: flex; align-items: center; justify-content: space-between; gap: 8px; margin-top: 6px; }
 .adopt { flex: none; border-color: var(--red-ink); color: #fff; background: var(--red-ink); }

@@ -38,8 +38,21 @@ pub view Survey() {
       <h2>"Daylight survey"</h2>
       <p>"Select any hill, on the table or in the list, to see who stole its daylight and when."</p>
       <p>"Then adopt it, move the pins on its route, and see whether you can upset the order."</p>
+      <GeneralNotes/>
     }
   </section>
+}
+
+view GeneralNotes() {
+  <h3>"General notes"</h3>
+  <ul>
+    <li>"A shadow on the middle of the sundial freezes a hill, crank and all."</li>
+    <li>"Long stilts clear a shadow, but cost nearly half a hill’s speed. So does wading."</li>
+    <li>"Cousins are cut from the same card."</li>
+    <li>
+      "Slow hills start in front. Any that are still out at the solstice are placed by distance."
+    </li>
+  </ul>
 }
 
 fn adopt(hill: Hill) {

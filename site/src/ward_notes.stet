@@ -15,6 +15,7 @@ pub view WardNotes(hill: Hill) {
   <section class="ward">
     <h2>"Adopted: {hill.title}"</h2>
     <p class="results">
+      <span>"Result"</span>
       <strong class="result">{@now}</strong>
       if adoption.has_moved_pins { <span class="pencil was">"was {@before}"</span> }
     </p>

@@ -17,7 +17,7 @@ pub data Callout { key number: Int, theft: Theft, scene: Spot, note: Spot = Spot
 pub fn arranged(callouts: [Callout], camera: Camera) -> List<Callout> {
   var shown = callouts.filter(it => camera.shows(it.scene)).sorted_by(it => -it.theft.ticks)
   shown.truncate(most_notes)
-  shown.sort_by(it => it.scene.x)
+  shown.sort_by(it => (it.scene.x, it.number))
   lefts =
     spread(shown.map(it => ((it.scene.x - camera.corner().x) / camera.unit()).to_int_clamped()))
   for i, left in lefts {

@@ -16,3 +16,14 @@ test "the longest thefts that are in view get the notes" {
   shown = arranged(callouts, Camera { middle: Spot { x: 500.0 }, width: 1000.0 })
   expect shown.map(it => it.number) == [4, 5, 6, 7, 8, 9, 10]
 }
+
+test "thefts that began in one place are noted in their own order" {
+  callouts = List.filled_by(3, i => Callout {
+    number: i + 1,
+    theft: Theft { thief: :vic_tor, first: 0, last: 99, ticks: i + 1 },
+    scene: Spot {},
+  })
+
+  expect arranged(callouts, Camera { middle: Spot {}, width: 1000.0 }).map(it => it.number)
+    == [1, 2, 3]
+}

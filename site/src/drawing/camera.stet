@@ -26,6 +26,11 @@ pub fn Camera.lettering_at(self, spot: Spot) -> Text {
   "translate({spot.text()}) scale({@unit().to_fixed(3)})"
 }
 
+// Names shrink a little in a wide view, where they would otherwise hide the hills.
+pub fn Camera.name_at(self, spot: Spot) -> Text {
+  Camera { ..self, width: min(@width, 2100.0) }.lettering_at(spot)
+}
+
 pub fn whole_table() -> Camera {
   corners = [
     Point {},
@@ -38,7 +43,13 @@ pub fn whole_table() -> Camera {
 
 pub fn following(poses: [Pose]) -> Camera {
   // Aiming high leaves room for the notes along the top.
-  around(poses.map(pose => project(pose.at, 125 * mm)), 155.0)
+  var camera = around(poses.map(pose => project(pose.at, 125 * mm)), 155.0)
+
+  // Near either end, the view slides along to show more of the table and less of the floor.
+  table = whole_table()
+  slack = max(table.width - camera.width, 0.0) / 2.0 + 40.0
+  camera.middle.x = camera.middle.x.clamp(table.middle.x - slack, table.middle.x + slack)
+  camera
 }
 
 fn around(spots: [Spot], margin: F64) -> Camera {

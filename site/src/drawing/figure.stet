@@ -43,7 +43,7 @@ pub view Figure(pose: Pose, field: Field, ...g) {
       <path class="icicles" transform={surface(pose.lift, pose.at)} d={icicles(pose)}/>
     }
     for level in 0..pose.hill.cards { <Card pose={pose} level={level} field={field}/> }
-    <Village pose={pose}/>
+    <Village pose={pose} field={field}/>
   </g>
 }
 

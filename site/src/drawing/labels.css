@@ -1,2 +1,3 @@
 .tag { cursor: pointer; text-anchor: middle; }
+.rosette { fill: #9a6400; font-weight: 700; }
 .selected { color: var(--red-ink); font-weight: 700; }

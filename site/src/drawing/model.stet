@@ -50,6 +50,7 @@ pub view Model(field: Field, camera: Camera) {
       <NameTag
         pose={pose}
         camera={camera}
+        order={studio.order}
         is_selected={studio.selected == pose.hill}
         on.click={studio.select(pose.hill)}
       />

@@ -47,9 +47,7 @@ view Sketch(pose: Pose, is_firm: Bool, camera: Camera) {
     <text
       class="pencil"
       y="-13"
-      transform={camera.lettering_at(
-        project(pose.at.plus(contours.peak(pose.hill)), pose.summit())
-      )}
+      transform={camera.name_at(project(pose.at.plus(contours.peak(pose.hill)), pose.summit()))}
     >
       {pose.hill.title}
     </text>

@@ -1,20 +1,26 @@
 // The houses on a hill's summit.
 import ../rules/body { Pose, Solid }
-import ../rules/point { Point }
+import ../rules/field { Field }
+import ../rules/point { Point, mm }
+import ../rules/shadows { falling_on }
 import ./projection { Spot, project }
 
-pub view Village(pose: Pose) {
-  for i, house in pose.village() key i { <House house={house}/> }
+pub view Village(pose: Pose, field: Field) {
+  cast = falling_on(pose, field.poses, field.tick, pose.summit() + 5 * mm)
+
+  for i, house in pose.village() key i {
+    <House house={house} is_shaded={cast.any(it => it.covers(house.base))}/>
+  }
 }
 
 // Only the south and west sides can be seen. They meet at the outline's first corner.
-view House(house: Solid) {
+view House(house: Solid, is_shaded: Bool) {
   corners = house.outline.corners
 
-  <path class="wall" d={wall(house, corners[0], corners[1])}/>
-  <path class="wall west" d={wall(house, corners[3], corners[0])}/>
-  <path class="roof" d={roof(house, corners[0], corners[1])}/>
-  <path class="roof west" d={roof(house, corners[3], corners[0])}/>
+  <path class="wall" class.unlit={is_shaded} d={wall(house, corners[0], corners[1])}/>
+  <path class="wall unlit" d={wall(house, corners[3], corners[0])}/>
+  <path class="roof" class.unlit={is_shaded} d={roof(house, corners[0], corners[1])}/>
+  <path class="roof unlit" d={roof(house, corners[3], corners[0])}/>
 }
 
 fn eave(house: Solid, corner: Point) -> Spot {
