@@ -54,6 +54,7 @@ h2, h3 { font-size: 0.74rem; font-weight: 700; }
   width: 100cqw;
   height: 100cqh;
   user-select: none;
+  touch-action: none;
 }
 
 .lettering {
@@ -74,3 +75,15 @@ h2, h3 { font-size: 0.74rem; font-weight: 700; }
 .family-law { --material: #d9a070; }
 .family-down { --material: #a4bd84; }
 .family-howe { --material: #e6c873; }
+
+/* On a narrow screen the notes go below, and scroll while the model and the date stay in view. */
+@media (width < 860px) and (orientation: portrait) {
+  .studio {
+    grid-template: "title" auto "stage" min(92vw, 48dvh) "timeline" auto "notes" minmax(0, 1fr) / minmax(0, 1fr);
+  }
+
+  .title-block { padding: 8px 12px; font-size: 0.75rem; }
+  .title-block, .notes { border-left: 0; }
+  .notes > section { padding-inline: 12px; }
+  h1 { font-size: 1rem; }
+}

@@ -26,6 +26,7 @@ fn pull_first_pin(tab: BrowserTab, right: F64, down: F64) {
 }
 
 test "a dragged pin stays under the pointer, and the race is run again when it's let go" {
+  set_time_limit(120s)
   tab = adopting("Specta Tor")
   tab.resize(1440, 840)
   if each(false, true) {

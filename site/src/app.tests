@@ -1,4 +1,4 @@
-import test_tabs { css, open_tab, wait }
+import test_tabs { css, open_tab, role, wait }
 
 with test_tabs
 
@@ -36,4 +36,47 @@ test "the sun sinks and the shadows lengthen" {
   expect tab.texts(css(".sun")) == ["Sun 33° · shadows 1.5 × height"]
   tab.type("Date", "2220")
   expect tab.texts(css(".sun")) == ["Sun 9° · shadows 6.1 × height"]
+}
+
+test "the left and right keys move the date by a day, and stop at the ends" {
+  tab = open_tab("/")
+  tab.press_in("Date", "left")
+  tab.press_in("Date", "right")
+  expect tab.texts(css(".date")) == ["2 September"]
+}
+
+test "on a phone, a hill can be tapped and adopted, and a finger moves its pins" {
+  set_time_limit(120s)
+  tab = test_tabs.open_blank_tab()
+  tab.add_touch_screen()
+  tab.visit("/")
+  tab.resize(390, 800)
+  tab.tap(css(".hill-vic_tor"))
+  expect tab.bounding_box("Adopt").overlaps(tab.bounding_box(css(".notes")))
+  tab.tap("Adopt")
+  expect tab.bounding_box(css(".result")).overlaps(tab.bounding_box(css(".notes")))
+  expect not tab.overflows_horizontally(css("html"))
+  pin = tab.bounding_box("Pin 2")
+  tab.finger_down(css(".studio"), pin.x + 20.0, pin.y + 20.0)
+  tab.finger_move(css(".studio"), pin.x + 30.0, pin.y - 10.0)
+  tab.finger_up()
+  expect tab.texts(css(".was")) == ["was 3rd, finished 1 Dec"]
+}
+
+test "a hill can be clicked while the model is zoomed in" {
+  tab = open_tab("/")
+  tab.click("Zoom in")
+  wait(1s)
+  hill = tab.bounding_box(css(".hill-eider_down"))
+  tab.point_at(css(".studio"), hill.x + hill.width / 2.0, hill.y + hill.height / 2.0)
+  tab.pointer_down()
+  tab.pointer_up()
+  expect tab.attribute(role(:button, "Eider Down"), "aria-pressed") == "true"
+}
+
+test "nothing that's done at random breaks the page" {
+  set_time_limit(120s)
+  tab = open_tab("/")
+  tab.set_frame_rate(2)
+  tab.run_random_steps(40)
 }

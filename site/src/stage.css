@@ -26,3 +26,9 @@
 circle { fill: var(--sun); stroke: var(--ink); stroke-width: 0.8; }
 
 .views { position: absolute; right: 124px; bottom: 8px; }
+
+@media (width < 1000px), (height < 560px) {
+  .almanac { top: 0; bottom: auto; min-width: 0; padding: 4px 12px; border-width: 0 1px 1px 0; }
+  .almanac svg, .sun { display: none; }
+  .date { font-size: 1.1rem; }
+}

@@ -30,7 +30,7 @@ pub view Survey() {
           </button>
         }
       </div>
-      <p class="verdict">{verdict(hill, studio.thefts)}</p>
+      <p id="verdict" class="verdict">{verdict(hill, studio.thefts)}</p>
       <ol>
         for i, theft in studio.thefts { <Entry number={i + 1} theft={theft}/> }
       </ol>
@@ -58,6 +58,7 @@ view GeneralNotes() {
 fn adopt(hill: Hill) {
   adoption.adopt(hill)
   studio.show_whole_table(true)
+  Window.scroll_into_view("ward")
 }
 
 fn verdict(hill: Hill, thefts: [Theft]) -> Text {

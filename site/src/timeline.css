@@ -69,3 +69,9 @@ input::-moz-range-thumb {
 .daylight { position: absolute; top: calc(100% + 3px); width: 100%; height: 9px; }
 .sunlit { fill: var(--sun); }
 .shaded { fill: var(--ice); }
+
+@media (width < 1000px) {
+  .timeline { gap: 4px; padding: 6px 12px; }
+  .play { width: 5.5rem; }
+  .ending { display: none; }
+}

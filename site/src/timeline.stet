@@ -20,7 +20,7 @@ pub view Timeline() {
       <div class="scale" aria-hidden="true">
         for month in Month.all {
           <span class="month" style.left="{percent(month.first_day * ticks_per_day)}%">
-            {month.title[..3]}<span class="wide-only">{month.title[3..]}</span>
+            {month.title[..3]}<span class="ending">{month.title[3..]}</span>
           </span>
         }
         <Daylight/>
@@ -33,6 +33,8 @@ pub view Timeline() {
         max={last_tick}
         value={clock.tick}
         on.input={clock.scrub_to(value)}
+        on.keydown.left.prevent={clock.scrub_to(clock.tick - ticks_per_day)}
+        on.keydown.right.prevent={clock.scrub_to(clock.tick + ticks_per_day)}
       />
     </div>
   </footer>

@@ -12,7 +12,7 @@ pub view WardNotes(hill: Hill) {
   live now = result_in(studio.current_race, hill)
   live before = result_in(studio.usual_race, hill)
 
-  <section class="ward">
+  <section id="ward" class="ward">
     <h2>"Adopted: {hill.title}"</h2>
     <p class="results">
       <span>"Result"</span>

@@ -1,6 +1,7 @@
 // The model at one tick, layer by layer.
 import ../adoption
 import ../rules/field { Field }
+import ../rules/hills { Hill }
 import ../rules/season { last_tick }
 import ../rules/shadows
 import ../studio
@@ -35,7 +36,7 @@ pub view Model(field: Field, camera: Camera) {
     </OnTable>
     // The hills' circles never overlap, so it's enough to paint them from the back to the front.
     for pose in field.poses.sorted_by(it => project(it.at).y) key pose.hill {
-      <Figure pose={pose} field={field} on.click={studio.select(pose.hill)}/>
+      <Figure pose={pose} field={field} on.click={survey(pose.hill)}/>
     }
     if studio.selected is some(hill) {
       <Annotations
@@ -52,9 +53,15 @@ pub view Model(field: Field, camera: Camera) {
         camera={camera}
         order={studio.order}
         is_selected={studio.selected == pose.hill}
-        on.click={studio.select(pose.hill)}
+        on.click={survey(pose.hill)}
       />
     }
     if adoption.ward is some(ward) { <Pins ward={ward} camera={camera}/> }
   </svg>
+}
+
+// On a small screen, the survey may be out of sight below the running order.
+fn survey(hill: Hill) {
+  studio.select(hill)
+  Window.scroll_into_view("verdict")
 }

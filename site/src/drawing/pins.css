@@ -2,7 +2,7 @@
 .thread { fill: none; stroke-width: 1; stroke-dasharray: 12 3 2 3; }
 .band { fill: #b9362012; stroke-width: 0.6; }
 
-.pin { cursor: grab; outline: none; touch-action: none; }
+.pin { cursor: grab; outline: none; }
 .pin:active { cursor: grabbing; }
 .target { fill: transparent; }
 .needle { fill: #555a63; }
