@@ -1,3 +1,5 @@
+import ./terrain
+
 test "every hill starts in the sun, and gets past its first pin" {
   race = run(usual_routes())
   for hill in Hill.all {
@@ -20,4 +22,20 @@ test "the usual race has some of everything in it" {
   }
 
   expect [swerves, peers, cousins_caught, frozen].all(ticks => ticks > 7 * season.ticks_per_day)
+}
+
+test "pins at the far corners of their bands still give a race, which stays on the table" {
+  set_time_limit(120s)
+  ward = each(Hill.all)
+  easts = each([0, 0, 0, 0], [9999, 9999, 9999, 9999], [0, 9999, 0, 9999])
+  var routes = usual_routes()
+  for i, east in easts {
+    routes[Int(ward)].move_pin(i, point.at_mm(9999 - east, east))
+  }
+
+  race = run(routes)
+  expect race.fields.all(
+    field => field.poses.all(it => terrain.is_on_table(it.at, it.hill.radius()))
+  )
+  expect race.fields[last_tick].poses.any(it => it.at.south >= terrain.finish_line)
 }
