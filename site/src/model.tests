@@ -1,6 +1,7 @@
 import test_tabs { BrowserTab, css, open_tab, wait }
 import ./reading { attribute, is_filled, number }
 import ./rules/hills { Hill }
+import ./rules/race
 
 with test_tabs
 
@@ -66,4 +67,27 @@ test "a date looks the same after a jump, a rewind or a spell of playing" {
   tab.reload()
   tab.type("Date", date)
   expect picture(tab) == played
+}
+
+test "the shadows on the table fall north, by the height of the hill and the slope of the sun" {
+  tab = open_tab("/")
+  on_table = attribute(tab, ".on-table", "d")
+
+  // Vic Tor's summit is 102 mm above (425, 105), so its shadow is 153 mm north and 31 mm west.
+  expect is_filled(on_table, 27_200.0, 7_400.0)
+  expect not is_filled(on_table, 21_500.0, 6_000.0) and not is_filled(on_table, 52_000.0, 10_500.0)
+}
+
+test "the shadow that's on a sundial carries on down to the table" {
+  tab = open_tab("/")
+  tab.type("Date", "900")
+  on_table = attribute(tab, ".on-table", "d")
+  field = race.run(race.usual_routes()).fields[900]
+  frozen = field.poses.filter(pose => is_drawn_in_shadow(tab, pose.hill))
+  expect frozen.size == 4
+  for pose in frozen {
+    // On 16 October, a shadow goes 3.3 north and 0.33 east for each 1 that it falls.
+    (dial, height) = (pose.dial(), F64(pose.card_top(0)))
+    expect is_filled(on_table, F64(dial.south) - 3.3 * height, F64(dial.east) + 0.33 * height)
+  }
 }
