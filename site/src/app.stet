@@ -1,11 +1,11 @@
 // The page: a model, a date to drag, and notes beside them.
 import widgets/shortcuts { Command }
 import ./adoption
-import ./ward_notes { WardNotes }
 import ./order { Order }
 import ./stage { Stage }
 import ./survey { Survey }
 import ./timeline { Timeline }
+import ./ward_notes { WardNotes }
 
 type Shortcut = undo | cancel
 

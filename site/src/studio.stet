@@ -1,11 +1,11 @@
 // The race that's on the table, and the hill that's being looked at.
 import ./adoption
 import ./clock
-import ./rules/standings
-import ./rules/route { Route }
 import ./rules/daylight { record_of, thefts_in }
 import ./rules/hills { Hill }
 import ./rules/race { run, usual_routes }
+import ./rules/route { Route }
+import ./rules/standings
 
 pub live usual_race = run(usual_routes())
 pub live current_race = if adoption.has_moved_pins { run(pinned_routes()) } else { @usual_race }

@@ -1,9 +1,9 @@
 // The ruler along the bottom, on which the date is dragged.
 import icons { Icon }
 import ./clock
-import ./studio
 import ./rules/hills { Hill }
 import ./rules/season { Month, last_tick, long_date, ticks_per_day }
+import ./studio
 
 pub view Timeline() {
   <footer class="timeline">

@@ -2,10 +2,10 @@
 import ./body { Pose, full_frost, highest_lift, lowest_lift }
 import ./field { Field, Move, has_room }
 import ./hills { Hill }
-import ./season { Tick, post_shadow, throw, ticks_per_day }
-import ./shadows { thief_of }
 import ./point { Point, mm }
 import ./route { Route }
+import ./season { Tick, post_shadow, throw, ticks_per_day }
+import ./shadows { thief_of }
 import ./terrain
 
 // A hill keeps to a plan for this many ticks, so a shadow can take it by surprise.
