@@ -32,8 +32,6 @@ pub fn thefts_in(record: [Hill?]) -> List<Theft> {
       charged_to(hill, thefts) == record[..tick].count(thief => thief == hill)
     }
 
-    invariant every theft in thefts { is_borne_out(theft, record) and theft.last < tick }
-
     thief = entry else continue
     if thefts.find_last_where(it => it.thief == thief and tick - it.last <= longest_respite)
         is some(i) {

@@ -78,6 +78,8 @@ pub fn Field.after(self, moves: [Move]) -> Field {
   var poses = copy @poses
   for i, move in moves {
     invariant poses.size == @poses.size and are_all_apart(poses)
+
+    // The hills that have had their turn kept the rules, and the rest are as they were.
     invariant every done in 0..i { may_become(@poses[done], poses[done], @thieves[done]) }
     invariant every waiting in i..poses.size { poses[waiting] == @poses[waiting] }
 

@@ -68,6 +68,8 @@ pub fn fills(polygon: [Point], spot: Point) -> Bool {
   for i, corner in polygon {
     invariant previous == if i == 0 { last } else { polygon[i - 1] }
     invariant if is_south { turns == side(previous, spot) - side(last, spot) }
+
+    // A polygon that's wholly on any other side never passes south of the spot.
     invariant if is_north or is_east or is_west { turns == 0 }
 
     turns += crossing(previous, corner, spot)
