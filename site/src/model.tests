@@ -78,7 +78,7 @@ test "the shadows on the table fall north, by the height of the hill and the slo
   expect not is_filled(on_table, 21_500.0, 6_000.0) and not is_filled(on_table, 52_000.0, 10_500.0)
 }
 
-test "the shadow that's on a sundial carries on down to the table" {
+test "in October, the table's shadows reach behind each summit and each frozen sundial" {
   tab = open_tab("/")
   tab.type("Date", "900")
   on_table = attribute(tab, ".on-table", "d")
@@ -89,5 +89,10 @@ test "the shadow that's on a sundial carries on down to the table" {
     // On 16 October, a shadow goes 3.3 north and 0.33 east for each 1 that it falls.
     (dial, height) = (pose.dial(), F64(pose.card_top(0)))
     expect is_filled(on_table, F64(dial.south) - 3.3 * height, F64(dial.east) + 0.33 * height)
+  }
+
+  for pose in field.poses {
+    summit = F64(pose.summit())
+    expect is_filled(on_table, F64(pose.at.south) - 3.3 * summit, F64(pose.at.east) + 0.33 * summit)
   }
 }

@@ -11,6 +11,7 @@ test "moving a pin upsets the order, and leaves the old race in pencil" {
   old_order = tab.texts(css(".order .name"))
   old_track = attribute(tab, ".track.ahead", "d")
   old_place = attribute(tab, ".hill-out_law > g:has(.dial)", "transform")
+  old_verdict = tab.texts(css(".verdict"))
   pencil = css(".sketch, .old-track, .old-place")
   expect tab.count(pencil) == 0
 
@@ -18,6 +19,7 @@ test "moving a pin upsets the order, and leaves the old race in pencil" {
 
   new_order = tab.texts(css(".order .name"))
   expect new_order != old_order and attribute(tab, ".track.ahead", "d") != old_track
+  expect tab.texts(css(".verdict")) != old_verdict
   expect attribute(tab, ".old-out_law", "d") == old_track
   expect attribute(tab, ".sketch-out_law > :nth-child(2)", "transform") == old_place
   for now, name in new_order {
