@@ -14,6 +14,7 @@
 .icicles { fill: #f4fcff; stroke: #7ba6cc; stroke-width: 45; }
 
 .dial { fill: var(--sun); stroke: #9a6400; stroke-width: 90; }
+.gnomon { fill: var(--ink); }
 .dial-rays { fill: none; stroke: #e28a00; stroke-width: 340; stroke-dasharray: 170 275; }
 .stalled .dial { fill: #fff; stroke: var(--ice); }
 .stalled .dial-rays { stroke: none; }

@@ -101,6 +101,7 @@ fn own_shadows(pose: Pose, level: Int, tick: Tick) -> List<Shadow> {
 view Dial(at: Point) {
   <circle class="dial-rays" cx={at.south} cy={at.east} r={850}/>
   <circle class="dial" cx={at.south} cy={at.east} r={550}/>
+  <circle class="gnomon" cx={at.south} cy={at.east} r={130}/>
 }
 
 pub fn shadow_path(cast: [Shadow], origin: Point = Point {}) -> Text {
