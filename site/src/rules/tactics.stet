@@ -94,7 +94,7 @@ pub fn move_for(pose: Pose, plan: Plan, field: Field) -> Move {
 }
 
 // Long stilts, frost and water each take their share of a hill's pace.
-fn speed_of(pose: Pose) -> Int {
+pub fn speed_of(pose: Pose) -> Int {
   stilts = 100 - 45 * (pose.lift - lowest_lift) / (highest_lift - lowest_lift)
   frost = 100 - 85 * pose.frost / full_frost
   footing = if terrain.is_water(pose.at) { 55 } else { 100 }

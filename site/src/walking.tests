@@ -1,0 +1,70 @@
+// Watches for a hill that stands in the sun, and for what the list says of it.
+import ./rules/body { Pose }
+import ./rules/field { Field, Move }
+import ./rules/hills { Hill }
+import ./rules/point { Point, at_mm }
+import ./rules/race { Race, run, usual_routes }
+import ./rules/route { Route }
+import ./rules/season { Tick, last_tick }
+import ./rules/standings { Standing }
+import ./rules/tactics { move_for, plan_for, speed_of }
+import ./rules/terrain { finish_line, is_on_table }
+import ./words
+
+// The first hill does as it would in a race, and the others stay where they are.
+fn next(field: Field) -> Field {
+  walker = field.poses[0]
+  var moves = List.filled(field.poses.size, Move {})
+  moves[0] = move_for(walker, plan_for(walker, Route.usual(walker.hill), field), field)
+  field.after(moves)
+}
+
+fn field_of(tick: Tick, places: [(Hill, Point)]) -> Field {
+  Field.of(tick, places.map(((hill, at)) => Pose { hill, at })) else panic("the hills overlap")
+}
+
+// On 10 November, Any Howe stands between Out Law and its next pin.
+fn with_a_neighbor_in_the_way() -> Field {
+  field_of(1400, [
+    (:out_law, Point { south: 99_368, east: 50_108 }),
+    (:any_howe, Point { south: 107_126, east: 59_175 }),
+    (:tumble_down, Point { south: 89_819, east: 58_246 }),
+  ])
+}
+
+test "a sunlit hill with room to the south-west moves, though its pin is to the south-east" {
+  field = with_a_neighbor_in_the_way()
+  expect Route.usual(:out_law).pins[1] == at_mm(1090, 640) and field.thieves[0] is none
+  expect next(field).poses[0].at != field.poses[0].at
+}
+
+fn has_a_way_south(pose: Pose, field: Field) -> Bool {
+  radius = pose.hill.radius()
+  others = field.poses.filter(it => it.hill != pose.hill)
+  [0, 100, -100].any(east => {
+    spot = pose.at.plus(at_mm(100, east).with_length(speed_of(pose)))
+    is_on_table(spot, radius)
+      and others.all(it => spot.minus(it.at).length_squared() >= (it.hill.radius() + radius).pow(2))
+  })
+}
+
+fn expect_a_reason_for_every_stop(race: Race) {
+  for field in race.fields[..last_tick] {
+    for pose in field.poses.filter(it => it.at.south < finish_line) {
+      entry = Standing { hill: pose.hill, finish: none, south: pose.at.south }
+      doing = words.status(entry, race, field.tick)
+      (is_frozen, is_blocked) = (doing.starts_with("frozen by "), doing.starts_with("blocked by "))
+      expect is_frozen == (race.thief(pose.hill, field.tick) is not none)
+      expect (race.pose(pose.hill, field.tick + 1).at == pose.at) == (is_frozen or is_blocked)
+      expect not (is_blocked and has_a_way_south(pose, field))
+    }
+  }
+}
+
+test "a racing hill keeps its place just when it reads as frozen, or as blocked with no way south" {
+  (ward, nudge) =
+    each((Hill.vic_tor, Point {}), (Hill.vic_tor, at_mm(-25, 0)), (Hill.tumble_down, at_mm(0, 25)))
+  var routes = usual_routes()
+  routes[Int(ward)].move_pin(0, Route.usual(ward).pins[0].plus(nudge))
+  expect_a_reason_for_every_stop(run(routes))
+}
