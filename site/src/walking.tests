@@ -5,7 +5,7 @@ import ./rules/hills { Hill }
 import ./rules/point { Point, at_mm }
 import ./rules/race { Race, run, usual_routes }
 import ./rules/route { Route }
-import ./rules/season { Tick, last_tick }
+import ./rules/season { Tick, last_tick, ticks_per_day }
 import ./rules/standings { Standing }
 import ./rules/tactics { move_for, plan_for, speed_of }
 import ./rules/terrain { finish_line, is_on_table }
@@ -67,4 +67,42 @@ test "a racing hill keeps its place just when it reads as frozen, or as blocked 
   var routes = usual_routes()
   routes[Int(ward)].move_pin(0, Route.usual(ward).pins[0].plus(nudge))
   expect_a_reason_for_every_stop(run(routes))
+}
+
+// A hill may double back when it changes its plan or meets a neighbor, but not over and over.
+fn expect_no_shuffling(race: Race) {
+  for hill in Hill.all {
+    steps = List.filled_by(
+      last_tick,
+      tick => race.pose(hill, tick + 1).at.minus(race.pose(hill, tick).at),
+    )
+    var previous = Point {}, doubled_back = List<Int>()
+    for tick, step in steps {
+      if step.south * previous.south + step.east * previous.east < 0 { doubled_back.push(tick) }
+      if step != Point {} { previous = step }
+    }
+
+    // Half a day has parts of two plans, which allows for three turns.
+    for i in 3..doubled_back.size {
+      expect doubled_back[i] - doubled_back[i - 3] >= ticks_per_day / 2
+    }
+  }
+}
+
+type Along = Int where -160 <= it <= 160
+type Across = Int where 75 <= it <= 975
+
+test "wherever the pins are, no hill shuffles or stops without a reason" (
+  ward: Hill,
+  pins: [(Along, Across); 4],
+) {
+  set_time_limit(120s)
+  var routes = usual_routes()
+  for i, (along, across) in pins {
+    routes[Int(ward)].move_pin(i, at_mm(730 + 360 * i + along, across))
+  }
+
+  race = run(routes)
+  expect_no_shuffling(race)
+  expect_a_reason_for_every_stop(race)
 }

@@ -54,6 +54,14 @@ spec fn is_short_step(before: Pose, after: Pose) -> Bool {
     and -300 <= after.at.east - before.at.east <= 300
 }
 
+// The step would take this hill off the table, or into another where it stands or has just stepped.
+pub spec fn is_barred(step: Point, index: Int, before: [Pose], after: [Pose]) -> Bool {
+  moved = Pose { ..before[index], at: before[index].at.plus(step) }
+  not terrain.is_on_table(moved.at, moved.hill.radius()) or any i, other in before {
+    i != index and (overlap(moved, other) or overlap(moved, after[i]))
+  }
+}
+
 // This is none if any two of the hills overlap.
 pub fn Field.of(tick: Tick, take poses: List<Pose>) -> Field? {
   for i, pose in poses {

@@ -1,17 +1,29 @@
 // The whole autumn is worked out at once, from the routes alone. Showing a date is then only a
 // lookup, so it can't matter how the date was reached.
 import ./body { Pose }
-import ./field { Field, may_follow }
+import ./field { Field, is_barred, may_follow }
 import ./hills { Hill }
 import ./point { Point }
 import ./route { Route }
 import ./season { Tick, last_tick }
-import ./tactics { Intent, Plan }
+import ./tactics { Intent, Plan, steps_south }
 
 pub type Race { pub readonly fields: List<Field>, intents: List<List<Intent>> }
   claim @fields.size == last_tick + 1
   claim every tick, moment in @fields { moment.tick == tick }
   claim every tick in 0..last_tick { may_follow(@fields[tick], @fields[tick + 1]) }
+  claim every tick in 0..last_tick { all_press_on(@fields[tick], @fields[tick + 1]) }
+
+// A sunlit hill gains ground to the south, so it can never come back to a place that it has left.
+// It may wait only if it's hemmed in.
+spec fn all_press_on(before: Field, after: Field) -> Bool {
+  every i, pose in before.poses {
+    before.thieves[i] is not none
+      or after.poses[i].at.south > pose.at.south
+      or (after.poses[i].at == pose.at
+        and every step in steps_south(pose) { is_barred(step, i, before.poses, after.poses) })
+  }
+}
 
 pub fn usual_routes() -> List<Route> { Hill.all.map(Route.usual) }
 
@@ -23,6 +35,7 @@ pub fn run(routes: [Route]) -> Race {
     invariant fields.size == tick + 1
     invariant every i, moment in fields { moment.tick == i }
     invariant every i in 0..tick { may_follow(fields[i], fields[i + 1]) }
+    invariant every i in 0..tick { all_press_on(fields[i], fields[i + 1]) }
 
     now = fields[tick]
     if tick % tactics.attention_span == 0 {

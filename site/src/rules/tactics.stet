@@ -101,6 +101,13 @@ pub fn speed_of(pose: Pose) -> Int {
   pose.hill.pace * stilts * frost * footing / 1_000_000
 }
 
+// A hill's whole step due south, south-east and south-west.
+pub fn steps_south(pose: Pose) -> List<Point> {
+  speed = speed_of(pose)
+  side = speed * 7071 / 10_000
+  [Point { south: speed }, Point { south: side, east: side }, Point { south: side, east: -side }]
+}
+
 // A step straight ahead, and then wider and wider ones for getting round a neighbor.
 fn steps_along(heading: Point, speed: Int) -> List<Point> {
   [0, 5, -5, 12, -12, 40, -40].map(veer => veered(heading, veer).with_length(speed))
