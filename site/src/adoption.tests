@@ -36,12 +36,12 @@ test "a dragged pin stays under the pointer, and the race is run again when it's
 
   before = tab.bounding_box("Pin 1")
   pull_first_pin(tab, 40.0, -50.0)
-  expect result(tab) == "2nd, finished 30 Nov"
+  expect result(tab) == "3rd, finished 29 Nov"
   tab.pointer_up()
   after = tab.bounding_box("Pin 1")
   expect after.x.is_near(before.x + 40.0, 1.5) and after.y.is_near(before.y - 50.0, 1.5)
-  expect result(tab) != "2nd, finished 30 Nov"
-  expect tab.texts(css(".was")) == ["was 2nd, finished 30 Nov"]
+  expect result(tab) != "3rd, finished 29 Nov"
+  expect tab.texts(css(".was")) == ["was 3rd, finished 29 Nov"]
 }
 
 test "Escape puts a pin back in the middle of a drag" {
@@ -77,7 +77,7 @@ test "the arrow keys move a pin, and each move or reset can be undone" {
   tab.press_in("Pin 1", "up")
   expect first_pin(tab) == [755.0, east + 25.0]
   tab.click("Reset pins")
-  expect first_pin(tab) == [730.0, east] and result(tab) == "3rd, finished 1 Dec"
+  expect first_pin(tab) == [730.0, east] and result(tab) == "4th, finished 1 Dec"
   tab.click("Undo")
   expect first_pin(tab) == [755.0, east + 25.0]
   tab.press("ctrl+z")
@@ -89,7 +89,7 @@ test "adopting another hill or giving one up brings back the usual race" {
   tab.press_in("Pin 1", "up")
   tab.click(role(:button, "Out Law"))
   tab.click("Adopt instead")
-  expect tab.is_visible("Adopted: Out Law") and result(tab) == "11th, 184 mm short"
+  expect tab.is_visible("Adopted: Out Law") and result(tab) == "10th, 95 mm short"
   expect tab.count(css(".pin")) == 4
   tab.click("Give it up")
   expect tab.count(css(".pin")) == 0

@@ -60,7 +60,7 @@ test "on a phone, a hill can be tapped and adopted, and a finger moves its pins"
   tab.finger_down(css(".studio"), pin.x + 20.0, pin.y + 20.0)
   tab.finger_move(css(".studio"), pin.x + 30.0, pin.y - 10.0)
   tab.finger_up()
-  expect tab.texts(css(".was")) == ["was 3rd, finished 1 Dec"]
+  expect tab.texts(css(".was")) == ["was 4th, finished 1 Dec"]
 }
 
 test "a hill can be clicked while the model is zoomed in" {

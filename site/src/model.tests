@@ -84,7 +84,7 @@ test "in October, the table's shadows reach behind each summit and each frozen s
   on_table = attribute(tab, ".on-table", "d")
   field = race.run(race.usual_routes()).fields[900]
   frozen = field.poses.filter(pose => is_drawn_in_shadow(tab, pose.hill))
-  expect frozen.size == 4
+  expect frozen.size == 2
   for pose in frozen {
     // On 16 October, a shadow goes 3.3 north and 0.33 east for each 1 that it falls.
     (dial, height) = (pose.dial(), F64(pose.card_top(0)))

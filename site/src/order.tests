@@ -9,13 +9,13 @@ test "at the solstice, the table has the finishing order and how each hill did" 
   expect tab.is_visible("Finishing order")
   expect tab.texts(css("td.place")) == List.filled_by(12, i => "{i + 1}")
   expect tab.texts(css(".order .name")) == [
-    "Eider Down", "Specta Tor", "Vic Tor", "Sod’s Law", "Some Howe", "Sun Down", "Bye Law",
-    "Impos Tor", "Any Howe", "Know Howe", "Out Law", "Tumble Down",
+    "Eider Down", "Sun Down", "Specta Tor", "Vic Tor", "Know Howe", "Impos Tor", "Sod’s Law",
+    "Any Howe", "Bye Law", "Out Law", "Some Howe", "Tumble Down",
   ]
   expect tab.texts(css(".doing")) == [
-    "finished 28 Nov", "finished 30 Nov", "finished 1 Dec", "finished 4 Dec", "finished 7 Dec",
-    "finished 10 Dec", "finished 14 Dec", "finished 17 Dec", "finished 20 Dec", "42 mm short",
-    "184 mm short", "306 mm short",
+    "finished 27 Nov", "finished 28 Nov", "finished 29 Nov", "finished 1 Dec", "finished 6 Dec",
+    "finished 6 Dec", "finished 9 Dec", "finished 10 Dec", "finished 20 Dec", "95 mm short",
+    "298 mm short", "471 mm short",
   ]
 }
 
@@ -39,6 +39,7 @@ test "a hill is selected from the model or from the table" {
 
 test "a hill wears its place once it has finished" {
   tab = open_tab("/")
-  tab.type("Date", "1850")
-  expect tab.texts(css(".tag:has(.rosette)")) == ["3rd Vic Tor", "1st Eider Down", "2nd Specta Tor"]
+  tab.type("Date", "1800")
+  expect tab.texts(css(".tag:has(.rosette)"))
+    == ["1st Eider Down", "2nd Sun Down", "3rd Specta Tor"]
 }

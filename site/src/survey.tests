@@ -7,18 +7,21 @@ with test_tabs
 
 test "the survey lists who stole a hill's daylight, and goes to the date of each theft" {
   tab = open_tab("/")
-  tab.click(role(:button, "Impos Tor"))
+  tab.click(role(:button, "Out Law"))
   expect tab.texts(css(".verdict"))
-    == ["It loses 26.4 days of sun. The worst thief is its own cousin Vic Tor, with 14.1 days."]
+    == ["It loses 29.9 days of sun. The worst thief is its own cousin Bye Law, with 14.3 days."]
+  tab.click(role(:button, "Some Howe"))
+  expect tab.texts(css(".verdict"))
+    == ["It loses 10.8 days of sun. The worst thief is Bye Law, with 6.0 days."]
   expect tab.texts(css(".thief"))
-    == ["Vic Tor", "Vic Tor", "Specta Tor", "Specta Tor", "Vic Tor", "Vic Tor"]
+    == ["Know Howe", "Any Howe", "Bye Law", "Sod’s Law", "Bye Law", "Bye Law"]
   expect tab.texts(css(".when"))
-    == ["20–22 Sep", "5–14 Oct", "12–25 Oct", "8 Nov", "11–12 Nov", "26–30 Nov"]
+    == ["1–4 Nov", "30 Nov", "3–7 Dec", "15–17 Dec", "16 Dec", "19–20 Dec"]
   expect tab.texts(css(".lost"))
-    == ["1.7 days", "7.2 days", "11.6 days", "0.7 days", "1.2 days", "4.0 days"]
+    == ["2.6 days", "0.7 days", "4.1 days", "1.6 days", "0.4 days", "1.6 days"]
   tab.click(css("li:nth-child(1) .theft"))
-  expect tab.texts(css(".date")) == ["20 September"]
-  expect tab.texts(css("tr:has([aria-pressed=true]) .doing")) == ["frozen by Vic Tor"]
+  expect tab.texts(css(".date")) == ["1 November"]
+  expect tab.texts(css("tr:has([aria-pressed=true]) .doing")) == ["frozen by Know Howe"]
 }
 
 test "each hill's total and its strip of daylight agree with a plain count of the race" {
@@ -49,13 +52,13 @@ test "a hill that's never shaded has an empty survey, which can be closed" {
 test "the notes on the model say the same, and each points at where the hill was standing" {
   tab = open_tab("/")
   tab.click("Whole table")
-  tab.click(role(:button, "Impos Tor"))
+  tab.click(role(:button, "Some Howe"))
   expect tab.texts(css(".who")) == tab.texts(css(".thief"))
-  expect tab.texts(css(".detail"))[2] == "12–25 Oct · 11.6 days"
+  expect tab.texts(css(".detail"))[2] == "3–7 Dec · 4.1 days"
 
   tab.click(css("li:nth-child(6) .theft"))
-  expect tab.texts(css(".note.now .detail")) == ["26–30 Nov · 4.0 days"]
+  expect tab.texts(css(".note.now .detail")) == ["19–20 Dec · 1.6 days"]
   scene = numbers(attribute(tab, ".note.now .scene", "transform"))
-  bottom_card = numbers(attribute(tab, ".hill-impos_tor > g:has(.dial)", "transform"))
+  bottom_card = numbers(attribute(tab, ".hill-some_howe > g:has(.dial)", "transform"))
   expect scene[0].is_near(bottom_card[4], 0.1)
 }

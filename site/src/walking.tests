@@ -38,6 +38,19 @@ test "a sunlit hill with room to the south-west moves, though its pin is to the 
   expect next(field).poses[0].at != field.poses[0].at
 }
 
+test "a hill walks round its neighbor without a pause, and then takes up its route" {
+  var field = with_a_neighbor_in_the_way()
+  for _ in 0..10 * ticks_per_day {
+    before = replace(edit field, next(field))
+    expect field.poses[0].at.south > before.poses[0].at.south
+  }
+
+  // It's now past Any Howe, and makes straight for its third pin.
+  (at, pin) = (field.poses[0].at, at_mm(1450, 460))
+  expect at.south > field.poses[1].at.south
+  expect next(field).poses[0].at == at.plus(pin.minus(at).with_length(Hill.out_law.pace))
+}
+
 fn has_a_way_south(pose: Pose, field: Field) -> Bool {
   radius = pose.hill.radius()
   others = field.poses.filter(it => it.hill != pose.hill)

@@ -78,37 +78,89 @@ fn surveyed(tick: Tick, take poses: List<Pose>) -> Field {
   Field { tick, poses, thieves }
 }
 
-// The hills move one at a time, so two of them can't step into the same gap.
+// If a hill would lose all its room to those that go before it, another hill goes first.
 pub fn Field.after(self, moves: [Move]) -> Field {
   require @tick < last_tick and moves.size == @poses.size
   claim may_follow(self, result)
+  claim every i, move in moves {
+    @thieves[i] is not none or is_granted(move, i, @poses, result.poses)
+  }
 
-  var poses = copy @poses
-  for i, move in moves {
+  var poses = @taking_turns(moves, 0)
+  for first in 1..moves.size {
     invariant poses.size == @poses.size and are_all_apart(poses)
+    invariant every i, move in moves { @has_had_turn(i, move, poses) }
 
-    // The hills that have had their turn kept the rules, and the rest are as they were.
-    invariant every done in 0..i { may_become(@poses[done], poses[done], @thieves[done]) }
-    invariant every waiting in i..poses.size { poses[waiting] == @poses[waiting] }
-
-    if @thieves[i] is none {
-      walk(edit poses, i, move)
-    } else {
-      poses[i].frost = min(poses[i].frost + freezing_rate, full_frost)
-    }
+    if not @is_any_crowded_out(moves, poses) { break }
+    poses = @taking_turns(moves, first)
   }
 
   surveyed(@tick + 1, poses)
 }
 
-fn walk(edit poses: List<Pose>, index: Int, move: Move) {
+// A hill that asks only to go south does so, unless every step that it asks for is barred.
+spec fn is_granted(move: Move, index: Int, before: [Pose], after: [Pose]) -> Bool {
+  if every step in move.steps { step.south > 0 } {
+    after[index].at.south > before[index].at.south
+      or (after[index].at == before[index].at
+        and every step in move.steps { is_leap(step) or is_barred(step, index, before, after) })
+  }
+}
+
+spec fn Field.has_had_turn(self, index: Int, move: Move, poses: [Pose]) -> Bool {
+  may_become(@poses[index], poses[index], @thieves[index])
+    and (@thieves[index] is not none or is_granted(move, index, @poses, poses))
+}
+
+fn Field.is_any_crowded_out(self, moves: [Move], after: [Pose]) -> Bool {
+  for i, move in moves {
+    is_waiting = @thieves[i] is none and after[i].at == @poses[i].at
+    if is_waiting and move.steps.any(it => can_step(@poses, i, it)) { return true }
+  }
+
+  false
+}
+
+// The hills move one at a time, so two of them can't step into the same gap.
+fn Field.taking_turns(self, moves: [Move], first: Int) -> List<Pose> {
+  proved require moves.size == @poses.size and 0 <= first <= moves.size
+  claim result.size == @poses.size and are_all_apart(result)
+  claim every i, move in moves { @has_had_turn(i, move, result) }
+
+  var poses = copy @poses
+  for turn in first..first + moves.size {
+    invariant poses.size == @poses.size and are_all_apart(poses)
+
+    // The hills that have had their turn kept the rules, and the rest are as they were.
+    invariant every i, move in moves {
+      if first <= i < turn or i + moves.size < turn {
+        @has_had_turn(i, move, poses)
+      } else {
+        poses[i] == @poses[i]
+      }
+    }
+
+    i = if turn < moves.size { turn } else { turn - moves.size }
+    if @thieves[i] is none {
+      walk(edit poses, i, moves[i], @poses)
+    } else {
+      poses[i].frost = min(poses[i].frost + freezing_rate, full_frost)
+    }
+  }
+
+  poses
+}
+
+fn walk(edit poses: List<Pose>, index: Int, move: Move, at_first: [Pose]) {
   proved require 0 <= index < poses.size and are_all_apart(poses)
   claim poses.size == old poses.size and are_all_apart(poses)
   claim is_short_step(old poses[index], poses[index])
   claim every i, other in old poses { i == index or poses[i] == other }
+  claim is_granted(move, index, old poses, poses)
 
   pose = poses[index]
-  step = move.steps.first_where(it => can_step(poses, index, it)) else Point {}
+  step = move.steps.first_where(it => can_step(poses, index, it))
+    else shortened(move.steps.filter(it => can_step(at_first, index, it)), poses, index)
   poses[index] = Pose {
     hill: pose.hill,
     at: pose.at.plus(step),
@@ -118,9 +170,26 @@ fn walk(edit poses: List<Pose>, index: Int, move: Move) {
   }
 }
 
+// A hill that had room for these steps, until another got there first, takes what's left of it.
+fn shortened(steps: [Point], poses: [Pose], index: Int) -> Point {
+  require 0 <= index < poses.size
+  claim result == Point {} or (result.south > 0 and can_step(poses, index, result))
+
+  for parts in [2, 4, 8, 16, 32, 64] {
+    for step in steps {
+      part = step.scaled(1, parts)
+      if part.south > 0 and can_step(poses, index, part) { return part }
+    }
+  }
+
+  Point {}
+}
+
+fn is_leap(step: Point) -> Bool { max(step.south.abs(), step.east.abs()) > longest_step }
+
 fn can_step(poses: [Pose], index: Int, step: Point) -> Bool {
   spot = poses[index].at.plus(step)
-  max(step.south.abs(), step.east.abs()) <= longest_step
+  not is_leap(step)
     and terrain.is_on_table(spot, poses[index].hill.radius())
     and has_room(poses, index, spot)
 }

@@ -33,6 +33,20 @@ test "when two hills want the same gap, the second takes its next choice" {
   expect poses.map(pose => pose.at) == [at_mm(1000, 498), at_mm(1002, 370)]
 }
 
+test "a hill that has no other choice takes what's left of the gap" {
+  poses = after(pair(1000, 369), Move { steps: [at_mm(2, -2)] }, Move { steps: [at_mm(2, 2)] })
+  expect poses.map(pose => pose.at) == [at_mm(1002, 498), at_mm(1001, 370)]
+}
+
+test "a hill that would be left no room at all goes first" {
+  poses = after(
+    pair(1000, 370),
+    Move { steps: [at_mm(2, -2), at_mm(2, 0)] },
+    Move { steps: [at_mm(2, 2)] },
+  )
+  expect poses.map(pose => pose.at) == [at_mm(1002, 500), at_mm(1002, 372)]
+}
+
 test "a hill can't leap, or walk off the table" {
   poses = after(pair(1000, 59), Move { steps: [at_mm(4, 0)] }, Move { steps: [at_mm(0, -1)] })
   expect poses.map(pose => pose.at) == [at_mm(1000, 500), at_mm(1000, 59)]

@@ -44,6 +44,8 @@ pub fn run(routes: [Route]) -> Race {
     }
 
     next = now.after(now.poses.map(pose => tactics.move_for(pose, plans[Int(pose.hill)], now)))
+    for i, pose in now.poses { plans[i].remember(next.poses[i].at.minus(pose.at)) }
+
     fields.push(next)
   }
 

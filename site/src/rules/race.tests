@@ -1,3 +1,4 @@
+import ./standings { standings }
 import ./terrain
 
 test "every hill starts in the sun, and gets past its first pin" {
@@ -22,6 +23,12 @@ test "the usual race has some of everything in it" {
   }
 
   expect [swerves, peers, cousins_caught, frozen].all(ticks => ticks > 7 * season.ticks_per_day)
+}
+
+test "the usual race has a close finish, and most hills get home" {
+  finishes = standings(run(usual_routes()), last_tick).filter_map(entry => entry.finish)
+  expect finishes.size >= 9
+  expect finishes[2] - finishes[0] <= 4 * season.ticks_per_day
 }
 
 test "pins at the far corners of their bands still give a race, which stays on the table" {

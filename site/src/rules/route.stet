@@ -62,7 +62,7 @@ table usual_easts(hill: Hill) -> [Int; 4] {
   :sods_law    => [500, 560, 730, 590]
   :eider_down  => [630, 670, 820, 840]
   :know_howe   => [760, 750, 700, 610]
-  :impos_tor   => [360, 290, 520, 390]
+  :impos_tor   => [410, 290, 520, 390]
   :bye_law     => [470, 510, 580, 660]
   :sun_down    => [610, 690, 750, 890]
   :some_howe   => [820, 700, 700, 620]

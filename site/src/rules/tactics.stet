@@ -13,7 +13,24 @@ pub const attention_span = 12
 
 pub type Intent = march | swerve(rival: Hill) | peer(rival: Hill) | spite(cousin: Hill)
 
-pub data Plan { intent: Intent, heading: Point }
+pub data Plan {
+  intent: Intent,
+  heading: Point,
+  has_gone_east: Bool = false,
+  has_gone_west: Bool = false,
+}
+
+pub fn Plan.remember(edit self, step: Point) {
+  if step.east > 0 { @has_gone_east = true }
+  if step.east < 0 { @has_gone_west = true }
+}
+
+// Every step gains ground. Once a hill has gone to one side, it keeps within 45° of south on the
+// other until its next plan, or it would shuffle to and fro in a narrow gap.
+fn Plan.allows(self, step: Point) -> Bool {
+  is_going_back = if step.east > 0 { @has_gone_west } else { @has_gone_east }
+  step.south > 0 and not (is_going_back and step.east.abs() > step.south)
+}
 
 pub fn plan_for(pose: Pose, route: Route, field: Field) -> Plan {
   heading = route.heading_from(pose.at)
@@ -86,20 +103,44 @@ fn miss(pose: Pose, other: Pose, tick: Tick) -> Int {
 }
 
 pub fn move_for(pose: Pose, plan: Plan, field: Field) -> Move {
+  claim every step in result.steps { step.south > 0 }
+  claim every step in steps_south(pose) { result.steps.has(step) }
+
   // A hill that has caught its cousin slows down to enjoy it.
   is_gloating = plan.intent is :spite(cousin) and field.thieves[Int(cousin)] == pose.hill
   speed = if is_gloating { speed_of(pose) / 2 } else { speed_of(pose) }
   lift = if plan.intent is :peer(_) { highest_lift } else { lowest_lift }
-  Move { steps: steps_along(plan.heading, speed), lift }
+  wanted = steps_along(plan.heading, speed).filter(step => plan.allows(step))
+
+  // Whatever its plan, a hill would sooner go south than stand still.
+  Move { steps: wanted + steps_south(pose), lift }
 }
 
 // Long stilts, frost and water each take their share of a hill's pace.
 pub fn speed_of(pose: Pose) -> Int {
+  claim 2 <= result <= 3 * mm
+
   stilts = 100 - 45 * (pose.lift - lowest_lift) / (highest_lift - lowest_lift)
   frost = 100 - 85 * pose.frost / full_frost
   footing = if terrain.is_water(pose.at) { 55 } else { 100 }
   pose.hill.pace * stilts * frost * footing / 1_000_000
 }
+
+// Due south, and every 15° to either side that still leads south. With coarser turns, a hill would
+// bounce off a neighbor and back, in place of following its edge.
+const bearings: List<Point> = [
+  Point { south: 10_000, east: 0 },
+  Point { south: 9659, east: 2588 },
+  Point { south: 9659, east: -2588 },
+  Point { south: 8660, east: 5000 },
+  Point { south: 8660, east: -5000 },
+  Point { south: 7071, east: 7071 },
+  Point { south: 7071, east: -7071 },
+  Point { south: 5000, east: 8660 },
+  Point { south: 5000, east: -8660 },
+  Point { south: 2588, east: 9659 },
+  Point { south: 2588, east: -9659 },
+]
 
 // A hill's whole step due south, south-east and south-west.
 pub fn steps_south(pose: Pose) -> List<Point> {
@@ -110,7 +151,8 @@ pub fn steps_south(pose: Pose) -> List<Point> {
 
 // A step straight ahead, and then wider and wider ones for getting round a neighbor.
 fn steps_along(heading: Point, speed: Int) -> List<Point> {
-  [0, 5, -5, 12, -12, 40, -40].map(veer => veered(heading, veer).with_length(speed))
+  turns = bearings.sorted_by(it => -(it.south * heading.south + it.east * heading.east))
+  [heading.with_length(speed)] + turns.map(it => it.scaled(speed, 10_000))
 }
 
 // The heading, turned to go `veer` to the east for every 10 that it goes forward.
