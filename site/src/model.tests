@@ -20,10 +20,10 @@ fn is_drawn_in_shadow(tab: BrowserTab, hill: Hill) -> Bool {
   is_filled(shadow, number(tab, dial, "cx"), number(tab, dial, "cy"))
 }
 
-test "a hill stalls just when a shadow is drawn on its sundial" {
+test "a hill stands just when a shadow is drawn on its sundial, or the list calls it blocked" {
   set_time_limit(120s)
   tab = open_tab("/")
-  var shaded = 0, lit = 0, lit_and_moving = 0
+  var shaded = 0, blocked = 0
   for tick in 250..1500 by 125 {
     tab.type("Date", "{tick}")
     before = Hill.all.map(hill => (hill, stance(tab, hill), is_drawn_in_shadow(tab, hill)))
@@ -31,17 +31,21 @@ test "a hill stalls just when a shadow is drawn on its sundial" {
       expect is_shaded == (tab.count(css(".hill-{hill.name}.stalled")) == 1)
     }
 
+    (names, doings) = (tab.texts(css(".order .name")), tab.texts(css(".doing")))
     tab.type("Date", "{tick + 1}")
     for (hill, old_stance, is_shaded) in before {
       has_moved = stance(tab, hill) != old_stance
-      expect not (is_shaded and has_moved)
-      if is_shaded { shaded += 1 } else { lit += 1 }
-      if has_moved { lit_and_moving += 1 }
+      doing = doings[names.find(hill.title) else panic("a hill is missing")]
+      is_blocked = doing.starts_with("blocked by ")
+      expect is_shaded == doing.starts_with("frozen by ")
+      expect has_moved == not (is_shaded or is_blocked)
+      if is_shaded { shaded += 1 }
+      if is_blocked { blocked += 1 }
     }
   }
 
   // Now and then, a sunlit hill is boxed in by its neighbors.
-  expect shaded >= 5 and lit_and_moving * 10 >= lit * 9
+  expect shaded >= 5 and 1 <= blocked <= (120 - shaded) / 10
 }
 
 fn picture(tab: BrowserTab) -> List<Text> {

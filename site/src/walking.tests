@@ -36,6 +36,7 @@ test "a sunlit hill with room to the south-west moves, though its pin is to the 
   field = with_a_neighbor_in_the_way()
   expect Route.usual(:out_law).pins[1] == at_mm(1090, 640) and field.thieves[0] is none
   expect next(field).poses[0].at != field.poses[0].at
+  expect field.blocker(0, next(field)) is none
 }
 
 test "a hill walks round its neighbor without a pause, and then takes up its route" {
@@ -49,6 +50,42 @@ test "a hill walks round its neighbor without a pause, and then takes up its rou
   (at, pin) = (field.poses[0].at, at_mm(1450, 460))
   expect at.south > field.poses[1].at.south
   expect next(field).poses[0].at == at.plus(pin.minus(at).with_length(Hill.out_law.pace))
+}
+
+// On 22 September, Any Howe just touches Out Law on one side, and Specta Tor is on the other.
+fn hemmed_in(specta_tor: Point) -> Field {
+  field_of(420, [
+    (:out_law, at_mm(1000, 500)),
+    (:any_howe, at_mm(1056, 605)),
+    (:specta_tor, specta_tor),
+  ])
+}
+
+test "a hill that's hemmed in waits, blocked by the nearer hill, with no frost and no thief" {
+  var field = hemmed_in(at_mm(1057, 395))
+  for _ in 0..ticks_per_day {
+    expect field.blocker(0, next(field)) == :any_howe and field.thieves[0] is none
+    field = next(field)
+    expect field.poses[0].at == at_mm(1000, 500) and field.poses[0].frost == 0
+  }
+}
+
+test "of two hills that are as near, the one that's listed first on 1 September is blamed" {
+  field = hemmed_in(at_mm(1056, 395))
+  expect field.blocker(0, next(field)) == :specta_tor
+  nearly = hemmed_in(Point { south: 105_601, east: 39_500 })
+  expect nearly.blocker(0, next(nearly)) == :any_howe
+}
+
+test "the blame goes by the edges of the circles, and never to a hill that's level or behind" {
+  field = field_of(420, [
+    (:out_law, at_mm(1000, 500)),
+    (:specta_tor, at_mm(881, 500)),    // It touches from behind.
+    (:tumble_down, at_mm(1000, 376)),  // It touches, and is level.
+    (:any_howe, at_mm(1300, 500)),     // Its middle is 300 mm away, and its edge 181 mm.
+    (:eider_down, at_mm(1186, 748)),   // Its middle is 310 mm away, and its edge 177 mm.
+  ])
+  expect field.blocker(0, field.after(List.filled(5, Move {}))) == :eider_down
 }
 
 fn has_a_way_south(pose: Pose, field: Field) -> Bool {

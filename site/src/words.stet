@@ -11,7 +11,12 @@ import ./rules/terrain
 pub fn status(entry: Standing, race: Race, tick: Tick) -> Text {
   if entry.finish is not none or tick == last_tick { return outcome(entry) }
   hill = entry.hill
-  activity(race.pose(hill, tick), race.thief(hill, tick), race.intent(hill, tick))
+  activity(
+    race.pose(hill, tick),
+    race.thief(hill, tick),
+    race.blocker(hill, tick),
+    race.intent(hill, tick),
+  )
 }
 
 pub fn outcome(entry: Standing) -> Text {
@@ -19,8 +24,9 @@ pub fn outcome(entry: Standing) -> Text {
   "{(terrain.finish_line - entry.south).ceil_div(mm)} mm short"
 }
 
-fn activity(pose: Pose, thief: Hill?, intent: Intent) -> Text {
+fn activity(pose: Pose, thief: Hill?, blocker: Hill?, intent: Intent) -> Text {
   if thief is some(rival) { return "frozen by {rival.title}" }
+  if blocker is some(rival) { return "blocked by {rival.title}" }
   match intent {
     :swerve(rival) => "dodging {rival.title}"
     :peer(rival) => "peering over {rival.title}"

@@ -1,14 +1,16 @@
 import ./rules/point { at_mm }
 
-test "a hill's activity is put into words, and being frozen comes first" {
+test "a hill's activity is put into words, and being frozen or blocked comes first" {
   pose = Pose { hill: :vic_tor, at: at_mm(100, 100) }
-  expect activity(pose, :out_law, :peer(:bye_law)) == "frozen by Out Law"
-  expect activity(pose, none, :peer(:bye_law)) == "peering over Bye Law"
-  expect activity(pose, none, :swerve(:bye_law)) == "dodging Bye Law"
-  expect activity(pose, none, :spite(:impos_tor)) == "spiting Impos Tor"
-  expect activity(pose, none, :march) == "in the sun"
-  expect activity(Pose { ..pose, frost: 1 }, none, :march) == "thawing"
-  expect activity(Pose { ..pose, at: terrain.meres[0].middle }, none, :march) == "wading"
+  expect activity(pose, :out_law, none, :peer(:bye_law)) == "frozen by Out Law"
+  expect activity(pose, none, :any_howe, :peer(:bye_law)) == "blocked by Any Howe"
+  expect activity(Pose { ..pose, frost: 1 }, none, :any_howe, :march) == "blocked by Any Howe"
+  expect activity(pose, none, none, :peer(:bye_law)) == "peering over Bye Law"
+  expect activity(pose, none, none, :swerve(:bye_law)) == "dodging Bye Law"
+  expect activity(pose, none, none, :spite(:impos_tor)) == "spiting Impos Tor"
+  expect activity(pose, none, none, :march) == "in the sun"
+  expect activity(Pose { ..pose, frost: 1 }, none, none, :march) == "thawing"
+  expect activity(Pose { ..pose, at: terrain.meres[0].middle }, none, none, :march) == "wading"
 }
 
 expect outcome(Standing { hill: :vic_tor, finish: none, south: 203_999 }) == "1 mm short"

@@ -208,3 +208,22 @@ pub fn has_room(poses: [Pose], index: Int, spot: Point) -> Bool {
 
   true
 }
+
+// If this hill waits in the sun until the next tick, the nearest hill further south is blamed. A
+// tie goes by the starting order.
+pub fn Field.blocker(self, index: Int, next: Field) -> Hill? {
+  require 0 <= index < @poses.size and next.poses.size == @poses.size
+  spec waits_in_sun = @thieves[index] is none and next.poses[index].at == @poses[index].at
+  spec is_behind = any other in @poses { other.at.south > @poses[index].at.south }
+  claim (result is not none) == (waits_in_sun and is_behind)
+
+  pose = @poses[index]
+  if @thieves[index] is not none or next.poses[index].at != pose.at { return none }
+  ahead = @poses.filter(other => other.at.south > pose.at.south)
+  ahead.min_by(other => (distance_to_edge(pose.at, other), Int(other.hill)))?.hill
+}
+
+// This is in thousandths of the usual unit, so that rounding doesn't make a tie of a near thing.
+fn distance_to_edge(from: Point, pose: Pose) -> Int {
+  pose.at.minus(from).scaled(1000, 1).length_squared().isqrt() - 1000 * pose.hill.radius()
+}

@@ -66,3 +66,9 @@ pub fn Race.intent(self, hill: Hill, tick: Tick) -> Intent {
 }
 
 pub fn Race.thief(self, hill: Hill, tick: Tick) -> Hill? { @fields[tick].thieves[Int(hill)] }
+
+pub fn Race.blocker(self, hill: Hill, tick: Tick) -> Hill? {
+  require tick < last_tick
+
+  @fields[tick].blocker(Int(hill), @fields[tick + 1])
+}
