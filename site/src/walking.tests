@@ -132,11 +132,20 @@ fn expect_no_shuffling(race: Race) {
       if step != Point {} { previous = step }
     }
 
-    // Half a day has parts of two plans, which allows for three turns.
-    for i in 3..doubled_back.size {
-      expect doubled_back[i] - doubled_back[i - 3] >= ticks_per_day / 2
+    // Half a day has parts of two plans, and each may turn a hill once and then back.
+    for i in 4..doubled_back.size {
+      expect doubled_back[i] - doubled_back[i - 4] >= ticks_per_day / 2
     }
   }
+}
+
+test "a hill that tacks through a gap, in and out of shadow, doesn't keep it up" {
+  var routes = usual_routes()
+  for i, pin in [at_mm(737, 759), at_mm(1096, 759), at_mm(1457, 759), at_mm(1810, 75)] {
+    routes[Int(Hill.specta_tor)].move_pin(i, pin)
+  }
+
+  expect_no_shuffling(run(routes))
 }
 
 type Along = Int where -160 <= it <= 160
