@@ -1,5 +1,7 @@
 // Measures the names on the model, as the browser has drawn them.
+import random
 import test_tabs { BrowserTab, css, open_tab, role }
+import ./rules/hills { Hill }
 
 with test_tabs
 
@@ -44,5 +46,41 @@ test "all twelve names are there on 1 September" {
     tab.click(framing)
     expect tab.texts(css(".tag")) == tab.texts(css(".order .name"))
     expect_no_overlaps(tab)
+  }
+}
+
+// The name is all in sight, and in line with its own hill.
+fn expect_named(tab: BrowserTab, hill: Hill) {
+  index = tab.texts(css(".tag text")).find_where(it => it.ends_with(hill.title))
+  name = tab.bounding_boxes(css(".tag text"))[index else panic("{hill.title} has no name")]
+  (stage, figure) = (tab.bounding_box(css(".stage")), tab.bounding_box(css(".hill-{hill.name}")))
+  expect stage.x <= name.x and name.x + name.width <= stage.x + stage.width
+  expect stage.y <= name.y and name.y + name.height <= stage.y + stage.height
+  expect name.x < figure.x + figure.width and figure.x < name.x + name.width
+}
+
+const windows = [(1440, 860), (390, 800), (639, 900), (640, 900), (800, 390)]
+
+test "on any date and in any window, names are apart, and the chosen hills keep theirs" {
+  set_time_limit(240s)
+  var rng = random.new(each(1, 2, 3))
+  ward = Hill.all[rng.below(12)]
+  tab = open_tab("/")
+  tab.click(role(:button, ward.title))
+  tab.click("Adopt")
+  tab.press_in("Pin 1", ["up", "down"][rng.below(2)])
+  for (width, height) in windows {
+    selected = Hill.all[rng.below(12)]
+    tab.resize(width, height)
+    tab.click(role(:button, selected.title))
+    for framing in ["The hills", "Whole table"] {
+      tab.click(framing)
+      for _ in 0..2 {
+        tab.type("Date", "{rng.below(2221)}")
+        expect_no_overlaps(tab)
+        expect_named(tab, ward)
+        expect_named(tab, selected)
+      }
+    }
   }
 }
