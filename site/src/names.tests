@@ -1,6 +1,6 @@
 // Measures the names on the model, as the browser has drawn them.
 import random
-import test_tabs { BrowserTab, css, open_tab, role }
+import test_tabs { BrowserTab, css, open_tab, role, wait }
 import ./rules/hills { Hill }
 
 with test_tabs
@@ -82,5 +82,46 @@ test "on any date and in any window, names are apart, and the chosen hills keep 
         expect_named(tab, selected)
       }
     }
+  }
+}
+
+test "names give way to a pin while it's dragged, even the one on a theft's note" {
+  set_time_limit(120s)
+  tab = open_tab("/")
+  tab.resize(1440, 860)
+  tab.click(role(:button, "Bye Law"))
+  tab.click("Adopt")
+  tab.click("The hills")
+  for (date, pin, target) in [("400", 1, ".tag.selected text"), ("2000", 3, ".who")] {
+    tab.type("Date", date)
+    name = tab.bounding_boxes(css(target)).last() else panic("there's no such name")
+    head = css("[aria-label='Pin {pin}'] .head")
+    tab.point_at(css(".studio"), tab.bounding_box(head).x + 9.0, tab.bounding_box(head).y + 9.0)
+    tab.pointer_down()
+    tab.point_at(css(".studio"), name.x, name.y + 12.0)
+    expect tab.bounding_box(head).overlaps(name)
+    expect_no_overlaps(tab)
+    expect_named(tab, :bye_law)
+    tab.press("escape")
+    tab.pointer_up()
+  }
+}
+
+test "the names are the same after a spell of playing, a rewind or a jump" {
+  set_time_limit(120s)
+  tab = with_out_law_rerouted()
+  tab.resize(390, 800)
+  tab.set_frame_rate(7)
+  tab.type("Date", "1240")
+  tab.click("Play")
+  wait(1s)
+  tab.click("Pause")
+  names = css(".tag, .old-name")
+  (date, texts, boxes) = (tab.value("Date"), tab.texts(names), tab.bounding_boxes(names))
+  expect date != "1240" and tab.count(css(".name-leader")) > 0
+  for elsewhere in ["2220", "0"] {
+    tab.type("Date", elsewhere)
+    tab.type("Date", date)
+    expect tab.texts(names) == texts and tab.bounding_boxes(names) == boxes
   }
 }

@@ -22,7 +22,6 @@
 
 /* On a phone there's room only for the numbers, which the survey explains. */
 @media (width < 640px) {
-  .slip { display: none; }
   .balloon { transform: scale(3); }
   .scene { r: 8px; }
 }

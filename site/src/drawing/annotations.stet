@@ -6,6 +6,7 @@ import ../rules/season { Tick, date_range, last_tick }
 import ../words { days }
 import ./callouts { Callout, arranged, note_width }
 import ./camera { Camera }
+import ./patch { Patch }
 import ./projection { Spot, line, project }
 
 // The hill's way across the table is inked in as far as it has come, and dotted from there.
@@ -18,19 +19,17 @@ pub view Track(hill: Hill, race: Race, tick: Tick) {
   <circle class="footprint" cx={@at.south} cy={@at.east} r={hill.radius()}/>
 }
 
-pub view Annotations(hill: Hill, thefts: [Theft], race: Race, tick: Tick, camera: Camera) {
-  live callouts = List.filled_by(thefts.size, i => Callout {
+pub fn callouts_for(hill: Hill, thefts: [Theft], race: Race, camera: Camera) -> List<Callout> {
+  callouts = List.filled_by(thefts.size, i => Callout {
     number: i + 1,
     theft: thefts[i],
     scene: project(race.pose(hill, thefts[i].first).at),
   })
 
-  for callout in arranged(@callouts, camera) {
-    <Note callout={callout} tick={tick} camera={camera}/>
-  }
+  arranged(callouts, camera)
 }
 
-view Note(callout: Callout, tick: Tick, camera: Camera) {
+pub view Note(callout: Callout, tick: Tick, camera: Camera, has_slip: Bool, heads: [Patch]) {
   theft = callout.theft
   elbow = callout.note + Spot { y: 14.0 * camera.unit() }
 
@@ -38,18 +37,27 @@ view Note(callout: Callout, tick: Tick, camera: Camera) {
     <path class="leader" d="M{callout.note.text()}L{elbow.text()}L{callout.scene.text()}"/>
     <circle class="scene" r="3.5" transform={camera.lettering_at(callout.scene)}/>
     <g transform={camera.lettering_at(callout.note)}>
-      <g class="slip">
-        <rect y="-32" width={note_width - 8} height="32"/>
-        <path class="leader" d="M0 0H{note_width - 8}"/>
-        <text class="lettering who" x="24" y="-18">{theft.thief.title}</text>
-        <text class="lettering detail" x="4" y="-4.5">
-          "{date_range(theft.first, theft.last)} · {days(theft.ticks)}"
-        </text>
-      </g>
+      if has_slip {
+        <Slip theft={theft} is_under_pin={heads.any(head => head.overlaps(callout.slip(camera)))}/>
+      }
       <g class="balloon">
         <circle r="7"/>
         <text y="3">"{callout.number}"</text>
       </g>
     </g>
+  </g>
+}
+
+// Under a pin's head, the thief's name is left to the survey.
+view Slip(theft: Theft, is_under_pin: Bool) {
+  <g class="slip">
+    <rect y="-32" width={note_width - 8} height="32"/>
+    <path class="leader" d="M0 0H{note_width - 8}"/>
+    if not is_under_pin {
+      <text class="lettering who" x="24" y="-18">{theft.thief.title}</text>
+    }
+    <text class="lettering detail" x="4" y="-4.5">
+      "{date_range(theft.first, theft.last)} · {days(theft.ticks)}"
+    </text>
   </g>
 }

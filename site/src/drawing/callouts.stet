@@ -1,6 +1,7 @@
 // Lays out the notes about a hill's thefts in a row, along the top of the view.
 import ../rules/daylight { Theft }
 import ./camera { Camera }
+import ./patch { Patch }
 import ./projection { Spot }
 
 // These are in thousandths of the view's width.
@@ -12,6 +13,11 @@ const most_notes = (1000 - 2 * margin) / note_width
 
 // `scene` is where in the picture the theft began, and `note` is where it's written up.
 pub data Callout { key number: Int, theft: Theft, scene: Spot, note: Spot = Spot {} }
+
+// The slip of paper that the note is written on.
+pub fn Callout.slip(self, camera: Camera) -> Patch {
+  Patch.between(@note, @note + Spot { x: F64(note_width - 8), y: -32.0 } * camera.unit())
+}
 
 // Gives a note to each theft that's in view, or to the longest ones if there isn't room for all.
 pub fn arranged(callouts: [Callout], camera: Camera) -> List<Callout> {

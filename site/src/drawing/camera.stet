@@ -2,6 +2,7 @@
 import ../rules/body { Pose }
 import ../rules/point { Point, mm }
 import ../rules/terrain { table_length, table_width }
+import ./patch { Patch }
 import ./projection { Spot, project }
 
 const aspect = 1.6
@@ -11,6 +12,8 @@ pub data Camera { middle: Spot, width: F64 }
 pub fn Camera.size(self) -> Spot { Spot { x: @width, y: @width / aspect } }
 
 pub fn Camera.corner(self) -> Spot { @middle - @size() / 2.0 }
+
+pub fn Camera.frame(self) -> Patch { Patch.between(@corner(), @corner() + @size()) }
 
 pub fn Camera.view_box(self) -> Text { "{@corner().text()} {@size().text()}" }
 
@@ -27,9 +30,7 @@ pub fn Camera.lettering_at(self, spot: Spot) -> Text {
 }
 
 // Names shrink a little in a wide view, where they would otherwise hide the hills.
-pub fn Camera.name_at(self, spot: Spot) -> Text {
-  Camera { ..self, width: min(@width, 2100.0) }.lettering_at(spot)
-}
+pub fn Camera.name_unit(self) -> F64 { min(@unit(), 2.1) }
 
 pub fn whole_table() -> Camera {
   corners = [

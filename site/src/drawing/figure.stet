@@ -7,6 +7,7 @@ import ../rules/outline { Outline, is_leading }
 import ../rules/point { Point, mm }
 import ../rules/season { Tick, post_shadow }
 import ../rules/shadows { Shadow }
+import ./patch { Patch }
 import ./projection { Spot, drop, polygon, project, surface }
 import ./village { Village }
 
@@ -45,6 +46,17 @@ pub view Figure(pose: Pose, field: Field, ...g) {
     for level in 0..pose.hill.cards { <Card pose={pose} level={level} field={field}/> }
     <Village pose={pose} field={field}/>
   </g>
+}
+
+// Roughly what a hill's cards cover: a broad patch for the lower ones, and a narrow one for the
+// rest.
+pub fn bulk_of(pose: Pose) -> List<Patch> {
+  (base, radius) = (project(pose.at, pose.card_top(0)), F64(pose.hill.girth))
+  top = project(pose.at.plus(contours.peak(pose.hill)), pose.height())
+  [
+    Patch.between(base - Spot { x: 0.9, y: 0.5 } * radius, base + Spot { x: 0.9, y: 0.6 } * radius),
+    Patch.between(top - Spot { x: 0.4 * radius }, Spot { x: top.x + 0.4 * radius, y: base.y }),
+  ]
 }
 
 // A stilt is a dowel that slides out of a sleeve.

@@ -1,7 +1,12 @@
-.tag { cursor: pointer; text-anchor: middle; }
+.tag { cursor: pointer; }
 .rosette { fill: #9a6400; font-weight: 700; }
 .selected { color: var(--red-ink); font-weight: 700; }
 
+.old-name, .old-name text { color: #4a4b52; fill: currentColor; pointer-events: none; }
+.tag text, .old-name text { font-size: 10px; text-anchor: middle; text-rendering: geometricPrecision; }
+.name-leader { fill: none; stroke: currentColor; }
+.name-dot { fill: currentColor; }
+
 @media (width < 640px) {
-  .tag .lettering { font-size: 19px; stroke-width: 5; letter-spacing: 0; }
+  .tag .lettering { stroke-width: 2.6; letter-spacing: 0; }
 }

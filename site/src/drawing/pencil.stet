@@ -6,17 +6,21 @@ import ../rules/hills { Hill }
 import ../rules/point { mm }
 import ../rules/race { Race }
 import ../rules/season { last_tick }
-import ./camera { Camera }
 import ./projection { line, polygon, project, surface }
 
-// Each hill has its old track, and a sketch of where it used to be on this date, unless it's still
-// there. The pencil is pressed harder for the adopted hill.
-pub view OldRace(old_race: Race, field: Field, ward: Hill, camera: Camera) {
+// Where each hill used to be on this date, unless it's still there.
+pub fn old_poses(old_race: Race, field: Field) -> List<Pose> {
+  old_race.fields[field.tick].poses.filter(
+    pose => pose.at.minus(field.poses[Int(pose.hill)].at).length_squared() > (10 * mm).pow(2)
+  )
+}
+
+// Each hill has its old track, and each of these poses a sketch. The pencil is pressed harder for
+// the adopted hill.
+pub view OldRace(old_race: Race, poses: [Pose], ward: Hill) {
   <OldTracks old_race={old_race} ward={ward}/>
-  for pose in old_race.fields[field.tick].poses.sorted_by(it => project(it.at).y) key pose.hill {
-    if pose.at.minus(field.poses[Int(pose.hill)].at).length_squared() > (10 * mm).pow(2) {
-      <Sketch pose={pose} is_firm={pose.hill == ward} camera={camera}/>
-    }
+  for pose in poses.sorted_by(it => project(it.at).y) key pose.hill {
+    <Sketch pose={pose} is_firm={pose.hill == ward}/>
   }
 }
 
@@ -32,7 +36,7 @@ view OldTracks(old_race: Race, ward: Hill) {
   </g>
 }
 
-view Sketch(pose: Pose, is_firm: Bool, camera: Camera) {
+view Sketch(pose: Pose, is_firm: Bool) {
   legs =
     pose.stilts().map(it => "M{project(it.base, it.low).text()}L{project(it.top, it.high).text()}")
 
@@ -44,12 +48,5 @@ view Sketch(pose: Pose, is_firm: Bool, camera: Camera) {
         d={polygon(contours.card(pose.hill, level).corners)}
       />
     }
-    <text
-      class="pencil"
-      y="-13"
-      transform={camera.name_at(project(pose.at.plus(contours.peak(pose.hill)), pose.summit()))}
-    >
-      {pose.hill.title}
-    </text>
   </g>
 }

@@ -9,7 +9,3 @@
 .head { fill: #d93a20; stroke: #fff; stroke-width: 1.5; }
 .pin:hover .head, .pin:focus-visible .head { stroke: var(--ink); stroke-width: 2.5; }
 text { fill: #fff; font-size: 11px; font-weight: 700; text-anchor: middle; }
-
-@media (width < 640px) {
-  .body { transform: scale(2.4); }
-}

@@ -1,10 +1,12 @@
 // The adopted hill's route: a thread, and pins to move by dragging or with the arrow keys.
 import page
-import ../adoption { Ward }
+import ../adoption
+import ../rules/hills { Hill }
 import ../rules/point { Point, at_mm }
 import ../rules/route { PinIndex, band, pin_count, start_of }
 import ../rules/terrain { finish_line }
 import ./camera { Camera }
+import ./patch { Patch }
 import ./projection { Spot, line, project, surface, unproject }
 
 // The pointer that's dragging a pin, and the step from where it points to the pin's tip.
@@ -12,9 +14,18 @@ data Grip { pointer: Int, index: PinIndex, to_tip: Point }
 
 var grip: Grip? = none
 
-pub view Pins(ward: Ward, camera: Camera) {
-  live pins = (adoption.draft?.route else ward.route).pins
-  live finish = Point { ..@pins[pin_count - 1], south: finish_line }
+const head_height = 27.0
+const head_radius = 10.0
+
+// The patch that a pin's head covers, rim and all.
+pub fn head_of(pin: Point, camera: Camera, scale: F64) -> Patch {
+  unit = camera.unit() * scale
+  (middle, reach) = (project(pin) - Spot { y: head_height * unit }, (head_radius + 1.5) * unit)
+  Patch.between(middle - reach, middle + reach)
+}
+
+pub view Pins(ward: Hill, pins: [Point], camera: Camera, scale: F64) {
+  live finish = Point { ..pins[pin_count - 1], south: finish_line }
 
   // Measuring this gives the picture's place on the screen, however it's zoomed or letterboxed.
   <rect
@@ -27,9 +38,11 @@ pub view Pins(ward: Ward, camera: Camera) {
   />
   <g transform={surface(0)}>
     if adoption.draft is some(draft) { <Band index={draft.index}/> }
-    <path class="thread" d={line([start_of(ward.hill)] + @pins + [@finish])}/>
+    <path class="thread" d={line([start_of(ward)] + pins + [@finish])}/>
   </g>
-  for index in 0..pin_count { <Pin index={index} at={@pins[index]} camera={camera}/> }
+  for index in 0..pin_count {
+    <Pin index={index} at={pins[index]} camera={camera} scale={scale}/>
+  }
 }
 
 view Band(index: PinIndex) {
@@ -44,7 +57,7 @@ view Band(index: PinIndex) {
   />
 }
 
-view Pin(index: PinIndex, at: Point, camera: Camera) {
+view Pin(index: PinIndex, at: Point, camera: Camera, scale: F64) {
   <g
     class="pin"
     transform={camera.lettering_at(project(at))}
@@ -60,10 +73,10 @@ view Pin(index: PinIndex, at: Point, camera: Camera) {
     on.keyup={if @grip is none { adoption.push_pin_in() }}
     on.blur={if @grip is none { adoption.push_pin_in() }}
   >
-    <g class="body">
+    <g transform="scale({scale})">
       <circle class="target" cy="-20" r="22"/>
       <path class="needle" d="M0 0L-1.4 -20H1.4Z"/>
-      <circle class="head" cy="-27" r="10"/>
+      <circle class="head" cy={-head_height} r={head_radius}/>
       <text y="-23">"{index + 1}"</text>
     </g>
   </g>
