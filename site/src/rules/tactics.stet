@@ -16,8 +16,15 @@ pub type Intent = march | swerve(rival: Hill) | peer(rival: Hill) | spite(cousin
 pub data Plan {
   intent: Intent,
   heading: Point,
+  detours: List<Point>,
   has_gone_east: Bool = false,
   has_gone_west: Bool = false,
+}
+
+// The detours are for getting round a neighbor, and the nearest to the heading comes first.
+fn Plan.new(intent: Intent, heading: Point) -> Plan {
+  detours = bearings.sorted_by(it => -(it.south * heading.south + it.east * heading.east))
+  Plan { intent, heading, detours }
 }
 
 pub fn Plan.remember(edit self, step: Point) {
@@ -34,7 +41,7 @@ fn Plan.allows(self, step: Point) -> Bool {
 
 pub fn plan_for(pose: Pose, route: Route, field: Field) -> Plan {
   heading = route.heading_from(pose.at)
-  march = Plan { intent: :march, heading }
+  march = Plan(:march, heading)
   if pose.at.south >= terrain.finish_line { return march }
 
   // A hill can't so much as turn a crank once it's in a shadow, so it has to look ahead.
@@ -42,7 +49,7 @@ pub fn plan_for(pose: Pose, route: Route, field: Field) -> Plan {
     return spite(pose, field) else march
   }
 
-  peer = Plan { intent: :peer(rival), heading }
+  peer = Plan(:peer(rival), heading)
   if pose.hill.temper == :nosy and can_see_over(pose, heading, field) { return peer }
   swerve(pose, heading, rival, field) else if pose.hill.temper == :nimble { march } else { peer }
 }
@@ -70,7 +77,7 @@ fn swerve(pose: Pose, heading: Point, rival: Hill, field: Field) -> Plan? {
       and thief_ahead(pose, turn, field) is none
   })
 
-  Plan { intent: :swerve(rival), heading: clear }
+  Plan(:swerve(rival), clear)
 }
 
 // A spiteful hill sidles across until its shadow lies on a cousin's sundial.
@@ -81,7 +88,7 @@ fn spite(pose: Pose, field: Field) -> Plan? {
   sidestep = miss(pose, cousin, field.tick).clamp(-40 * mm, 40 * mm)
   heading = Point { south: 15 * mm, east: sidestep }
   if thief_ahead(pose, heading, field) is not none { return none }
-  Plan { intent: :spite(cousin.hill), heading }
+  Plan(:spite(cousin.hill), heading)
 }
 
 // A mood lasts for nine days in every three weeks, and each hill's comes at a different time.
@@ -110,10 +117,13 @@ pub fn move_for(pose: Pose, plan: Plan, field: Field) -> Move {
   is_gloating = plan.intent is :spite(cousin) and field.thieves[Int(cousin)] == pose.hill
   speed = if is_gloating { speed_of(pose) / 2 } else { speed_of(pose) }
   lift = if plan.intent is :peer(_) { highest_lift } else { lowest_lift }
-  wanted = steps_along(plan.heading, speed).filter(step => plan.allows(step))
+  var steps = plan.detours.map(it => it.scaled(speed, 10_000))
+  steps.insert(0, plan.heading.with_length(speed))
+  steps.retain(step => plan.allows(step))
 
   // Whatever its plan, a hill would sooner go south than stand still.
-  Move { steps: wanted + steps_south(pose), lift }
+  steps.append(steps_south(pose))
+  Move { steps, lift }
 }
 
 // Long stilts, frost and water each take their share of a hill's pace.
@@ -147,12 +157,6 @@ pub fn steps_south(pose: Pose) -> List<Point> {
   speed = speed_of(pose)
   side = speed * 7071 / 10_000
   [Point { south: speed }, Point { south: side, east: side }, Point { south: side, east: -side }]
-}
-
-// A step straight ahead, and then wider and wider ones for getting round a neighbor.
-fn steps_along(heading: Point, speed: Int) -> List<Point> {
-  turns = bearings.sorted_by(it => -(it.south * heading.south + it.east * heading.east))
-  [heading.with_length(speed)] + turns.map(it => it.scaled(speed, 10_000))
 }
 
 // The heading, turned to go `veer` to the east for every 10 that it goes forward.
