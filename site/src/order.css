@@ -17,6 +17,9 @@
 .frozen { color: var(--ice); font-weight: 600; }
 
 .order :global(th:nth-child(4)) { width: 3.5rem; }
+
+/* Beside the old places, "blocked by Tumble Down" needs smaller type to fit. */
+.order:has(.old-place) .doing { font-size: 0.73rem; }
 .old-place { display: inline-block; width: 1.3em; }
 .gain, .loss { font-size: 0.66rem; }
 .gain { color: #27703a; }

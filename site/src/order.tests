@@ -43,3 +43,17 @@ test "a hill wears its place once it has finished" {
   expect tab.texts(css(".tag:has(.rosette)"))
     == ["1st Eider Down", "2nd Sun Down", "3rd Specta Tor"]
 }
+
+test "a blocker's whole name can be read beside the old places, and isn't colored as a theft" {
+  set_time_limit(120s)
+  tab = open_tab("/")
+  tab.click(role(:button, "Out Law"))
+  tab.click("Adopt")
+  tab.press_in("Pin 1", "down")
+  tab.type("Date", "990")
+  expect tab.texts(css(".doing:not(.frozen)")).has("blocked by Tumble Down")
+  for (width, height) in [(1440, 860), (390, 800)] {
+    tab.resize(width, height)
+    expect not tab.overflows_horizontally(css("td", text: "blocked by Tumble Down"))
+  }
+}
