@@ -1,4 +1,4 @@
-// What the hills try to do. Nothing here can break a rule, since field.stet judges every move.
+// What the hills try to do. Each always asks for a way south, and field.stet judges every move.
 import ./body { Pose, full_frost, highest_lift, lowest_lift }
 import ./field { Field, Move, has_room }
 import ./hills { Hill }
