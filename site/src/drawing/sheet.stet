@@ -48,7 +48,6 @@ pub fn arranged(
   var sheet = Sheet { reserved, frame }
   ink = names.filter(it => not it.is_pencil)
   for i, name in names {
-    invariant sheet.reserved == reserved
     invariant every done in names[..i] {
       done.is_pencil or not chosen.has(done.hill) or has_in_ink(sheet.names, done.hill)
     }

@@ -34,6 +34,8 @@ pub fn run(routes: [Route]) -> Race {
   for tick in 0..last_tick {
     invariant fields.size == tick + 1
     invariant every i, moment in fields { moment.tick == i }
+
+    // So far, no hill has moved when it mayn't, or stood when it should have walked.
     invariant every i in 0..tick { may_follow(fields[i], fields[i + 1]) }
     invariant every i in 0..tick { all_press_on(fields[i], fields[i + 1]) }
 
