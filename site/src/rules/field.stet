@@ -64,6 +64,8 @@ pub spec fn is_barred(step: Point, index: Int, before: [Pose], after: [Pose]) ->
 
 // This is none if any two of the hills overlap.
 pub fn Field.of(tick: Tick, take poses: List<Pose>) -> Field? {
+  claim if result is some(field) { field.tick == tick and field.poses == old poses }
+
   for i, pose in poses {
     if not has_room(poses, i, pose.at) { return none }
   }

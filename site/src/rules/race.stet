@@ -2,17 +2,26 @@
 // lookup, so it can't matter how the date was reached.
 import ./body { Pose }
 import ./field { Field, is_barred, may_follow }
-import ./hills { Hill }
+import ./hills { Hill, hill_count }
 import ./point { Point }
 import ./route { Route }
 import ./season { Tick, last_tick }
+import ./shadows { thief_of }
 import ./tactics { Intent, Plan, steps_south }
 
 pub type Race { pub readonly fields: List<Field>, intents: List<List<Intent>> }
   claim @fields.size == last_tick + 1
   claim every tick, moment in @fields { moment.tick == tick }
+  claim every moment in @fields { has_every_hill(moment.poses) }
   claim every tick in 0..last_tick { may_follow(@fields[tick], @fields[tick + 1]) }
   claim every tick in 0..last_tick { all_press_on(@fields[tick], @fields[tick + 1]) }
+  claim @intents.size == last_tick.ceil_div(tactics.attention_span)
+  claim every round in @intents { round.size == hill_count }
+
+// Each hill is there once, in the order of `Hill.all`, so it can be looked up by its number.
+spec fn has_every_hill(poses: [Pose]) -> Bool {
+  poses.size == hill_count and every i, pose in poses { Int(pose.hill) == i }
+}
 
 // A sunlit hill gains ground to the south, so it can never come back to a place that it has left.
 // It may wait only if it's hemmed in.
@@ -34,6 +43,9 @@ pub fn run(routes: [Route]) -> Race {
   for tick in 0..last_tick {
     invariant fields.size == tick + 1
     invariant every i, moment in fields { moment.tick == i }
+    invariant every moment in fields { has_every_hill(moment.poses) }
+    invariant intents.size == tick.ceil_div(tactics.attention_span)
+    invariant every round in intents { round.size == hill_count }
 
     // So far, no hill has moved when it mayn't, or stood when it should have walked.
     invariant every i in 0..tick { may_follow(fields[i], fields[i + 1]) }
@@ -54,7 +66,12 @@ pub fn run(routes: [Route]) -> Race {
   Race { fields, intents }
 }
 
-pub fn Race.pose(self, hill: Hill, tick: Tick) -> Pose { @fields[tick].poses[Int(hill)] }
+pub fn Race.pose(self, hill: Hill, tick: Tick) -> Pose {
+  claim never panics
+  claim result.hill == hill
+
+  @fields[tick].poses[Int(hill)]
+}
 
 // The places that a hill has been, up to this tick. It only turns when it changes its plan or meets
 // a neighbor, so one place for every few ticks is enough.
@@ -64,10 +81,17 @@ pub fn Race.track(self, hill: Hill, until: Tick) -> List<Point> {
 
 // The last tick has no move of its own, so it shows the plan that led up to it.
 pub fn Race.intent(self, hill: Hill, tick: Tick) -> Intent {
+  claim never panics
+
   @intents[min(tick, last_tick - 1) / tactics.attention_span][Int(hill)]
 }
 
-pub fn Race.thief(self, hill: Hill, tick: Tick) -> Hill? { @fields[tick].thieves[Int(hill)] }
+pub fn Race.thief(self, hill: Hill, tick: Tick) -> Hill? {
+  claim never panics
+  claim result == thief_of(@pose(hill, tick), @fields[tick].poses, tick)
+
+  @fields[tick].thieves[Int(hill)]
+}
 
 pub fn Race.blocker(self, hill: Hill, tick: Tick) -> Hill? {
   require tick < last_tick
