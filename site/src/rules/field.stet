@@ -22,8 +22,15 @@ pub type Field {
   pub readonly thieves: List<Hill?>,
 }
   claim are_all_apart(@poses)
+  claim are_all_on_table(@poses)
   claim @thieves.size == @poses.size
   claim every i, pose in @poses { @thieves[i] == thief_of(pose, @poses, @tick) }
+
+spec fn all_fit(poses: [Pose]) -> Bool { are_all_apart(poses) and are_all_on_table(poses) }
+
+spec fn are_all_on_table(poses: [Pose]) -> Bool {
+  every pose in poses { terrain.is_on_table(pose.at, pose.hill.radius()) }
+}
 
 pub spec fn are_all_apart(poses: [Pose]) -> Bool {
   every i, a in poses {
@@ -45,7 +52,13 @@ pub spec fn may_follow(before: Field, after: Field) -> Bool {
 }
 
 spec fn may_become(before: Pose, after: Pose, thief: Hill?) -> Bool {
-  is_short_step(before, after) and (thief is none or after == Pose { ..before, frost: after.frost })
+  is_short_step(before, after)
+    and if thief is none {
+      after.frost < before.frost or after.frost == 0
+    } else {
+      after == Pose { ..before, frost: after.frost }
+        and (after.frost > before.frost or after.frost == full_frost)
+    }
 }
 
 spec fn is_short_step(before: Pose, after: Pose) -> Bool {
@@ -62,11 +75,13 @@ pub spec fn is_barred(step: Point, index: Int, before: [Pose], after: [Pose]) ->
   }
 }
 
-// This is none if any two of the hills overlap.
+// This is none if any two of the hills overlap, or if one hangs over the table's edge.
 pub fn Field.of(tick: Tick, take poses: List<Pose>) -> Field? {
+  claim (result is not none) == all_fit(old poses)
   claim if result is some(field) { field.tick == tick and field.poses == old poses }
 
   for i, pose in poses {
+    if not terrain.is_on_table(pose.at, pose.hill.radius()) { return none }
     if not has_room(poses, i, pose.at) { return none }
   }
 
@@ -74,7 +89,7 @@ pub fn Field.of(tick: Tick, take poses: List<Pose>) -> Field? {
 }
 
 fn surveyed(tick: Tick, take poses: List<Pose>) -> Field {
-  proved require are_all_apart(poses)
+  proved require all_fit(poses)
 
   thieves = poses.map(pose => thief_of(pose, poses, tick))
   Field { tick, poses, thieves }
@@ -90,7 +105,7 @@ pub fn Field.after(self, moves: [Move]) -> Field {
 
   var poses = @taking_turns(moves, 0)
   for first in 1..moves.size {
-    invariant poses.size == @poses.size and are_all_apart(poses)
+    invariant poses.size == @poses.size and all_fit(poses)
     invariant every i, move in moves { @has_had_turn(i, move, poses) }
 
     if not @is_any_crowded_out(moves, poses) { break }
@@ -126,12 +141,12 @@ fn Field.is_any_crowded_out(self, moves: [Move], after: [Pose]) -> Bool {
 // The hills move one at a time, so two of them can't step into the same gap.
 fn Field.taking_turns(self, moves: [Move], first: Int) -> List<Pose> {
   proved require moves.size == @poses.size and 0 <= first <= moves.size
-  claim result.size == @poses.size and are_all_apart(result)
+  claim result.size == @poses.size and all_fit(result)
   claim every i, move in moves { @has_had_turn(i, move, result) }
 
   var poses = copy @poses
   for turn in first..first + moves.size {
-    invariant poses.size == @poses.size and are_all_apart(poses)
+    invariant poses.size == @poses.size and all_fit(poses)
 
     // The hills that have had their turn kept the rules, and the rest are as they were.
     invariant every i, move in moves {
@@ -154,8 +169,8 @@ fn Field.taking_turns(self, moves: [Move], first: Int) -> List<Pose> {
 }
 
 fn walk(edit poses: List<Pose>, index: Int, move: Move, at_first: [Pose]) {
-  proved require 0 <= index < poses.size and are_all_apart(poses)
-  claim poses.size == old poses.size and are_all_apart(poses)
+  proved require 0 <= index < poses.size and all_fit(poses)
+  claim poses.size == old poses.size and all_fit(poses)
   claim is_short_step(old poses[index], poses[index])
   claim every i, other in old poses { i == index or poses[i] == other }
   claim is_granted(move, index, old poses, poses)

@@ -15,6 +15,7 @@ fn after(field: Field?, first: Move, second: Move) -> List<Pose> {
 
 expect pair(1000, 372) is not none
 expect pair(1000, 373) is none
+expect pair(1000, 58) is none
 
 test "a sunlit hill walks and cranks, while a shaded one only gathers frost" {
   move = Move { steps: [at_mm(1, 0)], lift: highest_lift }

@@ -1,6 +1,8 @@
 // The brief's rules, as someone watching would put them, for any race that the page can hold.
+import ./hills { Hill }
 import ./race { Race }
 import ./season { Tick, last_tick }
+import ./terrain { table_length, table_width }
 
 // A hill that's being robbed doesn't stir. Field's claim ties its thieves to `thief_of`, whose own
 // claims tie them to the polygons that are drawn.
@@ -11,6 +13,21 @@ pub proof fn a_shadow_stops_a_hill(race: Race, tick: Tick, index: Size) {
   spec now = race.fields[tick].poses[index]
   spec next = race.fields[tick + 1].poses[index]
   claim next.at == now.at and next.lift == now.lift and next.walked == now.walked
+}
+
+// Frost means that a hill has been robbed. Waiting behind a neighbor brings none.
+pub proof fn only_shade_brings_frost(race: Race, hill: Hill, tick: Tick) {
+  require every earlier in 0..tick { race.thief(hill, earlier) is none }
+  claim race.pose(hill, tick).frost == 0
+
+  if tick > 0 { only_shade_brings_frost(race, hill, tick - 1) }
+}
+
+// This doesn't go by `is_on_table`, so a slip there can't hide behind Field's claim.
+pub proof fn no_hill_overhangs_the_table(race: Race, hill: Hill, tick: Tick) {
+  spec at = race.pose(hill, tick).at
+  claim 0 <= at.south - hill.radius() and at.south + hill.radius() <= table_length
+  claim 0 <= at.east - hill.radius() and at.east + hill.radius() <= table_width
 }
 
 // Two hills could be apart at every tick and still jump through each other. They can't, because the

@@ -13,6 +13,7 @@ pub type Race { pub readonly fields: List<Field>, intents: List<List<Intent>> }
   claim @fields.size == last_tick + 1
   claim every tick, moment in @fields { moment.tick == tick }
   claim every moment in @fields { has_every_hill(moment.poses) }
+  claim every pose in @fields[0].poses { pose.frost == 0 }
   claim every tick in 0..last_tick { may_follow(@fields[tick], @fields[tick + 1]) }
   claim every tick in 0..last_tick { all_press_on(@fields[tick], @fields[tick + 1]) }
   claim @intents.size == last_tick.ceil_div(tactics.attention_span)
@@ -44,6 +45,7 @@ pub fn run(routes: [Route]) -> Race {
     invariant fields.size == tick + 1
     invariant every i, moment in fields { moment.tick == i }
     invariant every moment in fields { has_every_hill(moment.poses) }
+    invariant every pose in fields[0].poses { pose.frost == 0 }
     invariant intents.size == tick.ceil_div(tactics.attention_span)
     invariant every round in intents { round.size == hill_count }
 
