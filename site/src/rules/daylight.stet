@@ -2,7 +2,8 @@
 import ./hills { Hill }
 import ./race { Race }
 import ./season { Tick, last_tick, ticks_per_day }
-import ./standings { standing_of }
+import ./standings { is_racing_until, standing_of }
+import ./terrain { finish_line }
 
 // A hill at the tip of a shadow is caught and let go over and over. If the same thief is back
 // within this many ticks, that counts as one theft.
@@ -13,6 +14,10 @@ pub data Theft { thief: Hill, key first: Tick, last: Tick, ticks: Int }
 
 // The thief, if there was one, for each tick of a hill's race up to its finish.
 pub fn record_of(hill: Hill, race: Race) -> List<Hill?> {
+  claim result.size <= last_tick and is_racing_until(race, hill, result.size)
+  claim result.size == last_tick or race.pose(hill, result.size).at.south >= finish_line
+  claim every tick, thief in result { thief == race.thief(hill, tick) }
+
   end = standing_of(race, hill, last_tick).finish else last_tick
   List.filled_by(end, tick => race.thief(hill, tick))
 }
@@ -25,11 +30,28 @@ pub fn thefts_in(record: [Hill?]) -> List<Theft> {
   }
 
   claim every theft in result { is_borne_out(theft, record) }
+  claim every theft in result { theft.ticks == ticks_within(theft, record, theft.last + 1) }
+  claim are_in_order_and_apart(result)
+
+  // No stolen tick falls outside the dates that are listed for its thief.
+  claim every tick, thief in record {
+    thief is none
+      or any theft in result { theft.thief == thief and theft.first <= tick <= theft.last }
+  }
 
   var thefts = List<Theft>()
   for tick, entry in record {
     invariant every hill: Hill {
       charged_to(hill, thefts) == record[..tick].count(thief => thief == hill)
+    }
+
+    invariant every theft in thefts { theft.first <= theft.last < tick }
+    invariant are_in_order_and_apart(thefts)
+    invariant every theft in thefts { theft.ticks == ticks_within(theft, record, theft.last + 1) }
+
+    // A theft that may still go on has counted all of its thief's ticks so far.
+    invariant every theft in thefts {
+      tick - theft.last > longest_respite or theft.ticks == ticks_within(theft, record, tick)
     }
 
     thief = entry else continue
@@ -50,6 +72,23 @@ spec fn is_borne_out(theft: Theft, record: [Hill?]) -> Bool {
     and record[theft.last] == theft.thief
 }
 
+// How many ticks the record gives to this thief, from the start of the theft until `end`.
+spec fn ticks_within(theft: Theft, record: [Hill?], end: Int) -> Int {
+  require theft.first <= end <= record.size
+
+  record[theft.first..end].count(thief => thief == theft.thief)
+}
+
+// Two thefts by one thief have more than a respite between them.
+spec fn are_in_order_and_apart(thefts: [Theft]) -> Bool {
+  every i, later in thefts {
+    every j in 0..i {
+      thefts[j].first < later.first
+        and (thefts[j].thief != later.thief or later.first - thefts[j].last > longest_respite)
+    }
+  }
+}
+
 spec fn charged_to(hill: Hill, thefts: [Theft]) -> Int {
   thefts.sum(theft => if theft.thief == hill { theft.ticks } else { 0 })
 }
@@ -61,5 +100,10 @@ pub fn stolen_by(thief: Hill, thefts: [Theft]) -> Int {
 }
 
 pub fn worst_thief(thefts: [Theft]) -> Hill? {
+  claim (result is none) == thefts.is_empty()
+  claim if result is some(worst) {
+    every theft in thefts { charged_to(theft.thief, thefts) <= charged_to(worst, thefts) }
+  }
+
   thefts.max_by(theft => stolen_by(theft.thief, thefts))?.thief
 }
