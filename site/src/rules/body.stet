@@ -29,9 +29,27 @@ pub fn Pose.summit(self) -> Int { @card_top(@hill.cards - 1) }
 
 pub fn Pose.height(self) -> Int { @summit() + tower_height }
 
-pub fn Pose.solids(self) -> List<Solid> { @stilts() + @cards() + @village() }
+// The solid is no taller than the hill, and is inside the square around the hill's circle.
+pub spec fn Pose.holds(self, solid: Solid) -> Bool {
+  room = @hill.radius() - solid.outline.reach
+  solid.low < solid.high <= @height()
+    and is_near(solid.base, @at, room)
+    and is_near(solid.top, @at, room)
+}
+
+pub spec fn is_near(a: Point, b: Point, room: Int) -> Bool {
+  -room <= a.south - b.south <= room and -room <= a.east - b.east <= room
+}
+
+pub fn Pose.solids(self) -> List<Solid> {
+  claim every solid in result { @holds(solid) }
+
+  @stilts() + @cards() + @village()
+}
 
 pub fn Pose.cards(self) -> List<Solid> {
+  claim every solid in result { @holds(solid) }
+
   List.filled_by(@hill.cards, level => {
     (outline, high) = (contours.card(@hill, level), @card_top(level))
     Solid { outline, base: @at, top: @at, low: high - card_thickness, high }
@@ -50,6 +68,8 @@ const hips: List<List<Point>> = Hill.all.map(hill => {
 
 // Each foot stays planted for one stride, and is swung forward during the next.
 pub fn Pose.stilts(self) -> List<Solid> {
+  claim every solid in result { @holds(solid) }
+
   (legs, stride) = (@hill.family.legs, @hill.family.stride * mm)
   List.filled_by(legs, i => {
     lag = if legs % 2 == 0 { i * stride } else { i * 4 * stride / legs }
@@ -73,6 +93,8 @@ const plots: List<Point> = [at_mm(-10, 8), at_mm(6, 11), at_mm(-7, -9), at_mm(9,
 
 // The village has three cottages and a church tower. It sways more on longer stilts.
 pub fn Pose.village(self) -> List<Solid> {
+  claim every solid in result { @holds(solid) }
+
   green = @at.plus(contours.peak(@hill))
   lean = wave(@walked, @hill.family.stride * mm, 12 + @lift / (4 * mm))
   List.filled_by(plots.size, i => {

@@ -16,6 +16,11 @@ pub fn Point.minus(self, other: Point) -> Point {
 
 // Multiplies by a fraction, and rounds towards zero.
 pub fn Point.scaled(self, times: Int, over: Int) -> Point {
+  claim if 0 <= times <= over {
+    min(0, @south) <= result.south <= max(0, @south)
+      and min(0, @east) <= result.east <= max(0, @east)
+  }
+
   Point { south: @south * times / over, east: @east * times / over }
 }
 

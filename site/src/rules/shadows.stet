@@ -1,9 +1,9 @@
 // The one account of shadows. The page fills these polygons, and the race stops hills by them.
-import ./body { Pose }
+import ./body { Pose, is_near }
 import ./hills { Hill }
 import ./outline { Outline, fills, is_in_box }
 import ./point { Point }
-import ./season { Tick, throw }
+import ./season { Tick, post_height, post_shadow, throw }
 
 // What one solid casts on a level surface: its outline, swept from `near` to `far`.
 pub data Shadow { caster: Hill, outline: read Outline, near: Point, far: Point }
@@ -18,8 +18,16 @@ pub fn Shadow.covers(self, spot: Point) -> Bool {
 
 // The shadows that a hill casts on a surface at this height, where the table's is 0.
 pub fn cast_by(pose: Pose, tick: Tick, height: Int) -> List<Shadow> {
+  claim every shadow in result {
+    shadow.caster == pose.hill and is_in_lee(shadow, pose, tick, height)
+  }
+
   var shadows = List<Shadow>()
   for solid in pose.solids() {
+    invariant every shadow in shadows {
+      shadow.caster == pose.hill and is_in_lee(shadow, pose, tick, height)
+    }
+
     if solid.high <= height { continue }
 
     // Only the part of the solid that's above the surface counts.
@@ -28,14 +36,50 @@ pub fn cast_by(pose: Pose, tick: Tick, height: Int) -> List<Shadow> {
       solid.base.plus(solid.top.minus(solid.base).scaled(low - solid.low, solid.high - solid.low))
     near = base.plus(throw(tick, low - height))
     far = solid.top.plus(throw(tick, solid.high - height))
+    prove is_near(base, pose.at, pose.hill.radius() - solid.outline.reach)
+    proof lower_falls_shorter(post_shadow(tick).south, low - height, pose.height() - height)
+    proof lower_falls_shorter(post_shadow(tick).east, low - height, pose.height() - height)
+    proof lower_falls_shorter(post_shadow(tick).south, solid.high - height, pose.height() - height)
+    proof lower_falls_shorter(post_shadow(tick).east, solid.high - height, pose.height() - height)
     shadows.push(Shadow { caster: pose.hill, outline: solid.outline, near, far })
   }
 
   shadows
 }
 
+// The whole shadow is in the box from the hill to where its highest point's shadow would fall.
+spec fn is_in_lee(shadow: Shadow, pose: Pose, tick: Tick, height: Int) -> Bool {
+  (rise, sun) = (pose.height() - height, post_shadow(tick))
+  room = pose.hill.radius() - shadow.outline.reach
+  every end in [shadow.near, shadow.far] {
+    is_along(end.south - pose.at.south, sun.south * rise / post_height, room)
+      and is_along(end.east - pose.at.east, sun.east * rise / post_height, room)
+  }
+}
+
+spec fn is_along(offset: Int, length: Int, room: Int) -> Bool {
+  min(0, length) - room <= offset <= max(0, length) + room
+}
+
+proof fn lower_falls_shorter(slope: Int, rise: Int, most: Int) {
+  require 0 <= rise <= most
+  claim is_along(slope * rise / post_height, slope * most / post_height, 0)
+}
+
 // The shadows of other hills that come near this one, on a surface at this height.
 pub fn falling_on(pose: Pose, field: [Pose], tick: Tick, height: Int) -> List<Shadow> {
+  claim every shadow in result {
+    shadow.caster != pose.hill and any rival in field { is_cast_by(shadow, rival, tick, height) }
+  }
+
+  // A shadow that's left out covers no part of this hill.
+  claim every rival in field {
+    rival.hill == pose.hill
+      or if cast_by(rival, tick, height) returns cast {
+        every shadow in cast { result.has(shadow) or misses(shadow, pose) }
+      }
+  }
+
   var shadows = List<Shadow>()
   for rival in field {
     if rival.hill != pose.hill and may_reach(rival, pose, tick, height) {
@@ -46,7 +90,26 @@ pub fn falling_on(pose: Pose, field: [Pose], tick: Tick, height: Int) -> List<Sh
   shadows
 }
 
+spec fn is_cast_by(shadow: Shadow, rival: Pose, tick: Tick, height: Int) -> Bool {
+  shadow.caster == rival.hill and cast_by(rival, tick, height).has(shadow)
+}
+
+spec fn misses(shadow: Shadow, pose: Pose) -> Bool {
+  every spot: Point {
+    if is_near(spot, pose.at, pose.hill.radius()) { leaves_lit(shadow, spot) }
+  }
+}
+
+spec fn leaves_lit(shadow: Shadow, spot: Point) -> Bool {
+  if shadow.covers(spot) returns is_covered { not is_covered }
+}
+
 fn may_reach(rival: Pose, pose: Pose, tick: Tick, height: Int) -> Bool {
+  claim result
+    or if cast_by(rival, tick, height) returns cast {
+      every shadow in cast { misses(shadow, pose) }
+    }
+
   tip = rival.at.plus(throw(tick, rival.height() - height))
   is_in_box(pose.at, rival.at, tip, rival.hill.radius() + pose.hill.radius())
 }
@@ -60,6 +123,16 @@ pub fn thief_of(pose: Pose, field: [Pose], tick: Tick) -> Hill? {
       shadow.caster == thief and fills(shadow.polygon(), pose.dial())
     }
   }
+
+  // A sunlit hill is under no other hill's shadow, however far away that one stands.
+  claim result is not none or every rival in field {
+    rival.hill == pose.hill
+      or if cast_by(rival, tick, pose.card_top(0)) returns cast {
+        every shadow in cast { leaves_lit(shadow, pose.dial()) }
+      }
+  }
+
+  claim result != pose.hill
 
   dial = pose.dial()
   on_dial = falling_on(pose, field, tick, pose.card_top(0)).filter(shadow => shadow.covers(dial))
