@@ -37,18 +37,57 @@ pub spec fn Pose.holds(self, solid: Solid) -> Bool {
     and is_near(solid.top, @at, room)
 }
 
+// Each of the solid's corners, at its base and at its top, is inside the hill's circle.
+spec fn Pose.encircles(self, solid: Solid) -> Bool {
+  every corner in solid.outline.corners {
+    @is_in_circle(solid.base, corner) and @is_in_circle(solid.top, corner)
+  }
+}
+
+spec fn Pose.is_in_circle(self, middle: Point, corner: Point) -> Bool {
+  (south, east) = (middle.south + corner.south - @at.south, middle.east + corner.east - @at.east)
+  south * south + east * east <= @hill.radius() * @hill.radius()
+}
+
+// It's enough that the circle has room for a box around the solid, reaching `south` and `east`.
+proof fn box_in_circle(pose: Pose, solid: Solid, south: Int, east: Int) {
+  require south * south + east * east <= pose.hill.radius() * pose.hill.radius()
+  require every end in [solid.base, solid.top] {
+    (end.south - pose.at.south).abs() + solid.outline.reach <= south
+      and (end.east - pose.at.east).abs() + solid.outline.reach <= east
+  }
+
+  claim pose.encircles(solid)
+
+  prove every corner in solid.outline.corners {
+    pose.is_in_circle(solid.base, corner) and pose.is_in_circle(solid.top, corner)
+  } by {
+    squares_grow(solid.base.south + corner.south - pose.at.south, south)
+    squares_grow(solid.base.east + corner.east - pose.at.east, east)
+    squares_grow(solid.top.south + corner.south - pose.at.south, south)
+    squares_grow(solid.top.east + corner.east - pose.at.east, east)
+  }
+}
+
+proof fn squares_grow(number: Int, most: Int) {
+  require -most <= number <= most
+  claim number * number <= most * most
+}
+
 pub spec fn is_near(a: Point, b: Point, room: Int) -> Bool {
   -room <= a.south - b.south <= room and -room <= a.east - b.east <= room
 }
 
 pub fn Pose.solids(self) -> List<Solid> {
   claim every solid in result { @holds(solid) }
+  claim every solid in result { @encircles(solid) }
 
   @stilts() + @cards() + @village()
 }
 
 pub fn Pose.cards(self) -> List<Solid> {
   claim every solid in result { @holds(solid) }
+  claim every solid in result { @encircles(solid) }
 
   List.filled_by(@hill.cards, level => {
     (outline, high) = (contours.card(@hill, level), @card_top(level))
@@ -69,6 +108,7 @@ const hips: List<List<Point>> = Hill.all.map(hill => {
 // Each foot stays planted for one stride, and is swung forward during the next.
 pub fn Pose.stilts(self) -> List<Solid> {
   claim every solid in result { @holds(solid) }
+  claim every solid in result { @encircles(solid) }
 
   (legs, stride) = (@hill.family.legs, @hill.family.stride * mm)
   List.filled_by(legs, i => {
@@ -76,13 +116,22 @@ pub fn Pose.stilts(self) -> List<Solid> {
     phase = (@walked + lag).floor_mod(2 * stride)
     hip = @at.plus(hips[Int(@hill)][i])
     foot = hip.plus(Point { south: (phase - stride).abs() - stride / 2 })
-    Solid {
+    stilt = Solid {
       outline: dowel,
       base: foot,
       top: hip,
       low: max(0, -wave(phase, stride, 5 * mm)),
       high: @lift,
     }
+
+    spec offset = hips[Int(@hill)][i]
+    proof box_in_circle(
+      self,
+      stilt,
+      offset.south.abs() + stride / 2 + dowel.reach,
+      offset.east.abs() + dowel.reach,
+    )
+    stilt
   })
 }
 
@@ -94,6 +143,7 @@ const plots: List<Point> = [at_mm(-10, 8), at_mm(6, 11), at_mm(-7, -9), at_mm(9,
 // The village has three cottages and a church tower. It sways more on longer stilts.
 pub fn Pose.village(self) -> List<Solid> {
   claim every solid in result { @holds(solid) }
+  claim every solid in result { @encircles(solid) }
 
   green = @at.plus(contours.peak(@hill))
   lean = wave(@walked, @hill.family.stride * mm, 12 + @lift / (4 * mm))
@@ -103,7 +153,9 @@ pub fn Pose.village(self) -> List<Solid> {
     base = green.plus(plots[i])
     top = base.plus(Point { south: lean * height / 100 })
     outline = if is_tower { tower } else { cottage }
-    Solid { outline, base, top, low: @summit(), high: @summit() + height }
+    house = Solid { outline, base, top, low: @summit(), high: @summit() + height }
+    proof box_in_circle(self, house, @hill.radius() * 7 / 10, @hill.radius() * 7 / 10)
+    house
   })
 }
 
