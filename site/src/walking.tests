@@ -88,6 +88,31 @@ test "the blame goes by the edges of the circles, and never to a hill that's lev
   expect field.blocker(0, field.after(List.filled(5, Move {}))) == :eider_down
 }
 
+test "a leader that waits while another hill passes it blames that one" {
+  field = field_of(420, [
+    (:out_law, at_mm(1850, 60)),
+    (:specta_tor, Point { south: 184_999, east: 17_941 }),
+    (:any_howe, at_mm(1731, 60)),  // It's nearer, but stays behind.
+  ])
+  passing = Move { steps: [Point { south: 157, east: -42 }] }
+  expect field.blocker(0, field.after([Move {}, passing, Move {}])) == :specta_tor
+}
+
+// A plain model of the blame, which measures in floats from one circle's edge to the other's.
+fn nearest_further_south(pose: Pose, field: Field) -> Hill? {
+  var nearest: Hill? = none, least_gap = 0.0
+  for other in field.poses {
+    (south, east) = (F64(other.at.south - pose.at.south), F64(other.at.east - pose.at.east))
+    gap = (south * south + east * east).sqrt() - F64(pose.hill.radius() + other.hill.radius())
+    if south > 0.0 and (nearest is none or gap < least_gap) {
+      nearest = other.hill
+      least_gap = gap
+    }
+  }
+
+  nearest
+}
+
 fn has_a_way_south(pose: Pose, field: Field) -> Bool {
   radius = pose.hill.radius()
   others = field.poses.filter(it => it.hill != pose.hill)
@@ -107,6 +132,11 @@ fn expect_a_reason_for_every_stop(race: Race) {
       expect is_frozen == (race.thief(pose.hill, field.tick) is not none)
       expect (race.pose(pose.hill, field.tick + 1).at == pose.at) == (is_frozen or is_blocked)
       expect not (is_blocked and has_a_way_south(pose, field))
+      if is_blocked {
+        blamed = nearest_further_south(pose, field)
+          else nearest_further_south(pose, race.fields[field.tick + 1])
+        expect blamed.map(hill => "blocked by {hill.title}") == doing
+      }
     }
   }
 }
@@ -146,6 +176,18 @@ test "a hill that tacks through a gap, in and out of shadow, doesn't keep it up"
   }
 
   expect_no_shuffling(run(routes))
+}
+
+test "the list names the nearer hill, in a race where two are all but tied" {
+  var routes = usual_routes()
+  for i, pin in [at_mm(748, 973), at_mm(1108, 973), at_mm(1464, 968), at_mm(1810, 75)] {
+    routes[Int(Hill.impos_tor)].move_pin(i, pin)
+  }
+
+  // Some Howe's edge is 0.109651 mm from Sun Down's, and Impos Tor's is 0.109655 mm from it.
+  race = run(routes)
+  expect race.blocker(:sun_down, 1825) == :some_howe
+  expect_a_reason_for_every_stop(race)
 }
 
 type Along = Int where -160 <= it <= 160

@@ -9,6 +9,17 @@ import ./rules/tactics { Intent }
 import ./rules/terrain
 
 pub fn status(entry: Standing, race: Race, tick: Tick) -> Text {
+  // A racing hill that keeps its place reads as frozen by its thief, or blocked by its blocker.
+  spec at = race.pose(entry.hill, tick).at
+  spec is_racing = entry.finish is none and at.south < terrain.finish_line and tick < last_tick
+  claim if is_racing and race.pose(entry.hill, tick + 1).at == at {
+    if race.thief(entry.hill, tick) is some(thief) {
+      result == "frozen by {thief.title}"
+    } else {
+      race.blocker(entry.hill, tick) is some(blocker) and result == "blocked by {blocker.title}"
+    }
+  }
+
   if entry.finish is not none or tick == last_tick { return outcome(entry) }
   hill = entry.hill
   activity(

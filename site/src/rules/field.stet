@@ -103,6 +103,8 @@ pub fn Field.after(self, moves: [Move]) -> Field {
     @thieves[i] is not none or is_granted(move, i, @poses, result.poses)
   }
 
+  claim if every move in moves { tries_due_south(move) } { wait_only_behind_hills(self, result) }
+
   var poses = @taking_turns(moves, 0)
   for first in 1..moves.size {
     invariant poses.size == @poses.size and all_fit(poses)
@@ -112,7 +114,30 @@ pub fn Field.after(self, moves: [Move]) -> Field {
     poses = @taking_turns(moves, first)
   }
 
-  surveyed(@tick + 1, poses)
+  next = surveyed(@tick + 1, poses)
+  proof due_south_is_barred_only_from_ahead(self, next, moves)
+  next
+}
+
+pub spec fn tries_due_south(move: Move) -> Bool {
+  (every step in move.steps { step.south > 0 })
+    and any step in move.steps { step.east == 0 and step.south <= longest_step }
+}
+
+// Short of the finish, a hill waits in the sun only if another is further south, or is passing it.
+pub spec fn wait_only_behind_hills(before: Field, after: Field) -> Bool {
+  every i, pose in before.poses {
+    is_waiting = before.thieves[i] is none and after.poses[i].at == pose.at
+    if is_waiting and pose.at.south < terrain.finish_line {
+      is_behind(pose.at, before.poses) or is_behind(pose.at, after.poses)
+    }
+  }
+}
+
+proof fn due_south_is_barred_only_from_ahead(before: Field, after: Field, moves: [Move]) {
+  require may_follow(before, after) and moves.size == before.poses.size
+  require every i, move in moves { before.has_had_turn(i, move, after.poses) }
+  claim if every move in moves { tries_due_south(move) } { wait_only_behind_hills(before, after) }
 }
 
 // A hill that asks only to go south does so, unless every step that it asks for is barred.
@@ -227,20 +252,81 @@ pub fn has_room(poses: [Pose], index: Int, spot: Point) -> Bool {
 }
 
 // If this hill waits in the sun until the next tick, the nearest hill further south is blamed. A
-// tie goes by the starting order.
+// leader can only be stopped by a hill that's passing it, so its blame goes by the next tick.
 pub fn Field.blocker(self, index: Int, next: Field) -> Hill? {
   require 0 <= index < @poses.size and next.poses.size == @poses.size
-  spec waits_in_sun = @thieves[index] is none and next.poses[index].at == @poses[index].at
-  spec is_behind = any other in @poses { other.at.south > @poses[index].at.south }
-  claim (result is not none) == (waits_in_sun and is_behind)
+  spec at = @poses[index].at
+  spec waits_in_sun = @thieves[index] is none and next.poses[index].at == at
+  claim (result is not none)
+    == (waits_in_sun and (is_behind(at, @poses) or is_behind(at, next.poses)))
+  claim if result is some(hill) {
+    if is_behind(at, @poses) {
+      is_nearest_ahead(hill, at, @poses)
+    } else {
+      is_nearest_ahead(hill, at, next.poses)
+    }
+  }
 
   pose = @poses[index]
   if @thieves[index] is not none or next.poses[index].at != pose.at { return none }
-  ahead = @poses.filter(other => other.at.south > pose.at.south)
-  ahead.min_by(other => (distance_to_edge(pose.at, other), Int(other.hill)))?.hill
+  nearest_ahead(pose.at, @poses) else nearest_ahead(pose.at, next.poses)
 }
 
-// This is in thousandths of the usual unit, so that rounding doesn't make a tie of a near thing.
+spec fn is_behind(at: Point, poses: [Pose]) -> Bool {
+  any other in poses { other.at.south > at.south }
+}
+
+// The hill is further south, and no other that is comes nearer. A tie goes by the starting order.
+spec fn is_nearest_ahead(hill: Hill, at: Point, poses: [Pose]) -> Bool {
+  any blamed in poses {
+    blamed.hill == hill and blamed.at.south > at.south and every other in poses {
+      other.at.south <= at.south
+        or distance_to_edge(at, blamed) < distance_to_edge(at, other)
+        or (distance_to_edge(at, blamed) == distance_to_edge(at, other)
+          and Int(hill) <= Int(other.hill))
+    }
+  }
+}
+
+fn nearest_ahead(at: Point, poses: [Pose]) -> Hill? {
+  claim (result is not none) == is_behind(at, poses)
+  claim if result is some(hill) { is_nearest_ahead(hill, at, poses) }
+
+  ahead = poses.filter(other => other.at.south > at.south)
+  ahead.min_by(other => (distance_to_edge(at, other), Int(other.hill)))?.hill
+}
+
+// Distances are compared in this many parts of the usual unit. Of two hills whose middles are
+// within 290 mm, one can't be nearer by less than a part, so rounding never makes a tie of a near
+// thing.
+const fineness = 10_000_000_000_000
+const longest_line = terrain.table_length + terrain.table_width
+
 fn distance_to_edge(from: Point, pose: Pose) -> Int {
-  pose.at.minus(from).scaled(1000, 1).length_squared().isqrt() - 1000 * pose.hill.radius()
+  spec south = pose.at.south - from.south
+  spec east = pose.at.east - from.east
+  claim is_fine_root(result + fineness * pose.hill.radius(), south * south + east * east)
+
+  fine_root(pose.at.minus(from).length_squared()) - fineness * pose.hill.radius()
+}
+
+spec fn is_fine_root(root: Int, number: Int) -> Bool {
+  root >= 0 and root * root <= number * fineness * fineness < (root + 1) * (root + 1)
+}
+
+// The square root in those parts, rounded down. std's `isqrt` only goes as far as 64 bits.
+fn fine_root(number: Int) -> Int {
+  require 0 <= number < longest_line * longest_line
+  claim is_fine_root(result, number)
+
+  square = i128(number) * fineness * fineness
+  var low = 0, high = longest_line * fineness
+  while high - low > 1 {
+    invariant 0 <= low < high and low * low <= square < high * high
+
+    middle = low + (high - low) / 2
+    if i128(middle) * middle <= square { low = middle } else { high = middle }
+  }
+
+  low
 }

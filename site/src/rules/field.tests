@@ -52,3 +52,20 @@ test "a hill can't leap, or walk off the table" {
   poses = after(pair(1000, 59), Move { steps: [at_mm(4, 0)] }, Move { steps: [at_mm(0, -1)] })
   expect poses.map(pose => pose.at) == [at_mm(1000, 500), at_mm(1000, 59)]
 }
+
+test "a hill that's nearer by four millionths of a millimeter is still the nearer" {
+  ahead = [
+    Pose { hill: :impos_tor, at: Point { south: 138_141, east: 57_818 } },
+    Pose { hill: :some_howe, at: Point { south: 143_137, east: 72_660 } },
+  ]
+  expect nearest_ahead(Point { south: 130_469, east: 68_573 }, ahead) == :some_howe
+}
+
+test "a distance can be measured from one corner of the table to the other" {
+  far = Pose {
+    hill: :any_howe,
+    at: Point { south: terrain.table_length, east: terrain.table_width },
+  }
+
+  expect distance_to_edge(Point {}, far) / fineness / mm == 2711 - 59
+}

@@ -1,13 +1,14 @@
 // The whole autumn is worked out at once, from the routes alone. Showing a date is then only a
 // lookup, so it can't matter how the date was reached.
 import ./body { Pose }
-import ./field { Field, is_barred, may_follow }
+import ./field { Field, is_barred, may_follow, wait_only_behind_hills }
 import ./hills { Hill, hill_count }
 import ./point { Point }
 import ./route { Route }
 import ./season { Tick, last_tick }
 import ./shadows { thief_of }
 import ./tactics { Intent, Plan, steps_south }
+import ./terrain { finish_line }
 
 pub type Race { pub readonly fields: List<Field>, intents: List<List<Intent>> }
   claim @fields.size == last_tick + 1
@@ -16,6 +17,7 @@ pub type Race { pub readonly fields: List<Field>, intents: List<List<Intent>> }
   claim every pose in @fields[0].poses { pose.frost == 0 }
   claim every tick in 0..last_tick { may_follow(@fields[tick], @fields[tick + 1]) }
   claim every tick in 0..last_tick { all_press_on(@fields[tick], @fields[tick + 1]) }
+  claim every tick in 0..last_tick { wait_only_behind_hills(@fields[tick], @fields[tick + 1]) }
   claim @intents.size == last_tick.ceil_div(tactics.attention_span)
   claim every round in @intents { round.size == hill_count }
 
@@ -52,6 +54,7 @@ pub fn run(routes: [Route]) -> Race {
     // So far, no hill has moved when it mayn't, or stood when it should have walked.
     invariant every i in 0..tick { may_follow(fields[i], fields[i + 1]) }
     invariant every i in 0..tick { all_press_on(fields[i], fields[i + 1]) }
+    invariant every i in 0..tick { wait_only_behind_hills(fields[i], fields[i + 1]) }
 
     now = fields[tick]
     if tick % tactics.attention_span == 0 {
@@ -97,6 +100,14 @@ pub fn Race.thief(self, hill: Hill, tick: Tick) -> Hill? {
 
 pub fn Race.blocker(self, hill: Hill, tick: Tick) -> Hill? {
   require tick < last_tick
+  spec at = @pose(hill, tick).at
+  spec waits_in_sun = @thief(hill, tick) is none and @pose(hill, tick + 1).at == at
+
+  // Short of the finish, the table's edge alone can't stop a hill, so there's always one to blame.
+  claim if at.south < finish_line { (result is not none) == waits_in_sun }
+  claim if result is some(rival) {
+    waits_in_sun and rival != hill and @pose(rival, tick + 1).at.south > at.south
+  }
 
   @fields[tick].blocker(Int(hill), @fields[tick + 1])
 }

@@ -1,6 +1,6 @@
 // What the hills try to do. Each always asks for a way south, and field.stet judges every move.
 import ./body { Pose, full_frost, highest_lift, lowest_lift }
-import ./field { Field, Move, has_room }
+import ./field { Field, Move, has_room, tries_due_south }
 import ./hills { Hill }
 import ./point { Point, mm }
 import ./route { Route }
@@ -112,6 +112,7 @@ fn miss(pose: Pose, other: Pose, tick: Tick) -> Int {
 pub fn move_for(pose: Pose, plan: Plan, field: Field) -> Move {
   claim every step in result.steps { step.south > 0 }
   claim every step in steps_south(pose) { result.steps.has(step) }
+  claim tries_due_south(result)
 
   // A hill that has caught its cousin slows down to enjoy it.
   is_gloating = plan.intent is :spite(cousin) and field.thieves[Int(cousin)] == pose.hill
@@ -154,6 +155,14 @@ const bearings: List<Point> = [
 
 // A hill's whole step due south, south-east and south-west.
 pub fn steps_south(pose: Pose) -> List<Point> {
+  claim result.size == 3 and result[0] == Point { south: speed_of(pose) }
+  claim result[1].south == result[1].east == result[2].south == -result[2].east
+
+  // Rounding takes less than two hundredths of a millimeter off a slanting step.
+  claim every step in result {
+    step.south > 0 and (speed_of(pose) - 2).pow(2) < step.length_squared() <= speed_of(pose).pow(2)
+  }
+
   speed = speed_of(pose)
   side = speed * 7071 / 10_000
   [Point { south: speed }, Point { south: side, east: side }, Point { south: side, east: -side }]
