@@ -123,6 +123,27 @@ fn has_a_way_south(pose: Pose, field: Field) -> Bool {
   })
 }
 
+// Each hill at the west edge has a neighbor whose step would leave it no room at all.
+test "two hills that would be crowded out at the same tick both move" {
+  field = field_of(429, [
+    (:specta_tor, Point { south: 184_999, east: 17_941 }),
+    (:out_law, at_mm(1850, 60)),
+    (:tumble_down, Point { south: 120_004, east: 18_240 }),
+    (:any_howe, at_mm(1200, 59)),
+  ])
+  moves = field.poses.map(pose => {
+    var route = Route.usual(pose.hill)
+    route.move_pin(2, at_mm(1450, 116))
+    route.move_pin(3, at_mm(1970, 75))
+    move_for(pose, plan_for(pose, route, field), field)
+  })
+
+  for i, pose in field.poses {
+    expect field.thieves[i] is none and has_a_way_south(pose, field)
+    expect field.after(moves).poses[i].at.south > pose.at.south
+  }
+}
+
 fn expect_a_reason_for_every_stop(race: Race) {
   for field in race.fields[..last_tick] {
     for pose in field.poses.filter(it => it.at.south < finish_line) {

@@ -95,7 +95,8 @@ fn surveyed(tick: Tick, take poses: List<Pose>) -> Field {
   Field { tick, poses, thieves }
 }
 
-// If a hill would lose all its room to those that go before it, another hill goes first.
+// If a hill would lose all its room to those that go before it, another hill goes first. Each is
+// tried in turn, and if none will do, all the hills that are crowded out go before the rest.
 pub fn Field.after(self, moves: [Move]) -> Field {
   require @tick < last_tick and moves.size == @poses.size
   claim may_follow(self, result)
@@ -105,13 +106,20 @@ pub fn Field.after(self, moves: [Move]) -> Field {
 
   claim if every move in moves { tries_due_south(move) } { wait_only_behind_hills(self, result) }
 
-  var poses = @taking_turns(moves, 0)
-  for first in 1..moves.size {
+  var is_early = List.filled(moves.size, true)
+  var poses = @taking_turns(moves, is_early)
+  for attempt in 1..2 * moves.size {
+    invariant is_early.size == moves.size
     invariant poses.size == @poses.size and all_fit(poses)
     invariant every i, move in moves { @has_had_turn(i, move, poses) }
 
-    if not @is_any_crowded_out(moves, poses) { break }
-    poses = @taking_turns(moves, first)
+    is_crowded = List.filled_by(moves.size, i => @is_crowded_out(i, moves[i], poses))
+    if not is_crowded.has(true) { break }
+    is_early = List.filled_by(moves.size, i => {
+      if attempt < moves.size { i >= attempt } else { is_early[i] or is_crowded[i] }
+    })
+
+    poses = @taking_turns(moves, is_early)
   }
 
   next = surveyed(@tick + 1, poses)
@@ -154,28 +162,25 @@ spec fn Field.has_had_turn(self, index: Int, move: Move, poses: [Pose]) -> Bool 
     and (@thieves[index] is not none or is_granted(move, index, @poses, poses))
 }
 
-fn Field.is_any_crowded_out(self, moves: [Move], after: [Pose]) -> Bool {
-  for i, move in moves {
-    is_waiting = @thieves[i] is none and after[i].at == @poses[i].at
-    if is_waiting and move.steps.any(it => can_step(@poses, i, it)) { return true }
-  }
-
-  false
+fn Field.is_crowded_out(self, index: Int, move: Move, after: [Pose]) -> Bool {
+  is_waiting = @thieves[index] is none and after[index].at == @poses[index].at
+  is_waiting and move.steps.any(it => can_step(@poses, index, it))
 }
 
-// The hills move one at a time, so two of them can't step into the same gap.
-fn Field.taking_turns(self, moves: [Move], first: Int) -> List<Pose> {
-  proved require moves.size == @poses.size and 0 <= first <= moves.size
+// The hills move one at a time, so two of them can't step into the same gap. The early ones
+// go in a first round, and the rest in a second.
+fn Field.taking_turns(self, moves: [Move], is_early: [Bool]) -> List<Pose> {
+  proved require moves.size == @poses.size and is_early.size == moves.size
   claim result.size == @poses.size and all_fit(result)
   claim every i, move in moves { @has_had_turn(i, move, result) }
 
   var poses = copy @poses
-  for turn in first..first + moves.size {
+  for turn in 0..2 * moves.size {
     invariant poses.size == @poses.size and all_fit(poses)
 
     // The hills that have had their turn kept the rules, and the rest are as they were.
     invariant every i, move in moves {
-      if first <= i < turn or i + moves.size < turn {
+      if (is_early[i] and i < turn) or i + moves.size < turn {
         @has_had_turn(i, move, poses)
       } else {
         poses[i] == @poses[i]
@@ -183,6 +188,7 @@ fn Field.taking_turns(self, moves: [Move], first: Int) -> List<Pose> {
     }
 
     i = if turn < moves.size { turn } else { turn - moves.size }
+    if is_early[i] != (turn < moves.size) { continue }
     if @thieves[i] is none {
       walk(edit poses, i, moves[i], @poses)
     } else {
