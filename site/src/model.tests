@@ -1,7 +1,10 @@
-import test_tabs { BrowserTab, css, open_tab, wait }
-import ./reading { attribute, is_filled, number }
+import test_tabs { BrowserTab, css, open_tab, role, wait }
+import ./reading { attribute, is_filled, number, numbers }
+import ./rules/body { Pose }
 import ./rules/hills { Hill }
-import ./rules/race
+import ./rules/point { Point, at_mm }
+import ./rules/race { Race }
+import ./rules/season { last_tick }
 
 with test_tabs
 
@@ -46,6 +49,103 @@ test "a hill stands just when a shadow is drawn on its sundial, or the list call
 
   // Now and then, a sunlit hill is boxed in by its neighbors.
   expect shaded >= 5 and 1 <= blocked <= (120 - shaded) / 10
+}
+
+// The ticks on either side of a shadow's edge crossing a sundial, from now and then in the
+// autumn, and most often in December.
+fn close_calls(run: Race) -> List<Int> {
+  var ticks = List<Int>()
+  for from in [300, 900, 1520, 1820, 1920, 2020, 2120] {
+    for tick in from..from + 98 {
+      if Hill.all.any(it => (run.thief(it, tick) is none) != (run.thief(it, tick + 1) is none)) {
+        ticks.extend([tick, tick + 1])
+        break
+      }
+    }
+  }
+
+  ticks
+}
+
+// How far across the picture a hill stands. A blocked hill may crank its stilts, which leaves this
+// as it is.
+fn place(tab: BrowserTab, hill: Hill) -> F64 {
+  numbers(attribute(tab, ".hill-{hill.name} > g:has(.dial)", "transform"))[4]
+}
+
+// The terrace is drawn above the hill's place on the table, and its shadow is cut to its own face.
+fn expect_terrace_at(tab: BrowserTab, pose: Pose) {
+  terrace = ".hill-{pose.hill.name} > g:has(.dial)"
+  [ax, ay, bx, by, x, y] = numbers(attribute(tab, terrace, "transform")) else panic("no matrix")
+  (south, east) = (F64(pose.at.south), F64(pose.at.east))
+  rise = F64(pose.card_top(0)) / 100.0 * 37.0.to_radians().cos()
+  expect x.is_near(ax * south + bx * east, 0.01) and y.is_near(ay * south + by * east - rise, 0.01)
+
+  dial = (number(tab, "{terrace} .gnomon", "cx"), number(tab, "{terrace} .gnomon", "cy"))
+  expect (south + dial.0, east + dial.1) == (F64(pose.dial().south), F64(pose.dial().east))
+  clip = attribute(tab, "{terrace} .on-terrace", "clip-path").replace("url(", "").replace(")", "")
+  expect attribute(tab, "{clip} path", "d") == attribute(tab, "{terrace} .face", "d")
+}
+
+test "with the pins moved or not, the drawn shadows stop the hills right up to the solstice" {
+  set_time_limit(240s)
+  (ward, pin, key, step) = each<(Hill, Int, Text?, Point)>(
+    (Hill.out_law, 0, "down", at_mm(0, -25)),
+    (Hill.vic_tor, 1, "left", at_mm(-25, 0)),
+    (Hill.eider_down, 0, none, at_mm(0, 0)),
+  )
+  var routes = race.usual_routes()
+  routes[Int(ward)].move_pin(pin, routes[Int(ward)].pins[pin].plus(step))
+  run = race.run(routes)
+
+  tab = open_tab("/")
+  tab.click(role(:button, ward.title))
+  tab.click("Adopt")
+
+  // The date stays put while the pin moves, so a shadow that was left from the old race would show.
+  tab.type("Date", "{last_tick - 1}")
+  if key is some(arrow) { tab.press_in("Pin {pin + 1}", arrow) }
+
+  var shaded_in_december = 0
+  for tick in [last_tick - 1] + close_calls(run) {
+    tab.type("Date", "{tick}")
+    before =
+      Hill.all.map(hill => (stance(tab, hill), is_drawn_in_shadow(tab, hill), place(tab, hill)))
+    on_table = attribute(tab, ".on-table", "d")
+    (names, doings) = (tab.texts(css(".order .name")), tab.texts(css(".doing")))
+    for i, pose in run.fields[tick].poses {
+      (is_shaded, thief) = (before[i].1, run.thief(pose.hill, tick))
+      if is_shaded or tick == last_tick - 1 { expect_terrace_at(tab, pose) }
+      expect is_shaded == (thief is not none)
+      expect is_shaded == (tab.count(css(".hill-{pose.hill.name}.stalled")) == 1)
+
+      // A shadow goes 1.5 north and 0.3 west for each 1 that it falls at first, and then drifts.
+      (north, east) = (1.5 + 0.002 * F64(tick), 0.0007 * F64(tick) - 0.3)
+      house = pose.village()[0]
+      fall = F64(house.high - 100)
+      expect is_filled(
+        on_table,
+        F64(house.top.south) - north * fall,
+        F64(house.top.east) + east * fall,
+      )
+    }
+
+    tab.type("Date", "{tick + 1}")
+    for i, hill in Hill.all {
+      (old_stance, is_shaded, old_place) = before[i]
+      if is_shaded { expect stance(tab, hill) == old_stance }
+      if is_shaded and tick >= 1820 { shaded_in_december += 1 }
+
+      doing = doings[names.find(hill.title) else panic("a hill is missing")]
+      if doing.starts_with("finished ") { continue }
+      expect doing.strip_prefix("frozen by ") == run.thief(hill, tick)?.title
+      expect doing.strip_prefix("blocked by ") == run.blocker(hill, tick)?.title
+      expect (place(tab, hill) == old_place) == (is_shaded or doing.starts_with("blocked by "))
+    }
+  }
+
+  // Each of December's four close calls has a hill on its shaded side.
+  expect shaded_in_december >= 4
 }
 
 fn picture(tab: BrowserTab) -> List<Text> {
