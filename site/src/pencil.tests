@@ -1,5 +1,6 @@
-import test_tabs { css, open_tab, role }
+import test_tabs { BrowserTab, css, open_tab, role }
 import ./reading { attribute }
+import ./rules/hills { Hill }
 
 with test_tabs
 
@@ -32,4 +33,36 @@ test "moving a pin upsets the order, and leaves the old race in pencil" {
 
   tab.click("Reset pins")
   expect tab.texts(css(".order .name")) == old_order and tab.count(pencil) == 0
+}
+
+fn bottom_cards(tab: BrowserTab) -> List<Text> {
+  Hill.all.map(hill => attribute(tab, ".hill-{hill.name} > g:has(.dial)", "transform"))
+}
+
+test "partway through, the sketches and the old places are the original race's on that date" {
+  set_time_limit(120s)
+  date = each("900", "1790")
+  tab = open_tab("/")
+  tab.type("Date", date)
+  (old_order, old_cards) = (tab.texts(css(".order .name")), bottom_cards(tab))
+  tab.type("Date", "0")
+  tab.click(role(:button, "Out Law"))
+  tab.click("Adopt")
+  for _ in 0..3 { tab.press_in("Pin 1", "down") }
+
+  // No hill has left its old place yet.
+  expect tab.count(css(".sketch")) == 0 and tab.count(css(".old-track")) == 12
+
+  tab.type("Date", date)
+  sketched = Hill.all.filter(hill => tab.count(css(".sketch-{hill.name}")) == 1)
+  expect sketched.size >= 3
+  for hill in sketched {
+    sketch = attribute(tab, ".sketch-{hill.name} > :nth-child(2)", "transform")
+    expect sketch == old_cards[Int(hill)]
+  }
+
+  new_order = tab.texts(css(".order .name"))
+  expect new_order != old_order
+  expect tab.texts(css(".old-place"))
+    == new_order.filter_map(name => old_order.find(name)).map(was => "{was + 1}")
 }

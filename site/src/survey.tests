@@ -1,5 +1,6 @@
 import test_tabs { css, open_tab, role }
 import ./reading { attribute, number, numbers }
+import ./rules/point { at_mm }
 import ./rules/race
 import ./rules/terrain { finish_line }
 
@@ -61,4 +62,32 @@ test "the notes on the model say the same, and each points at where the hill was
   scene = numbers(attribute(tab, ".note.now .scene", "transform"))
   bottom_card = numbers(attribute(tab, ".hill-some_howe > g:has(.dial)", "transform"))
   expect scene[0].is_near(bottom_card[4], 0.1)
+}
+
+test "in a rerouted race, the survey and its notes tell of that race's thefts" {
+  set_time_limit(120s)
+  var routes = race.usual_routes()
+  routes[Int(Hill.out_law)].move_pin(0, at_mm(730, 395))
+  rerouted = race.run(routes)
+  tab = open_tab("/")
+  tab.click(role(:button, "Out Law"))
+  tab.click("Adopt")
+  tab.press_in("Pin 1", "down")
+
+  // Out Law never finishes, so every tick but the last counts.
+  shaded = rerouted.fields[..2220].filter(field => field.thieves[Int(Hill.out_law)] is not none)
+  bars = attribute(tab, ".shaded", "d").split('Z').list().filter_map(bar => numbers(bar).first())
+  expect bars == shaded.map(field => F64(field.tick))
+  expect numbers(tab.texts(css(".verdict"))[0])[0] == F64((shaded.size + 1) / 2) / 10.0
+
+  thieves = tab.texts(css(".thief"))
+  expect thieves.size == 6 and tab.texts(css(".who")) == thieves
+  for i, thief in thieves {
+    tab.click(css("li:nth-child({i + 1}) .theft"))
+    expect tab.texts(css("tr:has([aria-pressed=true]) .doing")) == ["frozen by {thief}"]
+    expect tab.texts(css(".note.now .balloon")) == ["{i + 1}"]
+    scene = numbers(attribute(tab, ".note.now .scene", "transform"))
+    bottom_card = numbers(attribute(tab, ".hill-out_law > g:has(.dial)", "transform"))
+    expect scene[0].is_near(bottom_card[4], 0.1)
+  }
 }

@@ -35,6 +35,11 @@ pub fn arranged(callouts: [Callout], camera: Camera) -> List<Callout> {
 
 // Pushes the notes right until they're clear of each other, and then back from the right edge.
 fn spread(wanted: [Int]) -> List<Int> {
+  proved require wanted.size <= most_notes
+  claim result.size == wanted.size
+  claim every left in result { 0 <= left and left + note_width <= 1000 }
+  claim every i in 1..result.size { result[i - 1] + note_width <= result[i] }
+
   var lefts = List<Int>()
   for left in wanted {
     lefts.push(max(left, lefts.last().map(it => it + note_width) else margin))
