@@ -54,6 +54,8 @@ fn adopt(tab: BrowserTab, title: Str, button: Str = "Adopt") {
 
 fn expect_it_by_any_way_through_the_dates(tab: BrowserTab, look: Look, date: Int) {
   for elsewhere in [0, 2220, date - 1, date + 1] {
+    // 1 September has no sketches and no frost, so those are first drawn on the other date.
+    tab.type("Date", "0")
     tab.type("Date", "{elsewhere}")
     expect tab.count(css(look.elements.join(", "))) < look.elements.size
     tab.type("Date", "{date}")
@@ -133,12 +135,14 @@ test "the whole page looks the same, however its date and its pins were reached"
   expect_it_by_any_way_through_the_dates(tab, look, date)
   expect_it_by_any_way_to_the_pins(tab, look, date, framing)
 
-  // Nor does it matter what was selected or how it was shown.
+  // Nor does it matter what was selected before, or when, or how it was shown.
+  tab.type("Date", "1000")
   tab.click(role(:button, "Bye Law"))
   tab.click("Close the survey")
   tab.resize(if width < 640 { 1440 } else { 390 }, 700)
   for other in ["The hills", "Whole table", framing] { tab.click(other) }
   tab.resize(width, height)
   tab.click(role(:button, "Out Law"))
+  tab.type("Date", "{date}")
   expect_look(tab, look)
 }
