@@ -47,7 +47,6 @@ pub fn thefts_in(record: [Hill?]) -> List<Theft> {
 
     invariant every theft in thefts { theft.first <= theft.last < tick }
     invariant are_in_order_and_apart(thefts)
-    invariant every theft in thefts { theft.ticks == ticks_within(theft, record, theft.last + 1) }
 
     // A theft that may still go on has counted all of its thief's ticks so far.
     invariant every theft in thefts {

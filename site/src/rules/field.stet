@@ -328,6 +328,7 @@ fn fine_root(number: Int) -> Int {
   square = i128(number) * fineness * fineness
   var low = 0, high = longest_line * fineness
   while high - low > 1 {
+    // The root lies from `low` up to `high`.
     invariant 0 <= low < high and low * low <= square < high * high
 
     middle = low + (high - low) / 2

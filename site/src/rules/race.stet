@@ -63,6 +63,9 @@ pub fn run(routes: [Route]) -> Race {
     }
 
     next = now.after(now.poses.map(pose => tactics.move_for(pose, plans[Int(pose.hill)], now)))
+
+    // Every hill asked for its three steps south, and the referee granted what it could.
+    prove all_press_on(now, next)
     for i, pose in now.poses { plans[i].remember(next.poses[i].at.minus(pose.at)) }
 
     fields.push(next)

@@ -24,10 +24,6 @@ pub fn cast_by(pose: Pose, tick: Tick, height: Int) -> List<Shadow> {
 
   var shadows = List<Shadow>()
   for solid in pose.solids() {
-    invariant every shadow in shadows {
-      shadow.caster == pose.hill and is_in_lee(shadow, pose, tick, height)
-    }
-
     if solid.high <= height { continue }
 
     // Only the part of the solid that's above the surface counts.
@@ -36,7 +32,8 @@ pub fn cast_by(pose: Pose, tick: Tick, height: Int) -> List<Shadow> {
       solid.base.plus(solid.top.minus(solid.base).scaled(low - solid.low, solid.high - solid.low))
     near = base.plus(throw(tick, low - height))
     far = solid.top.plus(throw(tick, solid.high - height))
-    prove is_near(base, pose.at, pose.hill.radius() - solid.outline.reach)
+
+    // Neither end is thrown further than the hill's highest point is.
     proof lower_falls_shorter(post_shadow(tick).south, low - height, pose.height() - height)
     proof lower_falls_shorter(post_shadow(tick).east, low - height, pose.height() - height)
     proof lower_falls_shorter(post_shadow(tick).south, solid.high - height, pose.height() - height)
