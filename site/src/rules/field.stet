@@ -278,12 +278,12 @@ pub fn Field.blocker(self, index: Int, next: Field) -> Hill? {
   nearest_ahead(pose.at, @poses) else nearest_ahead(pose.at, next.poses)
 }
 
-spec fn is_behind(at: Point, poses: [Pose]) -> Bool {
+pub spec fn is_behind(at: Point, poses: [Pose]) -> Bool {
   any other in poses { other.at.south > at.south }
 }
 
 // The hill is further south, and no other that is comes nearer. A tie goes by the starting order.
-spec fn is_nearest_ahead(hill: Hill, at: Point, poses: [Pose]) -> Bool {
+pub spec fn is_nearest_ahead(hill: Hill, at: Point, poses: [Pose]) -> Bool {
   any blamed in poses {
     blamed.hill == hill and blamed.at.south > at.south and every other in poses {
       other.at.south <= at.south

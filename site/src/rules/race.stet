@@ -1,7 +1,7 @@
 // The whole autumn is worked out at once, from the routes alone. Showing a date is then only a
 // lookup, so it can't matter how the date was reached.
 import ./body { Pose }
-import ./field { Field, is_barred, may_follow, wait_only_behind_hills }
+import ./field { Field, is_barred, is_behind, is_nearest_ahead, may_follow, wait_only_behind_hills }
 import ./hills { Hill, hill_count }
 import ./point { Point }
 import ./route { Route }
@@ -110,6 +110,11 @@ pub fn Race.blocker(self, hill: Hill, tick: Tick) -> Hill? {
   claim if at.south < finish_line { (result is not none) == waits_in_sun }
   claim if result is some(rival) {
     waits_in_sun and rival != hill and @pose(rival, tick + 1).at.south > at.south
+  }
+
+  claim if result is some(rival) {
+    measured_at = if is_behind(at, @fields[tick].poses) { tick } else { tick + 1 }
+    is_nearest_ahead(rival, at, @fields[measured_at].poses)
   }
 
   @fields[tick].blocker(Int(hill), @fields[tick + 1])
