@@ -62,16 +62,22 @@ pub fn run(routes: [Route]) -> Race {
       intents.push(plans.map(plan => plan.intent))
     }
 
-    next = now.after(now.poses.map(pose => tactics.move_for(pose, plans[Int(pose.hill)], now)))
-
-    // Every hill asked for its three steps south, and the referee granted what it could.
-    prove all_press_on(now, next)
+    next = following(now, plans)
     for i, pose in now.poses { plans[i].remember(next.poses[i].at.minus(pose.at)) }
 
     fields.push(next)
   }
 
   Race { fields, intents }
+}
+
+// Every hill asks for its three steps south, whatever its plan, and the referee grants what it can.
+fn following(now: Field, plans: [Plan]) -> Field {
+  claim may_follow(now, result)
+    and all_press_on(now, result)
+    and wait_only_behind_hills(now, result)
+
+  now.after(now.poses.map(pose => tactics.move_for(pose, plans[Int(pose.hill)], now)))
 }
 
 pub fn Race.pose(self, hill: Hill, tick: Tick) -> Pose {
