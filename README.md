@@ -16,24 +16,32 @@ It's HTML and SVG, written in Stet. Stet's pages are experimental, and this one 
 in Chromium.
 
     stet run --watch    # serves the page, and needs Node 22.15 or later
-    stet test           # some of the tests need Chromium
+    stet test --scripts # some of the tests need Chromium
     stet prove
     stet release        # writes the site to site/dist
 
 ## The rules that it keeps
 
-The proofs are about site/src/rules/ and the names' layout in drawing/sheet.stet, and hold for calls
-that return. None is about what a view draws.
+The proofs are about site/src/rules/, the list's wording, and the layout of the names, notes and
+sketches. They hold for calls that return. None is about what a view draws, or about which race and
+date a view passes to those functions. The page tests read text, attributes and boxes, and not pixels.
 
 **The shadows you see are the ones that stop hills.** One function turns cards, stilts and houses
 into shadow polygons, for both the drawing and the race. Nothing else on the table casts any. The
 sundial is above the table, so a hill may walk on with its feet in a shadow.
-- Proved: a hill counts as shaded exactly when one of the polygons found for its terrace covers the
-  middle of its sundial, by the winding count in `outline.fills`. The hill that's blamed cast one of
-  them. A shaded hill keeps its place, its height and its stride.
-- Only tested: that those are the right polygons, against rays traced to the sun; that `fills` is
-  SVG's nonzero rule; that the page draws the polygons, on the terraces and the table; and that a
-  hill's own shadow never reaches its sundial.
+- Proved: a hill counts as shaded exactly when another hill's polygon covers the middle of its sundial,
+  by the winding count in `outline.fills`, however far away that hill stands. The hill that's blamed
+  cast such a polygon. The search for the shadows on a terrace leaves out none that covers any of it.
+  A shaded hill keeps its place, its height and its stride. Frost starts at nothing, rises at each tick
+  in shade until it's full, and falls at each tick in the sun until it's gone.
+- Only tested: that those are the right polygons, to a millimeter, against rays traced to the sun for
+  every pair of hills, on surfaces from the table up, and out to the tips of December's shadows. The rays
+  share the race's solids and its sun. Also that `fills` is SVG's nonzero rule; that polygons in one path
+  don't cancel; that the nearer of two thieves is blamed; and that a hill's own shadow never reaches
+  its sundial.
+- Only tested, on the page: that it draws the polygons on the terraces and the table, and that the
+  hills under them stop. That's read back in the original race and two rerouted ones, up to the solstice,
+  at ticks when a shadow's edge crosses a sundial. test/styles.sh refuses any other fill rule.
 - Shade on upright faces is coarser, and isn't tested. A card's cut edge is shaded a facet at a
   time, a house all at once, and a stilt not at all.
 
@@ -42,20 +50,27 @@ south, south-east or south-west, because of other hills or the table's edge. Oth
 wherever its next pin lies, and goes round a neighbor before it takes up its route. If two hills want
 the same room, one takes a shorter step or another way. While a racing hill waits in the sun, the list
 says "blocked by" the nearest hill further south, measured between the edges of their circles. A tie
-goes to the one that's listed first on 1 September. Being blocked brings no frost, and isn't a theft.
+goes to the one that's listed first on 1 September. If no hill is further south, it's the nearest that
+will be at the next tick. Being blocked brings no frost, and isn't a theft, and a blocked hill may still
+crank its stilts.
 - Proved: at every tick, wherever the pins are, a sunlit hill either moves further south or keeps its
   place, so it never comes back to a spot. It keeps its place only if each of the three steps would
-  leave the table, or meet another hill where that stands at this tick or the next. A hill has a
-  blocker exactly when it waits in the sun with some hill further south.
-- Only tested, on the usual race and on drawn routes: the length and direction of those three steps;
-  that a waiting hill had no room even before the others moved; that none zigzags on the spot; and that
-  the list gives a reason for every stop. Examples test who is blamed, that waiting brings no frost, and
-  that a hill takes up its route again.
+  leave the table, or meet another hill where that stands at this tick or the next. Those steps have
+  their directions exactly, and the length that `speed_of` gives to within 0.02 mm. A racing hill has a
+  blocker exactly when it waits in the sun, and that's the hill described above, with distances
+  rounded down to 10⁻¹⁵ mm. A racing hill that keeps its place is worded as "frozen by" its thief or
+  "blocked by" its blocker.
+- Only tested, on the usual race and on drawn routes: that a waiting hill had no room even before the
+  others moved; that none zigzags on the spot; that a moving hill never reads as frozen or blocked; and
+  that the rounding never changes who is blamed. Examples test a hill's speed, and that it takes up its
+  route again.
 
 **Hills never pass through each other.**
-- Proved: at every tick, wherever the pins are, no two hills' circles overlap, and no two hills swap
-  sides from one tick to the next.
-- Only tested: that all of a hill is inside its circle.
+- Proved: at every tick, wherever the pins are, all twelve hills are there once each, with their circles
+  wholly on the table. No two circles overlap, and no two hills swap sides from one tick to the next.
+  Every corner of a hill's cards, stilts and houses is inside its circle, at any height and stride.
+- Only tested: that a hill's bottom card is drawn where the race has it. The crank and the icicles
+  aren't solids, and nothing checks that they stay inside the circle.
 
 **No name overlaps another or a pin's head.** A name stands above its hill's peak. If that's taken, it
 moves a little, with a leader line to the peak, or else is left out. The ink names of the selected and
@@ -63,7 +78,8 @@ the adopted hill choose first, and go as far as they must. Pencil names get only
 and keep off the solid hills, so a sketch that's hidden behind one has no name. A theft's note leaves out
 its thief's name while a pin's head is on it.
 - Proved: the rectangles that are given to names never overlap each other or the ones that are kept
-  free, and the layout never drops the ink name of a hill that it's told to keep.
+  free, and the layout never drops the ink name of a hill that it's told to keep. The places that are
+  given to the notes, along the top, are a note's width apart and within the view's width.
 - Only tested: that the names, heads and notes are drawn inside their rectangles, by measuring in
   Chromium that none overlap; that the selected and adopted hills are the ones kept, with their names in
   view; and that no pencil name takes an ink one's room. Whether it's plain whose name is whose was
@@ -71,14 +87,30 @@ its thief's name while a pin's head is on it.
 
 **Any date looks the same however you reach it.** The whole race is worked out from the pins, in
 whole numbers, and a date is looked up in it. Legs, villages, frost, names and the framing come from
-that lookup, and nothing is drawn between ticks. That's how it's built, and page tests compare a jump, a
-rewind and playing. It isn't proved.
+that lookup, and nothing is drawn between ticks. That's how it's built, and it isn't proved.
+- Only tested: site/src/sameness.tests reads all the text and every element of the page, on one December
+  date of a rerouted race, on a desk and on a phone. It compares them after jumps, rewinds, keys, playing
+  and pressing a theft, and after reaching the same pins by undoing, by canceling, in another order and by
+  way of another hill. It goes by a list of attributes, so add any new one to that. test/styles.sh
+  refuses transitions and animations in the page's own styles. The zoom isn't part of a date's look.
+
+**The order, the survey and the pencil tell the truth about the race.**
+- Proved: a hill finishes at the first tick when its middle is on the line or over it. The order has each
+  hill once, with earlier finishers first and the rest by distance. A hill's record has its thief at every
+  tick before its finish, or before the solstice if it never finishes, and no more. The thefts are in order
+  of their start, and each begins and ends with its thief and counts just that thief's ticks between its
+  dates. Every stolen tick is in one, the totals add up, and nobody took more than the worst thief. The
+  hills that get a sketch are those more than 10 mm from where the old race has them on that date, and
+  each has its old pose.
+- Only tested: that the panels, the notes, the strip of daylight and the pencil show those, in the
+  original race and in a rerouted one, and the wording of dates and days.
 
 **Also proved:** the shadow of an upright post, from which all others are scaled, is longer at each
-tick than at any before. The thefts charged to each thief add up to just the ticks that a hill's
-record gives to that thief. The order keeps every entry, with earlier finishers first and the rest by
-distance. Pins stay on the table, in order, and short of the finish. Making a hill's record and finding
-its finish are only tested, as are the tactics, the wording, the annotations, the pencil and the controls.
+tick than at any before. Pins stay on the table, in order, and short of the finish. The tactics, the rest
+of the wording and the controls are only tested.
+
+**Checked at run time:** that the hills start apart and on the table, each time that a race is run, and
+any index or sum that the compiler couldn't prove safe. A failure there is a panic.
 
 ## Where things are
 
