@@ -31,7 +31,7 @@ into shadow polygons, for both the drawing and the race. Nothing else on the tab
 sundial is above the table, so a hill may walk on with its feet in a shadow.
 - Proved: a hill counts as shaded exactly when another hill's polygon covers the middle of its sundial,
   by the winding count in `outline.fills`, however far away that hill stands. The hill that's blamed
-  cast such a polygon. The search for the shadows on a terrace leaves out none that covers any of it.
+  cast such a polygon. The search for other hills' shadows on a terrace leaves out none that touches it.
   A shaded hill keeps its place, its height and its stride. Frost starts at nothing, rises at each tick
   in shade until it's full, and falls at each tick in the sun until it's gone.
 - Only tested: that those are the right polygons, to a millimeter, against rays traced to the sun for
@@ -78,8 +78,8 @@ the adopted hill choose first, and go as far as they must. Pencil names get only
 and keep off the solid hills, so a sketch that's hidden behind one has no name. A theft's note leaves out
 its thief's name while a pin's head is on it.
 - Proved: the rectangles that are given to names never overlap each other or the ones that are kept
-  free, and the layout never drops the ink name of a hill that it's told to keep. The places that are
-  given to the notes, along the top, are a note's width apart and within the view's width.
+  free, and the layout never drops the ink name of a hill that it's told to keep. The offsets that
+  `spread` works out for the notes are at least a note's width apart, and fit across the view.
 - Only tested: that the names, heads and notes are drawn inside their rectangles, by measuring in
   Chromium that none overlap; that the selected and adopted hills are the ones kept, with their names in
   view; and that no pencil name takes an ink one's room. Whether it's plain whose name is whose was
