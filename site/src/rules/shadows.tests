@@ -34,6 +34,20 @@ test "of two thieves, the nearer is blamed" {
   expect thief_of(follower(750, 543), [between, leader], 2000) == :sods_law
 }
 
+test "the nearer thief is blamed though the other's shadow begins closer to the sundial" {
+  robbed = Pose { hill: :out_law, at: Point { south: 90_637, east: 51_386 } }
+  far = Pose { hill: :sods_law, at: Point { south: 117_234, east: 50_296 }, walked: 84_100 }
+  near = Pose {
+    hill: :bye_law,
+    at: Point { south: 104_172, east: 54_112 },
+    lift: highest_lift,
+    walked: 87_568,
+  }
+
+  expect thief_of(robbed, [far], 900) == :sods_law and thief_of(robbed, [near], 900) == :bye_law
+  expect thief_of(robbed, [far, near], 900) == :bye_law
+}
+
 // A slow model, which has no shadows in it. It follows a ray from the spot up towards the sun, and
 // sees whether that enters a solid.
 fn ray_is_blocked(spot: Point, height: Int, rival: Pose, tick: Tick) -> Bool {
