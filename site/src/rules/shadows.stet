@@ -131,7 +131,24 @@ pub fn thief_of(pose: Pose, field: [Pose], tick: Tick) -> Hill? {
 
   claim result != pose.hill
 
+  // Of the hills that shade the sundial, none has its middle nearer to it than the blamed one.
+  claim if result is some(thief) {
+    any blamed in field {
+      blamed.hill == thief and every rival in field {
+        not is_nearer(rival.at, blamed.at, pose.dial()) or every shadow in on_terrace {
+          shadow.caster != rival.hill or not fills(shadow.polygon(), pose.dial())
+        }
+      }
+    }
+  }
+
   dial = pose.dial()
   on_dial = falling_on(pose, field, tick, pose.card_top(0)).filter(shadow => shadow.covers(dial))
   on_dial.min_by(shadow => shadow.near.minus(dial).length_squared())?.caster
+}
+
+spec fn is_nearer(one: Point, other: Point, spot: Point) -> Bool {
+  (south, east) = (one.south - spot.south, one.east - spot.east)
+  (other_south, other_east) = (other.south - spot.south, other.east - spot.east)
+  south * south + east * east < other_south * other_south + other_east * other_east
 }
