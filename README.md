@@ -31,14 +31,14 @@ into shadow polygons, for both the drawing and the race. Nothing else on the tab
 sundial is above the table, so a hill may walk on with its feet in a shadow.
 - Proved: a hill counts as shaded exactly when another hill's polygon covers the middle of its sundial,
   by the winding count in `outline.fills`, however far away that hill stands. The hill that's blamed
-  cast such a polygon. The search for other hills' shadows on a terrace leaves out none that touches it.
+  cast such a polygon, and of those that did, none has its middle nearer to the sundial.
+  The search for other hills' shadows on a terrace leaves out none that touches it.
   A shaded hill keeps its place, its height and its stride. Frost starts at nothing, rises at each tick
   in shade until it's full, and falls at each tick in the sun until it's gone.
 - Only tested: that those are the right polygons, to a millimeter, against rays traced to the sun for
   every pair of hills, on surfaces from the table up, and out to the tips of December's shadows. The rays
   share the race's solids and its sun. Also that `fills` is SVG's nonzero rule; that polygons in one path
-  don't cancel; that the nearer of two thieves is blamed; and that a hill's own shadow never reaches
-  its sundial.
+  don't cancel; and that a hill's own shadow never reaches its sundial.
 - Only tested, on the page: that it draws the polygons on the terraces and the table, and that the
   hills under them stop. That's read back in the original race and two rerouted ones, up to the solstice,
   at ticks when a shadow's edge crosses a sundial. test/styles.sh refuses any other fill rule.

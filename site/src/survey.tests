@@ -10,7 +10,7 @@ test "the survey lists who stole a hill's daylight, and goes to the date of each
   tab = open_tab("/")
   tab.click(role(:button, "Out Law"))
   expect tab.texts(css(".verdict"))
-    == ["It loses 29.9 days of sun. The worst thief is its own cousin Bye Law, with 14.3 days."]
+    == ["It loses 29.9 days of sun. The worst thief is its own cousin Bye Law, with 14.7 days."]
   tab.click(role(:button, "Some Howe"))
   expect tab.texts(css(".verdict"))
     == ["It loses 10.8 days of sun. The worst thief is Bye Law, with 6.0 days."]

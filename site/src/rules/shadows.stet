@@ -135,19 +135,44 @@ pub fn thief_of(pose: Pose, field: [Pose], tick: Tick) -> Hill? {
   claim if result is some(thief) {
     any blamed in field {
       blamed.hill == thief and every rival in field {
-        not is_nearer(rival.at, blamed.at, pose.dial()) or every shadow in on_terrace {
-          shadow.caster != rival.hill or not fills(shadow.polygon(), pose.dial())
-        }
+        not (shades(rival, pose.dial(), on_terrace) and is_nearer(rival.at, blamed.at, pose.dial()))
       }
     }
   }
 
   dial = pose.dial()
   on_dial = falling_on(pose, field, tick, pose.card_top(0)).filter(shadow => shadow.covers(dial))
-  on_dial.min_by(shadow => shadow.near.minus(dial).length_squared())?.caster
+  thieves = field.filter(rival => on_dial.any(shadow => shadow.caster == rival.hill))
+
+  // The two filters leave out no hill that shades the sundial.
+  prove every rival in field { not shades(rival, dial, on_terrace) or thieves.has(rival) }
+  nearest = try nearest_to(dial, thieves)
+  prove field.has(nearest)
+  prove every rival in field {
+    not (shades(rival, dial, on_terrace) and is_nearer(rival.at, nearest.at, dial))
+  }
+
+  nearest.hill
+}
+
+spec fn shades(rival: Pose, spot: Point, shadows: [Shadow]) -> Bool {
+  any shadow in shadows {
+    shadow.caster == rival.hill and fills(shadow.polygon(), spot)
+  }
+}
+
+fn nearest_to(spot: Point, poses: [Pose]) -> Pose? {
+  claim (result is none) == poses.is_empty()
+  claim if result is some(nearest) {
+    poses.has(nearest) and every other in poses { not is_nearer(other.at, nearest.at, spot) }
+  }
+
+  poses.min_by(pose => pose.at.minus(spot).length_squared())
 }
 
 spec fn is_nearer(one: Point, other: Point, spot: Point) -> Bool {
+  opaque
+
   (south, east) = (one.south - spot.south, one.east - spot.east)
   (other_south, other_east) = (other.south - spot.south, other.east - spot.east)
   south * south + east * east < other_south * other_south + other_east * other_east

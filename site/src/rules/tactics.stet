@@ -114,8 +114,9 @@ pub fn move_for(pose: Pose, plan: Plan, field: Field) -> Move {
   claim every step in steps_south(pose) { result.steps.has(step) }
   claim tries_due_south(result)
 
-  // A hill that has caught its cousin slows down to enjoy it.
-  is_gloating = plan.intent is :spite(cousin) and field.thieves[Int(cousin)] == pose.hill
+  // A hill that has caught its cousin slows down to enjoy it, even if a nearer one gets the blame.
+  is_gloating = plan.intent is :spite(cousin)
+    and thief_of(field.poses[Int(cousin)], [pose], field.tick) is not none
   speed = if is_gloating { speed_of(pose) / 2 } else { speed_of(pose) }
   lift = if plan.intent is :peer(_) { highest_lift } else { lowest_lift }
   var steps = plan.detours.map(it => it.scaled(speed, 10_000))

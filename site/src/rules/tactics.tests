@@ -35,3 +35,16 @@ test "a spiteful hill steps towards a cousin's side, and leaves strangers alone"
   expect plans(:any_howe, 1850, 400)[0].intent == :march
   expect plans(:impos_tor, 1850, 400, tick: 35 * ticks_per_day)[0].intent == :march
 }
+
+test "a hill gloats over a cousin that it shades, though a nearer hill gets the blame" {
+  field = Field.of(2000, [
+    Pose { hill: :vic_tor, at: at_mm(1000, 500) },
+    Pose { hill: :sods_law, at: at_mm(860, 524) },
+    Pose { hill: :eider_down, at: at_mm(100, 100) },
+    Pose { hill: :know_howe, at: at_mm(100, 300) },
+    Pose { hill: :impos_tor, at: at_mm(720, 548) },
+  ]) else panic("overlap")
+  expect field.thieves[Int(Hill.impos_tor)] == :sods_law
+  move = move_for(field.poses[0], Plan(:spite(:impos_tor), at_mm(15, 0)), field)
+  expect move.steps[0] == Point { south: Hill.vic_tor.pace / 2 }
+}
