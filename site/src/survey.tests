@@ -50,6 +50,15 @@ test "a hill that's never shaded has an empty survey, which can be closed" {
   expect tab.count(css(".verdict")) == 0
 }
 
+test "a hill that's frozen after it has finished has that theft in its survey" {
+  tab = open_tab("/")
+  tab.click(role(:button, "Know Howe"))
+  tab.type("Date", "2210")
+  expect tab.texts(css("tr:has([aria-pressed=true]) .doing")) == ["finished 6 Dec"]
+  expect tab.count(css(".hill-know_howe.stalled")) == 1
+  expect tab.count(css(".theft.now")) == 1
+}
+
 test "the notes on the model say the same, and each points at where the hill was standing" {
   tab = open_tab("/")
   tab.click("Whole table")
