@@ -18,6 +18,13 @@ pub fn record_of(hill: Hill, race: Race) -> List<Hill?> {
   claim result.size == last_tick or race.pose(hill, result.size).at.south >= finish_line
   claim every tick, thief in result { thief == race.thief(hill, tick) }
 
+  // Whenever frost can be seen to gather on the hill, the record has someone to blame.
+  claim every tick in 0..last_tick {
+    if race.pose(hill, tick + 1).frost > race.pose(hill, tick).frost {
+      tick < result.size and result[tick] is not none
+    }
+  }
+
   end = standing_of(race, hill, last_tick).finish else last_tick
   List.filled_by(end, tick => race.thief(hill, tick))
 }
