@@ -97,7 +97,7 @@ that lookup, and nothing is drawn between ticks. That's how it's built, and it i
 **The order, the survey and the pencil tell the truth about the race.**
 - Proved: a hill finishes at the first tick when its middle is on the line or over it. The order has each
   hill once, with earlier finishers first and the rest by distance. A hill's record has its thief at every
-  tick before its finish, or before the solstice if it never finishes, and no more. The thefts are in order
+  tick before the solstice, even after its finish, so it explains all its frost. The thefts are in order
   of their start, and each begins and ends with its thief and counts just that thief's ticks between its
   dates. Every stolen tick is in one, the totals add up, and nobody took more than the worst thief. The
   hills that get a sketch are those more than 10 mm from where the old race has them on that date, and

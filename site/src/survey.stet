@@ -4,7 +4,8 @@ import ./adoption
 import ./clock
 import ./rules/daylight { Theft, stolen_by, worst_thief }
 import ./rules/hills { Hill }
-import ./rules/season { date_range }
+import ./rules/season { date_range, last_tick }
+import ./rules/standings { standing_of }
 import ./studio
 import ./words { days }
 
@@ -30,7 +31,7 @@ pub view Survey() {
           </button>
         }
       </div>
-      <p id="verdict" class="verdict">{verdict(hill, studio.thefts)}</p>
+      <Verdict hill={hill}/>
       <ol>
         for i, theft in studio.thefts { <Entry number={i + 1} theft={theft}/> }
       </ol>
@@ -61,10 +62,19 @@ fn adopt(hill: Hill) {
   Window.scroll_into_view("ward")
 }
 
-fn verdict(hill: Hill, thefts: [Theft]) -> Text {
+view Verdict(hill: Hill) {
+  finish = standing_of(studio.current_race, hill, last_tick).finish else last_tick
+  late_ticks = studio.record[finish..].count(thief => thief is not none)
+
+  <p id="verdict" class="verdict">{verdict(hill, studio.thefts, late_ticks)}</p>
+}
+
+// The ticks that a hill loses after its finish are told apart, since they cost it no place.
+fn verdict(hill: Hill, thefts: [Theft], late_ticks: Int) -> Text {
   worst = worst_thief(thefts) else return "Nobody steals a minute of its daylight."
   relation = if worst.is_cousin_of(hill) { "its own cousin " } else { "" }
-  "It loses {days(thefts.sum(theft => theft.ticks))} of sun. "
+  late: Text = if late_ticks == 0 { "" } else { ", including {days(late_ticks)} after its finish" }
+  "It loses {days(thefts.sum(theft => theft.ticks))} of sun{late}. "
     + "The worst thief is {relation}{worst.title}, with {days(stolen_by(worst, thefts))}."
 }
 

@@ -29,15 +29,18 @@ test "each hill's total and its strip of daylight agree with a plain count of th
   usual = race.run(race.usual_routes())
   tab = open_tab("/")
   for hill in Hill.all {
-    racing = usual.fields[..2220].filter(field => field.poses[Int(hill)].at.south < finish_line)
-    shaded =
-      racing.filter(field => field.thieves[Int(hill)] is not none).map(field => F64(field.tick))
+    robbed = usual.fields[..2220].filter(field => field.thieves[Int(hill)] is not none)
+    shaded = robbed.map(field => F64(field.tick))
     tab.click(role(:button, hill.title))
-    expect number(tab, ".sunlit", "width") == F64(racing.size)
+    expect number(tab, ".sunlit", "width") == 2220.0
     bars = attribute(tab, ".shaded", "d")
     expect bars.split('Z').list().filter_map(bar => numbers(bar).first()) == shaded
     total = numbers(tab.texts(css(".verdict"))[0]).first() else 0.0
     expect total == F64((shaded.size + 1) / 2) / 10.0
+
+    late = robbed.count(field => field.poses[Int(hill)].at.south >= finish_line)
+    (_, rest) = tab.texts(css(".verdict"))[0].cut_text(", including ")
+    expect (rest.map(it => numbers(it)[0]) else 0.0) == F64((late + 1) / 2) / 10.0
   }
 }
 
@@ -56,7 +59,8 @@ test "a hill that's frozen after it has finished has that theft in its survey" {
   tab.type("Date", "2210")
   expect tab.texts(css("tr:has([aria-pressed=true]) .doing")) == ["finished 6 Dec"]
   expect tab.count(css(".hill-know_howe.stalled")) == 1
-  expect tab.count(css(".theft.now")) == 1
+  expect tab.texts(css(".theft.now span")) == ["3", "Sun Down", "13–20 Dec", "7.8 days"]
+  expect tab.has_text(css(".verdict"), "of sun, including 7.8 days after its finish.")
 }
 
 test "the notes on the model say the same, and each points at where the hill was standing" {

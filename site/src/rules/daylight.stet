@@ -2,8 +2,6 @@
 import ./hills { Hill }
 import ./race { Race }
 import ./season { Tick, last_tick, ticks_per_day }
-import ./standings { is_racing_until, standing_of }
-import ./terrain { finish_line }
 
 // A hill at the tip of a shadow is caught and let go over and over. If the same thief is back
 // within this many ticks, that counts as one theft.
@@ -12,10 +10,9 @@ const longest_respite = 3 * ticks_per_day
 // `ticks` counts only the ticks that were spent in this thief's shadow.
 pub data Theft { thief: Hill, key first: Tick, last: Tick, ticks: Int }
 
-// The thief, if there was one, for each tick of a hill's race up to its finish.
+// The thief, if there was one, for each tick of the autumn. A finisher can still be robbed.
 pub fn record_of(hill: Hill, race: Race) -> List<Hill?> {
-  claim result.size <= last_tick and is_racing_until(race, hill, result.size)
-  claim result.size == last_tick or race.pose(hill, result.size).at.south >= finish_line
+  claim result.size == last_tick
   claim every tick, thief in result { thief == race.thief(hill, tick) }
 
   // Whenever frost can be seen to gather on the hill, the record has someone to blame.
@@ -25,8 +22,7 @@ pub fn record_of(hill: Hill, race: Race) -> List<Hill?> {
     }
   }
 
-  end = standing_of(race, hill, last_tick).finish else last_tick
-  List.filled_by(end, tick => race.thief(hill, tick))
+  List.filled_by(last_tick, tick => race.thief(hill, tick))
 }
 
 // The thefts come in the order that they began.

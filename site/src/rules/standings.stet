@@ -8,7 +8,7 @@ import ./terrain { finish_line }
 pub data Standing { hill: Hill, finish: Tick?, south: Int }
 
 // The hill's middle is north of the finish line at every tick before this one.
-pub spec fn is_racing_until(race: Race, hill: Hill, end: Tick) -> Bool {
+spec fn is_racing_until(race: Race, hill: Hill, end: Tick) -> Bool {
   every tick in 0..end { race.pose(hill, tick).at.south < finish_line }
 }
 
