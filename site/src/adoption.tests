@@ -105,3 +105,14 @@ test "Watch it run starts from September, even if the race is already playing" {
   wait(500ms)
   expect tab.texts(css(".date")) == ["2 September"]
 }
+
+test "a route outlasts a reload, and a button brings it back if it's given up or undone" {
+  tab = adopting("Vic Tor")
+  tab.press_in("Pin 1", "up")
+  match each(none, some(("Give it up", "Undo")), some(("Undo", "Redo"))) {
+    none => tab.reload()
+    some((slip, remedy)) => for button in [slip, remedy] { tab.click(button) }
+  }
+
+  expect tab.is_visible("Adopted: Vic Tor") and first_pin(tab) == [730.0, 395.0]
+}
