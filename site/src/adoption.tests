@@ -1,3 +1,4 @@
+import random
 import test_tabs { BrowserTab, css, open_tab, role, wait }
 import ./reading { attribute, numbers }
 
@@ -115,4 +116,63 @@ test "a route outlasts a reload, and a button brings it back if it's given up or
   }
 
   expect tab.is_visible("Adopted: Vic Tor") and first_pin(tab) == [730.0, 395.0]
+}
+
+type Step = adopt | nudge | reset | give_up | undo | redo | reload
+
+// The adopted hill's route, which begins where that hill starts, and how the hill does on it.
+fn work(tab: BrowserTab) -> Text? {
+  if tab.count(css(".thread")) == 0 { return none }
+  "{attribute(tab, ".thread", "d")} {result(tab)}"
+}
+
+fn change(tab: BrowserTab, step: Step, edit rng: random.Rng) {
+  if step == :adopt or work(tab) is none {
+    tab.click(role(:button, Hill.all[rng.below(12)].title))
+    if tab.count(css(".adopt")) == 1 { tab.click(css(".adopt")) }
+  } else if step == :give_up {
+    tab.click("Give it up")
+  } else if step == :reset and tab.is_enabled("Reset pins") {
+    tab.click("Reset pins")
+  } else {
+    tab.press_in("Pin {1 + rng.below(4)}", ["up", "down", "left", "right"][rng.below(4)])
+  }
+}
+
+test "whatever is done, the buttons go back and forth through it, and a reload keeps the latest" {
+  set_time_limit(240s)
+  var rng = random.new(each(1, 2)), steps = List.filled_by(35, i => Step.all[i % 7])
+  rng.shuffle(edit steps)
+  tab = open_tab("/")
+  var past = List<Text?>(), undone = List<Text?>()
+  for step in steps {
+    before = work(tab)
+    match step {
+      :undo => if past.pop() is some(expected) {
+        tab.click("Undo")
+        expect work(tab) == expected
+        undone.push(before)
+      }
+      :redo => if undone.pop() is some(expected) {
+        tab.click("Redo")
+        expect work(tab) == expected
+        past.push(before)
+      }
+      :reload => {
+        tab.reload()
+        expect work(tab) == before
+        past.clear()
+        undone.clear()
+      }
+      else => {
+        change(tab, step, edit rng)
+        if work(tab) == before { continue }
+        past.push(before)
+        undone.clear()
+      }
+    }
+
+    expect (tab.is_visible("Undo") and tab.is_enabled("Undo")) == not past.is_empty()
+    expect (tab.is_visible("Redo") and tab.is_enabled("Redo")) == not undone.is_empty()
+  }
 }
