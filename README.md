@@ -8,8 +8,10 @@ terrace, so they use their lengthening shadows to freeze each other.
 - **Select a hill,** on the model or in the list, to see who stole its daylight. Press a theft in
   the survey to go to the moment when it began.
 - **Adopt it,** and move its four pins by dragging or with the arrow keys. The race is run again
-  when you let go, and the original one is left in pencil. Escape cancels a drag, and Ctrl+Z undoes
-  a move. One hill is adopted at a time, and a reload forgets it.
+  when you let go, and the original one is left in pencil. Escape cancels a drag. Undo (Ctrl+Z) and
+  Redo (Ctrl+Shift+Z) cover adopting, moving, resetting and giving up.
+- **Come back to it.** One hill is adopted at a time. The browser keeps it and its pins, the same in
+  every tab. A reload, or a change in another tab, forgets the steps to undo.
 - **Zoom in** with the wheel, a pinch or the buttons.
 
 It's HTML and SVG, written in Stet. Stet's pages are experimental, and this one has been tried only

@@ -1,19 +1,25 @@
 // The adopted hill, and the moving of its pins.
+import json { Json }
+import storage
 import extra/undo
 import ./rules/hills { Hill }
 import ./rules/point { Point }
 import ./rules/route { PinIndex, Route }
 
 pub data Ward { hill: Hill, route: Route }
+Ward is Json
 
 // A pin that's on the move, and the route as it would be if the pin were let go now.
 pub data Draft { index: PinIndex, route: Route }
 
-pub var ward: Ward? = none
+live saved = storage.slot<Ward?>("ward", none, on.outside_change: follow_other_tab())
+pub live ward = @saved.value
 pub var draft: Draft? = none
 var history = undo.History<Ward?>.new()
 
 pub live has_moved_pins = @ward is some(ward) and ward.route != Route.usual(ward.hill)
+pub live can_undo = @history.can_undo()
+pub live can_redo = @history.can_redo()
 
 // One hill is adopted at a time, so any other goes back to its usual route.
 pub fn adopt(hill: Hill) { change_to(Ward { hill, route: Route.usual(hill) }) }
@@ -42,10 +48,25 @@ pub fn put_pin_back() { @draft = none }
 
 pub fn undo_last() {
   @draft = none
-  @history.undo(edit @ward)
+  var restored = copy @ward
+  if @history.undo(edit restored) { @saved.set(restored) }
 }
 
-fn change_to(take next: Ward?) {
+pub fn redo_last() {
   @draft = none
-  if next != @ward { @history.record(replace(edit @ward, next)) }
+  var restored = copy @ward
+  if @history.redo(edit restored) { @saved.set(restored) }
+}
+
+fn change_to(next: Ward?) {
+  @draft = none
+  if next == @ward { return }
+  @history.record(@ward)
+  @saved.set(next)
+}
+
+// Undo would otherwise erase the other tab's work, and so would a pin that's on the move.
+fn follow_other_tab() {
+  @draft = none
+  @history.clear()
 }

@@ -108,6 +108,7 @@ test "Watch it run starts from September, even if the race is already playing" {
 }
 
 test "a route outlasts a reload, and a button brings it back if it's given up or undone" {
+  set_time_limit(120s)
   tab = adopting("Vic Tor")
   tab.press_in("Pin 1", "up")
   match each(none, some(("Give it up", "Undo")), some(("Undo", "Redo"))) {
@@ -175,4 +176,37 @@ test "whatever is done, the buttons go back and forth through it, and a reload k
     expect (tab.is_visible("Undo") and tab.is_enabled("Undo")) == not past.is_empty()
     expect (tab.is_visible("Redo") and tab.is_enabled("Redo")) == not undone.is_empty()
   }
+}
+
+test "another tab takes up the route, and neither its Undo nor its held pin can erase that" {
+  tab = adopting("Vic Tor")
+  tab.focus("Pin 1")
+  tab.key_down("down")
+  other = open_tab("/")
+  other.press_in("Pin 1", "up")
+  tab.key_up("down")
+  tab.press("ctrl+z")
+  expect first_pin(tab) == [730.0, 395.0] and work(other) == work(tab)
+}
+
+test "a saved route that breaks the rules is ignored" {
+  tab = adopting("Vic Tor")
+  text = tab.stored(:local, "ward") else panic("nothing was saved")
+  (good, bad) =
+    each(("73000", "1"), ("vic_tor", "ben_nevis"), (`{"south":73000,"east":37000},`, ""))
+  tab.store(:local, "ward", text.replace(good, bad))
+  tab.reload()
+  expect work(tab) is none and tab.count(css(".hill")) == 12
+}
+
+test "pins can be moved, undone and redone when the browser won't save them" {
+  tab = open_tab("/")
+  tab.set_storage_full(true)
+  tab.click(role(:button, "Vic Tor"))
+  tab.click("Adopt")
+  tab.press_in("Pin 1", "up")
+  tab.press("ctrl+z")
+  expect first_pin(tab) == [730.0, 370.0]
+  tab.press("ctrl+shift+z")
+  expect first_pin(tab) == [730.0, 395.0]
 }

@@ -7,10 +7,11 @@ import ./survey { Survey }
 import ./timeline { Timeline }
 import ./ward_notes { WardNotes }
 
-type Shortcut = undo | cancel
+type Shortcut = undo | redo | cancel
 
 const commands: List<Command<Shortcut>> = [
   Command { id: Shortcut.undo, label: "Undo", keys: "mod+z" },
+  Command { id: Shortcut.redo, label: "Redo", keys: "mod+shift+z" },
   Command { id: Shortcut.cancel, label: "Put the pin back", keys: "escape" },
 ]
 
@@ -21,6 +22,7 @@ view Page() {
     shortcut = @listener.press(key, commands) else return
     match shortcut {
       :undo => adoption.undo_last()
+      :redo => adoption.redo_last()
       :cancel => adoption.put_pin_back()
     }
   }
@@ -35,7 +37,7 @@ view Page() {
     <Stage/>
     <Timeline/>
     <aside class="notes">
-      if adoption.ward is some(ward) { <WardNotes hill={ward.hill}/> }
+      if adoption.ward is not none or adoption.can_undo or adoption.can_redo { <WardNotes/> }
       <Order/>
       <Survey/>
     </aside>

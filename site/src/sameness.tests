@@ -13,12 +13,20 @@ const attributes: List<Text> = [
 // Reading those is slow, but a few questions can then check them all.
 data Look { text: Text, counts: List<Int>, elements: List<Text> }
 
+// Whether Redo is disabled is left out, since it's meant to depend on how the pins were reached.
 fn look_of(tab: BrowserTab) -> Look {
-  Look { text: tab.screen(), counts: counts(tab), elements: elements_in(tab, "main", attributes) }
+  var elements = elements_in(tab, "main", attributes)
+  for edit element in elements {
+    if element.contains("redo") { element = element.replace("[disabled='']", "") }
+  }
+
+  Look { text: text_of(tab), counts: counts(tab), elements }
 }
 
+fn text_of(tab: BrowserTab) -> Text { tab.screen().replace("[Redo, disabled]", "[Redo]") }
+
 fn counts(tab: BrowserTab) -> List<Int> {
-  [tab.count(css("main *"))] + attributes.map(name => tab.count(css("main [{name}]")))
+  [tab.count(css("main *"))] + attributes.map(name => tab.count(css("main [{name}]:not(.redo)")))
 }
 
 fn elements_in(tab: BrowserTab, parent: Str, names: [Text]) -> List<Text> {
@@ -38,7 +46,7 @@ fn elements_in(tab: BrowserTab, parent: Str, names: [Text]) -> List<Text> {
 }
 
 fn expect_look(tab: BrowserTab, look: Look) {
-  expect tab.screen() == look.text
+  expect text_of(tab) == look.text
   expect counts(tab) == look.counts
   for batch in look.elements.chunks(100) {
     is_whole = tab.count(css(batch.join(", "))) == batch.size
@@ -102,6 +110,7 @@ fn expect_it_by_any_way_to_the_pins(tab: BrowserTab, look: Look, date: Int, fram
   expect_look(tab, look)
 
   // This time the date comes first, then another hill's pins, and then these in the other order.
+  tab.click("Give it up")
   tab.reload()
   tab.type("Date", "{date}")
   adopt(tab, "Vic Tor")

@@ -1,5 +1,5 @@
-.ward { background: #fbf1e9; }
-h2 { color: var(--red-ink); }
+.ward { background: #fbf1e9; outline: none; }
+h2 { flex: 1; color: var(--red-ink); }
 p { margin: 4px 0; }
 
 .results { display: flex; flex-wrap: wrap; align-items: baseline; gap: 0 10px; }

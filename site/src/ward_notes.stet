@@ -8,29 +8,40 @@ import ./rules/standings { place_of }
 import ./studio
 import ./words
 
-pub view WardNotes(hill: Hill) {
+pub view WardNotes() {
+  <section id="ward" class="ward" tabindex="-1">
+    <header class="row">
+      <h2>"Adopted: {adoption.ward?.hill.title else "none"}"</h2>
+      <button class="small" disabled={not adoption.can_undo} on.click={adoption.undo_last()}>
+        "Undo"
+      </button>
+      <button class="small redo" disabled={not adoption.can_redo} on.click={adoption.redo_last()}>
+        "Redo"
+      </button>
+    </header>
+    if adoption.ward is some(ward) { <Prospects hill={ward.hill}/> }
+  </section>
+}
+
+view Prospects(hill: Hill) {
   live now = result_in(studio.current_race, hill)
   live before = result_in(studio.usual_race, hill)
 
-  <section id="ward" class="ward">
-    <h2>"Adopted: {hill.title}"</h2>
-    <p class="results">
-      <span>"Result"</span>
-      <strong class="result">{@now}</strong>
-      if adoption.has_moved_pins { <span class="pencil was">"was {@before}"</span> }
-    </p>
-    <p id="pin-help">
-      "Drag a red pin, or give it the arrow keys. The race is run again when you let go."
-    </p>
-    <div class="row">
-      <button class="primary small" on.click={watch()}>"Watch it run"</button>
-      <button class="small" on.click={adoption.undo_last()}>"Undo"</button>
-      <button class="small" disabled={not adoption.has_moved_pins} on.click={adoption.adopt(hill)}>
-        "Reset pins"
-      </button>
-      <button class="small" on.click={adoption.give_up()}>"Give it up"</button>
-    </div>
-  </section>
+  <p class="results">
+    <span>"Result"</span>
+    <strong class="result">{@now}</strong>
+    if adoption.has_moved_pins { <span class="pencil was">"was {@before}"</span> }
+  </p>
+  <p id="pin-help">
+    "Drag a red pin, or give it the arrow keys. The race is run again when you let go."
+  </p>
+  <div class="row">
+    <button class="primary small" on.click={watch()}>"Watch it run"</button>
+    <button class="small" disabled={not adoption.has_moved_pins} on.click={adoption.adopt(hill)}>
+      "Reset pins"
+    </button>
+    <button class="small" on.click={adoption.give_up()}>"Give it up"</button>
+  </div>
 }
 
 fn result_in(race: Race, hill: Hill) -> Text {

@@ -1,4 +1,5 @@
 // The twelve hills. Tor, Law, Down and Howe are all old words for a hill.
+import json { Json }
 import ./point { mm }
 
 // What a hill likes to do about a shadow: raise its stilts, go round it, or cast one of its own.
@@ -34,6 +35,8 @@ pub table Hill | title: Str | family: Family | temper: Temper | cards: Int | gir
   tumble_down | "Tumble Down" | :down | :nimble   | 6  | 64 | 160
   any_howe    | "Any Howe"    | :howe | :nimble   | 6  | 59 | 156
 }
+
+Hill is Json
 
 pub const hill_count = 12
 

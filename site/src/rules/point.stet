@@ -1,8 +1,11 @@
+import json { Json }
+
 // Lengths are whole hundredths of a millimeter, so a race comes out the same on every machine.
 pub const mm = 100
 
 // A place on the table, measured from its north-west corner, or a step from one place to another.
 pub data Point { south: Int = 0, east: Int = 0 }
+Point is Json
 
 pub fn at_mm(south: Int, east: Int) -> Point { Point { south: south * mm, east: east * mm } }
 

@@ -1,4 +1,5 @@
 // Where each hill starts, and the pins that it steers by.
+import json { Json }
 import ./hills { Hill }
 import ./point { Point, at_mm, mm }
 import ./terrain
@@ -9,7 +10,10 @@ pub type PinIndex = Int where 0 <= it < pin_count
 // Each pin has its own band across the table, so a route always leads south.
 pub type Route { pub readonly pins: List<Point> }
   claim @pins.size == pin_count
-  claim every index: PinIndex { is_in_band(index, @pins[index]) }
+  claim every index in 0..pin_count { is_in_band(index, @pins[index]) }
+
+// A saved route is tested against those claims as it's read.
+pub Route is Json
 
 // A band's north-west and south-east corners.
 pub fn band(index: PinIndex) -> (Point, Point) {
