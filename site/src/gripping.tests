@@ -1,4 +1,5 @@
 // Which pin the pointer takes, and whether it lets go.
+import random
 import test_tabs { BrowserTab, css, open_tab, role }
 import ./reading { number }
 
@@ -36,4 +37,32 @@ test "on a phone, a pin can be taken by its head when the next one is close by" 
   hold_key(tab, 2, "down", 2)
   head = tab.bounding_boxes(css(".pin .head"))[0]
   expect pin_taken_at(tab, head.x + head.width / 2.0, head.y + head.height / 2.0) == 1
+}
+
+test "however close two pins are, a press on a head takes the pin that's seen there" {
+  set_time_limit(240s)
+  (width, height) = each((390, 800), (1440, 860))
+  var rng = random.new(1)
+  tab = adopting_out_law(width, height)
+
+  // The pins go in pairs to the edges of their bands, and each pair then passes step by step.
+  for pin in 1..=4 {
+    hold_key(tab, pin, if pin % 2 == 1 { "right" } else { "left" }, 7)
+  }
+
+  for _ in 0..5 {
+    for pin in [2, 4] { hold_key(tab, pin, "down", 2 + rng.below(2)) }
+
+    heads = tab.bounding_boxes(css(".pin .head"))
+    radius = heads[0].width / 2.0
+    middles = heads.map(head => (head.x + radius, head.y + radius))
+    for i, middle in middles {
+      angle = rng.float() * 360.0.to_radians()
+      (x, y) = (middle.0 + 0.7 * radius * angle.cos(), middle.1 + 0.7 * radius * angle.sin())
+
+      // A later head, with its rim, is drawn over an earlier one.
+      if middles[i + 1..].any(it => (it.0 - x).hypot(it.1 - y) < 1.25 * radius) { continue }
+      expect pin_taken_at(tab, x, y) == i + 1
+    }
+  }
 }
