@@ -16,12 +16,27 @@ var grip: Grip? = none
 
 const head_height = 27.0
 const head_radius = 10.0
+const rim = 1.5
+const target_height = 20.0
+const widest_target = 22.0
 
 // The patch that a pin's head covers, rim and all.
 pub fn head_of(pin: Point, camera: Camera, scale: F64) -> Patch {
   unit = camera.unit() * scale
-  (middle, reach) = (project(pin) - Spot { y: head_height * unit }, (head_radius + 1.5) * unit)
+  (middle, reach) = (project(pin) - Spot { y: head_height * unit }, (head_radius + rim) * unit)
   Patch.between(middle - reach, middle + reach)
+}
+
+// The radius of the unseen circle by which a pin can be taken. It stops short of the heads of the
+// pins that are drawn beneath it.
+fn target_radius(pin: Point, beneath: [Point], unit: F64) -> F64 {
+  var radius = widest_target
+  for other in beneath {
+    to_head = (project(other) - project(pin)) / unit + Spot { y: target_height - head_height }
+    radius = min(radius, to_head.x.hypot(to_head.y) - head_radius - rim)
+  }
+
+  max(radius, 0.0)
 }
 
 pub view Pins(ward: Hill, pins: [Point], camera: Camera, scale: F64) {
@@ -41,7 +56,8 @@ pub view Pins(ward: Hill, pins: [Point], camera: Camera, scale: F64) {
     <path class="thread" d={line([start_of(ward)] + pins + [@finish])}/>
   </g>
   for index in 0..pin_count {
-    <Pin index={index} at={pins[index]} camera={camera} scale={scale}/>
+    target = target_radius(pins[index], pins[..index], camera.unit() * scale)
+    <Pin index={index} at={pins[index]} camera={camera} scale={scale} target={target}/>
   }
 }
 
@@ -57,7 +73,7 @@ view Band(index: PinIndex) {
   />
 }
 
-view Pin(index: PinIndex, at: Point, camera: Camera, scale: F64) {
+view Pin(index: PinIndex, at: Point, camera: Camera, scale: F64, target: F64) {
   <g
     class="pin"
     transform={camera.lettering_at(project(at))}
@@ -74,7 +90,7 @@ view Pin(index: PinIndex, at: Point, camera: Camera, scale: F64) {
     on.blur={if @grip is none { adoption.push_pin_in() }}
   >
     <g transform="scale({scale})">
-      <circle class="target" cy="-20" r="22"/>
+      <circle class="target" cy={-target_height} r={target}/>
       <path class="needle" d="M0 0L-1.4 -20H1.4Z"/>
       <circle class="head" cy={-head_height} r={head_radius}/>
       <text y="-23">"{index + 1}"</text>
