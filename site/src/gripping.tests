@@ -66,3 +66,24 @@ test "however close two pins are, a press on a head takes the pin that's seen th
     }
   }
 }
+
+fn pull_pin(tab: BrowserTab, pin: Int) {
+  head = tab.bounding_box(css("[aria-label='Pin {pin}'] .head"))
+  tab.point_at(css(".studio"), head.x + 9.0, head.y + 9.0)
+  tab.pointer_down()
+  tab.point_at(css(".studio"), head.x + 19.0, head.y - 1.0)
+}
+
+fn let_go_elsewhere(tab: BrowserTab) {
+  tab.point_at(css(".studio"), 5.0, 5.0)
+  tab.pointer_up()
+}
+
+test "a pin isn't left hanging if the view is changed while it's dragged" {
+  set_time_limit(120s)
+  tab = adopting_out_law(1440, 860)
+  pull_pin(tab, 1)
+  tab.press_in("The hills", "enter")
+  let_go_elsewhere(tab)
+  expect tab.count(css(".band")) == 0
+}
