@@ -87,3 +87,21 @@ test "a pin isn't left hanging if the view is changed while it's dragged" {
   let_go_elsewhere(tab)
   expect tab.count(css(".band")) == 0
 }
+
+test "whatever is pressed during a drag, no pin is still held once the pointer is up" {
+  set_time_limit(240s)
+  tab = adopting_out_law(1440, 860)
+  for button in [
+    "The hills", "Watch it run", "Zoom in", "Vic Tor", "Adopt instead", "Close the survey", "Undo",
+    "Reset pins", "Give it up",
+  ] {
+    hold_key(tab, 3, "up", 1)
+    pull_pin(tab, 1)
+    expect tab.count(css(".band")) == 1
+    tab.press_in(role(:button, button), "enter")
+    let_go_elsewhere(tab)
+    expect tab.count(css(".band")) == 0
+    for framing in ["The hills", "Whole table"] { tab.click(framing) }
+    tab.type("Date", "0")
+  }
+}
