@@ -57,3 +57,14 @@ test "a blocker's whole name can be read beside the old places, and isn't colore
     expect not tab.overflows_horizontally(css("td", text: "blocked by Tumble Down"))
   }
 }
+
+test "a thief's whole name can be read beside the old places, on a small phone" {
+  set_time_limit(120s)
+  tab = open_tab("/")
+  tab.resize(360, 740)
+  tab.click(role(:button, "Out Law"))
+  tab.click("Adopt")
+  tab.press_in("Pin 1", "down")
+  tab.type("Date", "1400")
+  expect not tab.overflows_horizontally(css("td", text: "frozen by Know Howe"))
+}
