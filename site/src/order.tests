@@ -68,3 +68,18 @@ test "a thief's whole name can be read beside the old places, on a small phone" 
   tab.type("Date", "1400")
   expect not tab.overflows_horizontally(css("td", text: "frozen by Know Howe"))
 }
+
+test "no cell of the list is cut off, on any date or in any window" {
+  set_time_limit(120s)
+  tab = open_tab("/")
+  tab.click(role(:button, "Out Law"))
+  tab.click("Adopt")
+  tab.press_in("Pin 1", "down")
+  for i, (width, height) in [(320, 640), (360, 740), (390, 800), (800, 390), (1440, 860)] {
+    tab.resize(width, height)
+    for tick in 300 + 80 * i..=2220 by 400 {
+      tab.type("Date", "{tick}")
+      expect not tab.overflows_horizontally(css(".order td"))
+    }
+  }
+}
