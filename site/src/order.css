@@ -13,12 +13,13 @@
 /* The whole row is the button's target. */
 .name::after { content: ""; position: absolute; inset: 0; }
 
-.doing { color: var(--pencil); }
+/* A long doing wraps. Two lines fit in a row, so the list keeps still while the date is dragged. */
+.doing { display: block; color: var(--pencil); line-height: 11.5px; white-space: normal; }
 .frozen { color: var(--ice); font-weight: 600; }
 
 .order :global(th:nth-child(4)) { width: 3.5rem; }
 
-/* Beside the old places, "blocked by Tumble Down" needs smaller type to fit. */
+/* Beside the old places, "blocked by Tumble Down" needs smaller type to fit on a line. */
 .order:has(.old-place) .doing { font-size: 0.73rem; }
 .old-place { display: inline-block; width: 1.3em; }
 .gain, .loss { font-size: 0.66rem; }
