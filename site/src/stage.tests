@@ -23,3 +23,24 @@ test "on a large phone that's held sideways, the date hides no thief's name" {
   date = tab.bounding_box(css(".almanac"))
   expect tab.bounding_boxes(css(".who")).count(name => not name.overlaps(date)) == 7
 }
+
+test "in any window, the model and the ruler have room, and no control hides a note" {
+  set_time_limit(120s)
+  tab = surveying_out_law()
+  for width in [320, 390, 568, 667, 699, 700, 768, 859, 860, 999, 1000, 1920] {
+    for height in [256, 390, 559, 560, 1024] {
+      tab.resize(width, height)
+      stage = tab.bounding_box(css(".stage"))
+      expect stage.width >= 300.0 and stage.height >= 150.0
+      expect tab.bounding_box("Date").width >= 180.0
+      expect not tab.overflows_horizontally(css("html"))
+
+      notes = tab.bounding_boxes(css(".slip, .note .balloon"))
+      expect notes.size >= 7
+      for control in tab.bounding_boxes(css(".almanac, .stage button")) {
+        expect stage.x <= control.x and control.x + control.width <= stage.x + stage.width
+        expect (width, height, notes.count(note => note.overlaps(control))) == (width, height, 0)
+      }
+    }
+  }
+}
