@@ -77,7 +77,7 @@ h2, h3 { font-size: 0.74rem; font-weight: 700; }
 .family-howe { --material: #e6c873; }
 
 /* On a narrow screen the notes go below, and scroll while the model and the date stay in view. */
-@media (width < 860px) and (orientation: portrait) {
+@media (width < 860px) and (orientation: portrait), (width < 700px) {
   .studio {
     grid-template: "title" auto "stage" min(92vw, 48dvh) "timeline" auto "notes" minmax(0, 1fr) / minmax(0, 1fr);
   }
@@ -86,4 +86,9 @@ h2, h3 { font-size: 0.74rem; font-weight: 700; }
   .title-block, .notes { border-left: 0; }
   .notes > section { padding-inline: 12px; }
   h1 { font-size: 1rem; }
+}
+
+/* Held sideways, it has no height to spare for the notes, so the whole page scrolls. */
+@media (width < 700px) and (orientation: landscape) {
+  .studio { grid-template-rows: auto max(10rem, 100dvh - 10rem) auto auto; height: auto; }
 }
