@@ -31,4 +31,15 @@ circle { fill: var(--sun); stroke: var(--ink); stroke-width: 0.8; }
   .almanac { top: 0; bottom: auto; min-width: 0; padding: 4px 12px; border-width: 0 1px 1px 0; }
   .almanac svg, .sun { display: none; }
   .date { font-size: 1.1rem; }
+
+  /* The view begins below the date, though the table may run on behind it. */
+  .stage :global(.model) { box-sizing: border-box; padding-top: 1.8rem; overflow: clip; overflow-clip-margin: padding-box; }
+}
+
+/* In a low window the choice of view goes beside the date, or it would hide the nearest hills. */
+@media (height < 560px) {
+  @container (width >= 340px) {
+    .views { inset: 0 0 auto auto; }
+    .stage :global(.model) { padding-top: 2.3rem; }
+  }
 }
