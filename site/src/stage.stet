@@ -14,7 +14,7 @@ pub view Stage() {
     camera.following(@field.poses)
   }
 
-  <section class="stage">
+  <section id="stage" class="stage">
     <Zoomable
       label="The table"
       fills={true}
@@ -43,6 +43,9 @@ pub view Stage() {
     </div>
   </section>
 }
+
+// In a narrow, sideways window, the model scrolls away while the notes are read.
+pub fn bring_into_view() { Window.scroll_into_view("stage") }
 
 // The date, and a section through a post and its shadow.
 view Almanac() {

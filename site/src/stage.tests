@@ -44,3 +44,15 @@ test "in any window, the model and the ruler have room, and no control hides a n
     }
   }
 }
+
+test "where the whole page scrolls, a button that has something to show brings back the model" {
+  set_time_limit(120s)
+  tab = surveying_out_law()
+  tab.resize(667, 375)
+  for button in [css("li:last-child .theft"), "Adopt", "Watch it run"] {
+    tab.click(role(:button, "Out Law"))
+    expect tab.bounding_box(css(".stage")).y < -100.0
+    tab.click(button)
+    expect -1.0 < tab.bounding_box(css(".stage")).y < 100.0
+  }
+}

@@ -6,6 +6,7 @@ import ./rules/daylight { Theft, stolen_by, worst_thief }
 import ./rules/hills { Hill }
 import ./rules/season { date_range, last_tick }
 import ./rules/standings { standing_of }
+import ./stage
 import ./studio
 import ./words { days }
 
@@ -60,6 +61,12 @@ fn adopt(hill: Hill) {
   adoption.adopt(hill)
   studio.show_whole_table(true)
   Window.scroll_into_view("ward")
+  stage.bring_into_view()
+}
+
+fn go_to(theft: Theft) {
+  clock.scrub_to(theft.first)
+  stage.bring_into_view()
 }
 
 view Verdict(hill: Hill) {
@@ -84,7 +91,7 @@ view Entry(number: Int, theft: Theft) {
     <button
       class="plain theft"
       class.now={theft.first <= clock.tick <= theft.last}
-      on.click={clock.scrub_to(theft.first)}
+      on.click={go_to(theft)}
     >
       <span class="balloon">"{number}"</span>
       <span class="thief">{theft.thief.title}</span>

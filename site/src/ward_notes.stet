@@ -5,6 +5,7 @@ import ./rules/hills { Hill }
 import ./rules/race { Race }
 import ./rules/season { last_tick }
 import ./rules/standings { place_of }
+import ./stage
 import ./studio
 import ./words
 
@@ -54,4 +55,5 @@ fn watch() {
   studio.show_whole_table(false)
   clock.scrub_to(0)
   clock.play_or_pause()
+  stage.bring_into_view()
 }
