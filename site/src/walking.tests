@@ -2,7 +2,7 @@
 import ./rules/body { Pose }
 import ./rules/field { Field, Move }
 import ./rules/hills { Hill }
-import ./rules/point { Point, at_mm }
+import ./rules/point { Point, at_mm, mm }
 import ./rules/race { Race, run, usual_routes }
 import ./rules/route { Route }
 import ./rules/season { Tick, last_tick, ticks_per_day }
@@ -211,6 +211,28 @@ test "the list names the nearer hill, in a race where two are all but tied" {
   expect_a_reason_for_every_stop(race)
 }
 
+// The claims would let a sunlit hill creep, or keep its full pace on long stilts.
+fn expect_a_fair_pace(race: Race) {
+  for field in race.fields[..last_tick] {
+    for pose in field.poses.filter(it => race.thief(it.hill, field.tick) is none) {
+      step = race.pose(pose.hill, field.tick + 1).at.minus(pose.at).length_squared().isqrt()
+      speed = speed_of(pose)
+      least = if race.intent(pose.hill, field.tick) is :spite(_) { speed / 2 } else { speed }
+      expect step <= speed and (step >= least - 2 or is_cramped(pose, field))
+    }
+  }
+}
+
+// The table's edge or another hill is within two of the longest steps.
+fn is_cramped(pose: Pose, field: Field) -> Bool {
+  reach = pose.hill.radius() + 6 * mm
+  not is_on_table(pose.at, reach)
+    or field.poses.any(
+      it => it.hill != pose.hill
+        and it.at.minus(pose.at).length_squared() < (reach + it.hill.radius()).pow(2)
+    )
+}
+
 type Along = Int where -160 <= it <= 160
 type Across = Int where 75 <= it <= 975
 
@@ -227,4 +249,11 @@ test "wherever the pins are, no hill shuffles or stops without a reason" (
   race = run(routes)
   expect_no_shuffling(race)
   expect_a_reason_for_every_stop(race)
+}
+
+test "a hill with room walks at the pace that its stilts, its frost and the water leave it" {
+  ward = each(Hill.all)
+  var routes = usual_routes()
+  routes[Int(ward)].move_pin(1, at_mm(1090, 80 * Int(ward)))
+  expect_a_fair_pace(run(routes))
 }
