@@ -6,7 +6,8 @@ terrace, so they use their lengthening shadows to freeze each other.
 
 - **Drag the date,** or press Play. The left and right keys move the slider by a day.
 - **Select a hill,** on the model or in the list, to see who stole its daylight. Press a theft in
-  the survey to go to the moment when it began.
+  the survey to go to the moment when it began. The survey has every theft, and the model has notes
+  on the seven longest that are in view.
 - **Adopt it,** and move its four pins by dragging or with the arrow keys. The race is run again
   when you let go, and the original one is left in pencil. Escape cancels a drag. Undo (Ctrl+Z) and
   Redo (Ctrl+Shift+Z) cover adopting, moving, resetting and giving up.
@@ -39,7 +40,8 @@ sundial is above the table, so a hill may walk on with its feet in a shadow.
   in shade until it's full, and falls at each tick in the sun until it's gone.
 - Only tested: that those are the right polygons, to a millimeter, against rays traced to the sun for
   every pair of hills, on surfaces from the table up, and out to the tips of December's shadows. The rays
-  share the race's solids and its sun. Also that `fills` is SVG's nonzero rule; that polygons in one path
+  share the race's solids and its sun. The proofs alone would allow a hill that cast no shadow at all.
+  Also that `fills` is SVG's nonzero rule; that polygons in one path
   don't cancel; and that a hill's own shadow never reaches its sundial.
 - Only tested, on the page: that it draws the polygons on the terraces and the table, and that the
   hills under them stop. That's read back in the original race and two rerouted ones, up to the solstice,
@@ -64,8 +66,10 @@ crank its stilts.
   "blocked by" its blocker.
 - Only tested, on the usual race and on drawn routes: that a waiting hill had no room even before the
   others moved; that none zigzags on the spot; that a moving hill never reads as frozen or blocked; and
-  that the rounding never changes who is blamed. Examples test a hill's speed, and that it takes up its
-  route again.
+  that the rounding never changes who is blamed. The proofs don't say how far a moving hill goes, so a
+  dozen races test its pace. An example tests that it takes up its route again.
+- A hill steers for a pin until it's 20 mm short of level with it, however far to the side that is, and
+  never turns back. So it may pass well wide of a pin.
 
 **Hills never pass through each other.**
 - Proved: at every tick, wherever the pins are, all twelve hills are there once each, with their circles
@@ -101,18 +105,21 @@ that lookup, and nothing is drawn between ticks. That's how it's built, and it i
   hill once, with earlier finishers first and the rest by distance. A hill's record has its thief at every
   tick before the solstice, even after its finish, so it explains all its frost. The thefts are in order
   of their start, and each begins and ends with its thief and counts just that thief's ticks between its
-  dates. Every stolen tick is in one, the totals add up, and nobody took more than the worst thief. The
+  dates. Every stolen tick is in one, the totals add up in ticks, and nobody took more than the worst thief. The
   hills that get a sketch are those more than 10 mm from where the old race has them on that date, and
   each has its old pose.
 - Only tested: that the panels, the notes, the strip of daylight and the pencil show those, in the
-  original race and in a rerouted one, and the wording of dates and days.
+  original race and in a rerouted one, and the wording of dates and days. Each figure is rounded by itself
+  to a tenth of a day, so a survey's rows may add up to a little more than its total.
 
 **Also proved:** the shadow of an upright post, from which all others are scaled, is longer at each
 tick than at any before. Pins stay on the table, in order, and short of the finish. The tactics, the rest
-of the wording and the controls are only tested.
+of the wording, the controls, Undo and Redo, the saving of a route and the fit of the page in a window are
+only tested.
 
 **Checked at run time:** that the hills start apart and on the table, each time that a race is run, and
-any index or sum that the compiler couldn't prove safe. A failure there is a panic.
+any index or sum that the compiler couldn't prove safe. A failure there is a panic. A saved route is
+checked as it's read, and is ignored if a pin is missing or out of its band.
 
 ## Where things are
 
@@ -121,6 +128,7 @@ any index or sum that the compiler couldn't prove safe. A failure there is a pan
   race is chaotic, so any change to the rules changes the dates that the page tests expect.
 - site/src/drawing/ is the model in SVG.
 - The rest of site/src/ is the state (clock, studio and adoption) and the panels.
+- saved/ is `stet accept`'s record of how a route is kept in the browser.
 
 Of Stet's parts it uses the look, icons, extra/data_table, extra/zoomable, extra/undo and
 widgets/shortcuts. It leaves extra/panes, since the notes need just one width, and widgets/tabs, since
