@@ -32,17 +32,17 @@ date a view passes to those functions. The page tests read text, attributes and 
 **The shadows you see are the ones that stop hills.** One function turns cards, stilts and houses
 into shadow polygons, for both the drawing and the race. Nothing else on the table casts any. The
 sundial is above the table, so a hill may walk on with its feet in a shadow.
-- Proved: a hill counts as shaded exactly when another hill's polygon covers the middle of its sundial,
-  by the winding count in `outline.fills`, however far away that hill stands. The hill that's blamed
-  cast such a polygon, and of those that did, none has its middle nearer to the sundial.
-  The search for other hills' shadows on a terrace leaves out none that touches it.
-  A shaded hill keeps its place, its height and its stride. Frost starts at nothing, rises at each tick
-  in shade until it's full, and falls at each tick in the sun until it's gone.
+- Proved: a hill counts as shaded exactly when another hill's polygon covers the middle of its sundial, by
+  the winding count in `outline.fills`, however far away that hill stands. The hill that's blamed cast
+  such a polygon, and of those that did, none has its middle nearer to the sundial. The search for other
+  hills' shadows on a terrace leaves out none that touches it. A shaded hill keeps its place, its height
+  and its stride. Frost starts at nothing, rises at each tick in shade until it's full, and falls at each
+  tick in the sun until it's gone.
 - Only tested: that those are the right polygons, to a millimeter, against rays traced to the sun for
   every pair of hills, on surfaces from the table up, and out to the tips of December's shadows. The rays
   share the race's solids and its sun. The proofs alone would allow a hill that cast no shadow at all.
-  Also that `fills` is SVG's nonzero rule; that polygons in one path
-  don't cancel; and that a hill's own shadow never reaches its sundial.
+  Also that `fills` is SVG's nonzero rule; that polygons in one path don't cancel; and that a hill's own
+  shadow never reaches its sundial.
 - Only tested, on the page: that it draws the polygons on the terraces and the table, and that the
   hills under them stop. That's read back in the original race and two rerouted ones, up to the solstice,
   at ticks when a shadow's edge crosses a sundial. test/styles.sh refuses any other fill rule.
@@ -105,9 +105,9 @@ that lookup, and nothing is drawn between ticks. That's how it's built, and it i
   hill once, with earlier finishers first and the rest by distance. A hill's record has its thief at every
   tick before the solstice, even after its finish, so it explains all its frost. The thefts are in order
   of their start, and each begins and ends with its thief and counts just that thief's ticks between its
-  dates. Every stolen tick is in one, the totals add up in ticks, and nobody took more than the worst thief. The
-  hills that get a sketch are those more than 10 mm from where the old race has them on that date, and
-  each has its old pose.
+  dates. Every stolen tick is in one, the totals add up in ticks, and nobody took more than the worst
+  thief. The hills that get a sketch are those more than 10 mm from where the old race has them on that
+  date, and each has its old pose.
 - Only tested: that the panels, the notes, the strip of daylight and the pencil show those, in the
   original race and in a rerouted one, and the wording of dates and days. Each figure is rounded by itself
   to a tenth of a day, so a survey's rows may add up to a little more than its total.

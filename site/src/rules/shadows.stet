@@ -147,6 +147,8 @@ pub fn thief_of(pose: Pose, field: [Pose], tick: Tick) -> Hill? {
   // The two filters leave out no hill that shades the sundial.
   prove every rival in field { not shades(rival, dial, on_terrace) or thieves.has(rival) }
   nearest = try nearest_to(dial, thieves)
+
+  // So the nearest of these is the nearest in the whole field.
   prove field.has(nearest)
   prove every rival in field {
     not (shades(rival, dial, on_terrace) and is_nearer(rival.at, nearest.at, dial))
