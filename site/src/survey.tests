@@ -104,3 +104,17 @@ test "in a rerouted race, the survey and its notes tell of that race's thefts" {
     expect scene[0].is_near(bottom_card[4], 0.1)
   }
 }
+
+test "Some Howe's rows and Know Howe's come to their totals" {
+  tab = open_tab("/")
+  tab.click(role(:button, "Some Howe"))
+  expect tab.texts(css(".verdict"))
+    == ["It loses 10.80 days of sun. The worst thief is Bye Law, with 6.00 days."]
+  expect tab.texts(css(".lost"))
+    == ["2.55 days", "0.65 days", "4.05 days", "1.60 days", "0.40 days", "1.55 days"]
+  tab.click(role(:button, "Know Howe"))
+  expect tab.texts(css(".verdict"))[0]
+    == "It loses 17.45 days of sun, including 7.80 days after its finish. "
+      + "The worst thief is Sun Down, with 11.65 days."
+  expect tab.texts(css(".lost")) == ["5.80 days", "3.85 days", "7.80 days"]
+}
