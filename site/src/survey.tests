@@ -118,3 +118,50 @@ test "Some Howe's rows and Know Howe's come to their totals" {
       + "The worst thief is Sun Down, with 11.65 days."
   expect tab.texts(css(".lost")) == ["5.80 days", "3.85 days", "7.80 days"]
 }
+
+// Each length of time in the text, in hundredths of a day. It has to have just two decimals.
+fn lengths_in(text: Str) -> List<Int> {
+  words = text.split(' ').list()
+  var lengths = List<Int>()
+  for i in 1..words.size {
+    if not words[i].starts_with("days") { continue }
+    (whole, decimals) = words[i - 1].cut('.')
+    expect decimals?.size == 2
+    lengths.push("{whole}{decimals else ""}".to_int() else panic("that isn't a number"))
+  }
+
+  lengths
+}
+
+test "in any race, a survey's rows add up as they're printed, and each note fits its slip" {
+  set_time_limit(240s)
+  tab = open_tab("/")
+  tab.resize(1440, 860)
+  tab.click(role(:button, each("Out Law", "Vic Tor", "Any Howe")))
+  tab.click("Adopt")
+  for _ in 0..each(0, 2) { tab.press_in("Pin 1", "down") }
+
+  for hill in Hill.all {
+    tab.click(role(:button, hill.title))
+    if tab.count(css(".theft")) == 0 { continue }
+    (verdict, thieves) = (tab.texts(css(".verdict"))[0], tab.texts(css(".thief")))
+    (totals, rows) = (lengths_in(verdict), tab.texts(css(".lost")).flat_map(lengths_in))
+    expect rows.size == thieves.size and totals.first() == rows.sum()
+
+    var by_worst = 0
+    for i, thief in thieves {
+      if verdict.contains("{thief}, with") { by_worst += rows[i] }
+    }
+
+    expect totals.last() == by_worst
+    expect not tab.overflows_horizontally(css(".theft"))
+
+    (slips, boxes) = (tab.bounding_boxes(css(".slip rect")), tab.bounding_boxes(css(".detail")))
+    balloons = tab.texts(css(".note .balloon"))
+    for i, detail in tab.texts(css(".detail")) {
+      row = balloons[i].to_int() else panic("a note has no number")
+      expect lengths_in(detail) == [rows[row - 1]]
+      expect slips[i].x <= boxes[i].x and boxes[i].x + boxes[i].width <= slips[i].x + slips[i].width
+    }
+  }
+}
