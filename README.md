@@ -107,10 +107,10 @@ that lookup, and nothing is drawn between ticks. That's how it's built, and it i
   of their start, and each begins and ends with its thief and counts just that thief's ticks between its
   dates. Every stolen tick is in one, the totals add up in ticks, and nobody took more than the worst
   thief. The hills that get a sketch are those more than 10 mm from where the old race has them on that
-  date, and each has its old pose.
+  date, and each has its old pose. A length of time is printed exactly, at 0.05 days to a tick.
 - Only tested: that the panels, the notes, the strip of daylight and the pencil show those, in the
-  original race and in a rerouted one, and the wording of dates and days. Each figure is rounded by itself
-  to a tenth of a day, so a survey's rows may add up to a little more than its total.
+  original race and in a rerouted one, and the wording of dates. In four races, every survey's rows are
+  added up as they're printed, always with two decimals, and its notes are measured against their slips.
 
 **Also proved:** the shadow of an upright post, from which all others are scaled, is longer at each
 tick than at any before. Pins stay on the table, in order, and short of the finish. The tactics, the rest

@@ -10,16 +10,16 @@ test "the survey lists who stole a hill's daylight, and goes to the date of each
   tab = open_tab("/")
   tab.click(role(:button, "Out Law"))
   expect tab.texts(css(".verdict"))
-    == ["It loses 29.9 days of sun. The worst thief is its own cousin Bye Law, with 14.7 days."]
+    == ["It loses 29.85 days of sun. The worst thief is its own cousin Bye Law, with 14.65 days."]
   tab.click(role(:button, "Some Howe"))
   expect tab.texts(css(".verdict"))
-    == ["It loses 10.8 days of sun. The worst thief is Bye Law, with 6.0 days."]
+    == ["It loses 10.80 days of sun. The worst thief is Bye Law, with 6.00 days."]
   expect tab.texts(css(".thief"))
     == ["Know Howe", "Any Howe", "Bye Law", "Sod’s Law", "Bye Law", "Bye Law"]
   expect tab.texts(css(".when"))
     == ["1–4 Nov", "30 Nov", "3–7 Dec", "15–17 Dec", "16 Dec", "19–20 Dec"]
   expect tab.texts(css(".lost"))
-    == ["2.6 days", "0.7 days", "4.1 days", "1.6 days", "0.4 days", "1.6 days"]
+    == ["2.55 days", "0.65 days", "4.05 days", "1.60 days", "0.40 days", "1.55 days"]
   tab.click(css("li:nth-child(1) .theft"))
   expect tab.texts(css(".date")) == ["1 November"]
   expect tab.texts(css("tr:has([aria-pressed=true]) .doing")) == ["frozen by Know Howe"]
@@ -36,11 +36,11 @@ test "each hill's total and its strip of daylight agree with a plain count of th
     bars = attribute(tab, ".shaded", "d")
     expect bars.split('Z').list().filter_map(bar => numbers(bar).first()) == shaded
     total = numbers(tab.texts(css(".verdict"))[0]).first() else 0.0
-    expect total == F64((shaded.size + 1) / 2) / 10.0
+    expect total == F64(shaded.size) / 20.0
 
     late = robbed.count(field => field.poses[Int(hill)].at.south >= finish_line)
     (_, rest) = tab.texts(css(".verdict"))[0].cut_text(", including ")
-    expect (rest.map(it => numbers(it)[0]) else 0.0) == F64((late + 1) / 2) / 10.0
+    expect (rest.map(it => numbers(it)[0]) else 0.0) == F64(late) / 20.0
   }
 }
 
@@ -59,8 +59,8 @@ test "a hill that's frozen after it has finished has that theft in its survey" {
   tab.type("Date", "2210")
   expect tab.texts(css("tr:has([aria-pressed=true]) .doing")) == ["finished 6 Dec"]
   expect tab.count(css(".hill-know_howe.stalled")) == 1
-  expect tab.texts(css(".theft.now span")) == ["3", "Sun Down", "13–20 Dec", "7.8 days"]
-  expect tab.has_text(css(".verdict"), "of sun, including 7.8 days after its finish.")
+  expect tab.texts(css(".theft.now span")) == ["3", "Sun Down", "13–20 Dec", "7.80 days"]
+  expect tab.has_text(css(".verdict"), "of sun, including 7.80 days after its finish.")
 }
 
 test "the notes on the model say the same, and each points at where the hill was standing" {
@@ -68,10 +68,10 @@ test "the notes on the model say the same, and each points at where the hill was
   tab.click("Whole table")
   tab.click(role(:button, "Some Howe"))
   expect tab.texts(css(".who")) == tab.texts(css(".thief"))
-  expect tab.texts(css(".detail"))[2] == "3–7 Dec · 4.1 days"
+  expect tab.texts(css(".detail"))[2] == "3–7 Dec · 4.05 days"
 
   tab.click(css("li:nth-child(6) .theft"))
-  expect tab.texts(css(".note.now .detail")) == ["19–20 Dec · 1.6 days"]
+  expect tab.texts(css(".note.now .detail")) == ["19–20 Dec · 1.55 days"]
   scene = numbers(attribute(tab, ".note.now .scene", "transform"))
   bottom_card = numbers(attribute(tab, ".hill-some_howe > g:has(.dial)", "transform"))
   expect scene[0].is_near(bottom_card[4], 0.1)
@@ -91,7 +91,7 @@ test "in a rerouted race, the survey and its notes tell of that race's thefts" {
   shaded = rerouted.fields[..2220].filter(field => field.thieves[Int(Hill.out_law)] is not none)
   bars = attribute(tab, ".shaded", "d").split('Z').list().filter_map(bar => numbers(bar).first())
   expect bars == shaded.map(field => F64(field.tick))
-  expect numbers(tab.texts(css(".verdict"))[0])[0] == F64((shaded.size + 1) / 2) / 10.0
+  expect numbers(tab.texts(css(".verdict"))[0])[0] == F64(shaded.size) / 20.0
 
   thieves = tab.texts(css(".thief"))
   expect thieves.size == 6 and tab.texts(css(".who")) == thieves
@@ -117,6 +117,17 @@ test "Some Howe's rows and Know Howe's come to their totals" {
     == "It loses 17.45 days of sun, including 7.80 days after its finish. "
       + "The worst thief is Sun Down, with 11.65 days."
   expect tab.texts(css(".lost")) == ["5.80 days", "3.85 days", "7.80 days"]
+}
+
+test "a note whose dates span two months fits its slip" {
+  tab = open_tab("/")
+  tab.resize(1440, 860)
+  tab.click("Whole table")
+  tab.click(role(:button, "Out Law"))
+  index = tab.texts(css(".detail")).find("29 Nov–3 Dec · 2.55 days") else panic("it has no note")
+  slip = tab.bounding_boxes(css(".slip rect"))[index]
+  detail = tab.bounding_boxes(css(".detail"))[index]
+  expect slip.x <= detail.x and detail.x + detail.width <= slip.x + slip.width
 }
 
 // Each length of time in the text, in hundredths of a day. It has to have just two decimals.

@@ -50,14 +50,12 @@ fn activity(pose: Pose, thief: Hill?, blocker: Hill?, intent: Intent) -> Text {
 
 type Days = Decimal(2)
 
-// A length of time, to the nearest tenth of a day.
 pub fn days(ticks: Int) -> Text {
   // What's printed is exact, so printed lengths add up just as their ticks do.
   claim Days.read(result.cut(' ').0) is some(printed)
     and printed.units * ticks_per_day == 100 * ticks
 
-  tenths = (10 * ticks + ticks_per_day / 2) / ticks_per_day
-  "{tenths / 10}.{tenths % 10} days"
+  "{Days.units(100 * ticks / ticks_per_day)} days"
 }
 
 // There are only twelve places.

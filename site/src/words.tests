@@ -14,5 +14,5 @@ test "a hill's activity is put into words, and being frozen or blocked comes fir
 }
 
 expect outcome(Standing { hill: :vic_tor, finish: none, south: 203_999 }) == "1 mm short"
-expect [1, 20, 247].map(days) == ["0.1 days", "1.0 days", "12.4 days"]
+expect [1, 20, 247].map(days) == ["0.05 days", "1.00 days", "12.35 days"]
 expect [1, 2, 3, 4, 11, 12].map(ordinal) == ["1st", "2nd", "3rd", "4th", "11th", "12th"]
