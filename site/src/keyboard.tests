@@ -1,6 +1,7 @@
 // Whether the keyboard shows the pins that it focuses and moves.
-import test_tabs { BrowserTab, css, open_tab, role }
-import ./reading { attribute }
+import random
+import test_tabs { BoundingBox, BrowserTab, css, open_tab, role, wait }
+import ./reading { attribute, numbers }
 
 with test_tabs
 
@@ -72,4 +73,156 @@ test "an arrow with Alt, Ctrl or Meta moves no pin" {
   expect tab.count(css(".old-track")) == 0 and result(tab) == "10th, 95 mm short"
   tab.press("left")
   expect tab.count(css(".old-track")) == 12 and result(tab) == "7th, finished 18 Dec"
+}
+
+test "an arrow with Alt, Ctrl or Meta doesn't move the date by a day either" {
+  tab = open_tab("/")
+  tab.type("Date", "619")
+  tab.press_in("Date", "{each("alt", "ctrl", "meta")}+left")
+  expect tab.texts(css(".date")) == ["1 October"]
+}
+
+// Where a pin is, in millimeters south and east.
+fn place(tab: BrowserTab, pin: Int) -> (F64, F64) {
+  thread = numbers(attribute(tab, ".thread", "d"))
+  (thread[2 * pin] / 100.0, thread[2 * pin + 1] / 100.0)
+}
+
+// This changes with the zoom, and with the choice of view.
+fn view_of(tab: BrowserTab) -> (Text, BoundingBox) {
+  (framing(tab), tab.bounding_box(css(".model")))
+}
+
+fn is_whole_and_unzoomed(tab: BrowserTab) -> Bool {
+  framing(tab) == "Whole table"
+    and tab.bounding_box(css(".model")).width == tab.bounding_box(css(".stage")).width
+}
+
+// Draws a date, a view and a zoom.
+fn look_elsewhere(tab: BrowserTab, edit rng: random.Rng) {
+  tab.type("Date", "{rng.below(2221)}")
+  tab.click(["The hills", "The hills", "Whole table"][rng.below(3)])
+  if framing(tab) == "Whole table" or rng.below(3) == 0 { tab.press_in("The table", "+") }
+}
+
+const windows = [(1440, 860), (390, 800), (800, 390), (568, 320)]
+
+test "in any view, focusing a pin shows it, and changes the view only if it has to" {
+  set_time_limit(240s)
+  (width, height) = each(windows)
+  tab = adopting_out_law(width: width, height: height)
+  var rng = random.new(1), kept = 0
+  for _ in 0..12 {
+    look_elsewhere(tab, edit rng)
+    pin = 1 + rng.below(4)
+    (was_in_view, old_view, date) = (is_in_view(tab, pin), view_of(tab), tab.value("Date"))
+    tab.focus("Pin {pin}")
+    expect is_in_view(tab, pin) and tab.is_focused("Pin {pin}") and tab.value("Date") == date
+    expect if was_in_view { view_of(tab) == old_view } else { is_whole_and_unzoomed(tab) }
+    if was_in_view { kept += 1 }
+  }
+
+  expect 0 < kept < 12
+}
+
+test "whichever key moves a pin, in any view, the pin is then in view" {
+  set_time_limit(240s)
+  (width, height) = each(windows[..2])
+  tab = adopting_out_law(width: width, height: height)
+  var rng = random.new(2)
+  for _ in 0..2 {
+    pin = 1 + rng.below(4)
+    (south, east) = place(tab, pin)
+    for (target, key, step) in [
+      ("Pin {pin}", "up", 25.0),
+      ("Date", "ctrl+z", 0.0),
+      ("Date", "ctrl+shift+z", 25.0),
+      ("Undo", "enter", 0.0),
+      ("Redo", "space", 25.0),
+      ("Reset pins", "enter", 0.0),
+    ] {
+      look_elsewhere(tab, edit rng)
+      date = tab.value("Date")
+      tab.press_in(target, key)
+      expect is_in_view(tab, pin) and tab.value("Date") == date
+      expect place(tab, pin) == (south, east + step)
+    }
+  }
+}
+
+test "a held arrow takes a pin to each corner of its band, a step at a time and always in view" {
+  set_time_limit(240s)
+  (width, height, pin) = each((1440, 860, 1), (320, 568, 4), (800, 390, 4), (568, 320, 1))
+  tab = adopting_out_law(width: width, height: height)
+  tab.type("Date", if pin == 1 { "400" } else { "1700" })
+  tab.click("The hills")
+  tab.focus("Pin {pin}")
+  for (key, steps) in [("down", 24), ("left", 7), ("up", 36), ("right", 13), ("down", 36)] {
+    (_, east) = place(tab, pin)
+    for step in 1..=steps {
+      if step == 1 { tab.key_down(key) } else { tab.key_repeat(key) }
+      if step % 6 != 0 { continue }
+      expect is_in_view(tab, pin)
+      if key == "down" {
+        expect place(tab, pin).1 == max(east - 25.0 * F64(step), 75.0)
+      }
+    }
+
+    tab.key_up(key)
+    expect is_in_view(tab, pin) and tab.is_focused("Pin {pin}")
+  }
+}
+
+test "a focused pin that has been zoomed or scrolled away comes back when it's moved" {
+  set_time_limit(120s)
+  tab = adopting_out_law(width: 667, height: 375)
+  tab.focus("Pin 4")
+  away = each(("The table", -400.0), (css(".timeline"), 400.0))
+  for _ in 0..8 {
+    tab.scroll_by(away.0, 0.0, away.1)
+    wait(100ms)
+  }
+
+  expect not is_in_view(tab, 4)
+
+  // Coming back from another window isn't a move.
+  for event in ["blur", "focus"] { tab.fire_event("Pin 4", event) }
+  expect not is_in_view(tab, 4)
+  tab.press("up")
+  expect is_in_view(tab, 4) and tab.is_focused("Pin 4") and place(tab, 4) == (1810.0, 685.0)
+}
+
+test "a pin that a pointer takes, or moves by Undo, changes no view even if it's half hidden" {
+  set_time_limit(120s)
+  tab = adopting_out_law()
+  tab.click("The hills")
+  tab.type("Date", "400")
+  old_view = view_of(tab)
+  head = tab.bounding_box(head_of(1))
+  tab.point_at(css(".studio"), head.x + head.width / 2.0, head.y + head.height / 2.0)
+  tab.pointer_down()
+  tab.point_at(css(".studio"), head.x - 200.0, head.y + 40.0)
+  tab.pointer_up()
+
+  // Panning cuts the head in two at the frame's left edge.
+  tab.click("Zoom in")
+  tab.point_at(css(".studio"), 1000.0, 20.0)
+  tab.pointer_down()
+  tab.point_at(css(".studio"), 1000.0 - tab.bounding_box(head_of(1)).x - 10.0, 20.0)
+  tab.pointer_up()
+  (cut, zoomed) = (tab.bounding_box(head_of(1)), view_of(tab))
+  expect cut.x < 0.0 < cut.x + cut.width and zoomed.0 == old_view.0
+  if each(false, true) {
+    tab.finger_down(css(".studio"), 15.0, cut.y + cut.height / 2.0)
+    tab.finger_up()
+  } else {
+    tab.point_at(css(".studio"), 15.0, cut.y + cut.height / 2.0)
+    tab.pointer_down()
+    tab.press("escape")
+    tab.pointer_up()
+  }
+
+  expect tab.is_focused("Pin 1") and view_of(tab) == zoomed
+  for button in ["Undo", "Redo"] { tab.click(button) }
+  expect view_of(tab) == zoomed
 }
