@@ -10,7 +10,8 @@ terrace, so they use their lengthening shadows to freeze each other.
   on the seven longest that are in view.
 - **Adopt it,** and move its four pins by dragging or with the arrow keys. The race is run again
   when you let go, and the original one is left in pencil. Escape cancels a drag. Undo (Ctrl+Z) and
-  Redo (Ctrl+Shift+Z) cover adopting, moving, resetting and giving up.
+  Redo (Ctrl+Shift+Z) cover adopting, moving, resetting and giving up. Arrows with Alt, Ctrl or Meta
+  are left to the browser, on a pin and on the slider.
 - **Come back to it.** One hill is adopted at a time. The browser keeps it and its pins, the same in
   every tab. A reload, or a change in another tab, forgets the steps to undo.
 - **Zoom in** with the wheel, a pinch or the buttons.
@@ -90,6 +91,14 @@ its thief's name while a pin's head is on it.
   Chromium that none overlap; that the selected and adopted hills are the ones kept, with their names in
   view; and that no pencil name takes an ink one's room. Whether it's plain whose name is whose was
   judged by eye.
+
+**The keyboard never moves a pin without showing it.** If it focuses or moves a pin whose head isn't
+then wholly inside the model's frame, or is under the date or a button, the view becomes "Whole table",
+unzoomed. The focus and the date stay. That goes for the arrows, for Escape, Undo and Redo, and for Enter
+or Space on a button that moves pins. If the page has scrolled away from the head, it scrolls back. A
+pin that's in view, or that a pointer takes, changes no view.
+- Only tested, in Chromium: on drawn dates, views and zooms, and at the corners of the first and last
+  bands. Where two pins nearly meet, the later head is still drawn over the earlier one.
 
 **Any date looks the same however you reach it.** The whole race is worked out from the pins, in
 whole numbers, and a date is looked up in it. Legs, villages, frost, names and the framing come from

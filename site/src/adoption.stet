@@ -17,6 +17,7 @@ pub live ward = @saved.value
 pub var draft: Draft? = none
 var history = undo.History<Ward?>.new()
 
+pub live pins = (@draft?.route else @ward?.route)?.pins else []
 pub live has_moved_pins = @ward is some(ward) and ward.route != Route.usual(ward.hill)
 pub live can_undo = @history.can_undo()
 pub live can_redo = @history.can_redo()

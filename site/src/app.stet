@@ -1,6 +1,7 @@
 // The page: a model, a date to drag, and notes beside them.
 import widgets/shortcuts { Command }
 import ./adoption
+import ./drawing/pins
 import ./order { Order }
 import ./stage { Stage }
 import ./survey { Survey }
@@ -20,11 +21,11 @@ view Page() {
 
   fn press(key: KeyEvent) {
     shortcut = @listener.press(key, commands) else return
-    match shortcut {
+    pins.by_keyboard(() => match shortcut {
       :undo => adoption.undo_last()
       :redo => adoption.redo_last()
       :cancel => adoption.put_pin_back()
-    }
+    })
   }
 
   <main class="studio light" on.keydown={press(event)}>

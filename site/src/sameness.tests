@@ -96,17 +96,22 @@ fn expect_it_by_any_way_to_the_pins(tab: BrowserTab, look: Look, date: Int, fram
     tab.click(change)
     expect tab.count(css(".sketch")) == 0
     tab.press("ctrl+z")
+
+    // The keyboard turns on "Whole table" to show a pin.
+    tab.click(framing)
     expect_look(tab, look)
   }
 
   tab.press_in("Pin 3", "up")
   tab.click("Undo")
+  tab.click(framing)
   expect_look(tab, look)
 
   tab.focus("Pin 3")
   tab.key_down("up")
   tab.press("escape")
   tab.key_up("up")
+  tab.click(framing)
   expect_look(tab, look)
 
   // This time the date comes first, then another hill's pins, and then these in the other order.

@@ -18,15 +18,8 @@ fn pinned_routes() -> List<Route> {
 }
 
 pub var selected: Hill? = none
-pub var shows_whole_table = false
 
 pub live record = @selected.map(hill => record_of(hill, @current_race)) else []
 pub live thefts = thefts_in(@record)
-
-pub fn show_whole_table(shows: Bool) {
-  // A new view has new pins, which would never hear a drag end.
-  adoption.put_pin_back()
-  @shows_whole_table = shows
-}
 
 pub fn select(hill: Hill?) { @selected = hill }

@@ -59,7 +59,7 @@ view GeneralNotes() {
 
 fn adopt(hill: Hill) {
   adoption.adopt(hill)
-  studio.show_whole_table(true)
+  stage.show_whole_table(true)
   Window.scroll_into_view("ward")
   stage.bring_into_view()
 }

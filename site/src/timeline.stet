@@ -33,11 +33,17 @@ pub view Timeline() {
         max={last_tick}
         value={clock.tick}
         on.input={clock.scrub_to(value)}
-        on.keydown.left.prevent={clock.scrub_to(clock.tick - ticks_per_day)}
-        on.keydown.right.prevent={clock.scrub_to(clock.tick + ticks_per_day)}
+        on.keydown.left={step(event, -ticks_per_day)}
+        on.keydown.right={step(event, ticks_per_day)}
       />
     </div>
   </footer>
+}
+
+fn step(event: KeyEvent, ticks: Int) {
+  if event.alt or event.ctrl or event.meta { return }
+  event.prevent_default()
+  clock.scrub_to(clock.tick + ticks)
 }
 
 view Daylight() {

@@ -1,6 +1,7 @@
 // The panel about the adopted hill.
 import ./adoption
 import ./clock
+import ./drawing/pins
 import ./rules/hills { Hill }
 import ./rules/race { Race }
 import ./rules/season { last_tick }
@@ -13,10 +14,18 @@ pub view WardNotes() {
   <section id="ward" class="ward" tabindex="-1">
     <header class="row">
       <h2>"Adopted: {adoption.ward?.hill.title else "none"}"</h2>
-      <button class="small" disabled={not adoption.can_undo} on.click={adoption.undo_last()}>
+      <button
+        class="small"
+        disabled={not adoption.can_undo}
+        on.click={press(event, () => adoption.undo_last())}
+      >
         "Undo"
       </button>
-      <button class="small redo" disabled={not adoption.can_redo} on.click={adoption.redo_last()}>
+      <button
+        class="small redo"
+        disabled={not adoption.can_redo}
+        on.click={press(event, () => adoption.redo_last())}
+      >
         "Redo"
       </button>
     </header>
@@ -38,11 +47,20 @@ view Prospects(hill: Hill) {
   </p>
   <div class="row">
     <button class="primary small" on.click={watch()}>"Watch it run"</button>
-    <button class="small" disabled={not adoption.has_moved_pins} on.click={adoption.adopt(hill)}>
+    <button
+      class="small"
+      disabled={not adoption.has_moved_pins}
+      on.click={press(event, () => adoption.adopt(hill))}
+    >
       "Reset pins"
     </button>
     <button class="small" on.click={adoption.give_up()}>"Give it up"</button>
   </div>
+}
+
+// Enter and Space press a button with no clicks.
+fn press(event: PointerEvent, change: fn()) {
+  if event.click_count == 0 { pins.by_keyboard(change) } else { change() }
 }
 
 fn result_in(race: Race, hill: Hill) -> Text {
@@ -52,7 +70,7 @@ fn result_in(race: Race, hill: Hill) -> Text {
 }
 
 fn watch() {
-  studio.show_whole_table(false)
+  stage.show_whole_table(false)
   clock.scrub_to(0)
   clock.play_or_pause()
   stage.bring_into_view()

@@ -25,8 +25,7 @@ live pin_scale = if @is_phone { 2.4 } else { 1.0 }
 pub view Model(field: Field, camera: Camera) {
   live on_table = field.poses.flat_map(pose => shadows.cast_by(pose, field.tick, 0))
   live sketched = if adoption.has_moved_pins { old_poses(studio.usual_race, field) } else { [] }
-  live pins = (adoption.draft?.route else adoption.ward?.route)?.pins else []
-  live heads = @pins.map(pin => head_of(pin, camera, @pin_scale))
+  live heads = adoption.pins.map(pin => head_of(pin, camera, @pin_scale))
   live callouts = studio.selected.map(
     hill => callouts_for(hill, studio.thefts, studio.current_race, camera)
   ) else []
@@ -71,7 +70,7 @@ pub view Model(field: Field, camera: Camera) {
     }
     <Names sheet={@names} selected={studio.selected} on.pick={survey(value)}/>
     if adoption.ward is some(ward) {
-      <Pins ward={ward.hill} pins={@pins} camera={camera} scale={@pin_scale}/>
+      <Pins ward={ward.hill} pins={adoption.pins} camera={camera} scale={@pin_scale}/>
     }
   </svg>
 }

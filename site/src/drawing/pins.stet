@@ -1,10 +1,12 @@
 // The adopted hill's route: a thread, and pins to move by dragging or with the arrow keys.
 import page
+import viewport
 import ../adoption
 import ../rules/hills { Hill }
 import ../rules/point { Point, at_mm }
 import ../rules/route { PinIndex, band, pin_count, start_of }
 import ../rules/terrain { finish_line }
+import ../stage
 import ./camera { Camera }
 import ./patch { Patch }
 import ./projection { Spot, line, project, surface, unproject }
@@ -74,7 +76,11 @@ view Band(index: PinIndex) {
 }
 
 view Pin(index: PinIndex, at: Point, camera: Camera, scale: F64, target: F64) {
+  // The focus isn't the keyboard's doing if a press brings it, or a return from another window.
+  var expects_focus = false
+
   <g
+    id="pin-{index}"
     class="pin"
     transform={camera.lettering_at(project(at))}
     role="button"
@@ -86,8 +92,13 @@ view Pin(index: PinIndex, at: Point, camera: Camera, scale: F64, target: F64) {
     on.pointerup={if let_go(event) { adoption.push_pin_in() }}
     on.pointercancel={if let_go(event) { adoption.put_pin_back() }}
     on.keydown={nudge(event, index)}
-    on.keyup={if @grip is none { adoption.push_pin_in() }}
-    on.blur={if @grip is none { adoption.push_pin_in() }}
+    on.keyup={end_nudge(index)}
+    on.mousedown={@expects_focus = true}
+    on.focus={if not @expects_focus { show(index) }}
+    on.blur={
+      @expects_focus = Window.find("#pin-{index}", "id").any(((_, is_focused)) => is_focused)
+      end_nudge(index)
+    }
   >
     <g transform="scale({scale})">
       <circle class="target" cy={-target_height} r={target}/>
@@ -124,6 +135,7 @@ fn let_go(event: PointerEvent) -> Bool {
 }
 
 fn nudge(event: KeyEvent, index: PinIndex) {
+  if event.alt or event.ctrl or event.meta { return }
   step = match event.key {
     "ArrowRight" => at_mm(25, 0)
     "ArrowLeft" => at_mm(-25, 0)
@@ -136,6 +148,37 @@ fn nudge(event: KeyEvent, index: PinIndex) {
   event.stop_propagation()
   @grip = none
   adoption.nudge_pin(index, step)
+  show(index)
+}
+
+// "The hills" follows the new race, which may take the view off the pin.
+fn end_nudge(index: PinIndex) {
+  if @grip is not none or adoption.draft is none { return }
+  adoption.push_pin_in()
+  show(index)
+}
+
+// Makes a change that a key asked for, and shows the pins that it moves, unless a pointer had them.
+pub fn by_keyboard(change: fn()) {
+  (before, dragged) = (copy adoption.pins, if adoption.draft is none { none } else { @grip?.index })
+  change()
+  for index in 0..min(before.size, adoption.pins.size) {
+    if adoption.pins[index] != before[index] and index != dragged { show(index) }
+  }
+}
+
+action show(index: PinIndex) {
+  overlap if running
+
+  await next_draw()
+  head = page.rect("#pin-{index} .head") else return
+  if not stage.shows(head) {
+    if @grip is not none { adoption.put_pin_back() }
+    stage.show_everything()
+    stage.bring_into_view()
+  } else if head.y < 0.0 or head.y + head.height > F64(viewport.height) {
+    stage.bring_into_view()
+  }
 }
 
 fn point_under(event: PointerEvent, camera: Camera) -> Point? {
