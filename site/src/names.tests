@@ -39,6 +39,30 @@ test "with two races to compare, no name overlaps another or a pin's head" {
   }
 }
 
+// Every text on the model but the table's engraving.
+fn expect_legible(tab: BrowserTab) {
+  lettering = css(".model text:not(.engraved, .mere-name)")
+  expect tab.bounding_boxes(lettering).filter(box => box.height < 8.0) == []
+}
+
+test "on a phone, held either way, the names, notes and pins are large enough to read" {
+  set_time_limit(240s)
+  tab = with_out_law_rerouted()
+  for (width, height) in [(390, 800), (800, 390), (320, 568), (568, 320)] {
+    tab.resize(width, height)
+    for date in ["1300", "2220"] {
+      tab.type("Date", date)
+      for framing in ["The hills", "Whole table"] {
+        tab.click(framing)
+        expect_legible(tab)
+        expect_no_overlaps(tab)
+        expect_named(tab, :out_law)
+        expect tab.texts(css(".pin text")) == ["1", "2", "3", "4"]
+      }
+    }
+  }
+}
+
 test "all twelve names are there on 1 September" {
   tab = open_tab("/")
   tab.resize(1440, 860)
