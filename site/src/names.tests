@@ -149,3 +149,57 @@ test "the names are the same after a spell of playing, a rewind or a jump" {
     expect tab.texts(names) == texts and tab.bounding_boxes(names) == boxes
   }
 }
+
+test "in a window of any size, all lettering can be read, and no name lies on a note" {
+  set_time_limit(240s)
+  var rng = random.new(each(1, 2, 3))
+  ward = Hill.all[rng.below(12)]
+  tab = open_tab("/")
+  tab.click(role(:button, ward.title))
+  tab.click("Adopt")
+  tab.press_in("Pin 1", "down")
+
+  // Most are small, and the rest are on both sides of the size at which the notes get their slips.
+  for (width, height) in [
+    (320, 568),
+    (568, 320),
+    (700, 320),
+    (320 + rng.below(400), 568 + rng.below(400)),
+    (568 + rng.below(400), 320 + rng.below(250)),
+    (700 + rng.below(400), 600 + rng.below(700)),
+    (1150 + rng.below(200), 560 + rng.below(200)),
+    (1400 + rng.below(1200), 320 + rng.below(1000)),
+  ] {
+    selected = Hill.all[rng.below(12)]
+    tab.resize(width, height)
+    tab.click(role(:button, selected.title))
+    for framing in ["The hills", "Whole table"] {
+      tab.click(framing)
+      tab.type("Date", "{rng.below(2221)}")
+      expect_legible(tab)
+      expect_no_overlaps(tab)
+      expect_named(tab, ward)
+      expect_named(tab, selected)
+      if tab.count(css(".note")) == 0 { continue }
+      names = tab.bounding_boxes(css(".tag text, .model .pencil"))
+      balloons = tab.bounding_boxes(css(".note .balloon"))
+      for i, balloon in balloons {
+        expect (balloons[..i] + names).filter(other => other.overlaps(balloon)) == []
+      }
+    }
+  }
+}
+
+test "on a desk, lettering isn't enlarged" {
+  set_time_limit(120s)
+  tab = with_out_law_rerouted()
+  tab.resize(1440, 860)
+  tab.type("Date", "1300")
+  for (framing, ink, pencil) in [("The hills", 11.0, 11.5), ("Whole table", 8.3, 8.7)] {
+    tab.click(framing)
+    heights = [".tag text", ".old-name text", ".who", ".detail", ".balloon text", ".pin text"].map(
+      it => tab.bounding_boxes(css(it))[0].height
+    )
+    expect heights.map(it => (10.0 * it).round() / 10.0) == [ink, pencil, 12.6, 11.5, 10.5, 12.6]
+  }
+}
