@@ -79,7 +79,10 @@ crank its stilts.
 - Only tested: that a hill's bottom card is drawn where the race has it. The crank and the icicles
   aren't solids, and nothing checks that they stay inside the circle.
 
-**No name overlaps another or a pin's head.** A name stands above its hill's peak. If that's taken, it
+**Every name is large enough to read, and overlaps no other name or pin's head.** Before any zooming, in
+windows down to 320 by 568 and 568 by 320, every name, note and pin's number is at least 8 pixels high,
+as the browser measures its box. The table's engraving is exempt. Where a note's slip would be too small
+for that, the note is just its number. A name stands above its hill's peak. If that's taken, it
 moves a little, with a leader line to the peak, or else is left out. The ink names of the selected and
 the adopted hill choose first, and go as far as they must. Pencil names get only the room that ink leaves,
 and keep off the solid hills, so a sketch that's hidden behind one has no name. A theft's note leaves out
@@ -89,7 +92,8 @@ its thief's name while a pin's head is on it.
   `spread` works out for the notes are at least a note's width apart, and fit across the view.
 - Only tested: that the names, heads and notes are drawn inside their rectangles, by measuring in
   Chromium that none overlap; that the selected and adopted hills are the ones kept, with their names in
-  view; and that no pencil name takes an ink one's room. Whether it's plain whose name is whose was
+  view; that no pencil name takes an ink one's room; and the lettering's height, in windows of drawn sizes
+  and in the test machine's fonts. Whether it's plain whose name is whose was
   judged by eye.
 
 **The keyboard never moves a pin without showing it.** If it focuses or moves a pin whose head isn't

@@ -73,14 +73,20 @@ test "all twelve names are there on 1 September" {
   }
 }
 
-// The name is all in sight, and in line with its own hill.
+// The name is all in sight, and is in line with its own hill or has a leader to it.
 fn expect_named(tab: BrowserTab, hill: Hill) {
   index = tab.texts(css(".tag text")).find_where(it => it.ends_with(hill.title))
-  name = tab.bounding_boxes(css(".tag text"))[index else panic("{hill.title} has no name")]
+    else panic("{hill.title} has no name")
+  name = tab.bounding_boxes(css(".tag text"))[index]
   (stage, figure) = (tab.bounding_box(css(".stage")), tab.bounding_box(css(".hill-{hill.name}")))
   expect stage.x <= name.x and name.x + name.width <= stage.x + stage.width
   expect stage.y <= name.y and name.y + name.height <= stage.y + stage.height
-  expect name.x < figure.x + figure.width and figure.x < name.x + name.width
+  if name.x < figure.x + figure.width and figure.x < name.x + name.width { return }
+
+  // A name goes aside by at most three quarters of its room, so its end is near the peak.
+  peak = tab.bounding_box(css(":nth-child({index + 1} of .tag) > .name-dot"))
+  expect peak.overlaps(figure)
+  expect max(name.x - peak.x, peak.x - name.x - name.width) < name.width / 3.0
 }
 
 const windows = [(1440, 860), (390, 800), (639, 900), (640, 900), (800, 390)]
@@ -171,7 +177,7 @@ test "in a window of any size, all lettering can be read, and no name lies on a 
     (1400 + rng.below(1200), 320 + rng.below(1000)),
   ] {
     selected = Hill.all[rng.below(12)]
-    tab.resize(width, height)
+    tab.resize(width, height, pixel_ratio: F64(1 + width % 3))
     tab.click(role(:button, selected.title))
     for framing in ["The hills", "Whole table"] {
       tab.click(framing)

@@ -44,7 +44,7 @@ pub view Stage() {
 
   <section id="stage" class="stage">
     <Zoomable label="The table" fills={true} wheel_zooms={true} most={5.0} zoom={edit @zoom}>
-      <Model field={@field} camera={@framing}/>
+      <Model field={@field} camera={@framing.fitted(model.room)}/>
     </Zoomable>
     <Almanac/>
     <div class="segmented views" role="group" aria-label="View">

@@ -17,11 +17,13 @@ test "on a small phone that's held sideways, both views can be chosen" {
   expect tab.bounding_box("The hills").x >= 0.0
 }
 
-test "on a large phone that's held sideways, the date hides no thief's name" {
+test "the date hides no note, whether that's a slip or, on a sideways phone, just a number" {
+  (width, height, slips) = each((844, 390, 0), (859, 1200, 7))
   tab = surveying_out_law()
-  tab.resize(844, 390)
+  tab.resize(width, height)
   date = tab.bounding_box(css(".almanac"))
-  expect tab.bounding_boxes(css(".who")).count(name => not name.overlaps(date)) == 7
+  notes = tab.bounding_boxes(css(".who, .note .balloon"))
+  expect tab.count(css(".who")) == slips and notes.count(it => not it.overlaps(date)) == 7 + slips
 }
 
 test "in any window, the model and the ruler have room, and no control hides a note" {

@@ -16,12 +16,5 @@
 .slip .who { font-size: 10.5px; font-weight: 700; }
 .slip .detail { letter-spacing: 0; text-transform: none; }
 
-.balloon { transform: translate(12px, -22px); }
 .balloon circle { fill: #fff; stroke: currentColor; stroke-width: 0.8; }
-.balloon text { fill: currentColor; font-size: 9px; text-anchor: middle; }
-
-/* On a phone there's room only for the numbers, which the survey explains. */
-@media (width < 640px) {
-  .balloon { transform: scale(3); }
-  .scene { r: 8px; }
-}
+.balloon text { fill: currentColor; text-anchor: middle; }

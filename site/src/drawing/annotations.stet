@@ -4,7 +4,7 @@ import ../rules/hills { Hill }
 import ../rules/race { Race }
 import ../rules/season { Tick, date_range, last_tick }
 import ../words { days }
-import ./callouts { Callout, arranged, note_width }
+import ./callouts { Callout, arranged, balloon_radius, has_slips, note_width, number_size }
 import ./camera { Camera }
 import ./patch { Patch }
 import ./projection { Spot, line, project }
@@ -29,20 +29,21 @@ pub fn callouts_for(hill: Hill, thefts: [Theft], race: Race, camera: Camera) -> 
   arranged(callouts, camera)
 }
 
-pub view Note(callout: Callout, tick: Tick, camera: Camera, has_slip: Bool, heads: [Patch]) {
+pub view Note(callout: Callout, tick: Tick, camera: Camera, scale: F64, heads: [Patch]) {
   theft = callout.theft
   elbow = callout.note + Spot { y: 14.0 * camera.unit() }
+  balloon = if has_slips(camera) { Spot { x: 12.0, y: -22.0 } } else { Spot {} }
 
   <g class="note" class.now={theft.first <= tick <= theft.last} class.to-come={tick < theft.first}>
     <path class="leader" d="M{callout.note.text()}L{elbow.text()}L{callout.scene.text()}"/>
-    <circle class="scene" r="3.5" transform={camera.lettering_at(callout.scene)}/>
+    <circle class="scene" r={max(3.5, 2.7 * scale)} transform={camera.lettering_at(callout.scene)}/>
     <g transform={camera.lettering_at(callout.note)}>
-      if has_slip {
+      if has_slips(camera) {
         <Slip theft={theft} is_under_pin={heads.any(head => head.overlaps(callout.slip(camera)))}/>
       }
-      <g class="balloon">
-        <circle r="7"/>
-        <text y="3">"{callout.number}"</text>
+      <g class="balloon" transform="translate({balloon.text()}) scale({scale.to_fixed(3)})">
+        <circle r={balloon_radius}/>
+        <text y="3" font-size={number_size}>"{callout.number}"</text>
       </g>
     </g>
   </g>

@@ -9,6 +9,12 @@ pub const note_width = 138
 const margin = 16
 const row_top = 42.0
 
+pub const balloon_radius = 7.0
+pub const number_size = 9.0
+
+// This is the smallest lettering on a slip, as style.css sets it.
+const detail_size = 9.5
+
 const most_notes = (1000 - 2 * margin) / note_width
 
 // `scene` is where in the picture the theft began, and `note` is where it's written up.
@@ -17,6 +23,20 @@ pub data Callout { key number: Int, theft: Theft, scene: Spot, note: Spot = Spot
 // The slip of paper that the note is written on.
 pub fn Callout.slip(self, camera: Camera) -> Patch {
   Patch.between(@note, @note + Spot { x: F64(note_width - 8), y: -32.0 } * camera.unit())
+}
+
+// Where a slip couldn't be read, a note is just its number, which the survey explains.
+pub fn has_slips(camera: Camera) -> Bool { camera.least_scale(detail_size) <= 1.0 }
+
+pub fn balloon_scale(camera: Camera, is_phone: Bool) -> F64 {
+  max(if is_phone { 3.0 } else { 1.0 }, camera.least_scale(number_size))
+}
+
+// The patch that the note covers, with a slip or without.
+pub fn Callout.patch(self, camera: Camera, scale: F64) -> Patch {
+  if has_slips(camera) { return @slip(camera) }
+  reach = (balloon_radius + 1.0) * scale * camera.unit()
+  Patch.between(@note - reach, @note + reach)
 }
 
 // Gives a note to each theft that's in view, or to the longest ones if there isn't room for all.

@@ -7,7 +7,16 @@ import ./projection { Spot, project }
 
 const aspect = 1.6
 
-pub data Camera { middle: Spot, width: F64 }
+// In pixels. The box that a browser measures round a text is a tenth more, and so over 8 high.
+const smallest_font = 7.5
+
+// `pixels` is how wide the view is on the screen, before any zooming.
+pub data Camera { middle: Spot, width: F64, pixels: F64 = 1000.0 }
+
+// The same view, as large as it will go in a box of this many pixels.
+pub fn Camera.fitted(self, box: Spot) -> Camera {
+  Camera { ..self, pixels: min(box.x, box.y * aspect) }
+}
 
 pub fn Camera.size(self) -> Spot { Spot { x: @width, y: @width / aspect } }
 
@@ -29,8 +38,13 @@ pub fn Camera.lettering_at(self, spot: Spot) -> Text {
   "translate({spot.text()}) scale({@unit().to_fixed(3)})"
 }
 
+// The least that lettering of this size can be scaled by, and still be read.
+pub fn Camera.least_scale(self, size: F64) -> F64 { smallest_font / (size * @pixels / 1000.0) }
+
 // Names shrink a little in a wide view, where they would otherwise hide the hills.
-pub fn Camera.name_unit(self) -> F64 { min(@unit(), 2.1) }
+pub fn Camera.name_unit(self, size: F64) -> F64 {
+  max(min(@unit(), 2.1), @least_scale(size) * @unit())
+}
 
 pub fn whole_table() -> Camera {
   corners = [

@@ -11,7 +11,7 @@ import ./sheet { Sheet }
 pub fn ink_name(pose: Pose, order: [Standing], pen: Pen, camera: Camera) -> Name {
   place = place_of(pose.hill, order)
   rosette: Text = if order[place - 1].finish is none { "" } else { "{ordinal(place)} " }
-  Name.above(pose, pen, camera.name_unit(), rosette: rosette)
+  Name.above(pose, pen, camera, rosette: rosette)
 }
 
 pub view Names(sheet: Sheet, selected: Hill?, on.pick: Hill) {

@@ -1,4 +1,5 @@
 // The model at one tick, layer by layer.
+import browser
 import viewport
 import ../adoption
 import ../rules/field { Field }
@@ -7,33 +8,45 @@ import ../rules/season { last_tick }
 import ../rules/shadows
 import ../studio
 import ./annotations { Note, Track, callouts_for }
+import ./callouts { balloon_scale }
 import ./camera { Camera }
 import ./figure { Figure, bulk_of, shadow_path }
 import ./labels { Names, ink_name }
 import ./name { Name, Pen }
 import ./pencil { OldRace, old_poses }
-import ./pins { Pins, head_of }
-import ./projection { project }
+import ./pins { Pins, head_of, pin_scale }
+import ./projection { Spot, project }
 import ./sheet
 import ./tabletop { OnTable, Tabletop }
 
-// The whole picture is small on a phone, so the ink names and the pins are drawn larger there.
+// The whole picture is small on a phone, so its names, notes and pins are drawn larger there.
 live is_phone = viewport.width < 640
 live pen: Pen = if @is_phone { :large_ink } else { :ink }
-live pin_scale = if @is_phone { 2.4 } else { 1.0 }
+
+// The room that the picture has, in pixels. Zooming doesn't change it.
+pub var room = Spot { x: 1000.0, y: 1000.0 }
+
+fn measure(picture: Element) {
+  ResizeObserver(entries => {
+    box = (entries.last() else return).content_rect
+    if box.width > 0.0 and box.height > 0.0 { @room = Spot { x: box.width, y: box.height } }
+  }).observe(picture)
+}
 
 pub view Model(field: Field, camera: Camera) {
   live on_table = field.poses.flat_map(pose => shadows.cast_by(pose, field.tick, 0))
   live sketched = if adoption.has_moved_pins { old_poses(studio.usual_race, field) } else { [] }
-  live heads = adoption.pins.map(pin => head_of(pin, camera, @pin_scale))
+  live pin_size = pin_scale(camera, @is_phone)
+  live note_size = balloon_scale(camera, @is_phone)
+  live heads = adoption.pins.map(pin => head_of(pin, camera, @pin_size))
   live callouts = studio.selected.map(
     hill => callouts_for(hill, studio.thefts, studio.current_race, camera)
   ) else []
   live names = sheet.arranged(
     field.poses.map(pose => ink_name(pose, studio.order, @pen, camera))
-      + @sketched.map(pose => Name.above(pose, :pencil, camera.name_unit())),
+      + @sketched.map(pose => Name.above(pose, :pencil, camera)),
     [studio.selected, adoption.ward?.hill].filter_map(it => it),
-    @heads + if @is_phone { [] } else { @callouts.map(it => it.slip(camera)) },
+    @heads + @callouts.map(it => it.patch(camera, @note_size)),
     field.poses.flat_map(bulk_of),
     camera.frame(),
   )
@@ -44,6 +57,7 @@ pub view Model(field: Field, camera: Camera) {
     role="group"
     aria-label="The model"
     style.--lateness="{field.tick * 100 / last_tick}%"
+    on.mount={measure(element)}
   >
     <Tabletop/>
     if adoption.has_moved_pins and adoption.ward is some(ward) {
@@ -60,17 +74,11 @@ pub view Model(field: Field, camera: Camera) {
       <Figure pose={pose} field={field} on.click={survey(pose.hill)}/>
     }
     for callout in @callouts {
-      <Note
-        callout={callout}
-        tick={field.tick}
-        camera={camera}
-        has_slip={not @is_phone}
-        heads={@heads}
-      />
+      <Note callout={callout} tick={field.tick} camera={camera} scale={@note_size} heads={@heads}/>
     }
     <Names sheet={@names} selected={studio.selected} on.pick={survey(value)}/>
     if adoption.ward is some(ward) {
-      <Pins ward={ward.hill} pins={adoption.pins} camera={camera} scale={@pin_scale}/>
+      <Pins ward={ward.hill} pins={adoption.pins} camera={camera} scale={@pin_size}/>
     }
   </svg>
 }

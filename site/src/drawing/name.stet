@@ -2,6 +2,7 @@
 import ../rules/body { Pose }
 import ../rules/contours
 import ../rules/hills { Hill }
+import ./camera { Camera }
 import ./patch { Patch }
 import ./projection { Spot, project }
 
@@ -37,7 +38,8 @@ const line_height = 1.3
 const descent = 0.3
 
 // A name in its usual place, just above the hill. A sketch is lower, since it has no village.
-pub fn Name.above(pose: Pose, pen: Pen, unit: F64, rosette: Str = "") -> Name {
+pub fn Name.above(pose: Pose, pen: Pen, camera: Camera, rosette: Str = "") -> Name {
+  unit = camera.name_unit(pen.size)
   size = pen.size * unit
   var length = 0.0
   for letter in "{rosette}{pose.hill.title}".chars {

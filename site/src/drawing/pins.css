@@ -8,4 +8,4 @@
 .needle { fill: #555a63; }
 .head { fill: #d93a20; stroke: #fff; stroke-width: 1.5; }
 .pin:hover .head, .pin:focus-visible .head { stroke: var(--ink); stroke-width: 2.5; }
-text { fill: #fff; font-size: 11px; font-weight: 700; text-anchor: middle; }
+text { fill: #fff; font-weight: 700; text-anchor: middle; }

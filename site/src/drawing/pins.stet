@@ -21,6 +21,11 @@ const head_radius = 10.0
 const rim = 1.5
 const target_height = 20.0
 const widest_target = 22.0
+const number_size = 11.0
+
+pub fn pin_scale(camera: Camera, is_phone: Bool) -> F64 {
+  max(if is_phone { 2.4 } else { 1.0 }, camera.least_scale(number_size))
+}
 
 // The patch that a pin's head covers, rim and all.
 pub fn head_of(pin: Point, camera: Camera, scale: F64) -> Patch {
@@ -104,7 +109,7 @@ view Pin(index: PinIndex, at: Point, camera: Camera, scale: F64, target: F64) {
       <circle class="target" cy={-target_height} r={target}/>
       <path class="needle" d="M0 0L-1.4 -20H1.4Z"/>
       <circle class="head" cy={-head_height} r={head_radius}/>
-      <text y="-23">"{index + 1}"</text>
+      <text y="-23" font-size={number_size}>"{index + 1}"</text>
     </g>
   </g>
 }

@@ -3,14 +3,15 @@ import ../rules/point { Point, at_mm }
 import ./camera { Camera, following, whole_table }
 import ./figure { bulk_of }
 import ./name { Pen }
-import ./pins { head_of }
+import ./pins { head_of, pin_scale }
+import ./projection { Spot }
 
 fn sheet_of(names: [Name], chosen: [Hill], reserved: [Patch]) -> List<Name> {
   arranged(names, chosen, reserved, [], whole_table().frame()).names
 }
 
 fn named(hill: Hill, pen: Pen = :ink) -> Name {
-  Name.above(Pose { hill, at: at_mm(1000, 500) }, pen, 1.0)
+  Name.above(Pose { hill, at: at_mm(1000, 500) }, pen, Camera { middle: Spot {}, width: 1000.0 })
 }
 
 test "a name with room stays where it is, and one without steps aside" {
@@ -33,20 +34,25 @@ type Nearby = Int where 0 <= it <= 300
 type South = Int where 75 <= it <= 2125
 type East = Int where 75 <= it <= 675
 
+// The picture is about 204 pixels wide in a window of 568 by 320.
+type Across = Int where 200 <= it <= 2000
+
 // These crowds are tighter than any race's, since the hills here may overlap.
 test "in any crowd, the chosen names are in view, and no pencil name takes an ink one's room" (
   corner: (South, East),
   offsets: [(Nearby, Nearby); 28],
   chosen: [Hill; 2],
   is_phone: Bool,
+  pixels: Across,
   is_whole_table: Bool,
 ) {
   places = offsets.map(((south, east)) => at_mm(corner.0 + south, corner.1 + east))
   poses = List.filled_by(24, i => Pose { hill: Hill.all[i % 12], at: places[i] })
-  view = if is_whole_table { whole_table() } else { following(poses[..12]) }
-  (pen, scale) = if is_phone { (Pen.large_ink, 2.4) } else { (Pen.ink, 1.0) }
-  ink = poses[..12].map(pose => Name.above(pose, pen, view.name_unit(), rosette: "10th "))
-  pencil = poses[12..].map(pose => Name.above(pose, :pencil, view.name_unit()))
+  framing = if is_whole_table { whole_table() } else { following(poses[..12]) }
+  view = Camera { ..framing, pixels: F64(pixels) }
+  (pen, scale) = (if is_phone { Pen.large_ink } else { Pen.ink }, pin_scale(view, is_phone))
+  ink = poses[..12].map(pose => Name.above(pose, pen, view, rosette: "10th "))
+  pencil = poses[12..].map(pose => Name.above(pose, :pencil, view))
   heads = places[24..].map(pin => head_of(pin, view, scale))
   figures = poses[..12].flat_map(bulk_of)
 
