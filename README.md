@@ -20,7 +20,7 @@ It's HTML and SVG, written in Stet. Stet's pages are experimental, and this one 
 in Chromium.
 
     stet run --watch    # serves the page, and needs Node 22.15 or later
-    stet test --scripts # some of the tests need Chromium
+    stet test --scripts # needs Chromium and Node
     stet prove
     stet release        # writes the site to site/dist
 
@@ -28,7 +28,8 @@ in Chromium.
 
 The proofs are about site/src/rules/, the list's wording, and the layout of the names, notes and
 sketches. They hold for calls that return. None is about what a view draws, or about which race and
-date a view passes to those functions. The page tests read text, attributes and boxes, and not pixels.
+date a view passes to those functions. The page tests read text, attributes and boxes, in Chromium.
+The scripts in test/ also read its pixels.
 
 **The shadows you see are the ones that stop hills.** One function turns cards, stilts and houses
 into shadow polygons, for both the drawing and the race. Nothing else on the table casts any. The
@@ -47,6 +48,10 @@ sundial is above the table, so a hill may walk on with its feet in a shadow.
 - Only tested, on the page: that it draws the polygons on the terraces and the table, and that the
   hills under them stop. That's read back in the original race and two rerouted ones, up to the solstice,
   at ticks when a shadow's edge crosses a sundial. test/styles.sh refuses any other fill rule.
+- Only tested, in pixels: that those polygons are what's seen. test/shadows.mjs takes pictures with the
+  shadows and without, and the table and every terrace have to be darker just where their paths say. It
+  tries two dates in three windows, unzoomed, and skips the pixels at an edge or under anything else.
+  So it would miss a style that applied only elsewhere, or a shift of under a pixel.
 - Shade on upright faces is coarser, and isn't tested. A card's cut edge is shaded a facet at a
   time, a house all at once, and a stilt not at all.
 

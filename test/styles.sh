@@ -1,5 +1,5 @@
 #!/bin/sh
-# The page tests read attributes and not pixels, so they'd miss a style that broke these rules.
+# Pixels are read on only a few dates, so a style that broke these rules could be missed.
 
 refuse() {
   grep -rnE --include='*.css' --include='*.stet' "$1" site/style.css site/src
