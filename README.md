@@ -112,11 +112,13 @@ pin that's in view, or that a pointer takes, changes no view.
 **Any date looks the same however you reach it.** The whole race is worked out from the pins, in
 whole numbers, and a date is looked up in it. Legs, villages, frost, names and the framing come from
 that lookup, and nothing is drawn between ticks. That's how it's built, and it isn't proved.
-- Only tested: site/src/sameness.tests reads all the text and every element of the page, on one December
-  date of a rerouted race, on a desk and on a phone. It compares them after jumps, rewinds, keys, playing
-  and pressing a theft, and after reaching the same pins by undoing, by canceling, in another order and by
-  way of another hill. It goes by a list of attributes, so add any new one to that. test/styles.sh
-  refuses transitions and animations in the page's own styles. The zoom isn't part of a date's look.
+- Only tested: test/sameness.mjs compares the text, every attribute of every element, and the model's
+  pixels, on a desk in the original race and on a phone in a rerouted one. It does so after jumps, rewinds,
+  keys and playing, and after reaching the same pins by Undo, by Redo and by way of another hill. It has no
+  list of attributes to keep up. site/src/sameness.tests also presses a theft, cancels a move, reloads,
+  resizes and moves the pins in another order, and compares the text and the main attributes.
+  test/styles.sh refuses transitions and animations in the page's own styles. The zoom isn't part of a
+  date's look.
 
 **The order, the survey and the pencil tell the truth about the race.**
 - Proved: a hill finishes at the first tick when its middle is on the line or over it. The order has each

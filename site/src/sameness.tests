@@ -3,7 +3,7 @@ import test_tabs { BrowserTab, css, open_tab, role, wait }
 
 with test_tabs
 
-// Each attribute that the page uses to say how something looks, or what state it's in.
+// A page test has to ask for an attribute by name. test/sameness.mjs compares them all.
 const attributes: List<Text> = [
   "class", "style", "d", "transform", "clip-path", "viewBox", "x", "y", "cx", "cy", "r", "width",
   "height", "stroke-width", "textLength", "disabled", "aria-pressed", "aria-valuetext",
