@@ -6,8 +6,8 @@ terrace, so they use their lengthening shadows to freeze each other.
 
 - **Drag the date,** or press Play. The left and right keys move the slider by a day.
 - **Select a hill,** on the model or in the list, to see who stole its daylight. Press a theft in
-  the survey to go to the moment when it began. The survey has every theft, and the model has notes
-  on the seven longest that are in view.
+  the survey to go to the moment when it began. The survey has every theft, even after a finish,
+  so the model has notes on just the seven longest that are in view.
 - **Adopt it,** and move its four pins by dragging or with the arrow keys. The race is run again
   when you let go, and the original one is left in pencil. Escape cancels a drag. Undo (Ctrl+Z) and
   Redo (Ctrl+Shift+Z) cover adopting, moving, resetting and giving up. Arrows with Alt, Ctrl or Meta
@@ -74,8 +74,8 @@ crank its stilts.
   others moved; that none zigzags on the spot; that a moving hill never reads as frozen or blocked; and
   that the rounding never changes who is blamed. The proofs don't say how far a moving hill goes, so a
   dozen races test its pace. An example tests that it takes up its route again.
-- A hill steers for a pin until it's 20 mm short of level with it, however far to the side that is, and
-  never turns back. So it may pass well wide of a pin.
+- A pin is a mark to steer by, and a hill needn't reach it. It steers for one until it's 20 mm short of
+  level with it, however far to the side that is, and never turns back. So it may pass well wide.
 
 **Hills never pass through each other.**
 - Proved: at every tick, wherever the pins are, all twelve hills are there once each, with their circles

@@ -85,6 +85,11 @@ test "the arrow keys move a pin, and each move or reset can be undone" {
   expect first_pin(tab) == [755.0, east]
 }
 
+test "the help for pins says that a hill needn't reach one" {
+  tab = adopting("Vic Tor")
+  expect tab.has_text(css("#pin-help"), "a hill may pass wide of one")
+}
+
 test "adopting another hill or giving one up brings back the usual race" {
   tab = adopting("Vic Tor")
   tab.press_in("Pin 1", "up")

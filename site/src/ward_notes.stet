@@ -43,7 +43,8 @@ view Prospects(hill: Hill) {
     if adoption.has_moved_pins { <span class="pencil was">"was {@before}"</span> }
   </p>
   <p id="pin-help">
-    "Drag a red pin, or give it the arrow keys. The race is run again when you let go."
+    "Drag a red pin, or give it the arrow keys. The race is run again when you let go. "
+    "A pin is a mark to steer by, and a hill may pass wide of one."
   </p>
   <div class="row">
     <button class="primary small" on.click={watch()}>"Watch it run"</button>
