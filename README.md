@@ -26,10 +26,10 @@ in Chromium.
 
 ## The rules that it keeps
 
-The proofs are about site/src/rules/, the list's wording, and the layout of the names, notes and
-sketches. They hold for calls that return. None is about what a view draws, or about which race and
-date a view passes to those functions. The page tests read text, attributes and boxes, in Chromium.
-The scripts in test/ also read its pixels.
+The proofs are about site/src/rules/, the list's wording, the printing of days, and the layout of the
+names, notes and sketches. They hold for calls that return. None is about what a view draws, or about
+which race and date a view passes to those functions. The page tests read text, attributes and boxes, in
+Chromium. The scripts in test/ also read its pixels.
 
 **The shadows you see are the ones that stop hills.** One function turns cards, stilts and houses
 into shadow polygons, for both the drawing and the race. Nothing else on the table casts any. The
@@ -87,19 +87,18 @@ crank its stilts.
 **Every name is large enough to read, and overlaps no other name or pin's head.** Before any zooming, in
 windows down to 320 by 568 and 568 by 320, every name, note and pin's number is at least 8 pixels high,
 as the browser measures its box. The table's engraving is exempt. Where a note's slip would be too small
-for that, the note is just its number. A name stands above its hill's peak. If that's taken, it
-moves a little, with a leader line to the peak, or else is left out. The ink names of the selected and
-the adopted hill choose first, and go as far as they must. Pencil names get only the room that ink leaves,
-and keep off the solid hills, so a sketch that's hidden behind one has no name. A theft's note leaves out
-its thief's name while a pin's head is on it.
+for that, the note is just its number. A name stands above its hill's peak. If that's taken, it moves a
+little, with a leader line to the peak, or else is left out. The ink names of the selected and the
+adopted hill choose first, and go as far as they must. Pencil names get only the room that ink leaves,
+and keep off the solid hills, so a sketch that's hidden behind one has no name. A theft's note leaves
+out its thief's name while a pin's head is on it.
 - Proved: the rectangles that are given to names never overlap each other or the ones that are kept
   free, and the layout never drops the ink name of a hill that it's told to keep. The offsets that
   `spread` works out for the notes are at least a note's width apart, and fit across the view.
 - Only tested: that the names, heads and notes are drawn inside their rectangles, by measuring in
   Chromium that none overlap; that the selected and adopted hills are the ones kept, with their names in
-  view; that no pencil name takes an ink one's room; and the lettering's height, in windows of drawn sizes
-  and in the test machine's fonts. Whether it's plain whose name is whose was
-  judged by eye.
+  view; that no pencil name takes an ink one's room; and the lettering's height, in windows of drawn
+  sizes and in the test machine's fonts. Whether it's plain whose name is whose was judged by eye.
 
 **The keyboard never moves a pin without showing it.** If it focuses or moves a pin whose head isn't
 then wholly inside the model's frame, or is under the date or a button, the view becomes "Whole table",
