@@ -7,13 +7,25 @@ terrace, so they use their lengthening shadows to freeze each other.
 - **Drag the date,** or press Play. The left and right keys move the slider by a day.
 - **Select a hill,** on the model or in the list, to see who stole its daylight. Press a theft in
   the survey to go to the moment when it began. The survey has every theft, even after a finish,
-  so the model has notes on just the seven longest that are in view.
+  so the model has notes on just the seven longest that are in view. A theft's number is in a square,
+  and a pin's in a circle. On a small screen, selecting a hill scrolls to its survey.
 - **Adopt it,** and move its four pins by dragging or with the arrow keys. The race is run again
   when you let go, and the original one is left in pencil. Escape cancels a drag. Undo (Ctrl+Z) and
   Redo (Ctrl+Shift+Z) cover adopting, moving, resetting and giving up. Arrows with Alt, Ctrl or Meta
-  are left to the browser, on a pin and on the slider.
+  are left to the browser, on a pin and on the slider. Where two heads meet, the focused one is on top.
+- **Keep a scheme.** "Keep this scheme" files the hill and its pins under the first free letter, A to H,
+  unless they're the usual pins, or are already kept, or eight are. Opening one is a step for Undo, and
+  leaves the date, the selected hill and the pencil alone. "Put back" restores the one that this tab
+  last removed, until the list next changes in any tab. Undo and Redo never touch the list.
+- **Lay any in pencil.** There's pencil whenever the chosen race and the table's have different pins.
+  The choice is the tab's own. It returns to the original on a reload, or when its scheme is removed.
+- **See where the race turned.** While there's pencil, a line goes to the first tick with a sketch, and
+  names the hill that's then furthest from its own. The survey compares the days that each thief took
+  before the hill's finish in each race, largest change first, and the ruler has the pencil race's
+  daylight too. Ties go to the hill that's listed first on 1 September.
 - **Come back to it.** One hill is adopted at a time. The browser keeps it and its pins, the same in
-  every tab. A reload, or a change in another tab, forgets the steps to undo.
+  every tab, and so it does the schemes. A reload, or a change of pins in another tab, forgets the steps
+  to undo. A damaged scheme is ignored, and its letter is free.
 - **Zoom in** with the wheel, a pinch or the buttons.
 
 It's HTML and SVG, written in Stet. Stet's pages are experimental, and this one has been tried only
