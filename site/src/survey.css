@@ -29,7 +29,6 @@ ul { margin: 6px 0 0; padding-left: 1.1em; color: var(--pencil); font-size: 0.8r
 .balloon {
   width: 18px;
   border: 1px solid;
-  border-radius: 50%;
   color: var(--ice);
   font-size: 10px;
   line-height: 16px;

@@ -176,3 +176,13 @@ test "in any race, a survey's rows add up as they're printed, and each note fits
     }
   }
 }
+
+test "a theft's number on the model is in a square, and only a pin's is in a circle" {
+  tab = open_tab("/")
+  (width, height) = each((390, 800), (1440, 860))
+  tab.resize(width, height)
+  tab.click(role(:button, "Out Law"))
+  tab.click("Adopt")
+  expect tab.count(css(".note")) == 7 and tab.count(css(".balloon > rect:not([rx])")) == 7
+  expect tab.count(css(".balloon circle")) == 0 and tab.count(css(".pin circle.head")) == 4
+}

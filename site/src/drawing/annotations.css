@@ -16,5 +16,5 @@
 .slip .who { font-size: 10.5px; font-weight: 700; }
 .slip .detail { letter-spacing: 0; text-transform: none; }
 
-.balloon circle { fill: #fff; stroke: currentColor; stroke-width: 0.8; }
+.balloon rect { fill: #fff; stroke: currentColor; stroke-width: 0.8; }
 .balloon text { fill: currentColor; text-anchor: middle; }

@@ -4,7 +4,7 @@ import ../rules/hills { Hill }
 import ../rules/race { Race }
 import ../rules/season { Tick, date_range, last_tick }
 import ../words { days }
-import ./callouts { Callout, arranged, balloon_radius, has_slips, note_width, number_size }
+import ./callouts { Callout, arranged, balloon_side, has_slips, note_width, number_size }
 import ./camera { Camera }
 import ./patch { Patch }
 import ./projection { Spot, line, project }
@@ -42,7 +42,8 @@ pub view Note(callout: Callout, tick: Tick, camera: Camera, scale: F64, heads: [
         <Slip theft={theft} is_under_pin={heads.any(head => head.overlaps(callout.slip(camera)))}/>
       }
       <g class="balloon" transform="translate({balloon.text()}) scale({scale.to_fixed(3)})">
-        <circle r={balloon_radius}/>
+        // It's square, so that it isn't taken for a pin's head.
+        <rect x={-balloon_side / 2.0} y={-balloon_side / 2.0} width={balloon_side} height={balloon_side}/>
         <text y="3" font-size={number_size}>"{callout.number}"</text>
       </g>
     </g>

@@ -9,7 +9,7 @@ pub const note_width = 138
 const margin = 16
 const row_top = 42.0
 
-pub const balloon_radius = 7.0
+pub const balloon_side = 14.0
 pub const number_size = 9.0
 
 // This is the smallest lettering on a slip, as style.css sets it.
@@ -35,7 +35,7 @@ pub fn balloon_scale(camera: Camera, is_phone: Bool) -> F64 {
 // The patch that the note covers, with a slip or without.
 pub fn Callout.patch(self, camera: Camera, scale: F64) -> Patch {
   if has_slips(camera) { return @slip(camera) }
-  reach = (balloon_radius + 1.0) * scale * camera.unit()
+  reach = (balloon_side / 2.0 + 1.0) * scale * camera.unit()
   Patch.between(@note - reach, @note + reach)
 }
 
