@@ -3,6 +3,7 @@ import fields
 import extra/data_table
 import ./adoption
 import ./clock
+import ./layout
 import ./rules/hills { Hill }
 import ./rules/season { last_tick }
 import ./rules/standings { Standing, place_of }
@@ -63,8 +64,17 @@ view Name(hill: Hill) {
   <button
     class="plain name family-{hill.family.name}"
     aria-pressed={studio.selected == hill}
-    on.click={studio.select(hill)}
+    on.click={survey(hill)}
   >
     {hill.title}
   </button>
+}
+
+fn survey(hill: Hill) {
+  studio.select(hill)
+  if layout.is_small {
+    // As much of the survey comes into view as will fit, and its total at the least.
+    Window.scroll_into_view("survey")
+    Window.scroll_into_view("verdict")
+  }
 }

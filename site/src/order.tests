@@ -1,4 +1,5 @@
 import test_tabs { css, open_tab, role }
+import ./reading { is_in_sight }
 
 with test_tabs
 
@@ -82,4 +83,24 @@ test "no cell of the list is cut off, on any date or in any window" {
       expect not tab.overflows_horizontally(css(".order td"))
     }
   }
+}
+
+test "on a phone, selecting a hill in the list brings its survey into view" {
+  set_time_limit(120s)
+  tab = open_tab("/")
+  for (width, height) in [(390, 800), (320, 568), (800, 390), (568, 320)] {
+    tab.resize(width, height)
+    tab.click(role(:button, "Out Law"))
+    expect is_in_sight(tab, ".verdict, .survey h2", height)
+    tab.press_in(role(:button, "Eider Down"), "enter")
+    expect is_in_sight(tab, ".verdict, .survey h2", height)
+  }
+}
+
+test "on a desk, selecting a hill leaves the list where it is" {
+  tab = open_tab("/")
+  tab.resize(1440, 860)
+  list = tab.bounding_box(css(".order"))
+  tab.click(role(:button, "Out Law"))
+  expect tab.bounding_box(css(".order")) == list
 }

@@ -33,3 +33,11 @@ pub fn is_filled(path: Str, x: F64, y: F64) -> Bool {
 
   angle.abs() > 3.0
 }
+
+// Whether all of this shows in the notes, without scrolling them or the page.
+pub fn is_in_sight(tab: BrowserTab, selector: Str, window_height: Int) -> Bool {
+  notes = tab.bounding_box(css(".notes"))
+  (top, bottom) = (max(notes.y, 0.0), min(notes.y + notes.height, F64(window_height)))
+  boxes = tab.bounding_boxes(css(selector))
+  not boxes.is_empty() and boxes.all(it => top - 1.0 <= it.y and it.y + it.height <= bottom + 1.0)
+}

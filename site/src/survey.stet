@@ -11,7 +11,7 @@ import ./studio
 import ./words { days }
 
 pub view Survey() {
-  <section class="survey" tabindex="-1">
+  <section id="survey" class="survey" tabindex="-1">
     if studio.selected is some(hill) {
       <header>
         <h2>"Daylight survey: {hill.title}"</h2>

@@ -1,0 +1,5 @@
+// How much room the window has for the notes.
+import viewport
+
+// A phone, held either way, shows only one of the notes' panels at a time.
+pub live is_small = viewport.width < 860 or viewport.height < 560
