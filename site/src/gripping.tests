@@ -60,11 +60,37 @@ test "however close two pins are, a press on a head takes the pin that's seen th
       angle = rng.float() * 360.0.to_radians()
       (x, y) = (middle.0 + 0.7 * radius * angle.cos(), middle.1 + 0.7 * radius * angle.sin())
 
-      // A later head, with its rim, is drawn over an earlier one.
-      if middles[i + 1..].any(it => (it.0 - x).hypot(it.1 - y) < 1.25 * radius) { continue }
+      // The focused head, with its rim, is drawn over any other, and a later one over an earlier.
+      over = [0, 1, 2, 3].filter(
+        j => j != i
+          and (tab.is_focused("Pin {j + 1}") or (j > i and not tab.is_focused("Pin {i + 1}")))
+      )
+      if over.any(j => (middles[j].0 - x).hypot(middles[j].1 - y) < 1.25 * radius) { continue }
       expect pin_taken_at(tab, x, y) == i + 1
     }
   }
+}
+
+test "where two heads meet, the focused one is on top, and Tab keeps its order" {
+  set_time_limit(120s)
+  (width, height) = each((390, 800), (1440, 860))
+  tab = adopting_out_law(width, height)
+  hold_key(tab, 1, "right", 7)
+  hold_key(tab, 2, "left", 7)
+  hold_key(tab, 2, "down", 9)
+  heads = tab.bounding_boxes(css(".pin .head"))
+  expect heads[0].overlaps(heads[1])
+  x = (heads[0].x + heads[1].x + heads[0].width) / 2.0
+  y = (heads[0].y + heads[1].y + heads[0].height) / 2.0
+
+  tab.focus("Pin 1")
+  expect pin_taken_at(tab, x, y) == 1
+  tab.press("tab")
+  expect tab.is_focused("Pin 2") and pin_taken_at(tab, x, y) == 2
+  tab.press("shift+tab")
+  expect tab.is_focused("Pin 1") and pin_taken_at(tab, x, y) == 1
+  tab.focus("Date")
+  expect pin_taken_at(tab, x, y) == 2
 }
 
 fn pull_pin(tab: BrowserTab, pin: Int) {

@@ -43,7 +43,12 @@ pub view Note(callout: Callout, tick: Tick, camera: Camera, scale: F64, heads: [
       }
       <g class="balloon" transform="translate({balloon.text()}) scale({scale.to_fixed(3)})">
         // It's square, so that it isn't taken for a pin's head.
-        <rect x={-balloon_side / 2.0} y={-balloon_side / 2.0} width={balloon_side} height={balloon_side}/>
+        <rect
+          x={-balloon_side / 2.0}
+          y={-balloon_side / 2.0}
+          width={balloon_side}
+          height={balloon_side}
+        />
         <text y="3" font-size={number_size}>"{callout.number}"</text>
       </g>
     </g>

@@ -47,6 +47,7 @@ fn target_radius(pin: Point, beneath: [Point], unit: F64) -> F64 {
 }
 
 pub view Pins(ward: Hill, pins: [Point], camera: Camera, scale: F64) {
+  var focused: PinIndex? = none
   live finish = Point { ..pins[pin_count - 1], south: finish_line }
 
   // Measuring this gives the picture's place on the screen, however it's zoomed or letterboxed.
@@ -64,8 +65,32 @@ pub view Pins(ward: Hill, pins: [Point], camera: Camera, scale: F64) {
   </g>
   for index in 0..pin_count {
     target = target_radius(pins[index], pins[..index], camera.unit() * scale)
-    <Pin index={index} at={pins[index]} camera={camera} scale={scale} target={target}/>
+    hole = if @focused is some(front) and front < index {
+      hole_for(pins[front], pins[index], camera, scale)
+    } else {
+      ""
+    }
+    <Pin
+      index={index}
+      at={pins[index]}
+      camera={camera}
+      scale={scale}
+      target={target}
+      hole={hole}
+      on.focus_change={@focused = if value { index } else { none }}
+    />
   }
+}
+
+// SVG paints in the order of tabbing, so the focused head comes to the front by being cut out of a
+// later pin that meets it. The hole lets presses through too.
+fn hole_for(front: Point, pin: Point, camera: Camera, scale: F64) -> Text {
+  if not head_of(front, camera, scale).overlaps(head_of(pin, camera, scale)) { return "" }
+  middle = (project(front) - project(pin)) / (camera.unit() * scale) - Spot { y: head_height }
+  radius = head_radius + rim
+  (left, right) = (middle - Spot { x: radius }, middle + Spot { x: radius })
+  arc = "A{radius} {radius} 0 0 0 "
+  "M{left.text()}{arc}{right.text()}{arc}{left.text()}Z"
 }
 
 view Band(index: PinIndex) {
@@ -80,7 +105,15 @@ view Band(index: PinIndex) {
   />
 }
 
-view Pin(index: PinIndex, at: Point, camera: Camera, scale: F64, target: F64) {
+view Pin(
+  index: PinIndex,
+  at: Point,
+  camera: Camera,
+  scale: F64,
+  target: F64,
+  hole: Str,
+  on.focus_change: Bool,
+) {
   // The focus isn't the keyboard's doing if a press brings it, or a return from another window.
   var expects_focus = false
 
@@ -99,13 +132,18 @@ view Pin(index: PinIndex, at: Point, camera: Camera, scale: F64, target: F64) {
     on.keydown={nudge(event, index)}
     on.keyup={end_nudge(index)}
     on.mousedown={@expects_focus = true}
-    on.focus={if not @expects_focus { show(index) }}
+    on.focus={
+      on.focus_change(true)
+      if not @expects_focus { show(index) }
+    }
     on.blur={
       @expects_focus = Window.find("#pin-{index}", "id").any(((_, is_focused)) => is_focused)
+      on.focus_change(@expects_focus)
       end_nudge(index)
     }
   >
-    <g transform="scale({scale})">
+    <clipPath id="pin-cutout-{index}"><path d="M-50 -50H50V50H-50Z{hole}"/></clipPath>
+    <g transform="scale({scale})" clip-path="url(#pin-cutout-{index})">
       <circle class="target" cy={-target_height} r={target}/>
       <path class="needle" d="M0 0L-1.4 -20H1.4Z"/>
       <circle class="head" cy={-head_height} r={head_radius}/>
