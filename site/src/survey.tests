@@ -185,4 +185,5 @@ test "a theft's number on the model is in a square, and only a pin's is in a cir
   tab.click("Adopt")
   expect tab.count(css(".note")) == 7 and tab.count(css(".balloon > rect:not([rx])")) == 7
   expect tab.count(css(".balloon circle")) == 0 and tab.count(css(".pin circle.head")) == 4
+  expect tab.bounding_boxes(css(".balloon > rect")).all(square => square.x >= 0.0)
 }

@@ -46,8 +46,11 @@ pub fn arranged(callouts: [Callout], camera: Camera) -> List<Callout> {
   shown.sort_by(it => (it.scene.x, it.number))
   lefts =
     spread(shown.map(it => ((it.scene.x - camera.corner().x) / camera.unit()).to_int_clamped()))
+
+  // A number without a slip is centered on its spot, so it needs room on the left as well.
+  inset = if has_slips(camera) { 0 } else { margin }
   for i, left in lefts {
-    shown[i].note = camera.corner() + Spot { x: F64(left), y: row_top } * camera.unit()
+    shown[i].note = camera.corner() + Spot { x: F64(left + inset), y: row_top } * camera.unit()
   }
 
   shown
