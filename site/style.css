@@ -19,7 +19,8 @@
   grid-template:
     "stage title" auto
     "stage notes" minmax(0, 1fr)
-    "timeline notes" auto / minmax(0, 1fr) 24.5rem;
+    "timeline notes" auto
+    "drawer notes" auto / minmax(0, 1fr) 24.5rem;
   height: 100dvh;
   color: var(--ink);
   background: var(--paper);

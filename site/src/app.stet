@@ -2,7 +2,9 @@
 import widgets/shortcuts { Command }
 import ./adoption
 import ./drawing/pins
+import ./layout
 import ./order { Order }
+import ./scheme_notes { SchemeNotes }
 import ./stage { Stage }
 import ./survey { Survey }
 import ./timeline { Timeline }
@@ -37,8 +39,10 @@ view Page() {
     </header>
     <Stage/>
     <Timeline/>
+    if layout.has_drawer { <SchemeNotes/> }
     <aside class="notes">
       if adoption.ward is not none or adoption.can_undo or adoption.can_redo { <WardNotes/> }
+      if not layout.has_drawer { <SchemeNotes/> }
       <Order/>
       <Survey/>
     </aside>

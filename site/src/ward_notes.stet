@@ -3,9 +3,6 @@ import ./adoption
 import ./clock
 import ./drawing/pins
 import ./rules/hills { Hill }
-import ./rules/race { Race }
-import ./rules/season { last_tick }
-import ./rules/standings { place_of }
 import ./stage
 import ./studio
 import ./words
@@ -34,8 +31,8 @@ pub view WardNotes() {
 }
 
 view Prospects(hill: Hill) {
-  live now = result_in(studio.current_race, hill)
-  live before = result_in(studio.usual_race, hill)
+  live now = words.result_in(studio.current_race, hill)
+  live before = words.result_in(studio.usual_race, hill)
 
   <p class="results">
     <span>"Result"</span>
@@ -62,12 +59,6 @@ view Prospects(hill: Hill) {
 // Enter and Space press a button with no clicks.
 fn press(event: PointerEvent, change: fn()) {
   if event.click_count == 0 { pins.by_keyboard(change) } else { change() }
-}
-
-fn result_in(race: Race, hill: Hill) -> Text {
-  order = standings.standings(race, last_tick)
-  place = place_of(hill, order)
-  "{words.ordinal(place)}, {words.outcome(order[place - 1])}"
 }
 
 fn watch() {

@@ -4,7 +4,7 @@ import ./rules/hills { Hill }
 import ./rules/point { mm }
 import ./rules/race { Race }
 import ./rules/season { Tick, last_tick, short_date, ticks_per_day }
-import ./rules/standings { Standing }
+import ./rules/standings { Standing, place_of }
 import ./rules/tactics { Intent }
 import ./rules/terrain
 
@@ -33,6 +33,12 @@ pub fn status(entry: Standing, race: Race, tick: Tick) -> Text {
 pub fn outcome(entry: Standing) -> Text {
   if entry.finish is some(tick) { return "finished {short_date(tick)}" }
   "{(terrain.finish_line - entry.south).ceil_div(mm)} mm short"
+}
+
+pub fn result_in(race: Race, hill: Hill) -> Text {
+  order = standings.standings(race, last_tick)
+  place = place_of(hill, order)
+  "{ordinal(place)}, {outcome(order[place - 1])}"
 }
 
 fn activity(pose: Pose, thief: Hill?, blocker: Hill?, intent: Intent) -> Text {

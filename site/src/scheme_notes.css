@@ -1,0 +1,45 @@
+.schemes { font-size: 0.8rem; outline: none; }
+header { display: flex; align-items: center; justify-content: space-between; gap: 8px; }
+p { margin: 0; color: var(--pencil); }
+ul { display: contents; list-style: none; }
+
+#refusal { min-height: 1lh; text-align: right; }
+[role="alert"] { color: var(--red-ink); }
+
+.rows { display: grid; grid-auto-rows: minmax(30px, auto); align-items: center; }
+.scheme { display: flex; align-items: center; align-self: stretch; margin: 0; }
+.scheme[aria-current="true"] { background: #fbe6da; }
+.scheme[aria-current="true"] :is(.letter, :global(svg)) { color: var(--red-ink); }
+
+.summary {
+  display: grid;
+  flex: 1;
+  grid-template-columns: 0.8rem 5.6rem 1fr 12px;
+  align-items: center;
+  gap: 4px;
+  padding: 0 0 0 4px;
+  font-size: inherit;
+  line-height: 1;
+  text-align: left;
+}
+
+.summary :global(svg) { width: 12px; height: 12px; }
+.whose { font-weight: 600; }
+
+/* Under the table, the list is in two columns of four. */
+.drawer {
+  grid-area: drawer;
+  display: grid;
+  grid-template-columns: 18rem minmax(0, 1fr);
+  gap: 16px;
+  padding: 6px 12px 6px 20px;
+  border-top: 1px solid var(--ink);
+}
+
+.drawer .rows {
+  grid-auto-flow: column;
+  grid-template: repeat(4, minmax(24px, auto)) / 1fr 1fr;
+  column-gap: 12px;
+  padding-left: 12px;
+  border-left: 1px solid #d8d4ca;
+}
