@@ -25,6 +25,8 @@ pub live can_redo = @history.can_redo()
 // One hill is adopted at a time, so any other goes back to its usual route.
 pub fn adopt(hill: Hill) { change_to(Ward { hill, route: Route.usual(hill) }) }
 
+pub fn take_up(take ward: Ward) { change_to(ward) }
+
 pub fn give_up() { change_to(none) }
 
 pub fn hold_pin(index: PinIndex, spot: Point) {

@@ -1,5 +1,6 @@
+import random
 import test_tabs { BrowserTab, css, role }
-import ./reading { is_in_sight }
+import ./reading { attribute, is_in_sight }
 import ./rules/scheme { Letter }
 import ./scheming {
   adopt, keep, letters, make_a, marked, nudge, open_desk, plant, results, row_a, row_b, rows,
@@ -11,7 +12,7 @@ fn expect_refusal(tab: BrowserTab, reason: Str) {
   expect tab.is_disabled("Keep this scheme") and tab.texts(css("#refusal")) == [reason]
 }
 
-test "two schemes are kept, and outlast a reload" {
+test "two schemes are kept, outlast a reload, and open as one step for Undo" {
   set_time_limit(120s)
   tab = open_desk()
   adopt(tab, "Out Law")
@@ -28,6 +29,14 @@ test "two schemes are kept, and outlast a reload" {
   tab.reload()
   expect rows(tab) == [row_a, row_b] and marked(tab) == ""
   expect_refusal(tab, "Adopt a hill and move a pin first.")
+
+  tab.type("Date", "1300")
+  tab.click(role(:button, "Vic Tor"))
+  tab.click("Open scheme A")
+  expect tab.texts(css(".date")) == ["5 November"] and tab.is_visible("Daylight survey: Vic Tor")
+  expect results(tab) == ["6th, finished 6 Dec", "was 10th, 95 mm short"] and marked(tab) == "A"
+  tab.click("Undo")
+  expect tab.is_visible("Adopted: none") and rows(tab) == [row_a, row_b]
 }
 
 test "eight schemes leave the result and the order in sight, and a ninth is refused" {
@@ -46,6 +55,13 @@ test "eight schemes leave the result and the order in sight, and a ninth is refu
   nudge(tab, 1, "down")
   expect_refusal(tab, "Eight are kept. Remove one first.")
   expect rows(tab) == eight
+
+  ninth = "C Tumble Down {results(tab)[0]}"
+  tab.click("Remove scheme C")
+  expect letters(tab) == "ABDEFGH" and tab.is_visible("Put back")
+  keep(tab)
+  expect rows(tab) == eight[..2] + [ninth] + eight[3..] and marked(tab) == "C"
+  expect not tab.is_visible("Put back")
 }
 
 test "a damaged scheme is ignored, the others stay, and its letter is free" {
@@ -99,4 +115,126 @@ test "a route that was saved before there were schemes still loads" {
   tab.store(:local, "ward", route)
   tab.reload()
   expect results(tab) == ["6th, finished 6 Dec", "was 10th, 95 mm short"] and rows(tab) == []
+}
+
+test "a tab that has missed a change can't remove or put back over a scheme that it hasn't shown" {
+  set_time_limit(120s)
+  tab = open_desk()
+  make_a(tab)
+  keep(tab)
+  button = each("Remove scheme A", "Put back")
+  if button == "Put back" { tab.click("Remove scheme A") }
+  plant(tab, :a, is_heard: false)
+  tab.click(button)
+  expect rows(tab) == ["A Tumble Down 10th, finished 20 Dec"] and not tab.is_visible("Put back")
+}
+
+test "a scheme that can't be put back yet can be put back later" {
+  tab = open_desk()
+  plant(tab, :a)
+  tab.click("Remove scheme A")
+  tab.set_storage_full(true)
+  tab.click("Put back")
+  expect letters(tab) == "" and tab.has_text(role(:alert), "The browser wouldn’t store that")
+  tab.set_storage_full(false)
+  tab.click("Put back")
+  expect letters(tab) == "A"
+}
+
+test "a double click removes just one scheme" {
+  tab = open_desk()
+  for letter in Letter.all { plant(tab, letter) }
+  tab.double_click("Remove scheme B")
+  expect letters(tab) == "ACDEFGH"
+}
+
+test "the keyboard keeps, removes, puts back and opens a scheme, on a desk or a phone" {
+  set_time_limit(120s)
+  (width, height) = each((1440, 860), (320, 568))
+  tab = open_desk()
+  tab.resize(width, height)
+  make_a(tab)
+  tab.press_in("Keep this scheme", "enter")
+  expect tab.is_focused("Open scheme A")
+  for key in ["tab", "enter"] { tab.press(key) }
+  expect rows(tab) == [] and tab.is_focused("Put back") and results(tab)[0] == "6th, finished 6 Dec"
+  tab.press("space")
+  expect rows(tab) == [row_a] and tab.is_focused("Open scheme A")
+  expect not tab.overflows_horizontally(css(".notes, .schemes, .summary"))
+
+  // In December, "The hills" has left the first pin behind.
+  tab.click("Reset pins")
+  tab.type("Date", "2200")
+  tab.click("The hills")
+  tab.press_in("Open scheme A", "enter")
+  expect marked(tab) == "A" and tab.texts(css(".views [aria-pressed=true]")) == ["Whole table"]
+}
+
+// The adopted hill's route, which begins where that hill starts, and its row as the list would give
+// it.
+data Attempt { thread: Text, row: Text }
+
+fn on_table(tab: BrowserTab) -> Attempt? {
+  if tab.count(css(".thread")) == 0 { return none }
+  hill = tab.texts(css(".ward h2"))[0].replace("Adopted: ", "")
+  Attempt { thread: attribute(tab, ".thread", "d"), row: "{hill} {results(tab)[0]}" }
+}
+
+type Step = keep_another | open | remove | put_back | undo | redo | reload
+
+test "whatever two tabs do, a scheme stays as it was kept until it's removed" {
+  set_time_limit(400s)
+  var rng = random.new(3)
+  var steps = List.filled_by(28, i => Step.all[i % 7]) + List.filled(4, Step.keep_another)
+  rng.shuffle(edit steps)
+  tabs = [open_desk(), open_desk()]
+
+  // The list as it should be, and which tab can put back what.
+  var model = List<Attempt?>.filled(8, none)
+  var removed: (Int, Int, Attempt?)? = none
+  for step in steps {
+    who = if step == :put_back and removed is some(it) { it.0 } else { rng.below(2) }
+    tab = tabs[who]
+    taken = [0, 1, 2, 3, 4, 5, 6, 7].filter(i => model[i] is not none)
+    pick = taken.get(rng.below(max(taken.size, 1)))
+    match step {
+      :keep_another => {
+        tab.click(role(:button, ["Out Law", "Vic Tor"][rng.below(2)]))
+        if tab.count(css(".adopt")) == 1 { tab.click(css(".adopt")) }
+        nudge(tab, 1 + rng.below(4), "down")
+        expect tab.is_disabled("Keep this scheme") == model.has(on_table(tab))
+        if model.has(on_table(tab)) { continue }
+        keep(tab)
+        model[model.find(none) else panic("the list is full")] = on_table(tab)
+        removed = none
+      }
+      :open => if pick is some(i) {
+        tab.click("Open scheme {Letter.all[i].title}")
+        expect on_table(tab) == model[i] and marked(tab) == Letter.all[i].title
+      }
+      :remove => if pick is some(i) {
+        before = on_table(tab)
+        tab.click("Remove scheme {Letter.all[i].title}")
+        expect on_table(tab) == before
+        removed = (who, i, model[i])
+        model[i] = none
+      }
+      :put_back => if removed.take() is some((_, i, attempt)) {
+        tab.click("Put back")
+        model[i] = attempt
+      }
+      :undo => tab.press_in("Date", "ctrl+z")
+      :redo => tab.press_in("Date", "ctrl+shift+z")
+      :reload => {
+        tab.reload()
+        if removed is some(it) and it.0 == who { removed = none }
+      }
+    }
+
+    expected = Letter.all.filter_map(it => model[Int(it)].map(kept => "{it.title} {kept.row}"))
+    for i, other in tabs {
+      expect rows(other) == expected
+      expect other.is_visible("Put back") == (removed is some(it) and it.0 == i)
+    }
+  }
 }

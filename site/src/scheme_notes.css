@@ -14,6 +14,8 @@ ul { display: contents; list-style: none; }
 .summary {
   display: grid;
   flex: 1;
+  align-self: stretch;
+  min-height: 0;
   grid-template-columns: 0.8rem 5.6rem 1fr 12px;
   align-items: center;
   gap: 4px;
@@ -23,8 +25,11 @@ ul { display: contents; list-style: none; }
   text-align: left;
 }
 
+.summary:hover { background: #0000000d; }
 .summary :global(svg) { width: 12px; height: 12px; }
 .whose { font-weight: 600; }
+
+.removed { display: flex; align-items: center; gap: 8px; padding-left: 4px; }
 
 /* Under the table, the list is in two columns of four. */
 .drawer {
@@ -43,3 +48,6 @@ ul { display: contents; list-style: none; }
   padding-left: 12px;
   border-left: 1px solid #d8d4ca;
 }
+
+.drawer button.small { min-height: 24px; height: 24px; padding-block: 0; }
+.drawer .remove { width: 24px; min-width: 0; }

@@ -1,25 +1,29 @@
 // The panel of kept schemes.
 import icons { Icon }
 import ./adoption
+import ./drawing/pins
 import ./layout
-import ./rules/scheme { Scheme, filing_for }
+import ./rules/scheme { Letter, Scheme, filing_for }
 import ./schemes
 import ./studio
 import ./words
 
 pub view SchemeNotes() {
-  if adoption.ward is not none or not schemes.kept.is_empty() {
+  if adoption.ward is not none or not schemes.kept.is_empty() or schemes.removed is not none {
     <section class="schemes" class.drawer={layout.has_drawer} tabindex="-1">
       <div class="controls">
         <Keeping/>
       </div>
       <div class="rows">
-        if schemes.kept.is_empty() {
-          <p>"The schemes that you keep are listed here."</p>
-        } else {
+        if not schemes.kept.is_empty() {
           <ul aria-label="Schemes">
             for scheme in schemes.kept { <Row scheme={scheme}/> }
           </ul>
+        }
+        if schemes.removed is some(scheme) {
+          <Removed scheme={scheme}/>
+        } else if schemes.kept.is_empty() {
+          <p>"Kept schemes go here. Press one to open it."</p>
         }
       </div>
     </section>
@@ -54,18 +58,57 @@ view Keeping() {
 
 fn keep() {
   ward = adoption.ward else return
-  _ = schemes.keep(ward, words.result_in(studio.current_race, ward.hill))
+  focus_row(schemes.keep(ward, words.result_in(studio.current_race, ward.hill)))
+}
+
+// The button that filed a scheme can't be pressed again, so the focus goes on to the new row.
+fn focus_row(filed: Letter?) {
+  if filed is some(letter) { Window.focus("scheme-{letter.name}") }
 }
 
 view Row(scheme: Scheme) {
   live is_on_table = adoption.ward == schemes.ward_of(scheme)
 
   <li class="scheme" aria-current={@is_on_table}>
-    <span class="summary">
+    <button
+      id="scheme-{scheme.letter.name}"
+      class="plain summary"
+      aria-label="Open scheme {scheme.letter.title}"
+      aria-description="{scheme.hill.title}, {scheme.outcome}"
+      title="Open this scheme"
+      on.click={pins.by_button(event, () => adoption.take_up(schemes.ward_of(scheme)))}
+    >
       <b class="letter">{scheme.letter.title}</b>
       <span class="whose">{scheme.hill.title}</span>
       <span class="outcome">{scheme.outcome}</span>
       if @is_on_table { <Icon name={icons.pin}/> }
-    </span>
+    </button>
+    <button
+      class="ghost icon small remove"
+      aria-label="Remove scheme {scheme.letter.title}"
+      title="Remove this scheme"
+      on.click={remove(scheme)}
+    >
+      <Icon name={icons.x}/>
+    </button>
   </li>
+}
+
+fn remove(scheme: Scheme) {
+  schemes.remove(scheme)
+  if schemes.removed == scheme { Window.focus("put-back") }
+}
+
+view Removed(scheme: Scheme) {
+  <p class="removed">
+    <span id="removal">"Scheme {scheme.letter.title} is removed."</span>
+    <button
+      id="put-back"
+      class="small"
+      aria-describedby="removal"
+      on.click={focus_row(schemes.put_back())}
+    >
+      "Put back"
+    </button>
+  </p>
 }

@@ -13,6 +13,9 @@ const prefix = "scheme/"
 pub var kept = stored()
 pub var has_failed = false
 
+// The scheme that this tab can put back, until the list next changes.
+pub var removed: Scheme? = none
+
 live other_tabs = storage.watch(prefix, on.outside_change: read_again())
 
 pub fn ward_of(scheme: Scheme) -> Ward { Ward { hill: scheme.hill, route: scheme.route } }
@@ -26,6 +29,19 @@ pub fn keep(ward: Ward, outcome: Str) -> Letter? {
   if store(letter, scheme.written()) { letter } else { none }
 }
 
+pub fn remove(scheme: Scheme) {
+  // By now, its letter may belong to a scheme that this tab hasn't shown.
+  read_again()
+  if @kept.has(scheme) and store(scheme.letter, none) { @removed = scheme }
+}
+
+// Gives the scheme's letter, if it was put back.
+pub fn put_back() -> Letter? {
+  read_again()
+  scheme = try @removed
+  if store(scheme.letter, scheme.written()) { scheme.letter } else { none }
+}
+
 // Each letter has its own key, so neither damage to one scheme nor a change to it can touch
 // another.
 fn key_for(letter: Letter) -> Text { "{prefix}{letter.title}" }
@@ -35,13 +51,16 @@ fn stored() -> List<Scheme> {
 }
 
 fn store(letter: Letter, text: Str?) -> Bool {
-  @has_failed = not Storage.set(area, key_for(letter), text)
+  is_stored = Storage.set(area, key_for(letter), text)
   read_again()
-  not @has_failed
+  @has_failed = not is_stored
+  is_stored
 }
 
 fn read_again() {
   latest = stored()
   if latest == @kept { return }
   @kept = latest
+  @removed = none
+  @has_failed = false
 }

@@ -14,14 +14,14 @@ pub view WardNotes() {
       <button
         class="small"
         disabled={not adoption.can_undo}
-        on.click={press(event, () => adoption.undo_last())}
+        on.click={pins.by_button(event, () => adoption.undo_last())}
       >
         "Undo"
       </button>
       <button
         class="small redo"
         disabled={not adoption.can_redo}
-        on.click={press(event, () => adoption.redo_last())}
+        on.click={pins.by_button(event, () => adoption.redo_last())}
       >
         "Redo"
       </button>
@@ -48,17 +48,12 @@ view Prospects(hill: Hill) {
     <button
       class="small"
       disabled={not adoption.has_moved_pins}
-      on.click={press(event, () => adoption.adopt(hill))}
+      on.click={pins.by_button(event, () => adoption.adopt(hill))}
     >
       "Reset pins"
     </button>
     <button class="small" on.click={adoption.give_up()}>"Give it up"</button>
   </div>
-}
-
-// Enter and Space press a button with no clicks.
-fn press(event: PointerEvent, change: fn()) {
-  if event.click_count == 0 { pins.by_keyboard(change) } else { change() }
 }
 
 fn watch() {

@@ -210,6 +210,11 @@ pub fn by_keyboard(change: fn()) {
   }
 }
 
+// Enter and Space press a button with no clicks.
+pub fn by_button(event: PointerEvent, change: fn()) {
+  if event.click_count == 0 { by_keyboard(change) } else { change() }
+}
+
 action show(index: PinIndex) {
   overlap if running
 
