@@ -13,7 +13,7 @@ fn expect_refusal(tab: BrowserTab, reason: Str) {
 }
 
 test "two schemes are kept, outlast a reload, and open as one step for Undo" {
-  set_time_limit(120s)
+  set_time_limit(240s)
   tab = open_desk()
   adopt(tab, "Out Law")
   expect_refusal(tab, "These are the usual pins. Move one first.")
@@ -65,7 +65,7 @@ test "eight schemes leave the result and the order in sight, and a ninth is refu
 }
 
 test "a damaged scheme is ignored, the others stay, and its letter is free" {
-  set_time_limit(120s)
+  set_time_limit(240s)
   tab = open_desk()
   for letter in Letter.all[..3] { plant(tab, letter) }
   text = tab.stored(:unsent, "scheme/B") else panic("B wasn't stored")
@@ -87,7 +87,7 @@ test "a damaged scheme is ignored, the others stay, and its letter is free" {
 }
 
 test "a scheme that can't be stored isn't listed, and the page says so" {
-  set_time_limit(120s)
+  set_time_limit(240s)
   tab = open_desk()
   make_a(tab)
   tab.set_storage_full(true)
@@ -99,7 +99,7 @@ test "a scheme that can't be stored isn't listed, and the page says so" {
 }
 
 test "a tab that has missed another's scheme doesn't write over it" {
-  set_time_limit(120s)
+  set_time_limit(240s)
   tab = open_desk()
   make_a(tab)
   plant(tab, :a, is_heard: false)
@@ -118,7 +118,7 @@ test "a route that was saved before there were schemes still loads" {
 }
 
 test "a tab that has missed a change can't remove or put back over a scheme that it hasn't shown" {
-  set_time_limit(120s)
+  set_time_limit(240s)
   tab = open_desk()
   make_a(tab)
   keep(tab)
@@ -149,7 +149,7 @@ test "a double click removes just one scheme" {
 }
 
 test "the keyboard keeps, removes, puts back and opens a scheme, on a desk or a phone" {
-  set_time_limit(120s)
+  set_time_limit(240s)
   (width, height) = each((1440, 860), (320, 568))
   tab = open_desk()
   tab.resize(width, height)

@@ -1,7 +1,6 @@
 // The table of who is where.
 import fields
 import extra/data_table
-import ./adoption
 import ./clock
 import ./layout
 import ./rules/hills { Hill }
@@ -13,7 +12,11 @@ import ./words
 data Row { place: Int, old_place: Int, hill: Hill, status: Text, is_frozen: Bool }
 Row is fields.Fields
 
-live old_order = standings.standings(studio.usual_race, clock.tick)
+live old_order = if studio.has_pencil {
+  standings.standings(studio.pencil_race, clock.tick)
+} else {
+  studio.order
+}
 
 fn row_for(entry: Standing) -> Row {
   Row {
@@ -32,7 +35,7 @@ pub view Order() {
     data_table.column("place", "Place", sortable: false, cell_class: "place"),
     data_table.column("hill", "Hill", sortable: false),
     data_table.column("status", "Doing", sortable: false),
-    data_table.column("old_place", "Was", sortable: false, hidden: not adoption.has_moved_pins),
+    data_table.column("old_place", "Was", sortable: false, hidden: not studio.has_pencil),
   ]
   live table =
     data_table.table(studio.order.map(entry => row_for(entry)), row => row.hill.name, @columns)

@@ -1,6 +1,10 @@
 import test_tabs { BrowserTab, css, open_tab, role }
 import ./reading { attribute }
 import ./rules/hills { Hill }
+import ./scheming {
+  adopt, in_pencil, keep, lay_in_pencil, make_a, nudge, open_desk, places, plant, results, row_a,
+  row_b, rows,
+}
 
 with test_tabs
 
@@ -65,4 +69,105 @@ test "partway through, the sketches and the old places are the original race's o
   expect new_order != old_order
   expect tab.texts(css(".old-place"))
     == new_order.filter_map(name => old_order.find(name)).map(was => "{was + 1}")
+}
+
+const any_pencil = ".sketch, .old-name, .old-track, .old-place, .was"
+
+fn with_a_in_pencil() -> BrowserTab {
+  tab = open_desk()
+  make_a(tab)
+  keep(tab)
+  lay_in_pencil(tab, "Scheme A, Out Law")
+  tab
+}
+
+test "a scheme in pencil leaves none over itself, and is what another is compared with" {
+  set_time_limit(300s)
+  tab = open_desk()
+  adopt(tab, "Out Law")
+  nudge(tab, 1, "down", steps: 3)
+  keep(tab)
+  tab.click("Reset pins")
+  nudge(tab, 1, "left")
+  keep(tab)
+  tab.click("Open scheme A")
+  tab.type("Date", "2220")
+  expect tab.count(css(any_pencil)) > 0 and tab.is_visible("Was")
+  lay_in_pencil(tab, "Scheme A, Out Law")
+  expect tab.count(css(any_pencil)) == 0 and not tab.is_visible("Was")
+
+  tab.click("Open scheme B")
+  expect results(tab) == ["7th, finished 18 Dec", "was 6th, finished 6 Dec"]
+  expect in_pencil(tab) == "a" and places(tab, "Eider Down") == ["1", "3"]
+  tab.reload()
+  expect in_pencil(tab) == "original" and results(tab)[1] == "was 10th, 95 mm short"
+}
+
+test "another hill's scheme stays in pencil with no hill adopted, until it's removed" {
+  set_time_limit(300s)
+  tab = with_a_in_pencil()
+  adopt(tab, "Vic Tor")
+  nudge(tab, 1, "up")
+  expect results(tab) == ["2nd, finished 22 Nov", "was 2nd, finished 21 Nov"]
+  tab.click("Give it up")
+  tab.type("Date", "2220")
+  expect places(tab, "Out Law") == ["10", "6"] and tab.count(css(".old-track")) == 12
+
+  tab.click("Undo")
+  tab.click("Remove scheme A")
+  expect in_pencil(tab) == "original" and results(tab)[1] == "was 4th, finished 1 Dec"
+  tab.click("Put back")
+  expect rows(tab) == [row_a] and in_pencil(tab) == "original"
+  expect results(tab)[1] == "was 4th, finished 1 Dec"
+}
+
+test "all that's in pencil is what was in ink when that scheme was on the table" {
+  set_time_limit(300s)
+  tab = with_a_in_pencil()
+  tab.type("Date", "1500")
+  (order, cards) = (tab.texts(css(".order .name")), bottom_cards(tab))
+  tracks = Hill.all.map(hill => {
+    tab.click(role(:button, hill.title))
+    attribute(tab, ".track.ahead", "d")
+  })
+
+  for button in ["Reset pins", "Give it up"] {
+    tab.click(button)
+    expect Hill.all.map(hill => attribute(tab, ".old-{hill.name}", "d")) == tracks
+    sketched = Hill.all.filter(hill => tab.count(css(".sketch-{hill.name}")) == 1)
+    names = tab.texts(css(".old-name"))
+    expect not names.is_empty() and names.all(name => sketched.any(hill => hill.title == name))
+    for hill in sketched {
+      expect attribute(tab, ".sketch-{hill.name} > :nth-child(2)", "transform") == cards[Int(hill)]
+    }
+
+    expect tab.texts(css(".old-place"))
+      == tab.texts(css(".order .name")).filter_map(name => order.find(name)).map(was => "{was + 1}")
+  }
+}
+
+test "two tabs share the list but not the pencil, which goes when its scheme is removed in either" {
+  set_time_limit(300s)
+  (first, second) = (open_desk(), open_desk())
+  make_a(first)
+  keep(first)
+  second.click("Reset pins")
+  nudge(second, 1, "left")
+  keep(second)
+  expect rows(first) == [row_a, row_b] and rows(second) == [row_a, row_b]
+  lay_in_pencil(first, "Scheme A, Out Law")
+  expect in_pencil(first) == "a" and results(first)[1] == "was 6th, finished 6 Dec"
+  expect in_pencil(second) == "original" and results(second)[1] == "was 10th, 95 mm short"
+  second.click("Remove scheme A")
+  expect rows(first) == [row_b] and in_pencil(first) == "original"
+  expect results(first)[1] == "was 10th, 95 mm short"
+}
+
+test "the pencil doesn't pass to another scheme that takes the same letter" {
+  set_time_limit(300s)
+  tab = with_a_in_pencil()
+  plant(tab, :b)
+  expect in_pencil(tab) == "a"
+  plant(tab, :a)
+  expect in_pencil(tab) == "original" and results(tab)[1] == "was 10th, 95 mm short"
 }

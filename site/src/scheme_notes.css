@@ -6,6 +6,9 @@ ul { display: contents; list-style: none; }
 #refusal { min-height: 1lh; text-align: right; }
 [role="alert"] { color: var(--red-ink); }
 
+.choice { display: flex; align-items: center; gap: 8px; margin: 2px 0; font-size: inherit; }
+.choice select { flex: 1; width: 0; }
+
 .rows { display: grid; grid-auto-rows: minmax(30px, auto); align-items: center; }
 .scheme { display: flex; align-items: center; align-self: stretch; margin: 0; }
 .scheme[aria-current="true"] { background: #fbe6da; }
@@ -49,5 +52,5 @@ ul { display: contents; list-style: none; }
   border-left: 1px solid #d8d4ca;
 }
 
-.drawer button.small { min-height: 24px; height: 24px; padding-block: 0; }
+.drawer :is(button.small, select) { min-height: 24px; height: 24px; padding-block: 0; font-size: inherit; }
 .drawer .remove { width: 24px; min-width: 0; }

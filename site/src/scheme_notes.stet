@@ -13,6 +13,7 @@ pub view SchemeNotes() {
     <section class="schemes" class.drawer={layout.has_drawer} tabindex="-1">
       <div class="controls">
         <Keeping/>
+        <PencilChoice/>
       </div>
       <div class="rows">
         if not schemes.kept.is_empty() {
@@ -64,6 +65,23 @@ fn keep() {
 // The button that filed a scheme can't be pressed again, so the focus goes on to the new row.
 fn focus_row(filed: Letter?) {
   if filed is some(letter) { Window.focus("scheme-{letter.name}") }
+}
+
+view PencilChoice() {
+  <label class="choice">
+    "In pencil"
+    <select
+      value={schemes.in_pencil?.letter.name else "original"}
+      on.change={schemes.lay_in_pencil(Letter.from_name(value))}
+    >
+      <option value="original">"The original race"</option>
+      for scheme in schemes.kept {
+        <option value={scheme.letter.name}>
+          "Scheme {scheme.letter.title}, {scheme.hill.title}"
+        </option>
+      }
+    </select>
+  </label>
 }
 
 view Row(scheme: Scheme) {

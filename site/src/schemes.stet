@@ -16,6 +16,9 @@ pub var has_failed = false
 // The scheme that this tab can put back, until the list next changes.
 pub var removed: Scheme? = none
 
+// The scheme that this tab has in pencil, or none for the original race.
+pub var in_pencil: Scheme? = none
+
 live other_tabs = storage.watch(prefix, on.outside_change: read_again())
 
 pub fn ward_of(scheme: Scheme) -> Ward { Ward { hill: scheme.hill, route: scheme.route } }
@@ -42,6 +45,8 @@ pub fn put_back() -> Letter? {
   if store(scheme.letter, scheme.written()) { scheme.letter } else { none }
 }
 
+pub fn lay_in_pencil(letter: Letter?) { @in_pencil = @kept.first_where(it => letter == it.letter) }
+
 // Each letter has its own key, so neither damage to one scheme nor a change to it can touch
 // another.
 fn key_for(letter: Letter) -> Text { "{prefix}{letter.title}" }
@@ -63,4 +68,5 @@ fn read_again() {
   @kept = latest
   @removed = none
   @has_failed = false
+  if @in_pencil is some(scheme) and not @kept.has(scheme) { @in_pencil = none }
 }

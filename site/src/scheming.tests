@@ -56,3 +56,13 @@ pub fn marked(tab: BrowserTab) -> Text {
 
 // The result, and then the one in pencil if there is one.
 pub fn results(tab: BrowserTab) -> List<Text> { tab.texts(css(".result, .was")) }
+
+pub fn in_pencil(tab: BrowserTab) -> Text { tab.value("In pencil") }
+
+pub fn lay_in_pencil(tab: BrowserTab, choice: Str) { tab.type("In pencil", choice) }
+
+// A hill's place on this date, and then its place in pencil if there is one.
+pub fn places(tab: BrowserTab, title: Str) -> List<Text> {
+  row = tab.texts(css(".order .name")).find(title) else panic("{title} isn't listed")
+  tab.texts(css(".order tr:nth-child({row + 1}) :is(td.place, .old-place)"))
+}

@@ -1,19 +1,28 @@
-// The race that's on the table, and the hill that's being looked at.
-import ./adoption
+// The race that's on the table, the one in pencil, and the hill that's being looked at.
+import ./adoption { Ward }
 import ./clock
 import ./rules/daylight { record_of, thefts_in }
 import ./rules/hills { Hill }
 import ./rules/race { run, usual_routes }
 import ./rules/route { Route }
 import ./rules/standings
+import ./schemes
 
-pub live usual_race = run(usual_routes())
-pub live current_race = if adoption.has_moved_pins { run(pinned_routes()) } else { @usual_race }
+live table_routes = routes_with(adoption.ward)
+live pencil_routes = routes_with(schemes.in_pencil.map(schemes.ward_of))
+live usual_race = run(usual_routes())
+
+pub live current_race = if adoption.has_moved_pins { run(@table_routes) } else { @usual_race }
 pub live order = standings.standings(@current_race, clock.tick)
 
-fn pinned_routes() -> List<Route> {
+// All that's in pencil, and every comparison, comes from this race. It's read only if there's
+// pencil.
+pub live pencil_race = if schemes.in_pencil is none { @usual_race } else { run(@pencil_routes) }
+pub live has_pencil = @pencil_routes != @table_routes
+
+fn routes_with(ward: Ward?) -> List<Route> {
   var routes = usual_routes()
-  if adoption.ward is some(ward) { routes[Int(ward.hill)] = ward.route }
+  if ward is some(it) { routes[Int(it.hill)] = it.route }
   routes
 }
 

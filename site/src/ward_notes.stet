@@ -32,12 +32,12 @@ pub view WardNotes() {
 
 view Prospects(hill: Hill) {
   live now = words.result_in(studio.current_race, hill)
-  live before = words.result_in(studio.usual_race, hill)
+  live before = words.result_in(studio.pencil_race, hill)
 
   <p class="results">
     <span>"Result"</span>
     <strong class="result">{@now}</strong>
-    if adoption.has_moved_pins { <span class="pencil was">"was {@before}"</span> }
+    if studio.has_pencil { <span class="pencil was">"was {@before}"</span> }
   </p>
   <p id="pin-help">
     "Drag a red pin, or give it the arrow keys. The race is run again when you let go. "

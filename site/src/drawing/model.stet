@@ -35,7 +35,7 @@ fn measure(picture: Element) {
 
 pub view Model(field: Field, camera: Camera) {
   live on_table = field.poses.flat_map(pose => shadows.cast_by(pose, field.tick, 0))
-  live sketched = if adoption.has_moved_pins { old_poses(studio.usual_race, field) } else { [] }
+  live sketched = if studio.has_pencil { old_poses(studio.pencil_race, field) } else { [] }
   live pin_size = pin_scale(camera, @is_phone)
   live note_size = balloon_scale(camera, @is_phone)
   live heads = adoption.pins.map(pin => head_of(pin, camera, @pin_size))
@@ -60,8 +60,8 @@ pub view Model(field: Field, camera: Camera) {
     on.mount={measure(element)}
   >
     <Tabletop/>
-    if adoption.has_moved_pins and adoption.ward is some(ward) {
-      <OldRace old_race={studio.usual_race} poses={@sketched} ward={ward.hill}/>
+    if studio.has_pencil {
+      <OldRace old_race={studio.pencil_race} poses={@sketched} ward={adoption.ward?.hill}/>
     }
     <OnTable>
       <path class="shadow on-table" d={shadow_path(@on_table)}/>

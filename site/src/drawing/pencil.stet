@@ -26,19 +26,19 @@ pub fn old_poses(old_race: Race, field: Field) -> List<Pose> {
 
 // Each hill has its old track, and each of these poses a sketch. The pencil is pressed harder for
 // the adopted hill.
-pub view OldRace(old_race: Race, poses: [Pose], ward: Hill) {
+pub view OldRace(old_race: Race, poses: [Pose], ward: Hill?) {
   <OldTracks old_race={old_race} ward={ward}/>
   for pose in poses.sorted_by(it => project(it.at).y) key pose.hill {
-    <Sketch pose={pose} is_firm={pose.hill == ward}/>
+    <Sketch pose={pose} is_firm={ward == pose.hill}/>
   }
 }
 
-view OldTracks(old_race: Race, ward: Hill) {
+view OldTracks(old_race: Race, ward: Hill?) {
   <g transform={surface(0)}>
     for hill in Hill.all {
       <path
         class="old-track old-{hill.name}"
-        class.firm={hill == ward}
+        class.firm={ward == hill}
         d={line(old_race.track(hill, last_tick))}
       />
     }
