@@ -71,7 +71,7 @@ test "partway through, the sketches and the old places are the original race's o
     == new_order.filter_map(name => old_order.find(name)).map(was => "{was + 1}")
 }
 
-const any_pencil = ".sketch, .old-name, .old-track, .old-place, .was"
+const any_pencil = ".sketch, .old-name, .old-track, .old-place, .was, .parting"
 
 fn with_a_in_pencil() -> BrowserTab {
   tab = open_desk()
@@ -99,6 +99,8 @@ test "a scheme in pencil leaves none over itself, and is what another is compare
   tab.click("Open scheme B")
   expect results(tab) == ["7th, finished 18 Dec", "was 6th, finished 6 Dec"]
   expect in_pencil(tab) == "a" and places(tab, "Eider Down") == ["1", "3"]
+  tab.click(css(".parting"))
+  expect tab.value("Date") == "50"
   tab.reload()
   expect in_pencil(tab) == "original" and results(tab)[1] == "was 10th, 95 mm short"
 }
@@ -116,6 +118,8 @@ test "another hill's scheme stays in pencil with no hill adopted, until it's rem
   tab.click("Undo")
   tab.click("Remove scheme A")
   expect in_pencil(tab) == "original" and results(tab)[1] == "was 4th, finished 1 Dec"
+  tab.click("The races part on 18 Sep, at Out Law")
+  expect tab.value("Date") == "358"
   tab.click("Put back")
   expect rows(tab) == [row_a] and in_pencil(tab) == "original"
   expect results(tab)[1] == "was 4th, finished 1 Dec"

@@ -9,6 +9,8 @@ ul { display: contents; list-style: none; }
 .choice { display: flex; align-items: center; gap: 8px; margin: 2px 0; font-size: inherit; }
 .choice select { flex: 1; width: 0; }
 
+.parting { display: block; min-height: 22px; font-size: inherit; line-height: 22px; text-align: left; }
+
 .rows { display: grid; grid-auto-rows: minmax(30px, auto); align-items: center; }
 .scheme { display: flex; align-items: center; align-self: stretch; margin: 0; }
 .scheme[aria-current="true"] { background: #fbe6da; }

@@ -3,8 +3,11 @@ import icons { Icon }
 import ./adoption
 import ./drawing/pins
 import ./layout
+import ./rules/comparison { parting_of }
 import ./rules/scheme { Letter, Scheme, filing_for }
+import ./rules/season { short_date }
 import ./schemes
+import ./stage
 import ./studio
 import ./words
 
@@ -14,6 +17,7 @@ pub view SchemeNotes() {
       <div class="controls">
         <Keeping/>
         <PencilChoice/>
+        if studio.has_pencil { <PartingLine/> }
       </div>
       <div class="rows">
         if not schemes.kept.is_empty() {
@@ -82,6 +86,18 @@ view PencilChoice() {
       }
     </select>
   </label>
+}
+
+view PartingLine() {
+  live parting = parting_of(studio.current_race, studio.pencil_race)
+
+  if @parting is some(parting) {
+    <button class="link parting" on.click={stage.show_date(parting.tick)}>
+      "The races part on {short_date(parting.tick)}, at {parting.hill.title}"
+    </button>
+  } else {
+    <p class="parting">"The races never part"</p>
+  }
 }
 
 view Row(scheme: Scheme) {

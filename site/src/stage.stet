@@ -5,7 +5,7 @@ import ./adoption
 import ./clock
 import ./drawing/camera
 import ./drawing/model { Model }
-import ./rules/season { long_date, post_height, post_shadow }
+import ./rules/season { Tick, long_date, post_height, post_shadow }
 import ./studio
 
 var shows_whole_table = false
@@ -64,6 +64,11 @@ pub view Stage() {
 
 // In a narrow, sideways window, the model scrolls away while the notes are read.
 pub fn bring_into_view() { Window.scroll_into_view("stage") }
+
+pub fn show_date(tick: Tick) {
+  clock.scrub_to(tick)
+  bring_into_view()
+}
 
 // The date, and a section through a post and its shadow.
 view Almanac() {

@@ -64,11 +64,6 @@ fn adopt(hill: Hill) {
   stage.bring_into_view()
 }
 
-fn go_to(theft: Theft) {
-  clock.scrub_to(theft.first)
-  stage.bring_into_view()
-}
-
 view Verdict(hill: Hill) {
   finish = standing_of(studio.current_race, hill, last_tick).finish else last_tick
   late_ticks = studio.record[finish..].count(thief => thief is not none)
@@ -91,7 +86,7 @@ view Entry(number: Int, theft: Theft) {
     <button
       class="plain theft"
       class.now={theft.first <= clock.tick <= theft.last}
-      on.click={go_to(theft)}
+      on.click={stage.show_date(theft.first)}
     >
       <span class="balloon">"{number}"</span>
       <span class="thief">{theft.thief.title}</span>

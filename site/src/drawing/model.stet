@@ -2,6 +2,7 @@
 import browser
 import viewport
 import ../adoption
+import ../rules/comparison { old_poses }
 import ../rules/field { Field }
 import ../rules/hills { Hill }
 import ../rules/season { last_tick }
@@ -13,7 +14,7 @@ import ./camera { Camera }
 import ./figure { Figure, bulk_of, shadow_path }
 import ./labels { Names, ink_name }
 import ./name { Name, Pen }
-import ./pencil { OldRace, old_poses }
+import ./pencil { OldRace }
 import ./pins { Pins, head_of, pin_scale }
 import ./projection { Spot, project }
 import ./sheet

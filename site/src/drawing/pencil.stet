@@ -1,28 +1,10 @@
 // The old race, left in pencil under the new one.
 import ../rules/body { Pose }
 import ../rules/contours
-import ../rules/field { Field }
 import ../rules/hills { Hill }
-import ../rules/point { mm }
 import ../rules/race { Race }
 import ../rules/season { last_tick }
 import ./projection { line, polygon, project, surface }
-
-// Where each hill used to be on this date, unless it's still there.
-pub fn old_poses(old_race: Race, field: Field) -> List<Pose> {
-  claim every sketch in result { sketch == old_race.pose(sketch.hill, field.tick) }
-  claim every i, pose in old_race.fields[field.tick].poses {
-    if i < field.poses.size {
-      (south, east) =
-        (pose.at.south - field.poses[i].at.south, pose.at.east - field.poses[i].at.east)
-      result.has(pose) == (south * south + east * east > 10 * mm * 10 * mm)
-    }
-  }
-
-  old_race.fields[field.tick].poses.filter(
-    pose => pose.at.minus(field.poses[Int(pose.hill)].at).length_squared() > (10 * mm).pow(2)
-  )
-}
 
 // Each hill has its old track, and each of these poses a sketch. The pencil is pressed harder for
 // the adopted hill.
