@@ -2,8 +2,8 @@ import test_tabs { BrowserTab, css, open_tab, role }
 import ./reading { attribute }
 import ./rules/hills { Hill }
 import ./scheming {
-  adopt, in_pencil, keep, lay_in_pencil, make_a, nudge, open_desk, places, plant, results, row_a,
-  row_b, rows,
+  adopt, in_pencil, keep, lay_in_pencil, losses, make_a, nudge, open_desk, places, plant, results,
+  row_a, row_b, rows,
 }
 
 with test_tabs
@@ -71,7 +71,7 @@ test "partway through, the sketches and the old places are the original race's o
     == new_order.filter_map(name => old_order.find(name)).map(was => "{was + 1}")
 }
 
-const any_pencil = ".sketch, .old-name, .old-track, .old-place, .was, .parting"
+const any_pencil = ".sketch, .old-name, .old-track, .old-place, .was, .parting, .losses"
 
 fn with_a_in_pencil() -> BrowserTab {
   tab = open_desk()
@@ -101,6 +101,11 @@ test "a scheme in pencil leaves none over itself, and is what another is compare
   expect in_pencil(tab) == "a" and places(tab, "Eider Down") == ["1", "3"]
   tab.click(css(".parting"))
   expect tab.value("Date") == "50"
+  expect tab.is_visible("Days lost before its finish, against scheme A")
+  expect losses(tab) == [
+    "Bye Law 9.15 0.00 +9.15", "Vic Tor 9.90 2.20 +7.70", "Impos Tor 0.00 5.05 −5.05",
+    "Sod’s Law 3.70 4.50 −0.80", "In all 22.75 11.75 +11.00",
+  ]
   tab.reload()
   expect in_pencil(tab) == "original" and results(tab)[1] == "was 10th, 95 mm short"
 }
@@ -111,6 +116,7 @@ test "another hill's scheme stays in pencil with no hill adopted, until it's rem
   adopt(tab, "Vic Tor")
   nudge(tab, 1, "up")
   expect results(tab) == ["2nd, finished 22 Nov", "was 2nd, finished 21 Nov"]
+  expect losses(tab) == ["In all 0.00 0.00 0.00"]
   tab.click("Give it up")
   tab.type("Date", "2220")
   expect places(tab, "Out Law") == ["10", "6"] and tab.count(css(".old-track")) == 12

@@ -66,3 +66,8 @@ pub fn places(tab: BrowserTab, title: Str) -> List<Text> {
   row = tab.texts(css(".order .name")).find(title) else panic("{title} isn't listed")
   tab.texts(css(".order tr:nth-child({row + 1}) :is(td.place, .old-place)"))
 }
+
+// The rows of the survey's table, with its totals last.
+pub fn losses(tab: BrowserTab) -> List<Text> {
+  tab.texts(css(".losses td")).chunks(4).map(cells => cells.join(" "))
+}

@@ -2,6 +2,7 @@
 import icons { Icon }
 import ./adoption
 import ./clock
+import ./losses { Losses }
 import ./rules/daylight { Theft, stolen_by, worst_thief }
 import ./rules/hills { Hill }
 import ./rules/season { date_range, last_tick }
@@ -33,6 +34,7 @@ pub view Survey() {
         }
       </div>
       <Verdict hill={hill}/>
+      if studio.has_pencil { <Losses hill={hill}/> }
       <ol>
         for i, theft in studio.thefts { <Entry number={i + 1} theft={theft}/> }
       </ol>

@@ -1,7 +1,11 @@
 // Where the race turned, as the page tells it.
 import test_tabs { BrowserTab, css, role }
+import ./reading { is_in_sight }
 import ./rules/hills { Hill }
-import ./scheming { adopt, make_a, nudge, open_desk, results }
+import ./rules/point { at_mm }
+import ./rules/race { Race }
+import ./rules/terrain { finish_line }
+import ./scheming { adopt, keep, lay_in_pencil, losses, make_a, nudge, open_desk, results }
 
 with test_tabs
 
@@ -29,8 +33,84 @@ test "races with different pins may part late, or never" {
   nudge(tab, 4, "down")
   tab.click("The races part on 27 Nov, at Out Law")
   expect tab.value("Date") == "1743"
+  expect losses(tab) == [
+    "Vic Tor 9.20 8.85 +0.35", "Sod’s Law 5.65 5.65 0.00", "Impos Tor 0.70 0.70 0.00",
+    "Bye Law 14.65 14.65 0.00", "In all 30.20 29.85 +0.35",
+  ]
 }
 
 test "ties can go by the hills' numbers, since that's how they're listed on 1 September" {
   expect open_desk().texts(css(".order .name")) == Hill.all.map(hill => "{hill.title}")
+}
+
+test "the table counts to the finish, though the survey goes on, and it fits a phone" {
+  set_time_limit(240s)
+  tab = open_desk()
+  make_a(tab)
+  expect losses(tab) == [
+    "Bye Law 0.00 14.65 −14.65", "Vic Tor 2.20 8.85 −6.65", "Impos Tor 5.05 0.70 +4.35",
+    "Sod’s Law 4.50 5.65 −1.15", "In all 11.75 29.85 −18.10",
+  ]
+  expect tab.has_text(
+    css(".verdict"),
+    "loses 18.40 days of sun, including 6.65 days after its finish",
+  )
+  for (width, height) in [(390, 800), (320, 568), (800, 390)] {
+    tab.resize(width, height)
+    tab.click(role(:button, "Out Law"))
+    expect is_in_sight(tab, ".verdict", height)
+    expect not tab.overflows_horizontally(css("html, .notes, .losses, .losses :is(div, th, td)"))
+  }
+}
+
+// A figure as it's printed, in hundredths of a day.
+fn hundredths(figure: Str) -> Int {
+  expect figure.cut('.').1?.size == 2
+  figure.replace("−", "-").replace(".", "").to_int() else panic("{figure} isn't a number")
+}
+
+// This counts the ticks one at a time, from the ticket's words.
+fn hundredths_lost(hill: Hill, thief: Hill, run: Race) -> Int {
+  var lost = 0
+  for field in run.fields[..2220] {
+    if field.poses[Int(hill)].at.south >= finish_line { break }
+    if field.thieves[Int(hill)] == thief { lost += 5 }
+  }
+
+  lost
+}
+
+fn race_with_first_pin(hill: Hill, east: Int) -> Race {
+  var routes = race.usual_routes()
+  routes[Int(hill)].move_pin(0, at_mm(730, east))
+  race.run(routes)
+}
+
+test "every hill's table agrees with a plain count of both races, and adds up as it's printed" {
+  set_time_limit(300s)
+  (now, was) = (race_with_first_pin(:vic_tor, 395), race_with_first_pin(:out_law, 345))
+  tab = open_desk()
+  make_a(tab)
+  keep(tab)
+  lay_in_pencil(tab, "Scheme A, Out Law")
+  adopt(tab, "Vic Tor")
+  nudge(tab, 1, "up")
+  for hill in Hill.all {
+    tab.click(role(:button, hill.title))
+    var printed = tab.texts(css(".losses td"))
+      .chunks(4)
+      .map(
+        cells => (copy cells[0], hundredths(cells[1]), hundredths(cells[2]), hundredths(cells[3]))
+      )
+    totals = printed.pop()
+    expect totals
+      == ("In all", printed.sum(it => it.1), printed.sum(it => it.2), printed.sum(it => it.3))
+
+    counted = Hill.all.filter_map(thief => {
+      (lost, old_lost) = (hundredths_lost(hill, thief, now), hundredths_lost(hill, thief, was))
+      if lost + old_lost == 0 { none } else { ("{thief.title}", lost, old_lost, lost - old_lost) }
+    })
+
+    expect printed == counted.sorted_by(it => -it.3.abs())
+  }
 }

@@ -61,7 +61,22 @@ pub fn days(ticks: Int) -> Text {
   claim Days.read(result.cut(' ').0) is some(printed)
     and printed.units * ticks_per_day == 100 * ticks
 
-  "{Days.units(100 * ticks / ticks_per_day)} days"
+  "{in_days(ticks)} days"
+}
+
+pub fn in_days(ticks: Int) -> Text {
+  claim Days.read(result) is some(printed) and printed.units * ticks_per_day == 100 * ticks
+
+  "{Days.units(100 * ticks / ticks_per_day)}"
+}
+
+pub fn change_in_days(ticks: Int) -> Text {
+  claim if ticks > 0 { result == "+{in_days(ticks)}" }
+  claim if ticks < 0 { result == "−{in_days(-ticks)}" }
+  claim if ticks == 0 { result == in_days(0) }
+
+  sign = if ticks > 0 { "+" } else if ticks < 0 { "−" } else { "" }
+  "{sign}{in_days(ticks.abs())}"
 }
 
 // There are only twelve places.

@@ -16,3 +16,4 @@ test "a hill's activity is put into words, and being frozen or blocked comes fir
 expect outcome(Standing { hill: :vic_tor, finish: none, south: 203_999 }) == "1 mm short"
 expect [1, 20, 247].map(days) == ["0.05 days", "1.00 days", "12.35 days"]
 expect [1, 2, 3, 4, 11, 12].map(ordinal) == ["1st", "2nd", "3rd", "4th", "11th", "12th"]
+expect [87, 0, -1, -293].map(change_in_days) == ["+4.35", "0.00", "−0.05", "−14.65"]

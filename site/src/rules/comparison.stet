@@ -1,10 +1,13 @@
 // How the race on the table differs from the one in pencil.
 import ./body { Pose }
+import ./daylight { record_of }
 import ./field { Field }
 import ./hills { Hill }
 import ./point { mm }
 import ./race { Race }
 import ./season { Tick, last_tick }
+import ./standings { standing_of }
+import ./terrain { finish_line }
 
 // Where each hill used to be on this date, unless it's still there.
 pub fn old_poses(old_race: Race, field: Field) -> List<Pose> {
@@ -53,4 +56,68 @@ pub fn parting_of(race: Race, old_race: Race) -> Parting? {
 spec fn gap_squared(hill: Hill, tick: Tick, race: Race, old_race: Race) -> Int {
   (now, was) = (race.pose(hill, tick).at, old_race.pose(hill, tick).at)
   (was.south - now.south) * (was.south - now.south) + (was.east - now.east) * (was.east - now.east)
+}
+
+// The hill's thief, if it had one, at each tick before its finish in this race or else the
+// solstice.
+pub fn record_to_finish(hill: Hill, race: Race) -> List<Hill?> {
+  claim result.size <= last_tick
+  claim every tick, thief in result {
+    thief == race.thief(hill, tick) and race.pose(hill, tick).at.south < finish_line
+  }
+
+  claim result.size == last_tick or race.pose(hill, result.size).at.south >= finish_line
+
+  finish = standing_of(race, hill, last_tick).finish else last_tick
+  record_of(hill, race)[..finish]
+}
+
+// Ticks of daylight that were lost in the race on the table, and in the one in pencil.
+pub data Loss { now: Int, was: Int }
+
+pub fn Loss.change(self) -> Int { @now - @was }
+
+pub data Charge { thief: Hill, loss: Loss }
+pub data Account { charges: List<Charge>, total: Loss }
+
+pub fn account_of(record: [Hill?], old_record: [Hill?]) -> Account {
+  claim every charge in result.charges {
+    charge.loss.now == record.count(it => it == charge.thief)
+      and charge.loss.was == old_record.count(it => it == charge.thief)
+  }
+
+  claim every hill: Hill {
+    (any charge in result.charges { charge.thief == hill })
+      == (record.has(hill) or old_record.has(hill))
+  }
+
+  claim every i in 1..result.charges.size { comes_before(result.charges[i - 1], result.charges[i]) }
+  claim result.total.now == record.count(it => it is not none)
+  claim result.total.was == old_record.count(it => it is not none)
+
+  // Each column adds up to its total.
+  claim result.charges.sum(it => it.loss.now) == result.total.now
+  claim result.charges.sum(it => it.loss.was) == result.total.was
+  claim result.charges.sum(it => it.loss.change()) == result.total.change()
+
+  every_charge = Hill.all.map(thief => Charge {
+    thief,
+    loss: Loss { now: record.count(it => it == thief), was: old_record.count(it => it == thief) },
+  })
+
+  Account {
+    charges: every_charge
+      .filter(it => it.loss.now > 0 or it.loss.was > 0)
+      .sorted_by(it => (-it.loss.change().abs(), Int(it.thief))),
+    total: Loss {
+      now: record.count(it => it is not none),
+      was: old_record.count(it => it is not none),
+    },
+  }
+}
+
+// The largest change comes first, up or down. Hills are numbered as they're listed on 1 September.
+spec fn comes_before(a: Charge, b: Charge) -> Bool {
+  (first, second) = ((a.loss.now - a.loss.was).abs(), (b.loss.now - b.loss.was).abs())
+  first > second or (first == second and Int(a.thief) < Int(b.thief))
 }
