@@ -71,7 +71,8 @@ test "partway through, the sketches and the old places are the original race's o
     == new_order.filter_map(name => old_order.find(name)).map(was => "{was + 1}")
 }
 
-const any_pencil = ".sketch, .old-name, .old-track, .old-place, .was, .parting, .losses"
+const any_pencil =
+  ".sketch, .old-name, .old-track, .old-place, .was, .parting, .losses, .old-daylight"
 
 fn with_a_in_pencil() -> BrowserTab {
   tab = open_desk()
@@ -92,6 +93,7 @@ test "a scheme in pencil leaves none over itself, and is what another is compare
   keep(tab)
   tab.click("Open scheme A")
   tab.type("Date", "2220")
+  shade = attribute(tab, ".shaded", "d")
   expect tab.count(css(any_pencil)) > 0 and tab.is_visible("Was")
   lay_in_pencil(tab, "Scheme A, Out Law")
   expect tab.count(css(any_pencil)) == 0 and not tab.is_visible("Was")
@@ -101,6 +103,10 @@ test "a scheme in pencil leaves none over itself, and is what another is compare
   expect in_pencil(tab) == "a" and places(tab, "Eider Down") == ["1", "3"]
   tab.click(css(".parting"))
   expect tab.value("Date") == "50"
+  expect attribute(tab, ".old-shaded", "d") == shade and attribute(tab, ".shaded", "d") != shade
+  (ink, pencil) =
+    (tab.bounding_box(css(".daylight:has(.shaded)")), tab.bounding_box(css(".old-daylight")))
+  expect pencil.y >= ink.y + ink.height and pencil.x == ink.x and pencil.width == ink.width
   expect tab.is_visible("Days lost before its finish, against scheme A")
   expect losses(tab) == [
     "Bye Law 9.15 0.00 +9.15", "Vic Tor 9.90 2.20 +7.70", "Impos Tor 0.00 5.05 −5.05",
@@ -136,10 +142,12 @@ test "all that's in pencil is what was in ink when that scheme was on the table"
   tab = with_a_in_pencil()
   tab.type("Date", "1500")
   (order, cards) = (tab.texts(css(".order .name")), bottom_cards(tab))
-  tracks = Hill.all.map(hill => {
+  var tracks = List<Text>(), shades = List<Text>()
+  for hill in Hill.all {
     tab.click(role(:button, hill.title))
-    attribute(tab, ".track.ahead", "d")
-  })
+    tracks.push(attribute(tab, ".track.ahead", "d"))
+    shades.push(attribute(tab, ".shaded", "d"))
+  }
 
   for button in ["Reset pins", "Give it up"] {
     tab.click(button)
@@ -153,6 +161,11 @@ test "all that's in pencil is what was in ink when that scheme was on the table"
 
     expect tab.texts(css(".old-place"))
       == tab.texts(css(".order .name")).filter_map(name => order.find(name)).map(was => "{was + 1}")
+  }
+
+  for hill in Hill.all {
+    tab.click(role(:button, hill.title))
+    expect attribute(tab, ".old-shaded", "d") == shades[Int(hill)]
   }
 }
 

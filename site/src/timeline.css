@@ -70,6 +70,10 @@ input::-moz-range-thumb {
 .sunlit { fill: var(--sun); }
 .shaded { fill: var(--ice); }
 
+/* Its autumn in the pencil race runs under that. */
+.old-daylight { top: calc(100% + 15px); height: 7px; outline: 1px solid #b4b4b6; }
+.old-shaded { fill: var(--pencil); }
+
 @media (width < 1000px) {
   .timeline { gap: 4px; padding: 6px 12px; }
   .play { width: 5.5rem; }

@@ -1,6 +1,7 @@
 // The ruler along the bottom, on which the date is dragged.
 import icons { Icon }
 import ./clock
+import ./rules/daylight { record_of }
 import ./rules/hills { Hill }
 import ./rules/season { Month, last_tick, long_date, ticks_per_day }
 import ./studio
@@ -24,6 +25,7 @@ pub view Timeline() {
           </span>
         }
         <Daylight/>
+        if studio.has_pencil and studio.selected is some(hill) { <OldDaylight hill={hill}/> }
       </div>
       <input
         type="range"
@@ -50,6 +52,12 @@ view Daylight() {
   <svg class="daylight" viewBox="0 0 {last_tick} 1" preserveAspectRatio="none">
     <rect class="sunlit" width={studio.record.size} height="1"/>
     <path class="shaded" d={shaded_ticks(studio.record)}/>
+  </svg>
+}
+
+view OldDaylight(hill: Hill) {
+  <svg class="daylight old-daylight" viewBox="0 0 {last_tick} 1" preserveAspectRatio="none">
+    <path class="old-shaded" d={shaded_ticks(record_of(hill, studio.pencil_race))}/>
   </svg>
 }
 
