@@ -42,8 +42,9 @@ view Page() {
     if layout.has_drawer { <SchemeNotes/> }
     <aside class="notes">
       if adoption.ward is not none or adoption.can_undo or adoption.can_redo { <WardNotes/> }
-      if not layout.has_drawer { <SchemeNotes/> }
+      if layout.is_small { <SchemeNotes/> }
       <Order/>
+      if not layout.is_small and not layout.has_drawer { <SchemeNotes/> }
       <Survey/>
     </aside>
   </main>

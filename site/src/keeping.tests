@@ -238,3 +238,18 @@ test "whatever two tabs do, a scheme stays as it was kept until it's removed" {
     }
   }
 }
+
+test "in any window, eight schemes fit across, and a selected hill's total can be seen" {
+  set_time_limit(240s)
+  tab = open_desk()
+  for letter in Letter.all { plant(tab, letter) }
+  for (width, height) in [
+    (320, 568), (568, 320), (800, 390), (768, 1024), (1180, 820), (1366, 650), (1260, 700),
+  ] {
+    tab.resize(width, height)
+    expect letters(tab) == "ABCDEFGH"
+    expect not tab.overflows_horizontally(css("html, .notes, .schemes, .summary"))
+    tab.click(role(:button, "Out Law"))
+    expect is_in_sight(tab, ".verdict", height)
+  }
+}

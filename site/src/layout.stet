@@ -5,4 +5,5 @@ import viewport
 pub live is_small = viewport.width < 860 or viewport.height < 560
 
 // On a desk the schemes go under the table, where they push neither the order nor the survey away.
-pub live has_drawer = viewport.width >= 1260 and not @is_small
+// In a lower window, that would leave the model too small for its notes' slips.
+pub live has_drawer = viewport.width >= 1260 and viewport.height >= 700

@@ -75,9 +75,8 @@ view Name(hill: Hill) {
 
 fn survey(hill: Hill) {
   studio.select(hill)
-  if layout.is_small {
-    // As much of the survey comes into view as will fit, and its total at the least.
-    Window.scroll_into_view("survey")
-    Window.scroll_into_view("verdict")
-  }
+
+  // A phone shows as much of the survey as will fit. Short of a desk, any window shows its total.
+  if layout.is_small { Window.scroll_into_view("survey") }
+  if not layout.has_drawer { Window.scroll_into_view("verdict") }
 }

@@ -12,7 +12,7 @@ ul { display: contents; list-style: none; }
 .parting { display: block; min-height: 22px; font-size: inherit; line-height: 22px; text-align: left; }
 
 .rows { display: grid; grid-auto-rows: minmax(30px, auto); align-items: center; }
-.scheme { display: flex; align-items: center; align-self: stretch; margin: 0; }
+.scheme { display: flex; align-items: center; align-self: stretch; margin: 0; box-shadow: 0 1px #e4e1d8; }
 .scheme[aria-current="true"] { background: #fbe6da; }
 .scheme[aria-current="true"] :is(.letter, :global(svg)) { color: var(--red-ink); }
 
@@ -28,6 +28,7 @@ ul { display: contents; list-style: none; }
   font-size: inherit;
   line-height: 1;
   text-align: left;
+  outline-offset: -2px;
 }
 
 .summary:hover { background: #0000000d; }
@@ -40,17 +41,17 @@ ul { display: contents; list-style: none; }
 .drawer {
   grid-area: drawer;
   display: grid;
-  grid-template-columns: 18rem minmax(0, 1fr);
-  gap: 16px;
-  padding: 6px 12px 6px 20px;
+  grid-template-columns: 16.5rem minmax(0, 1fr);
+  gap: 10px;
+  padding: 6px 6px 6px 20px;
   border-top: 1px solid var(--ink);
 }
 
 .drawer .rows {
   grid-auto-flow: column;
   grid-template: repeat(4, minmax(24px, auto)) / 1fr 1fr;
-  column-gap: 12px;
-  padding-left: 12px;
+  column-gap: 10px;
+  padding-left: 8px;
   border-left: 1px solid #d8d4ca;
 }
 
