@@ -44,6 +44,8 @@ pub fn parting_of(race: Race, old_race: Race) -> Parting? {
 
   for tick in 0..=last_tick {
     if old_poses(old_race, race.fields[tick]).is_empty() { continue }
+    spec sketch = old_poses(old_race, race.fields[tick])[0]
+    prove gap_squared(sketch.hill, tick, race, old_race) > 10 * mm * 10 * mm
     furthest = Hill.all.max_by(
       hill => race.pose(hill, tick).at.minus(old_race.pose(hill, tick).at).length_squared()
     )
@@ -100,20 +102,74 @@ pub fn account_of(record: [Hill?], old_record: [Hill?]) -> Account {
   claim result.charges.sum(it => it.loss.was) == result.total.was
   claim result.charges.sum(it => it.loss.change()) == result.total.change()
 
-  every_charge = Hill.all.map(thief => Charge {
-    thief,
-    loss: Loss { now: record.count(it => it == thief), was: old_record.count(it => it == thief) },
-  })
-
+  proof thieves_add_up(record)
+  proof thieves_add_up(old_record)
   Account {
-    charges: every_charge
-      .filter(it => it.loss.now > 0 or it.loss.was > 0)
-      .sorted_by(it => (-it.loss.change().abs(), Int(it.thief))),
+    charges: ranked(charges_in(record, old_record)),
     total: Loss {
       now: record.count(it => it is not none),
       was: old_record.count(it => it is not none),
     },
   }
+}
+
+fn charges_in(record: [Hill?], old_record: [Hill?]) -> List<Charge> {
+  claim every charge in result {
+    charge.loss.now == record.count(it => it == charge.thief)
+      and charge.loss.was == old_record.count(it => it == charge.thief)
+  }
+
+  claim every hill: Hill {
+    (any charge in result { charge.thief == hill }) == (record.has(hill) or old_record.has(hill))
+  }
+
+  claim are_in_hills_order(result)
+  claim result.sum(it => it.loss.now) == taken_by(Hill.all, record)
+  claim result.sum(it => it.loss.was) == taken_by(Hill.all, old_record)
+
+  var charges = List<Charge>()
+  for i, thief in Hill.all {
+    invariant every charge in charges { Int(charge.thief) < i }
+    invariant are_in_hills_order(charges)
+    invariant every hill: Hill {
+      (any charge in charges { charge.thief == hill })
+        == (Int(hill) < i and (record.has(hill) or old_record.has(hill)))
+    }
+
+    invariant charges.sum(it => it.loss.now) == taken_by(Hill.all[..i], record)
+    invariant charges.sum(it => it.loss.was) == taken_by(Hill.all[..i], old_record)
+
+    if not record.has(thief) and not old_record.has(thief) { continue }
+    loss = Loss { now: record.count(it => it == thief), was: old_record.count(it => it == thief) }
+    charges.push(Charge { thief, loss })
+  }
+
+  charges
+}
+
+fn ranked(charges: [Charge]) -> List<Charge> {
+  proved require are_in_hills_order(charges)
+  claim is_permutation(result, charges)
+  claim every i in 1..result.size { comes_before(result[i - 1], result[i]) }
+
+  charges.sorted_by(it => -it.loss.change().abs())
+}
+
+spec fn are_in_hills_order(charges: [Charge]) -> Bool {
+  every i, later in charges {
+    every j in 0..i { Int(charges[j].thief) < Int(later.thief) }
+  }
+}
+
+spec fn taken_by(thieves: [Hill], record: [Hill?]) -> Int {
+  thieves.sum(thief => record.count(it => it == thief))
+}
+
+// Each stolen tick has just one thief.
+proof fn thieves_add_up(record: [Hill?]) {
+  claim taken_by(Hill.all, record) == record.count(it => it is not none)
+
+  if record.size > 0 { thieves_add_up(record[1..]) }
 }
 
 // The largest change comes first, up or down. Hills are numbered as they're listed on 1 September.
