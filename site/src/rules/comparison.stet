@@ -129,8 +129,6 @@ fn charges_in(record: [Hill?], old_record: [Hill?]) -> List<Charge> {
 
   var charges = List<Charge>()
   for i, thief in Hill.all {
-    invariant every charge in charges { Int(charge.thief) < i }
-    invariant are_in_hills_order(charges)
     invariant every hill: Hill {
       (any charge in charges { charge.thief == hill })
         == (Int(hill) < i and (record.has(hill) or old_record.has(hill)))
