@@ -8,15 +8,16 @@ terrace, so they use their lengthening shadows to freeze each other.
 - **Select a hill,** on the model or in the list, to see who stole its daylight. Press a theft in
   the survey to go to the moment when it began. The survey has every theft, even after a finish,
   so the model has notes on just the seven longest that are in view. A theft's number is in a square,
-  and a pin's in a circle. On a small screen, selecting a hill scrolls to its survey.
+  and a pin's in a circle. Short of a desk, selecting a hill in the list scrolls to its survey.
 - **Adopt it,** and move its four pins by dragging or with the arrow keys. The race is run again
   when you let go, and the original one is left in pencil. Escape cancels a drag. Undo (Ctrl+Z) and
   Redo (Ctrl+Shift+Z) cover adopting, moving, resetting and giving up. Arrows with Alt, Ctrl or Meta
   are left to the browser, on a pin and on the slider. Where two heads meet, the focused one is on top.
 - **Keep a scheme.** "Keep this scheme" files the hill and its pins under the first free letter, A to H,
-  unless they're the usual pins, or are already kept, or eight are. Opening one is a step for Undo, and
-  leaves the date, the selected hill and the pencil alone. "Put back" restores the one that this tab
-  last removed, until the list next changes in any tab. Undo and Redo never touch the list.
+  unless they're the usual pins, or are already kept, or eight are. Press its row to open one. That's a
+  step for Undo, and leaves the date, the selected hill and the pencil alone. "Put back" restores the one
+  that this tab last removed, until the list next changes in any tab. Undo and Redo never touch the list.
+  On a desk, which is 1260 by 700 or more, the list is under the ruler, and otherwise among the notes.
 - **Lay any in pencil.** There's pencil whenever the chosen race and the table's have different pins.
   The choice is the tab's own. It returns to the original on a reload, or when its scheme is removed.
 - **See where the race turned.** While there's pencil, a line goes to the first tick with a sketch, and
@@ -39,7 +40,7 @@ in Chromium.
 ## The rules that it keeps
 
 The proofs are about site/src/rules/, the list's wording, the printing of days, and the layout of the
-names, notes and sketches. They hold for calls that return. None is about what a view draws, or about
+names and notes. They hold for calls that return. None is about what a view draws, or about
 which race and date a view passes to those functions. The page tests read text, attributes and boxes, in
 Chromium. The scripts in test/ also read its pixels.
 
@@ -118,7 +119,7 @@ unzoomed. The focus and the date stay. That goes for the arrows, for Escape, Und
 or Space on a button that moves pins. If the page has scrolled away from the head, it scrolls back. A
 pin that's in view, or that a pointer takes, changes no view.
 - Only tested, in Chromium: on drawn dates, views and zooms, and at the corners of the first and last
-  bands. Where two pins nearly meet, the later head is still drawn over the earlier one.
+  bands. Also that the focused head is on top of one that it meets, for the pointer and in pixels.
 
 **Any date looks the same however you reach it.** The whole race is worked out from the pins, in
 whole numbers, and a date is looked up in it. Legs, villages, frost, names and the framing come from
@@ -143,6 +144,29 @@ that lookup, and nothing is drawn between ticks. That's how it's built, and it i
   original race and in a rerouted one, and the wording of dates. In four races, every survey's rows are
   added up as they're printed, always with two decimals, and its notes are measured against their slips.
 
+**A kept scheme never changes or goes unless you remove it, and opens as the race that was kept.** Each
+letter is stored under its own key, in an area that outlasts a crash, and the list is read again before
+any change. It shows only what has been stored, and says so when the browser refuses. A scheme's result
+is stored with it, so opening the page runs no race for it. A change to the race's rules, or to a
+result's wording, would have to work those out afresh.
+- Proved: the letter that's offered is the first free one, and never a kept scheme's. None is offered
+  exactly when the pins are the usual ones, or are kept for that hill, or every letter is taken.
+- Checked as it's read: a scheme's letter, its pins' bands, and a checksum of all that it holds.
+- Only tested: the storing, opening, removing and putting back, in two tabs against a plain model, and in
+  a tab that has missed another's change. test/schemes.mjs times the opening of the page with eight.
+- A browser has no lock on its storage, so two tabs that kept a scheme within a few milliseconds could
+  take the same letter. And a tab that sleeps through both a removal and its "Put back" keeps its pencil.
+
+**All that's in pencil comes from the race that the page names, and the table adds up.** The views get
+that race from `studio.pencil_race` alone.
+- Proved, for any two races: they part at the first tick when a hill is more than 10 mm from its old place,
+  at the hill that's then furthest, or the first of those. A hill's record is cut at its finish, or else the
+  solstice. The table has one row for each thief in either record, with that thief's ticks in each, in the
+  order given above. All three columns add up to their totals, and each figure is printed exactly.
+- Only tested: that the page gives those functions the right races and shows their answers. Tracks,
+  sketches, places and strips in pencil are compared with the ink that the scheme had on the table, and
+  all twelve hills' tables with a plain count of two rerouted races, as they're printed.
+
 **Also proved:** the shadow of an upright post, from which all others are scaled, is longer at each
 tick than at any before. Pins stay on the table, in order, and short of the finish. The tactics, the rest
 of the wording, the controls, Undo and Redo, the saving of a route and the fit of the page in a window are
@@ -158,10 +182,12 @@ checked as it's read, and is ignored if a pin is missing or out of its band.
   referees it. The paces in hills.stet and the pins in route.stet were tuned for a close finish. The
   race is chaotic, so any change to the rules changes the dates that the page tests expect.
 - site/src/drawing/ is the model in SVG.
-- The rest of site/src/ is the state (clock, studio and adoption) and the panels.
-- saved/ is `stet accept`'s record of how a route is kept in the browser.
+- The rest of site/src/ is the state (clock, studio, adoption and schemes) and the panels.
+- saved/ is `stet accept`'s record of how a route and a scheme are kept in the browser.
 
 Of Stet's parts it uses the look, icons, extra/data_table, extra/zoomable, extra/undo and
 widgets/shortcuts. It leaves extra/panes, since the notes need just one width, and widgets/tabs, since
 the order and the survey are read together. It leaves tooltips, since selecting a hill always shows
-its name, and dialogs and toasts, since no step needs confirming and the result stays in its panel.
+its name, and dialogs, since no step needs confirming. It leaves toasts, since "Put back" and a failure to
+store have to stay until the list changes. The schemes are a plain list of buttons, and not a data table,
+since on a desk they run in two columns.
