@@ -206,12 +206,13 @@ test "a pin that a pointer takes, or moves by Undo, changes no view even if it's
 
   // Panning cuts the head in two at the frame's left edge.
   tab.click("Zoom in")
-  tab.point_at(css(".studio"), 1000.0, 20.0)
+  tab.point_at(css(".studio"), 1000.0, 220.0)
   tab.pointer_down()
   tab.point_at(css(".studio"), 1000.0 - tab.bounding_box(head_of(1)).x - 10.0, 20.0)
   tab.pointer_up()
   (cut, zoomed) = (tab.bounding_box(head_of(1)), view_of(tab))
   expect cut.x < 0.0 < cut.x + cut.width and zoomed.0 == old_view.0
+  expect cut.y + cut.height < tab.bounding_box(css(".almanac")).y
   if each(false, true) {
     tab.finger_down(css(".studio"), 15.0, cut.y + cut.height / 2.0)
     tab.finger_up()
