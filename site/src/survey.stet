@@ -34,7 +34,7 @@ pub view Survey() {
         }
       </div>
       <Verdict hill={hill}/>
-      if studio.has_pencil { <Losses hill={hill}/> }
+      if studio.has_pencil { <Losses/> }
       <ol>
         for i, theft in studio.thefts { <Entry number={i + 1} theft={theft}/> }
       </ol>
