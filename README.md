@@ -9,6 +9,10 @@ terrace, so they use their lengthening shadows to freeze each other.
   the survey to go to the moment when it began. The survey has every theft, even after a finish,
   so the model has notes on just the seven longest that are in view. A theft's number is in a square,
   and a pin's in a circle. Short of a desk, selecting a hill in the list scrolls to its survey.
+- **Follow the thief's shadow.** While the selected hill's sundial is shaded, its thief's shadow is
+  magenta, on the table and on the other hills' terraces, even where other shadows overlap it. That's so
+  after a finish too. Any date looks the same however you reach it, so the color doesn't wait for a theft
+  to be pressed, and it comes back with the next one. Upright faces and the thief's own terraces stay grey.
 - **Adopt it,** and move its four pins by dragging or with the arrow keys. The race is run again
   when you let go, and the original one is left in pencil. Escape cancels a drag. Undo (Ctrl+Z) and
   Redo (Ctrl+Shift+Z) cover adopting, moving, resetting and giving up. Arrows with Alt, Ctrl or Meta
