@@ -4,13 +4,16 @@ Twelve hills of contour card race south on dowel stilts, across an architect's w
 1 September to the solstice. A hill moves only while the sun is on the brass sundial on its south
 terrace, so they use their lengthening shadows to freeze each other.
 
+**An open question:** should pressing a theft skip a brief first touch? Know Howe's theft 3 begins with
+one stolen tick, 2060, and is unbroken from 2065, which a ticket gave as its start. Pressing it goes to 2060.
+
 - **Drag the date,** or press Play. The left and right keys move the slider by a day.
 - **Select a hill,** on the model or in the list, to see who stole its daylight. Press a theft in
   the survey to go to the moment when it began. The survey has every theft, even after a finish,
   so the model has notes on just the seven longest that are in view. A theft's number is in a square,
   and a pin's in a circle. Short of a desk, selecting a hill in the list scrolls to its survey.
 - **Follow the thief's shadow.** While the selected hill's sundial is shaded, its thief's shadow is
-  magenta, on the table and on the other hills' terraces, even where other shadows overlap it. That's so
+  pink, on the table and on the other hills' terraces, even where other shadows overlap it. That's so
   after a finish too. Any date looks the same however you reach it, so the color doesn't wait for a theft
   to be pressed, and it comes back with the next one. Upright faces and the thief's own terraces stay grey.
 - **Adopt it,** and move its four pins by dragging or with the arrow keys. The race is run again

@@ -16,7 +16,7 @@ function findSurfaces() {
     ...all(".hill").flatMap((hill) => {
       const name = hill.classList.value.match(/hill-(\w+)/)[1];
       return all(".face", hill).map((face, level) =>
-        surface(`${name} ${level}`, all(".face, .dial", face.parentNode), all(".face ~ .shadow", face.parentNode)[0]),
+        surface(`${name} ${level}`, all(".face, .dial", face.parentNode), all(".shade > .shadow", face.parentNode)[0]),
       );
     }),
   ];
@@ -25,8 +25,8 @@ function findSurfaces() {
 // As "bare", the model has none of those shadows. As "keyed", each surface also has a color that gives
 // its number, with a blue of its own for a sundial.
 function show(stage) {
-  for (const [index, { parts, shadow, path }] of surfaces.entries()) {
-    shadow.setAttribute("d", stage === "usual" ? path : "");
+  for (const [index, { parts, shadow }] of surfaces.entries()) {
+    shadow.parentNode.style.visibility = stage === "usual" ? "" : "hidden";
     for (const part of parts) {
       if (stage !== "keyed") part.removeAttribute("style");
       else part.style.fill = `rgb(${index} ${255 - index} ${part.matches(".dial") ? 1 : 0})`;

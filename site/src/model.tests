@@ -83,7 +83,7 @@ fn expect_terrace_at(tab: BrowserTab, pose: Pose) {
 
   dial = (number(tab, "{terrace} .gnomon", "cx"), number(tab, "{terrace} .gnomon", "cy"))
   expect (south + dial.0, east + dial.1) == (F64(pose.dial().south), F64(pose.dial().east))
-  clip = attribute(tab, "{terrace} .on-terrace", "clip-path").replace("url(", "").replace(")", "")
+  clip = attribute(tab, "{terrace} .shade", "clip-path").replace("url(", "").replace(")", "")
   expect attribute(tab, "{clip} path", "d") == attribute(tab, "{terrace} .face", "d")
 }
 

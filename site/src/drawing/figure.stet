@@ -30,7 +30,7 @@ fn cutout_of(card: Outline) -> Cutout {
   }
 }
 
-pub view Figure(pose: Pose, field: Field, ...g) {
+pub view Figure(pose: Pose, field: Field, thief: Hill?, ...g) {
   <g
     class="hill family-{pose.hill.family.name} hill-{pose.hill.name}"
     class.stalled={field.thieves[Int(pose.hill)] is not none}
@@ -43,7 +43,9 @@ pub view Figure(pose: Pose, field: Field, ...g) {
     if pose.frost > 0 {
       <path class="icicles" transform={surface(pose.lift, pose.at)} d={icicles(pose)}/>
     }
-    for level in 0..pose.hill.cards { <Card pose={pose} level={level} field={field}/> }
+    for level in 0..pose.hill.cards {
+      <Card pose={pose} level={level} field={field} thief={thief}/>
+    }
     <Village pose={pose} field={field}/>
   </g>
 }
@@ -81,7 +83,7 @@ view Crank(pose: Pose) {
   </g>
 }
 
-view Card(pose: Pose, level: Int, field: Field) {
+view Card(pose: Pose, level: Int, field: Field, thief: Hill?) {
   cutout = cutouts[Int(pose.hill)][level]
   height = pose.card_top(level)
   from_rivals = shadows.falling_on(pose, field.poses, field.tick, height)
@@ -93,13 +95,20 @@ view Card(pose: Pose, level: Int, field: Field) {
     <path class="shadow" d={unlit_edges(pose, level, field)}/>
     <path class="face" d={cutout.face}/>
     if level == 0 { <Dial at={pose.dial().minus(pose.at)}/> }
-    <path
-      class="shadow"
-      class.on-terrace={level == 0}
-      clip-path="url(#card-{number})"
-      d={shadow_path(from_rivals + own_shadows(pose, level, field.tick), pose.at)}
-    />
+    <g class="shade" clip-path="url(#card-{number})">
+      <path
+        class="shadow"
+        class.on-terrace={level == 0}
+        d={shadow_path(from_rivals + own_shadows(pose, level, field.tick), pose.at)}
+      />
+      <Picked cast={shadows.share_of(thief, from_rivals)} origin={pose.at}/>
+    </g>
   </g>
+}
+
+// The thief's shadow, which goes over the grey.
+pub view Picked(cast: [Shadow], origin: Point = Point {}) {
+  if not cast.is_empty() { <path class="picked" d={shadow_path(cast, origin)}/> }
 }
 
 // A terrace is narrow, so the shadows of the next two cards hide those of the higher ones. Leaving

@@ -11,7 +11,7 @@ import ../studio
 import ./annotations { Note, Track, callouts_for }
 import ./callouts { balloon_scale }
 import ./camera { Camera }
-import ./figure { Figure, bulk_of, shadow_path }
+import ./figure { Figure, Picked, bulk_of, shadow_path }
 import ./labels { Names, ink_name }
 import ./name { Name, Pen }
 import ./pencil { OldRace }
@@ -65,14 +65,17 @@ pub view Model(field: Field, camera: Camera) {
       <OldRace old_race={studio.pencil_race} poses={@sketched} ward={adoption.ward?.hill}/>
     }
     <OnTable>
-      <path class="shadow on-table" d={shadow_path(@on_table)}/>
+      <g class="shade">
+        <path class="shadow on-table" d={shadow_path(@on_table)}/>
+        <Picked cast={shadows.share_of(studio.thief, @on_table)}/>
+      </g>
       if studio.selected is some(hill) {
         <Track hill={hill} race={studio.current_race} tick={field.tick}/>
       }
     </OnTable>
     // The hills' circles never overlap, so it's enough to paint them from the back to the front.
     for pose in field.poses.sorted_by(it => project(it.at).y) key pose.hill {
-      <Figure pose={pose} field={field} on.click={survey(pose.hill)}/>
+      <Figure pose={pose} field={field} thief={studio.thief} on.click={survey(pose.hill)}/>
     }
     for callout in @callouts {
       <Note callout={callout} tick={field.tick} camera={camera} scale={@note_size} heads={@heads}/>

@@ -25,6 +25,12 @@ pub fn record_of(hill: Hill, race: Race) -> List<Hill?> {
   List.filled_by(last_tick, tick => race.thief(hill, tick))
 }
 
+// The hill whose shadow is picked out. It goes by the date, and not by which theft was pressed, so
+// that a date looks the same however it's reached.
+pub fn picked_out(selected: Hill?, race: Race, tick: Tick) -> Hill? {
+  race.thief(try selected, tick)
+}
+
 // The thefts come in the order that they began.
 pub fn thefts_in(record: [Hill?]) -> List<Theft> {
   require record.size <= last_tick

@@ -111,6 +111,11 @@ fn may_reach(rival: Pose, pose: Pose, tick: Tick, height: Int) -> Bool {
   is_in_box(pose.at, rival.at, tip, rival.hill.radius() + pose.hill.radius())
 }
 
+// Those of these shadows that one hill cast.
+pub fn share_of(caster: Hill?, cast: [Shadow]) -> List<Shadow> {
+  cast.filter(shadow => caster == shadow.caster)
+}
+
 // Whose shadow is on this hill's sundial, if anyone's. If there are several, the nearest is blamed.
 pub fn thief_of(pose: Pose, field: [Pose], tick: Tick) -> Hill? {
   spec on_terrace = falling_on(pose, field, tick, pose.card_top(0))

@@ -1,0 +1,155 @@
+// Whose shadow is picked out.
+import test_tabs { BrowserTab, css, open_tab, role, wait }
+import ./drawing/figure { shadow_path }
+import ./reading { attribute, is_filled, number }
+import ./rules/field { Field }
+import ./rules/hills { Hill }
+import ./rules/point { at_mm }
+import ./rules/race { Race, run, usual_routes }
+import ./rules/season { last_tick }
+import ./rules/shadows { cast_by, falling_on }
+import ./scheming { make_a, open_desk }
+
+with test_tabs
+
+fn press_theft(tab: BrowserTab, hill: Hill, theft: Int) {
+  tab.click(role(:button, hill.title))
+  tab.click(css("li:nth-child({theft}) .theft"))
+}
+
+fn step_on(tab: BrowserTab, days: Int) {
+  for _ in 0..days { tab.press_in("Date", "right") }
+}
+
+// The page is at this field's tick, and has picked out all of this thief's shadow and nothing else.
+fn expect_picked(tab: BrowserTab, field: Field, robbed: Hill, thief: Hill?) {
+  expect tab.value("Date") == "{field.tick}"
+  caster = field.poses.first_where(it => thief == it.hill) else {
+    expect tab.count(css(".picked")) == 0
+    return
+  }
+
+  expect attribute(tab, ".on-table + .picked", "d") == shadow_path(cast_by(caster, field.tick, 0))
+  var surfaces = 1
+  for pose in field.poses {
+    for level in 0..pose.hill.cards {
+      cast = falling_on(pose, [caster], field.tick, pose.card_top(level))
+      if cast.is_empty() { continue }
+      card = ".hill-{pose.hill.name} > :nth-child({level + 1} of :has(.face))"
+      expect attribute(tab, "{card} .picked", "d") == shadow_path(cast, pose.at)
+      surfaces += 1
+    }
+  }
+
+  expect tab.count(css(".picked")) == surfaces
+  dial = ".hill-{robbed.name} .dial"
+  on_terrace = attribute(tab, ".hill-{robbed.name} .on-terrace + .picked", "d")
+  expect is_filled(on_terrace, number(tab, dial, "cx"), number(tab, dial, "cy"))
+}
+
+fn race_a() -> Race {
+  var routes = usual_routes()
+  route = routes[Int(Hill.out_law)]
+  routes[Int(Hill.out_law)].move_pin(0, route.pins[0].plus(at_mm(0, -75)))
+  run(routes)
+}
+
+test "pressing a theft picks out the thief's shadow, on the table and on the sundial" {
+  set_time_limit(120s)
+  (tab, fields) = (open_desk(), run(usual_routes()).fields)
+  tab.click(role(:button, "Out Law"))
+  expect_picked(tab, fields[0], :out_law, none)
+  press_theft(tab, :out_law, 1)
+  expect_picked(tab, fields[321], :out_law, :sods_law)
+}
+
+test "the color passes to the hill that takes over as the thief, on a desk or a phone" {
+  set_time_limit(120s)
+  (width, height) = each((1440, 860), (390, 800))
+  (tab, fields) = (open_tab("/"), run(usual_routes()).fields)
+  tab.resize(width, height)
+  press_theft(tab, :tumble_down, 4)
+  expect_picked(tab, fields[1101], :tumble_down, :any_howe)
+  step_on(tab, 2)
+  expect_picked(tab, fields[1141], :tumble_down, :any_howe)
+  step_on(tab, 1)
+  expect_picked(tab, fields[1161], :tumble_down, :bye_law)
+}
+
+test "only the selected hill's thief is picked out, and only until the sun is back" {
+  set_time_limit(120s)
+  (tab, fields) = (open_desk(), run(usual_routes()).fields)
+  press_theft(tab, :impos_tor, 4)
+  expect tab.texts(css(".frozen")).count(it => it == "frozen by Bye Law") == 2
+  expect_picked(tab, fields[1292], :impos_tor, :vic_tor)
+  step_on(tab, 8)
+  expect_picked(tab, fields[1452], :impos_tor, :vic_tor)
+  step_on(tab, 1)
+  expect_picked(tab, fields[1472], :impos_tor, none)
+}
+
+// The theft begins with one stolen tick. The sun is then back until 2065, which the ticket gave as
+// its start.
+test "a theft after a finish is picked out, until the survey is closed" {
+  set_time_limit(120s)
+  (tab, fields) = (open_desk(), run(usual_routes()).fields)
+  press_theft(tab, :know_howe, 3)
+  expect_picked(tab, fields[2060], :know_howe, :sun_down)
+  tab.type("Date", "2064")
+  expect_picked(tab, fields[2064], :know_howe, none)
+  tab.type("Date", "2065")
+  expect_picked(tab, fields[2065], :know_howe, :sun_down)
+  tab.click("Close the survey")
+  expect_picked(tab, fields[2065], :know_howe, none)
+}
+
+test "the thief is the one in the race on the table, and not the one in pencil" {
+  set_time_limit(120s)
+  tab = open_desk()
+  make_a(tab)
+  press_theft(tab, :out_law, 4)
+  expect tab.count(css(".sketch-impos_tor")) == 1
+  expect_picked(tab, race_a().fields[1032], :out_law, :impos_tor)
+
+  // The date stays, and the race that was in pencil is now on the table.
+  tab.click("Reset pins")
+  expect_picked(tab, run(usual_routes()).fields[1032], :out_law, :bye_law)
+}
+
+test "the color follows the thief while the race plays" {
+  set_time_limit(120s)
+  (tab, fields) = (open_desk(), run(usual_routes()).fields)
+  tab.set_frame_rate(4)
+  press_theft(tab, :tumble_down, 4)
+  tab.click("Play")
+  var thieves = List<Hill?>()
+  for _ in 0..6 {
+    wait(250ms)
+    field = fields[tab.value("Date").to_int() else panic("the date isn't a number")]
+    thief = field.thieves[Int(Hill.tumble_down)]
+    expect_picked(tab, field, :tumble_down, thief)
+    if not thieves.has(thief) { thieves.push(thief) }
+  }
+
+  expect thieves == [Hill.any_howe, Hill.bye_law]
+}
+
+// Tick 1321 is in a gap of Know Howe's second theft, when the sun is briefly back.
+test "with no theft pressed, any hill that's selected has its thief of the moment picked out" {
+  set_time_limit(120s)
+  (tab, usual) = (open_desk(), run(usual_routes()))
+  expect [1320, 1321, 1322].map(it => usual.thief(:know_howe, it))
+    == [Hill.sun_down, none, Hill.sun_down]
+  var robbed = 0
+  for tick in [1101, 1321, last_tick] {
+    tab.type("Date", "{tick}")
+    for hill in Hill.all {
+      tab.click(role(:button, hill.title))
+      thief = usual.thief(hill, tick)
+      expect_picked(tab, usual.fields[tick], hill, thief)
+      if thief is not none { robbed += 1 }
+    }
+  }
+
+  expect robbed >= 5
+}
