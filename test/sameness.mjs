@@ -75,6 +75,10 @@ await withTab(async (tab) => {
   await tab.open(1440, 860);
   await expectByAnyWayThroughTheDates(tab, 1300);
 
+  // The pink is on Bye Law's shadow here, and on Any Howe's a day earlier.
+  await tab.click("Tumble Down");
+  await expectByAnyWayThroughTheDates(tab, 1161);
+
   // This has pins, notes, pencil and finishers too.
   await tab.open(390, 800);
   await tab.click("Out Law");

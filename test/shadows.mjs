@@ -10,7 +10,10 @@ import { withTab } from "./browser.mjs";
 // path and its surface's place, so no style of the shadow's own can move it.
 function findSurfaces() {
   const all = (selector, within = document) => [...within.querySelectorAll(selector)];
-  const surface = (name, parts, shadow) => ({ name, parts, shadow, path: shadow.getAttribute("d") });
+  const surface = (name, parts, shadow) => {
+    const picked = all(".picked", shadow.parentNode)[0]?.getAttribute("d") ?? "";
+    return { name, parts, shadow, path: shadow.getAttribute("d"), picked };
+  };
   window.surfaces = [
     surface("the table", all(".model .table, .model .water"), all(".on-table")[0]),
     ...all(".hill").flatMap((hill) => {
@@ -35,12 +38,14 @@ function show(stage) {
 }
 
 // For each surface, counts the pixels that are rightly dark, and those that are wrongly dark or light.
+// It does the same for the pink.
 async function compare(...screenshots) {
   const [width, height] = [innerWidth * devicePixelRatio, innerHeight * devicePixelRatio];
   const pen = new OffscreenCanvas(width, height).getContext("2d", { willReadFrequently: true });
   const rows = (top, count) => new Uint32Array(pen.getImageData(0, top, width, count).data.buffer);
   const channels = (pixel) => [pixel & 255, (pixel >> 8) & 255, (pixel >> 16) & 255];
   const light = (pixel) => channels(pixel).reduce((a, b) => a + b);
+  const redness = (pixel) => channels(pixel)[0] - channels(pixel)[1];
   const pictures = [];
   for (const png of screenshots) {
     pen.drawImage(await createImageBitmap(new Blob([Uint8Array.from(atob(png), (c) => c.charCodeAt(0))])), 0, 0);
@@ -56,22 +61,32 @@ async function compare(...screenshots) {
     if (red + green === 255 && blue <= 1 && isInside(keyed, at)) visible[red]?.push(at);
   }
 
-  return surfaces.map(({ name, parts, path }, index) => {
-    const counts = { name, dark: 0, darkOnDial: 0, missing: 0, stray: 0 };
+  return surfaces.map(({ name, parts, path, picked }, index) => {
+    const counts = { name, dark: 0, darkOnDial: 0, missing: 0, stray: 0, pink: 0, pinkOnDial: 0, miscolored: 0 };
     if (visible[index].length === 0) return counts;
 
     const [top, bottom] = [visible[index][0], visible[index].at(-1)].map((at) => Math.floor(at / width));
-    pen.resetTransform();
-    pen.clearRect(0, top - 1, width, bottom - top + 3);
-    pen.setTransform(new DOMMatrix().scale(devicePixelRatio).multiply(parts[0].getScreenCTM()));
-    pen.fill(new Path2D(path));
-    const [cast, start] = [rows(top - 1, bottom - top + 3), (top - 1) * width];
+    const filled = (path) => {
+      pen.resetTransform();
+      pen.clearRect(0, top - 1, width, bottom - top + 3);
+      pen.setTransform(new DOMMatrix().scale(devicePixelRatio).multiply(parts[0].getScreenCTM()));
+      pen.fill(new Path2D(path));
+      return rows(top - 1, bottom - top + 3);
+    };
+    const [cast, stolen, start] = [filled(path), filled(picked), (top - 1) * width];
     for (const at of visible[index].filter((at) => isInside(cast, at - start))) {
       const isDark = light(usual[at]) < 0.85 * light(bare[at]);
       const cover = cast[at - start] >>> 24;
       if (cover === 0 && isDark) counts.stray += 1;
       if (cover === 255) counts[isDark ? "dark" : "missing"] += 1;
       if (isDark && channels(keyed[at])[2] === 1) counts.darkOnDial += 1;
+    }
+    for (const at of visible[index].filter((at) => isInside(stolen, at - start))) {
+      // As with the dark, that's about half covered. The grey adds no redness at all.
+      const isPink = redness(usual[at]) > redness(bare[at]) + 45;
+      if (stolen[at - start] >>> 24 === (isPink ? 0 : 255)) counts.miscolored += 1;
+      if (isPink) counts.pink += 1;
+      if (isPink && channels(keyed[at])[2] === 1) counts.pinkOnDial += 1;
     }
     return counts;
   });
@@ -87,11 +102,11 @@ async function expectShadowsAsCast(tab, scene) {
 
   await tab.run(show, "usual");
   const [table, ...terraces] = await tab.run(compare, ...screenshots);
-  const wrong = [table, ...terraces].filter((it) => it.missing + it.stray > 0);
+  const wrong = [table, ...terraces].filter((it) => it.missing + it.stray + it.miscolored > 0);
   assert.equal(wrong.length, 0, `${scene}, shadows aren't seen as they're cast: ${JSON.stringify(wrong.slice(0, 3))}`);
   assert.ok(table.dark > 1000, `${scene}, no shadow is seen on the table`);
   assert.ok(terraces.some((it) => it.dark > 0), `${scene}, no shadow is seen on a terrace`);
-  return terraces;
+  return { table, terraces };
 }
 
 // On a phone, a sundial is too small to have a pixel that isn't at an edge.
@@ -106,12 +121,28 @@ async function expectThreeFrozen(tab, terraces) {
   assert.deepEqual(shaded.sort(), ["impos_tor 0", "out_law 0", "tumble_down 0"]);
 }
 
+// Two of the screen's pixels go to one of the page's each way, so 400 would fill a square of 10.
+async function expectPinkOnTumbleDown(tab, scene, showsDial) {
+  const { table, terraces } = await expectShadowsAsCast(tab, scene);
+  assert.ok(table.pink > 400, `${scene}, only ${table.pink} pixels of the table are pink`);
+  const { pink, pinkOnDial } = terraces.find((it) => it.name === "tumble_down 0");
+  assert.ok((showsDial ? pinkOnDial : pink) > 0, `${scene}, the pink doesn't reach Tumble Down`);
+}
+
 await withTab(async (tab) => {
   for (const [width, height] of [[1440, 860], [390, 800], [800, 390]]) {
     await tab.open(width, height);
     await tab.scrubTo(1300);
-    const terraces = await expectShadowsAsCast(tab, `On 5 November at ${width} by ${height}`);
+    const { terraces } = await expectShadowsAsCast(tab, `On 5 November at ${width} by ${height}`);
     if (width === 1440) await expectThreeFrozen(tab, terraces);
+
+    // Any Howe's shadow and Bye Law's overlap, and each is the thief's in turn. On the second
+    // date, Out Law's name is in front of the sundial.
+    await tab.click("Tumble Down");
+    for (const tick of [1101, 1161]) {
+      await tab.scrubTo(tick);
+      await expectPinkOnTumbleDown(tab, `At tick ${tick}, at ${width} by ${height}`, width === 1440 && tick === 1101);
+    }
 
     // This shows the whole table, with pins, notes and pencil.
     await tab.click("Out Law");
