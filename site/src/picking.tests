@@ -153,3 +153,9 @@ test "with no theft pressed, any hill that's selected has its thief of the momen
 
   expect robbed >= 5
 }
+
+test "the general notes say what the pink means" {
+  tab = open_tab("/")
+  expect tab.texts(css(".survey h3 + ul li"))
+    .has("A pink shadow is the thief’s, while it’s on the selected hill’s sundial.")
+}
