@@ -30,8 +30,11 @@
 .title-block { grid-area: title; padding: 14px 18px 12px; border-left: 1px solid var(--ink); }
 .title-block p { margin: 4px 0 0; color: var(--pencil); }
 
-.notes { grid-area: notes; overflow-y: auto; border-left: 1px solid var(--ink); }
-.notes > section { padding: 12px 18px; border-top: 1px solid var(--ink); }
+.notes { grid-area: notes; overflow-y: auto; border: solid var(--ink); border-width: 1px 0 0 1px; }
+.notes > section { padding: 12px 18px; }
+
+/* A section that's scrolled to the top tucks its own line under the notes', so they don't double. */
+.notes > section + section { border-top: 1px solid var(--ink); scroll-margin-top: -1px; }
 
 h1, h2, h3 { margin: 0; letter-spacing: 0.14em; text-transform: uppercase; }
 h1 { font-size: 1.2rem; font-weight: 500; }
