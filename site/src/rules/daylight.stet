@@ -28,6 +28,8 @@ pub fn record_of(hill: Hill, race: Race) -> List<Hill?> {
 // The hill whose shadow is picked out. It goes by the date, and not by which theft was pressed, so
 // that a date looks the same however it's reached.
 pub fn picked_out(selected: Hill?, race: Race, tick: Tick) -> Hill? {
+  claim if selected is some(hill) { result == race.thief(hill, tick) } else { result is none }
+
   race.thief(try selected, tick)
 }
 

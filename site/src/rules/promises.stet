@@ -1,7 +1,11 @@
 // The brief's rules, as someone watching would put them, for any race that the page can hold.
+import ./body { Pose }
+import ./daylight { picked_out }
 import ./hills { Hill }
+import ./outline { fills }
 import ./race { Race }
 import ./season { Tick, last_tick }
+import ./shadows { Shadow, falling_on, share_of, thief_of }
 import ./terrain { table_length, table_width }
 
 // A hill that's being robbed doesn't stir. Field's claim ties its thieves to `thief_of`, whose own
@@ -13,6 +17,26 @@ pub proof fn a_shadow_stops_a_hill(race: Race, tick: Tick, index: Size) {
   spec now = race.fields[tick].poses[index]
   spec next = race.fields[tick + 1].poses[index]
   claim next.at == now.at and next.lift == now.lift and next.walked == now.walked
+}
+
+// The pink never accuses a hill whose shadow misses the sundial, and a shaded sundial always has
+// it.
+pub proof fn the_pink_reaches_a_shaded_sundial(race: Race, hill: Hill, tick: Tick) {
+  spec pose = race.pose(hill, tick)
+  spec thief = picked_out(hill, race, tick)
+  spec grey = falling_on(pose, race.fields[tick].poses, tick, pose.card_top(0))
+  spec pink = share_of(thief, grey)
+
+  // The race couldn't have been run unless `thief_of` returned.
+  claim if thief_of(pose, race.fields[tick].poses, tick) returns _ {
+    thief != hill
+      and (thief is not none) == shades_sundial(grey, pose)
+      and (thief is not none) == shades_sundial(pink, pose)
+  }
+}
+
+spec fn shades_sundial(cast: [Shadow], pose: Pose) -> Bool {
+  any shadow in cast { fills(shadow.polygon(), pose.dial()) }
 }
 
 // Frost means that a hill has been robbed. Waiting behind a neighbor brings none.

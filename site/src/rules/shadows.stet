@@ -113,6 +113,9 @@ fn may_reach(rival: Pose, pose: Pose, tick: Tick, height: Int) -> Bool {
 
 // Those of these shadows that one hill cast.
 pub fn share_of(caster: Hill?, cast: [Shadow]) -> List<Shadow> {
+  claim every shadow in result { caster == shadow.caster and cast.has(shadow) }
+  claim every shadow in cast { caster != shadow.caster or result.has(shadow) }
+
   cast.filter(shadow => caster == shadow.caster)
 }
 
