@@ -70,10 +70,23 @@ sundial is above the table, so a hill may walk on with its feet in a shadow.
   at ticks when a shadow's edge crosses a sundial. test/styles.sh refuses any other fill rule.
 - Only tested, in pixels: that those polygons are what's seen. test/shadows.mjs takes pictures with the
   shadows and without, and the table and every terrace have to be darker just where their paths say. It
-  tries two dates in three windows, unzoomed, and skips the pixels at an edge or under anything else.
+  tries four dates in three windows, unzoomed, and skips the pixels at an edge or under anything else.
   So it would miss a style that applied only elsewhere, or a shift of under a pixel.
 - Shade on upright faces is coarser, and isn't tested. A card's cut edge is shaded a facet at a
   time, a house all at once, and a stilt not at all.
+
+**At most one hill's shadow is pink, and it's the selected hill's thief at that moment, in the race on
+the table.**
+- Proved, for any race and tick: the hill that's picked out is the selected hill's thief, and there's none
+  if no hill is selected. Of the shadows on a surface, the pink ones are all of that hill's and no
+  other's. One of them covers the middle of the selected hill's sundial exactly when any other hill's
+  shadow does.
+- Only tested: that the page gives those functions the table's race, the date and each surface's shadows,
+  and draws their answers. site/src/picking.tests reads the pink's paths from the table and the terraces.
+  test/shadows.mjs checks that the pixels are pink just where those say, and test/readable.mjs that names,
+  pins, tracks and pencil keep four fifths of the contrast that they have over the grey, in one scene.
+  That the pink is easy to tell from grey, frost and water was judged by eye.
+- A name or a nearer hill may stand in front of the sundial, and hide the pink there.
 
 **A sunlit hill stands still only when it's hemmed in.** That's when it has no room for its step due
 south, south-east or south-west, because of other hills or the table's edge. Otherwise it walks,
@@ -132,10 +145,11 @@ pin that's in view, or that a pointer takes, changes no view.
 whole numbers, and a date is looked up in it. Legs, villages, frost, names and the framing come from
 that lookup, and nothing is drawn between ticks. That's how it's built, and it isn't proved.
 - Only tested: test/sameness.mjs compares the text, every attribute of every element, and the model's
-  pixels, on a desk in the original race and on a phone in a rerouted one. It does so after jumps, rewinds,
-  keys and playing, and after reaching the same pins by Undo, by Redo and by way of another hill. It has no
-  list of attributes to keep up. site/src/sameness.tests also presses a theft, cancels a move, reloads,
-  resizes and moves the pins in another order, and compares the text and the main attributes.
+  pixels, on a desk in the original race, with pink and without, and on a phone in a rerouted one. It does
+  so after jumps, rewinds, keys and playing, and after reaching the same pins by Undo, by Redo and by way
+  of another hill. It has no list of attributes to keep up. site/src/sameness.tests also presses a theft,
+  cancels a move, reloads, resizes and moves the pins in another order, and compares the text and the main
+  attributes.
   test/styles.sh refuses transitions and animations in the page's own styles. The zoom isn't part of a
   date's look.
 
@@ -176,8 +190,8 @@ that race from `studio.pencil_race` alone.
 
 **Also proved:** the shadow of an upright post, from which all others are scaled, is longer at each
 tick than at any before. Pins stay on the table, in order, and short of the finish. The tactics, the rest
-of the wording, the controls, Undo and Redo, the saving of a route and the fit of the page in a window are
-only tested.
+of the wording, the controls, Undo and Redo, the saving of a route, the fit of the page in a window and
+the line that stays above the notes as they scroll are only tested.
 
 **Checked at run time:** that the hills start apart and on the table, each time that a race is run, and
 any index or sum that the compiler couldn't prove safe. A failure there is a panic. A saved route is
