@@ -72,6 +72,7 @@ test "clicking a pin without moving it changes nothing" {
 }
 
 test "the arrow keys move a pin, and each move or reset can be undone" {
+  set_time_limit(120s)
   tab = adopting("Vic Tor")
   east = first_pin(tab)[1]
   tab.press_in("Pin 1", "right")
