@@ -46,25 +46,26 @@ in Chromium.
 
 ## The rules that it keeps
 
-The proofs are about site/src/rules/, the list's wording, the printing of days, and the layout of the
-names and notes. They hold for calls that return. None is about what a view draws, or about
-which race and date a view passes to those functions. The page tests read text, attributes and boxes, in
-Chromium. The scripts in test/ also read its pixels.
+The race goes in ticks, twenty to a day. The proofs are about what's worked out: the race, its results,
+some of their wording, and the layout of names and notes. They don't rule out a panic.
+
+**Nothing that's drawn is proved.** For every rule below, it's only tested that the page asks about the
+right race, hill and date, and shows the answer. The page tests read text, attributes and boxes in
+Chromium, and the scripts in test/ also read its pixels.
 
 **The shadows you see are the ones that stop hills.** One function turns cards, stilts and houses
 into shadow polygons, for both the drawing and the race. Nothing else on the table casts any. The
 sundial is above the table, so a hill may walk on with its feet in a shadow.
-- Proved: a hill counts as shaded exactly when another hill's polygon covers the middle of its sundial, by
-  the winding count in `outline.fills`, however far away that hill stands. The hill that's blamed cast
-  such a polygon, and of those that did, none has its middle nearer to the sundial. The search for other
-  hills' shadows on a terrace leaves out none that touches it. A shaded hill keeps its place, its height
-  and its stride. Frost starts at nothing, rises at each tick in shade until it's full, and falls at each
-  tick in the sun until it's gone.
-- Only tested: that those are the right polygons, to a millimeter, against rays traced to the sun for
-  every pair of hills, on surfaces from the table up, and out to the tips of December's shadows. The rays
-  share the race's solids and its sun. The proofs alone would allow a hill that cast no shadow at all.
-  Also that `fills` is SVG's nonzero rule; that polygons in one path don't cancel; and that a hill's own
-  shadow never reaches its sundial.
+- Proved: a hill is shaded exactly when another hill's polygon covers the middle of its sundial, however
+  far away that hill stands. If several do, the thief is the one whose middle is nearest to the sundial.
+  No other hill's polygon that touches a terrace is left out of that terrace's shade.
+- Proved: a shaded hill keeps its place, its height and its stride. Frost starts at nothing, rises in shade
+  until it's full, and falls in the sun until it's gone.
+- Only tested: that the polygons have the right shape and size. The proofs would allow a hill that cast no
+  shadow at all. Tests compare them, to a millimeter, with rays traced to the same sun past the same solids,
+  for every pair of hills, from the table up, and out to the tips of December's shadows.
+- Only tested: that the race and SVG agree on what's inside a polygon, that overlapping polygons don't
+  cancel, and that a hill's own shadow never reaches its sundial.
 - Only tested, on the page: that it draws the polygons on the terraces and the table, and that the
   hills under them stop. That's read back in the original race and two rerouted ones, up to the solstice,
   at ticks when a shadow's edge crosses a sundial. test/styles.sh refuses any other fill rule.
@@ -77,16 +78,15 @@ sundial is above the table, so a hill may walk on with its feet in a shadow.
 
 **At most one hill's shadow is pink, and it's the selected hill's thief at that moment, in the race on
 the table.**
-- Proved, for any race and tick: the hill that's picked out is the selected hill's thief, and there's none
-  if no hill is selected. Of the shadows on a surface, the pink ones are all of that hill's and no
-  other's. One of them covers the middle of the selected hill's sundial exactly when any other hill's
-  shadow does.
-- Only tested: that the page gives those functions the table's race, the date and each surface's shadows,
-  and draws their answers. site/src/picking.tests reads the pink's paths from the table and the terraces.
-  test/shadows.mjs checks that the pixels are pink just where those say, and test/readable.mjs that names,
-  pins, tracks and pencil keep four fifths of the contrast that they have over the grey, in one scene.
-  That the pink is easy to tell from grey, frost and water was judged by eye.
-- A name or a nearer hill may stand in front of the sundial, and hide the pink there.
+- Proved: only the selected hill's thief is picked out, and none is if no hill is selected. On a surface
+  that takes the pink, all of the thief's shadows get it, and no others do. The pink covers the middle of
+  the selected hill's sundial exactly when that's shaded.
+- Only tested: site/src/picking.tests reads the pink's paths from the table and the terraces, and
+  test/shadows.mjs checks that the pixels are pink just there. In one scene, test/readable.mjs checks that
+  names, pins, tracks and pencil keep four fifths of the contrast that they have over the grey.
+- That the pink is easy to tell from grey, frost and water was judged by eye. With red-green color
+  blindness it may not be.
+- A name, a nearer hill, the date or a button may be in front of the sundial, and hide the pink there.
 
 **A sunlit hill stands still only when it's hemmed in.** That's when it has no room for its step due
 south, south-east or south-west, because of other hills or the table's edge. Otherwise it walks,
@@ -96,17 +96,18 @@ says "blocked by" the nearest hill further south, measured between the edges of 
 goes to the one that's listed first on 1 September. If no hill is further south, it's the nearest that
 will be at the next tick. Being blocked brings no frost, and isn't a theft, and a blocked hill may still
 crank its stilts.
-- Proved: at every tick, wherever the pins are, a sunlit hill either moves further south or keeps its
-  place, so it never comes back to a spot. It keeps its place only if each of the three steps would
-  leave the table, or meet another hill where that stands at this tick or the next. Those steps have
-  their directions exactly, and the length that `speed_of` gives to within 0.02 mm. A racing hill has a
-  blocker exactly when it waits in the sun, and that's the hill described above, with distances
-  rounded down to 10⁻¹⁵ mm. A racing hill that keeps its place is worded as "frozen by" its thief or
-  "blocked by" its blocker.
-- Only tested, on the usual race and on drawn routes: that a waiting hill had no room even before the
+- Proved, wherever the pins are: a sunlit hill moves further south or keeps its place, so it never comes
+  back to a spot. It keeps its place only if each of the three steps would leave the table, or meet another
+  hill where that stands at this tick or the next. A step is one tick's walk at the hill's present speed,
+  to within 0.02 mm.
+- Proved: a racing hill that keeps its place reads as "frozen by" its thief if it's shaded, and otherwise
+  as "blocked by" the hill described above.
+- Only tested: that a hill steers by its pins at all, and how fast it goes. The proofs would allow one that
+  ignored its pins, or barely crept. A dozen races test the pace, and an example tests that a hill takes up
+  its route after going round a neighbor.
+- Only tested, on the usual race and on random routes: that a waiting hill had no room even before the
   others moved; that none zigzags on the spot; that a moving hill never reads as frozen or blocked; and
-  that the rounding never changes who is blamed. The proofs don't say how far a moving hill goes, so a
-  dozen races test its pace. An example tests that it takes up its route again.
+  that rounding distances to 10⁻¹⁵ mm never changes who is blamed.
 - A pin is a mark to steer by, and a hill needn't reach it. It steers for one until it's 20 mm short of
   level with it, however far to the side that is, and never turns back. So it may pass well wide.
 
@@ -125,21 +126,24 @@ little, with a leader line to the peak, or else is left out. The ink names of th
 adopted hill choose first, and go as far as they must. Pencil names get only the room that ink leaves,
 and keep off the solid hills, so a sketch that's hidden behind one has no name. A theft's note leaves
 out its thief's name while a pin's head is on it.
-- Proved: the rectangles that are given to names never overlap each other or the ones that are kept
-  free, and the layout never drops the ink name of a hill that it's told to keep. The offsets that
-  `spread` works out for the notes are at least a note's width apart, and fit across the view.
-- Only tested: that the names, heads and notes are drawn inside their rectangles, by measuring in
-  Chromium that none overlap; that the selected and adopted hills are the ones kept, with their names in
-  view; that no pencil name takes an ink one's room; and the lettering's height, in windows of drawn
-  sizes and in the test machine's fonts. Whether it's plain whose name is whose was judged by eye.
+- Proved: the rectangles that names are given never overlap each other, or those that are set aside for
+  pins' heads and notes. An ink name that's marked to be kept always gets one. The notes are spaced at
+  least a note's width apart, and fit across the view.
+- Only tested: that names, heads and notes stay inside their rectangles, by measuring that none overlap;
+  that the selected and adopted hills' names are the ones kept, and are in view; and that no pencil name
+  takes an ink one's room. The proofs would allow every other name to be left out, so a test counts all
+  twelve on 1 September.
+- Only tested: the lettering's height, in windows of random sizes and in the test machine's fonts. Whether
+  it's plain whose name is whose was judged by eye.
 
 **The keyboard never moves a pin without showing it.** If it focuses or moves a pin whose head isn't
 then wholly inside the model's frame, or is under the date or a button, the view becomes "Whole table",
 unzoomed. The focus and the date stay. That goes for the arrows, for Escape, Undo and Redo, and for Enter
 or Space on a button that moves pins. If the page has scrolled away from the head, it scrolls back. A
 pin that's in view, or that a pointer takes, changes no view.
-- Only tested, in Chromium: on drawn dates, views and zooms, and at the corners of the first and last
-  bands. Also that the focused head is on top of one that it meets, for the pointer and in pixels.
+- Only tested: on random dates, views and zooms, and at the corners of the first and last pins' bands.
+  Also that the focused head is on top of one that it meets, for the pointer and in pixels.
+- "Adopt instead" breaks this rule while "Whole table" is zoomed in. REVIEWS.md has the steps.
 
 **Any date looks the same however you reach it.** The whole race is worked out from the pins, in
 whole numbers, and a date is looked up in it. Legs, villages, frost, names and the framing come from
@@ -153,45 +157,51 @@ that lookup, and nothing is drawn between ticks. That's how it's built, and it i
   test/styles.sh refuses transitions and animations in the page's own styles. The zoom isn't part of a
   date's look.
 
-**The order, the survey and the pencil tell the truth about the race.**
+**The order, the survey and the pencil tell the truth about the race.** A theft needn't be unbroken: if
+the same thief is back within three days, it's still the same theft. So two thefts' dates may overlap, and
+a theft's length counts only the time for which its thief was blamed.
 - Proved: a hill finishes at the first tick when its middle is on the line or over it. The order has each
-  hill once, with earlier finishers first and the rest by distance. A hill's record has its thief at every
-  tick before the solstice, even after its finish, so it explains all its frost. The thefts are in order
-  of their start, and each begins and ends with its thief and counts just that thief's ticks between its
-  dates. Every stolen tick is in one, the totals add up in ticks, and nobody took more than the worst
-  thief. The hills that get a sketch are those more than 10 mm from where the old race has them on that
-  date, and each has its old pose. A length of time is printed exactly, at 0.05 days to a tick.
-- Only tested: that the panels, the notes, the strip of daylight and the pencil show those, in the
-  original race and in a rerouted one, and the wording of dates. In four races, every survey's rows are
-  added up as they're printed, always with two decimals, and its notes are measured against their slips.
+  hill once, with earlier finishers first and the rest by distance.
+- Proved: every tick that a hill spends in shade before the solstice, even after its finish, is counted in
+  one theft, against that tick's thief. Thefts are in order of their start, and each begins and ends with
+  its thief. Nobody took more than the worst thief. A length of time is printed exactly.
+- Proved: the hills that get a sketch are those more than 10 mm from where the pencil race has them on
+  that date, and each sketch stands as its hill did there.
+- Only tested: that a break of over three days starts a new theft, the figure for days lost "after its
+  finish", the places gained and lost, and the wording of dates and results.
+- The panels, the notes, the strip of daylight and the pencil are read back in the original race and in a
+  rerouted one. In four races, every survey's rows are added up as they're printed, always with two
+  decimals, and its notes are measured against their slips.
 
 **A kept scheme never changes or goes unless you remove it, and opens as the race that was kept.** Each
 letter is stored under its own key, in an area that outlasts a crash, and the list is read again before
 any change. It shows only what has been stored, and says so when the browser refuses. A scheme's result
 is stored with it, so opening the page runs no race for it. A change to the race's rules, or to a
 result's wording, would have to work those out afresh.
-- Proved: the letter that's offered is the first free one, and never a kept scheme's. None is offered
-  exactly when the pins are the usual ones, or are kept for that hill, or every letter is taken.
+- Proved, of the letters alone: a new scheme gets the first free one, and never a listed scheme's. Keeping
+  is refused exactly when the pins are the usual ones, or are already kept for that hill, or every letter
+  is taken.
 - Checked as it's read: a scheme's letter, its pins' bands, and a checksum of all that it holds.
 - Only tested: the storing, opening, removing and putting back, in two tabs against a plain model, and in
   a tab that has missed another's change. test/schemes.mjs times the opening of the page with eight.
 - A browser has no lock on its storage, so two tabs that kept a scheme within a few milliseconds could
   take the same letter. And a tab that sleeps through both a removal and its "Put back" keeps its pencil.
 
-**All that's in pencil comes from the race that the page names, and the table adds up.** The views get
-that race from `studio.pencil_race` alone.
-- Proved, for any two races: they part at the first tick when a hill is more than 10 mm from its old place,
-  at the hill that's then furthest, or the first of those. A hill's record is cut at its finish, or else the
-  solstice. The table has one row for each thief in either record, with that thief's ticks in each, in the
-  order given above. All three columns add up to their totals, and each figure is printed exactly.
-- Only tested: that the page gives those functions the right races and shows their answers. Tracks,
-  sketches, places and strips in pencil are compared with the ink that the scheme had on the table, and
-  all twelve hills' tables with a plain count of two rerouted races, as they're printed.
+**All that's in pencil comes from the race that the page names, and the table of days lost adds up.**
+- Proved, for any two races: they part at the first tick when a hill is more than 10 mm from its place in
+  the other. The hill that's named is the furthest then, and a tie goes to the one that's listed first.
+- Proved: the table counts each race up to the hill's finish there, or else the solstice. It has one row
+  for each thief in either race, with what that thief took in each, largest change first. All three columns
+  add up to their totals, and each figure is printed exactly.
+- Only tested: that the pencil is the race that's named. Tracks, sketches, places and strips in pencil are
+  compared with the ink that the scheme had on the table. All twelve hills' tables are compared, as they're
+  printed, with a plain count of two rerouted races.
 
-**Also proved:** the shadow of an upright post, from which all others are scaled, is longer at each
-tick than at any before. Pins stay on the table, in order, and short of the finish. The tactics, the rest
-of the wording, the controls, Undo and Redo, the saving of a route, the fit of the page in a window and
-the line that stays above the notes as they scroll are only tested.
+**Also proved:** the sun sinks at every tick, so an upright post's shadow always lengthens. That the hills'
+shadows lengthen with it is only tested. Pins stay on the table, in order, and short of the finish.
+
+**Also only tested:** the hills' tactics, the rest of the wording, the controls, Undo and Redo, the saving
+of a route, the fit of the page in a window, and the line that stays above the notes as they scroll.
 
 **Checked at run time:** that the hills start apart and on the table, each time that a race is run, and
 any index or sum that the compiler couldn't prove safe. A failure there is a panic. A saved route is
