@@ -48,3 +48,58 @@ All but the first were on the built page, in Chromium.
 5. **Should only the current thief's theft be highlighted?** Press Tumble Down's theft 4. The pink is Any
    Howe's alone, but Bye Law's theft 3 is highlighted too, in the survey and on the model, since its dates
    span that day.
+
+## 8 January 2027, a second review, of 44f6ad9
+
+I found two bugs, and each shows only with a setting that people with poor sight use. I found none in
+the race, its figures or the storing of schemes. The code is as it was at the review above, so that
+one's bug and questions still stand. Steps are at 1440 by 860, from empty storage, unless they say otherwise.
+
+### What I tried
+
+All of it was on the built page, in Chromium, with the settings imitated through its DevTools protocol.
+
+- Dark mode, forced dark mode, both high-contrast themes, larger default fonts, and windows from 50 by 50
+  to 5120 by 700.
+- The proved rules, read back from the page at every tick of four rerouted races. No hills overlapped or
+  left the table, and no shaded one moved. The doings, the order, the finishes, the tick at which the
+  races part and the "Now" column of all twelve tables agreed with what was drawn.
+- Double clicks on the buttons that adopt, undo, keep, open and remove, and a held Enter on six buttons.
+  Ctrl+Z with the focus all over the page, and on a Russian keyboard. Back, with the page no longer cached.
+- Killing the browser a second after removing a scheme, putting it back or reusing its letter, and then
+  reopening one tab or two. Storage that's refused altogether. Two tabs keeping at the same millisecond.
+- Pins at the table's near edge in 150 windows, each for mouse and for touch. Each hill's selected name on
+  21 dates in seven windows. None was under the date or a button.
+- 150 moves of a pin, and undoing them all. Memory went from 9 to 11 MB.
+
+### Bugs
+
+**1. In a dark high-contrast theme, the hills' names are white on white.**
+- Input: open the page with forced colors and a dark scheme, as Windows's dark contrast themes give. In
+  DevTools' Rendering panel, that's `forced-colors: active` and `prefers-color-scheme: dark`.
+- Right answer: twelve names that can be read, as they can in a light contrast theme and in plain dark
+  mode. README.md has the names there to be read, and cousins look alike without them.
+- What it did: all twelve were white letters in a white halo. Eleven vanished into the white table, and
+  Some Howe's was a blur against the floor. Only a selected hill's red name, the pencil names and the notes
+  can be read.
+
+**2. With a larger default font, schemes print over the order, and buttons can't be pressed.**
+- Input: set the browser's font size to "Very large", which is 24 pixels, at 1366 by 768. Adopt Out Law.
+  Five times, press Down on pin 1 and keep the scheme. Give it up, and click the middle of scheme E's row.
+- Right answer: scheme E opens, since README.md says "Press its row to open one". Its row and the order
+  can both be read, as they can with the usual font.
+- What it did: the list's second column ran out from under the ruler, and printed over the running order.
+  The click selected Any Howe and opened nothing, and so did a click on E's remove button. The keyboard
+  still opens it, and nothing is lost.
+- With eight schemes, the remove buttons of E to H are also out of reach at 1440 by 860, and with the
+  "Large" font, of 20 pixels, at 1280 by 720.
+- With "Very large", "Whole table" also covers "Zoom in", even at 1920 by 1080 and with no schemes. A
+  click there changes the view, and doesn't zoom.
+
+### For the owner to decide
+
+1. **Should a theft and its note be shown while the model is zoomed in?** Press "Zoom in" once, select Know
+   Howe, and press its theft 3. The date changes, but its sundial and the thief are outside the frame. The
+   sundial is outside in 4 of the original race's 39 thefts. No note's number is in the frame in any of
+   them, so the leaders run off the top to nothing. README.md says that the model has notes on the longest
+   thefts "that are in view", and doesn't say that this means before any zooming.
