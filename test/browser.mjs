@@ -66,9 +66,38 @@ class Tab {
   // Loads the page afresh, with nothing adopted.
   async open(width, height) {
     await this.send("Storage.clearDataForOrigin", { origin: this.address, storageTypes: "all" });
-    await this.send("Emulation.setDeviceMetricsOverride", { width, height, deviceScaleFactor: 2, mobile: false });
+    await this.resize(width, height);
     await this.send("Page.navigate", { url: this.address });
     await this.until(() => this.run(() => document.querySelector(".model") !== null));
+    await this.settle();
+  }
+
+  async resize(width, height) {
+    await this.send("Emulation.setDeviceMetricsOverride", { width, height, deviceScaleFactor: 2, mobile: false });
+    await this.settle();
+  }
+
+  // The default font's size in pixels, as the browser's settings give it. It's usually 16.
+  async setFont(standard) {
+    await this.send("Page.setFontSizes", { fontSizes: { standard } });
+    await this.settle();
+  }
+
+  texts(selector) {
+    return this.run((selector) => [...document.querySelectorAll(selector)].map((it) => it.textContent.trim()), selector);
+  }
+
+  // Scrolls to an element, and presses the mouse on whatever is then at its middle.
+  async clickMiddle(selector) {
+    const at = await this.run((selector) => {
+      const element = document.querySelector(selector);
+      element.scrollIntoView({ block: "nearest" });
+      const box = element.getBoundingClientRect();
+      return { x: box.x + box.width / 2, y: box.y + box.height / 2 };
+    }, selector);
+    for (const type of ["mousePressed", "mouseReleased"]) {
+      await this.send("Input.dispatchMouseEvent", { type, ...at, button: "left", clickCount: 1 });
+    }
     await this.settle();
   }
 
@@ -96,6 +125,15 @@ class Tab {
     await this.run((label) => document.querySelector(`[aria-label='${label}']`).focus(), label);
     for (const type of ["keyDown", "keyUp"]) await this.send("Input.dispatchKeyEvent", { type, key });
     await this.settle();
+  }
+
+  async keepEightSchemes() {
+    await this.click("Out Law");
+    await this.click("Adopt");
+    for (let kept = 0; kept < 8; kept += 1) {
+      await this.pressIn("Pin 1", "ArrowDown");
+      await this.click("Keep this scheme");
+    }
   }
 
   // A PNG of the window or of one element, in base 64.
