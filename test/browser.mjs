@@ -121,9 +121,13 @@ class Tab {
     return this.run(() => document.querySelector("[aria-label=Date]").valueAsNumber);
   }
 
-  async pressIn(label, key) {
+  pressIn(label, key) {
+    return this.holdKey(label, key, 1);
+  }
+
+  async holdKey(label, key, steps) {
     await this.run((label) => document.querySelector(`[aria-label='${label}']`).focus(), label);
-    for (const type of ["keyDown", "keyUp"]) await this.send("Input.dispatchKeyEvent", { type, key });
+    for (const type of [...Array(steps).fill("keyDown"), "keyUp"]) await this.send("Input.dispatchKeyEvent", { type, key });
     await this.settle();
   }
 

@@ -34,12 +34,6 @@ async function expectEightToOpenQuickly(tab) {
   assert.ok(added < 0.5);
 }
 
-async function holdKey(tab, label, key, steps) {
-  await tab.run((label) => document.querySelector(`[aria-label='${label}']`).focus(), label);
-  for (const type of [...Array(steps).fill("keyDown"), "keyUp"]) await tab.send("Input.dispatchKeyEvent", { type, key });
-  await tab.settle();
-}
-
 // A head is on top if its number looks the same with the other pin as without it.
 async function isOnTop(tab, pin, other) {
   const number = `[aria-label='Pin ${pin}'] text`;
@@ -52,9 +46,9 @@ async function isOnTop(tab, pin, other) {
 }
 
 async function expectTheFocusedHeadOnTop(tab) {
-  await holdKey(tab, "Pin 1", "ArrowRight", 7);
-  await holdKey(tab, "Pin 2", "ArrowLeft", 7);
-  await holdKey(tab, "Pin 2", "ArrowDown", 9);
+  await tab.holdKey("Pin 1", "ArrowRight", 7);
+  await tab.holdKey("Pin 2", "ArrowLeft", 7);
+  await tab.holdKey("Pin 2", "ArrowDown", 9);
   for (const [pin, other] of [[1, 2], [2, 1]]) {
     await tab.pressIn(`Pin ${pin}`, "Shift");
     assert.ok(await isOnTop(tab, pin, other), `Pin ${pin} has the focus, but is covered`);

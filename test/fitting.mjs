@@ -1,0 +1,119 @@
+#!/usr/bin/env node
+// With any default font from 16 to 24 pixels, in windows down to 390 by 800 and 844 by 390, all that's
+// on the page has room of its own, and every button takes a click.
+import assert from "node:assert/strict";
+import { withTab } from "./browser.mjs";
+
+// Runs in the page. It asks this of whatever it finds there, so a new button or line is covered too.
+function findFaults() {
+  const faults = [];
+  const all = (selector) => [...document.querySelectorAll(selector)];
+  const boxOf = (it) => it.getBoundingClientRect();
+  const nameOf = (it) => it.ariaLabel ?? `${it.className} "${it.textContent.trim().slice(0, 30)}"`;
+  const overlap = (a, b) =>
+    Math.min(a.right, b.right) - Math.max(a.left, b.left) > 1 && Math.min(a.bottom, b.bottom) - Math.max(a.top, b.top) > 1;
+  const holds = (a, b) => a.left - 1 <= b.left && b.right <= a.right + 1 && a.top - 1 <= b.top && b.bottom <= a.bottom + 1;
+
+  const elements = all("html, body, body *:not(svg *)");
+  for (const element of elements) {
+    element.scrollTop = 0;
+    const canScroll = element.matches("html") || /auto|scroll/.test(getComputedStyle(element).overflowX);
+    if (canScroll && element.scrollWidth > element.clientWidth) faults.push(`${nameOf(element)} scrolls sideways`);
+  }
+
+  // A line of lettering is measured without the blank that its font leaves above and below.
+  const lines = elements.flatMap((element) =>
+    [...element.childNodes].filter((it) => it instanceof Text && it.data.trim()).flatMap((text) => {
+      const range = new Range();
+      range.selectNode(text);
+      const size = parseFloat(getComputedStyle(element).fontSize);
+      return [...range.getClientRects()].map((it) => ({
+        element,
+        holder: element,
+        box: new DOMRect(it.x, it.y + (it.height - 0.8 * size) / 2, it.width, 0.8 * size),
+      }));
+    }),
+  );
+  const panels = ".studio > *, .notes > *, .almanac, .views, .zoomable-buttons";
+  const parts = all(`${panels}, button, select, .ruler`).map((it) => ({ element: it, holder: it.parentElement, box: boxOf(it) }));
+  const marks = [...parts, ...lines].filter((it) => it.element.checkVisibility() && !it.element.closest(".sr-only"));
+  for (const [index, { element, holder, box }] of marks.entries()) {
+    const room = holder.closest(`${panels}, button, td, th`);
+    if (room && !room.matches(".notes") && !holds(boxOf(room), box)) faults.push(`${nameOf(element)} runs out of ${nameOf(room)}`);
+    for (const other of marks.slice(0, index)) {
+      const isNested = other.holder !== other.element && other.element.contains(element);
+      const isSameScroller = element.parentElement.closest(".notes") === other.element.parentElement.closest(".notes");
+      if (!isNested && isSameScroller && overlap(box, other.box)) faults.push(`${nameOf(element)} prints over ${nameOf(other.element)}`);
+    }
+  }
+
+  for (const control of all("button:enabled, select, input, .pin .head")) {
+    control.scrollIntoView({ block: "nearest" });
+    const box = boxOf(control);
+    const hit = document.elementFromPoint(box.x + box.width / 2, box.y + box.height / 2);
+    if (!control.contains(hit) && !(hit && control.matches(".head") && hit.closest(".pin"))) faults.push(`${control.ariaLabel ?? control.parentNode.textContent} takes no click`);
+  }
+  return [...new Set(faults)];
+}
+
+// The corners of the limits, each side of where the panels rearrange, and then any others.
+function* settings(seed) {
+  const between = (low, high) => low + ((seed = (seed * 48271) % 2147483647) % (high - low + 1));
+  for (const font of [24, 20, 16]) {
+    for (const [width, height] of [[390, 800], [844, 390], [1280, 720]]) yield [font, width, height];
+  }
+  for (const [width, height] of [[480, 800], [1049, 700], [1050, 390], [1290, 840], [1500, 840], [1890, 1050]]) {
+    yield [24, width, height];
+  }
+  for (let drawn = 0; drawn < 8; drawn += 1) {
+    yield [between(16, 24), between(390, 843), between(800, 1400)];
+    yield [between(16, 24), between(844, 2000), between(390, 1200)];
+  }
+}
+
+async function expectAllToFit(tab, scene, seed) {
+  for (const [font, width, height] of settings(seed)) {
+    await tab.setFont(font);
+    await tab.resize(width, height);
+    const faults = await tab.run(findFaults);
+    assert.equal(faults.length, 0, `${scene}, with ${font} pixels at ${width} by ${height}:\n${faults.slice(0, 8).join("\n")}`);
+  }
+}
+
+// Nothing may be made to fit by holding its lettering back.
+async function expectLetteringToGrow(tab) {
+  const growing = "h1, h2, th, td, .name, .doing, .old-place, .date, .month, .result, #pin-help, #refusal, select, .parting, .outcome, .when, .losses p";
+  const sizes = (selector) => [...document.querySelectorAll(selector)].map((it) => parseFloat(getComputedStyle(it).fontSize));
+
+  // Each pair of windows has the same arrangement, or is a phone's.
+  for (const [small, large] of [[[1280, 720], [1920, 1080]], [[390, 800], [390, 800]]]) {
+    await tab.setFont(16);
+    await tab.resize(...small);
+    const usual = await tab.run(sizes, growing);
+    await tab.setFont(24);
+    await tab.resize(...large);
+    const growth = (await tab.run(sizes, growing)).map((size, index) => (size / usual[index]).toFixed(2));
+    assert.deepEqual([...new Set(growth)], ["1.50"]);
+  }
+}
+
+await withTab(async (tab) => {
+  await tab.open(1440, 860);
+  await expectAllToFit(tab, "On opening", 1);
+
+  await tab.keepEightSchemes();
+  await tab.scrubTo(1032);
+  await expectAllToFit(tab, "With eight schemes and pencil", 2);
+  await expectLetteringToGrow(tab);
+
+  // This has the longest name and date, "Adopt instead" and "Put back".
+  await tab.click("Tumble Down");
+  await tab.click("Adopt instead");
+  for (const pin of [1, 4]) await tab.holdKey(`Pin ${pin}`, "ArrowDown", 30);
+  await tab.clickMiddle("[aria-label='Remove scheme A']");
+  await tab.click("Keep this scheme");
+  await tab.clickMiddle("[aria-label='Remove scheme B']");
+  await tab.click("Know Howe");
+  await tab.scrubTo(580);
+  await expectAllToFit(tab, "With pins at the table's near edge", 3);
+});
