@@ -24,7 +24,8 @@ one stolen tick, 2060, and is unbroken from 2065, which a ticket gave as its sta
   unless they're the usual pins, or are already kept, or eight are. Press its row to open one. That's a
   step for Undo, and leaves the date, the selected hill and the pencil alone. "Put back" restores the one
   that this tab last removed, until the list next changes in any tab. Undo and Redo never touch the list.
-  On a desk, which is 1260 by 700 or more, the list is under the ruler, and otherwise among the notes.
+  On a desk, which is 1260 by 700 or more with the usual font, the list is under the ruler, and otherwise
+  among the notes.
 - **Lay any in pencil.** There's pencil whenever the chosen race and the table's have different pins.
   The choice is the tab's own. It returns to the original on a reload, or when its scheme is removed.
 - **See where the race turned.** While there's pencil, a line goes to the first tick with a sketch, and
@@ -136,6 +137,14 @@ out its thief's name while a pin's head is on it.
 - Only tested: the lettering's height, in windows of random sizes and in the test machine's fonts. Whether
   it's plain whose name is whose was judged by eye.
 
+**With any default font from 16 to 24 pixels, in windows down to 390 by 800 and 844 by 390, no panel or
+button prints over another, and nothing scrolls sideways.** Every button that isn't disabled takes a click
+at its middle, once it's scrolled to. A larger font arranges the panels as a smaller window would, so at 24
+pixels a desk is 1890 by 1050, and on a phone each hill's doing goes under its name. The headings, tables
+and date grow with the font. The model's lettering, most buttons' and some prose keep their size.
+- Only tested, in the test machine's fonts: test/fitting.mjs measures every panel, control and line of text,
+  with fonts and windows at those limits and at random within them. test/fonts.mjs clicks with a mouse.
+
 **The keyboard never moves a pin without showing it.** If it focuses or moves a pin whose head isn't
 then wholly inside the model's frame, or is under the date or a button, the view becomes "Whole table",
 unzoomed. The focus and the date stay. That goes for the arrows, for Escape, Undo and Redo, and for Enter
@@ -201,7 +210,7 @@ result's wording, would have to work those out afresh.
 shadows lengthen with it is only tested. Pins stay on the table, in order, and short of the finish.
 
 **Also only tested:** the hills' tactics, the rest of the wording, the controls, Undo and Redo, the saving
-of a route, the fit of the page in a window, and the line that stays above the notes as they scroll.
+of a route, the fit of the page in smaller windows, and the line that stays above the notes as they scroll.
 
 **Checked at run time:** that the hills start apart and on the table, each time that a race is run, and
 any index or sum that the compiler couldn't prove safe. A failure there is a panic. A saved route is

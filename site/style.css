@@ -87,19 +87,27 @@ h2, h3 { font-size: 0.74rem; font-weight: 700; }
 .family-down { --material: #a4bd84; }
 .family-howe { --material: #e6c873; }
 
+/* A larger default font needs more room, so a window's limits are in ems as well as in pixels. The
+   two are the same with the usual font. */
+
 /* On a narrow screen the notes go below, and scroll while the model and the date stay in view. */
-@media (width < 860px) and (orientation: portrait), (width < 700px) {
+@media (width < max(860px, 53.75em)) and (orientation: portrait), (width < max(700px, 43.75em)) {
   .studio {
     grid-template: "title" auto "stage" min(92vw, 48dvh) "timeline" auto "notes" minmax(0, 1fr) / minmax(0, 1fr);
   }
 
-  .title-block { padding: 8px 12px; font-size: 0.75rem; }
+  .title-block { padding: 8px 12px; }
   .title-block, .notes { border-left: 0; }
   .notes > section { padding-inline: 12px; }
+}
+
+/* Smaller lettering goes by pixels alone, or a larger font could bring it on. */
+@media (width < 860px) and (orientation: portrait), (width < 700px) {
+  .title-block { font-size: 0.75rem; }
   h1 { font-size: 1rem; }
 }
 
 /* Held sideways, it has no height to spare for the notes, so the whole page scrolls. */
-@media (width < 700px) and (orientation: landscape) {
+@media (width < max(700px, 43.75em)) and (orientation: landscape) {
   .studio { grid-template-rows: auto max(10rem, 100dvh - 10rem) auto auto; height: auto; }
 }

@@ -9,7 +9,7 @@ function findFaults() {
   const faults = [];
   const all = (selector) => [...document.querySelectorAll(selector)];
   const boxOf = (it) => it.getBoundingClientRect();
-  const nameOf = (it) => it.ariaLabel ?? `${it.className} "${it.textContent.trim().slice(0, 30)}"`;
+  const nameOf = (it) => it.ariaLabel ?? `${it.classList} "${it.textContent.trim().slice(0, 30)}"`;
   const overlap = (a, b) =>
     Math.min(a.right, b.right) - Math.max(a.left, b.left) > 1 && Math.min(a.bottom, b.bottom) - Math.max(a.top, b.top) > 1;
   const holds = (a, b) => a.left - 1 <= b.left && b.right <= a.right + 1 && a.top - 1 <= b.top && b.bottom <= a.bottom + 1;
@@ -35,7 +35,7 @@ function findFaults() {
     }),
   );
   const panels = ".studio > *, .notes > *, .almanac, .views, .zoomable-buttons";
-  const parts = all(`${panels}, button, select, .ruler`).map((it) => ({ element: it, holder: it.parentElement, box: boxOf(it) }));
+  const parts = all(`${panels}, button, select, .ruler, .note .balloon`).map((it) => ({ element: it, holder: it.parentElement, box: boxOf(it) }));
   const marks = [...parts, ...lines].filter((it) => it.element.checkVisibility() && !it.element.closest(".sr-only"));
   for (const [index, { element, holder, box }] of marks.entries()) {
     const room = holder.closest(`${panels}, button, td, th`);
@@ -51,7 +51,8 @@ function findFaults() {
     control.scrollIntoView({ block: "nearest" });
     const box = boxOf(control);
     const hit = document.elementFromPoint(box.x + box.width / 2, box.y + box.height / 2);
-    if (!control.contains(hit) && !(hit && control.matches(".head") && hit.closest(".pin"))) faults.push(`${control.ariaLabel ?? control.parentNode.textContent} takes no click`);
+    const target = control.closest(".pin") ?? control;
+    if (!target.contains(hit)) faults.push(`${nameOf(target)} takes no click`);
   }
   return [...new Set(faults)];
 }
@@ -62,7 +63,7 @@ function* settings(seed) {
   for (const font of [24, 20, 16]) {
     for (const [width, height] of [[390, 800], [844, 390], [1280, 720]]) yield [font, width, height];
   }
-  for (const [width, height] of [[480, 800], [1049, 700], [1050, 390], [1290, 840], [1500, 840], [1890, 1050]]) {
+  for (const [width, height] of [[480, 800], [1049, 700], [1050, 390], [1050, 560], [1290, 840], [1500, 840], [1890, 1050]]) {
     yield [24, width, height];
   }
   for (let drawn = 0; drawn < 8; drawn += 1) {
@@ -80,20 +81,20 @@ async function expectAllToFit(tab, scene, seed) {
   }
 }
 
-// Nothing may be made to fit by holding its lettering back.
+// Nothing may be made to fit by holding its lettering back, or by giving way to a smaller window's.
 async function expectLetteringToGrow(tab) {
-  const growing = "h1, h2, th, td, .name, .doing, .old-place, .date, .month, .result, #pin-help, #refusal, select, .parting, .outcome, .when, .losses p";
-  const sizes = (selector) => [...document.querySelectorAll(selector)].map((it) => parseFloat(getComputedStyle(it).fontSize));
-
-  // Each pair of windows has the same arrangement, or is a phone's.
-  for (const [small, large] of [[[1280, 720], [1920, 1080]], [[390, 800], [390, 800]]]) {
+  const growing = "h1,h2,th,td,.name,.doing,.date,.sun,.month,.result,#pin-help,.schemes header button,select,.parting,.outcome,.when";
+  const sizes = (selectors) =>
+    selectors.map((it) => document.querySelector(it)).map((it) => (it.checkVisibility() ? parseFloat(getComputedStyle(it).fontSize) : 0));
+  const selectors = growing.split(",");
+  for (const [width, height] of [[390, 800], [844, 390], [900, 1200], [1024, 600], [1366, 768], [1920, 1080]]) {
+    await tab.resize(width, height);
     await tab.setFont(16);
-    await tab.resize(...small);
-    const usual = await tab.run(sizes, growing);
+    const usual = await tab.run(sizes, selectors);
     await tab.setFont(24);
-    await tab.resize(...large);
-    const growth = (await tab.run(sizes, growing)).map((size, index) => (size / usual[index]).toFixed(2));
-    assert.deepEqual([...new Set(growth)], ["1.50"]);
+    const large = await tab.run(sizes, selectors);
+    const stunted = selectors.filter((_, index) => large[index] < 1.45 * usual[index]);
+    assert.deepEqual(stunted, [], `At ${width} by ${height}, some lettering doesn't grow`);
   }
 }
 
@@ -109,11 +110,11 @@ await withTab(async (tab) => {
   // This has the longest name and date, "Adopt instead" and "Put back".
   await tab.click("Tumble Down");
   await tab.click("Adopt instead");
-  for (const pin of [1, 4]) await tab.holdKey(`Pin ${pin}`, "ArrowDown", 30);
+  for (const [pin, key] of [[1, "Down"], [1, "Left"], [4, "Down"], [4, "Right"]]) await tab.holdKey(`Pin ${pin}`, `Arrow${key}`, 30);
   await tab.clickMiddle("[aria-label='Remove scheme A']");
   await tab.click("Keep this scheme");
   await tab.clickMiddle("[aria-label='Remove scheme B']");
   await tab.click("Know Howe");
   await tab.scrubTo(580);
-  await expectAllToFit(tab, "With pins at the table's near edge", 3);
+  await expectAllToFit(tab, "With pins in the table's near corners", 3);
 });

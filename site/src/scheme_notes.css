@@ -1,6 +1,7 @@
 .schemes { font-size: 0.8rem; outline: none; }
 header { display: flex; align-items: center; justify-content: space-between; gap: 8px; }
 p { margin: 0; color: var(--pencil); }
+button.small { font-size: max(13.02px, 1em); }
 ul { display: contents; list-style: none; }
 
 #refusal { min-height: 1lh; text-align: right; }
@@ -9,9 +10,9 @@ ul { display: contents; list-style: none; }
 .choice { display: flex; align-items: center; gap: 8px; margin: 2px 0; font-size: inherit; }
 .choice select { flex: 1; width: 0; }
 
-.parting { display: block; min-height: 22px; font-size: inherit; line-height: 22px; text-align: left; }
+.parting { display: block; min-height: 1.375rem; font-size: inherit; line-height: 1.375rem; text-align: left; }
 
-.rows { display: grid; grid-auto-rows: minmax(30px, auto); align-items: center; }
+.rows { display: grid; grid-auto-rows: minmax(1.875rem, auto); align-items: center; }
 .scheme { display: flex; align-items: center; align-self: stretch; margin: 0; box-shadow: 0 1px #e4e1d8; }
 .scheme[aria-current="true"] { background: #fbe6da; }
 .scheme[aria-current="true"] :is(.letter, :global(svg)) { color: var(--red-ink); }
@@ -49,11 +50,11 @@ ul { display: contents; list-style: none; }
 
 .drawer .rows {
   grid-auto-flow: column;
-  grid-template: repeat(4, minmax(24px, auto)) / 1fr 1fr;
+  grid-template: repeat(4, minmax(1.5rem, auto)) / 1fr 1fr;
   column-gap: 10px;
   padding-left: 8px;
   border-left: 1px solid #d8d4ca;
 }
 
-.drawer :is(button.small, select) { min-height: 24px; height: 24px; padding-block: 0; font-size: inherit; }
-.drawer .remove { width: 24px; min-width: 0; }
+.drawer :is(button.small, select) { min-height: 1.5rem; height: 1.5rem; padding-block: 0; font-size: inherit; }
+.drawer .remove { width: 1.5rem; min-width: 0; }

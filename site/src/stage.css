@@ -25,21 +25,33 @@
 .section { fill: none; stroke: var(--ink); stroke-width: 0.8; }
 circle { fill: var(--sun); stroke: var(--ink); stroke-width: 0.8; }
 
-.views { position: absolute; right: 124px; bottom: 8px; }
+.views { position: absolute; right: 7.75rem; bottom: 0.5rem; }
 
-@media (width < 1000px), (height < 560px) {
+@media (width < max(1000px, 62.5em)), (height < max(560px, 35em)) {
   .almanac { top: 0; bottom: auto; min-width: 0; padding: 4px 12px; border-width: 0 1px 1px 0; }
-  .almanac svg, .sun { display: none; }
-  .date { font-size: 1.1rem; }
+  .almanac svg { display: none; }
 
   /* The view begins below the date, though the table may run on behind it. */
-  .stage :global(.model) { box-sizing: border-box; padding-top: 1.8rem; overflow: clip; overflow-clip-margin: padding-box; }
+  .stage :global(.model) { box-sizing: border-box; padding-top: 3.5rem; overflow: clip; overflow-clip-margin: padding-box; }
+}
+
+@media (width < 1000px), (height < 560px) {
+  .sun { display: none; }
+  .date { font-size: 1.1rem; }
+  .stage :global(.model) { padding-top: 1.8rem; }
 }
 
 /* In a low window the choice of view goes beside the date, or it would hide the nearest hills. */
 @media (height < 560px) {
-  @container (width >= 340px) {
+  @container (width >= max(340px, 21.25rem)) {
     .views { inset: 0 0 auto auto; }
     .stage :global(.model) { padding-top: 2.3rem; }
+  }
+}
+
+/* A window that's low only for its font may still have the sun's line, so this needs more width. */
+@media (height < 35em) {
+  @container (width >= 24rem) {
+    .views { inset: 0 0 auto auto; }
   }
 }

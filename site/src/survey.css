@@ -1,5 +1,6 @@
 .survey { outline: none; }
-header { display: flex; align-items: center; justify-content: space-between; height: 18px; }
+header { display: flex; align-items: center; justify-content: space-between; min-height: 1.125rem; }
+header button { margin-block: -0.25rem; }
 p { margin: 8px 0; }
 ol { margin: 0; padding: 0; list-style: none; }
 li { margin: 0; }

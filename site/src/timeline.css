@@ -74,7 +74,7 @@ input::-moz-range-thumb {
 .old-daylight { top: calc(100% + 15px); height: 7px; outline: 1px solid #b4b4b6; }
 .old-shaded { fill: var(--pencil); }
 
-@media (width < 1000px) {
+@media (width < max(1000px, 62.5em)) {
   .timeline { gap: 4px; padding: 6px 12px; }
   .play { width: 5.5rem; }
   .ending { display: none; }
