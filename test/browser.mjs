@@ -52,6 +52,17 @@ class Tab {
     return result.value;
   }
 
+  // Runs a function in the page, on these screenshots as ImageData.
+  runOnPictures(work, screenshots) {
+    const decode = async (png) => {
+      const bitmap = await createImageBitmap(new Blob([Uint8Array.from(atob(png), (c) => c.charCodeAt(0))]));
+      const pen = new OffscreenCanvas(bitmap.width, bitmap.height).getContext("2d");
+      pen.drawImage(bitmap, 0, 0);
+      return pen.getImageData(0, 0, bitmap.width, bitmap.height);
+    };
+    return this.run(`async (...pngs) => (${work})(...(await Promise.all(pngs.map(${decode}))))`, ...screenshots);
+  }
+
   settle() {
     return this.run(() => new Promise((done) => requestAnimationFrame(() => requestAnimationFrame(done))));
   }
@@ -80,6 +91,13 @@ class Tab {
   // The default font's size in pixels, as the browser's settings give it. It's usually 16.
   async setFont(standard) {
     await this.send("Page.setFontSizes", { fontSizes: { standard } });
+    await this.settle();
+  }
+
+  // A "dark" or "light" high-contrast theme, or none.
+  async setTheme(scheme) {
+    const features = [{ name: "forced-colors", value: "active" }, { name: "prefers-color-scheme", value: scheme }];
+    await this.send("Emulation.setEmulatedMedia", { features: scheme ? features : [] });
     await this.settle();
   }
 
@@ -149,6 +167,17 @@ class Tab {
     const box = selector && (await this.run((it) => document.querySelector(it).getBoundingClientRect().toJSON(), selector));
     const clip = box && { x: box.x, y: box.y, width: box.width, height: box.height, scale: 1 };
     return (await this.send("Page.captureScreenshot", { clip, optimizeForSpeed: true })).data;
+  }
+
+  // A screenshot for which some more rules of CSS apply.
+  async screenshotWith(rules, selector) {
+    await this.run((rules) => {
+      document.adoptedStyleSheets = [new CSSStyleSheet()];
+      document.adoptedStyleSheets[0].replaceSync(rules);
+    }, rules);
+    const png = await this.screenshot(selector);
+    await this.run(() => void (document.adoptedStyleSheets = []));
+    return png;
   }
 }
 
