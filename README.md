@@ -145,6 +145,11 @@ and date grow with the font. The model's lettering, most buttons' and some prose
 - Only tested, in the test machine's fonts: test/fitting.mjs measures every panel, control and line of text,
   with fonts and windows at those limits and at random within them. test/fonts.mjs clicks with a mouse.
 
+**A high-contrast theme doesn't change the model.** It and its floor keep their own colors, so names, notes
+and leaders read as they do without one. The date, the buttons and the panels take the theme's.
+- Only tested: test/themes.mjs compares the pixels in a dark theme and a light one, as Chromium imitates
+  them. It hasn't been tried on Windows itself.
+
 **The keyboard never moves a pin without showing it.** If it focuses or moves a pin whose head isn't
 then wholly inside the model's frame, or is under the date or a button, the view becomes "Whole table",
 unzoomed. The focus and the date stay. That goes for the arrows, for Escape, Undo and Redo, and for Enter

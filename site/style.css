@@ -49,6 +49,7 @@ h2, h3 { font-size: 0.74rem; font-weight: 700; }
   width: 16px;
   height: 11px;
   background: var(--material);
+  forced-color-adjust: none;
   clip-path: path("M0 11V7.5H2.5V4H5V0H11V4H13.5V7.5H16V11Z");
 }
 

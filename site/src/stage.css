@@ -6,6 +6,11 @@
   background: linear-gradient(100deg, #cfd1d5, #e8e2d6);
 }
 
+/* A contrast theme would replace the floor and the ink, but not the table or the halos. So the model
+   keeps all of its own colors, and only what lies over it takes the theme's. */
+.stage { forced-color-adjust: none; }
+.almanac, .views, .stage :global(.zoomable-buttons) { forced-color-adjust: auto; }
+
 .almanac {
   position: absolute;
   bottom: 0;
@@ -22,7 +27,7 @@
 .almanac svg { display: block; width: 130px; }
 .date { font-size: 1.8rem; font-weight: 300; line-height: 1.1; font-variant-numeric: tabular-nums; }
 .sun { font-size: 0.72rem; letter-spacing: 0.08em; text-transform: uppercase; }
-.section { fill: none; stroke: var(--ink); stroke-width: 0.8; }
+.section { fill: none; stroke: currentColor; stroke-width: 0.8; }
 circle { fill: var(--sun); stroke: var(--ink); stroke-width: 0.8; }
 
 .views { position: absolute; right: 7.75rem; bottom: 0.5rem; }

@@ -35,3 +35,8 @@ ul { margin: 6px 0 0; padding-left: 1.1em; color: var(--pencil); font-size: 0.8r
   line-height: 16px;
   text-align: center;
 }
+
+@media (forced-colors: active) {
+  .theft.now { forced-color-adjust: none; color: HighlightText; background: Highlight; }
+  .now .balloon { color: inherit; }
+}
