@@ -51,4 +51,18 @@ await withTab(async (tab) => {
       await expectToBePlain(tab, `At ${width} by ${height}`, where, eyes);
     }
   }
+
+  // Each hill's first theft and its last, from September's light to December's, on all that they fall on.
+  await tab.open(1000, 560);
+  let tried = 0;
+  for (const hill of await tab.texts(".order .name")) {
+    await tab.click(hill);
+    const count = (await tab.texts(".theft")).length;
+    for (const theft of new Set(count > 0 ? [1, count] : [])) {
+      await tab.run((theft) => document.querySelector(`li:nth-child(${theft}) .theft`).click(), theft);
+      await tab.settle();
+      await expectToBePlain(tab, `At ${hill}'s theft ${theft}`, ".picked", [eyes[tried++ % eyes.length]]);
+    }
+  }
+  assert.ok(tried >= 12);
 });
