@@ -13,9 +13,10 @@ one stolen tick, 2060, and is unbroken from 2065, which a ticket gave as its sta
   so the model has notes on just the seven longest that are in view. A theft's number is in a square,
   and a pin's in a circle. Short of a desk, selecting a hill in the list scrolls to its survey.
 - **Follow the thief's shadow.** While the selected hill's sundial is shaded, its thief's shadow is
-  pink, on the table and on the other hills' terraces, even where other shadows overlap it. That's so
-  after a finish too. Any date looks the same however you reach it, so the color doesn't wait for a theft
-  to be pressed, and it comes back with the next one. Upright faces and the thief's own terraces stay grey.
+  plum, and far darker than any other, on the table and on the other hills' terraces, even where other
+  shadows overlap it. That's so after a finish too. Any date looks the same however you reach it, so the
+  color doesn't wait for a theft to be pressed, and it comes back with the next one. Upright faces and the
+  thief's own terraces stay grey. Where they cross it on the table, pencil turns white and ink is edged in white.
 - **Adopt it,** and move its four pins by dragging or with the arrow keys. The race is run again
   when you let go, and the original one is left in pencil. Escape cancels a drag. Undo (Ctrl+Z) and
   Redo (Ctrl+Shift+Z) cover adopting, moving, resetting and giving up. Arrows with Alt, Ctrl or Meta
@@ -77,17 +78,19 @@ sundial is above the table, so a hill may walk on with its feet in a shadow.
 - Shade on upright faces is coarser, and isn't tested. A card's cut edge is shaded a facet at a
   time, a house all at once, and a stilt not at all.
 
-**At most one hill's shadow is pink, and it's the selected hill's thief at that moment, in the race on
+**At most one hill's shadow is plum, and it's the selected hill's thief at that moment, in the race on
 the table.**
 - Proved: only the selected hill's thief is picked out, and none is if no hill is selected. On a surface
-  that takes the pink, all of the thief's shadows get it, and no others do. The pink covers the middle of
+  that takes the plum, all of the thief's shadows get it, and no others do. The plum covers the middle of
   the selected hill's sundial exactly when that's shaded.
-- Only tested: site/src/picking.tests reads the pink's paths from the table and the terraces, and
-  test/shadows.mjs checks that the pixels are pink just there. In one scene, test/readable.mjs checks that
-  names, pins, tracks and pencil keep four fifths of the contrast that they have over the grey.
-- That the pink is easy to tell from grey, frost and water was judged by eye. With red-green color
-  blindness it may not be.
-- A name, a nearer hill, the date or a button may be in front of the sundial, and hide the pink there.
+- Only tested: site/src/picking.tests reads the plum's paths from the table and the terraces, and
+  test/shadows.mjs checks that the pixels are plum just there. In a few scenes, test/readable.mjs checks that
+  names, pins, tracks, leaders and pencil keep four fifths of the contrast that they have over the grey.
+  A thread or a leader that crosses a plum terrace has no white edge there.
+- Only tested: that it's plain with deuteranopia, with protanopia and with no color at all, as Chromium
+  imitates them. In 16 thefts, test/colorblind.mjs finds it over twice as dark, by WCAG's contrast, as any
+  other shadow, frost or lake on the table or a terrace.
+- A name, a nearer hill, the date or a button may be in front of the sundial, and hide the plum there.
 
 **A sunlit hill stands still only when it's hemmed in.** That's when it has no room for its step due
 south, south-east or south-west, because of other hills or the table's edge. Otherwise it walks,
@@ -163,7 +166,7 @@ pin that's in view, or that a pointer takes, changes no view.
 whole numbers, and a date is looked up in it. Legs, villages, frost, names and the framing come from
 that lookup, and nothing is drawn between ticks. That's how it's built, and it isn't proved.
 - Only tested: test/sameness.mjs compares the text, every attribute of every element, and the model's
-  pixels, on a desk in the original race, with pink and without, and on a phone in a rerouted one. It does
+  pixels, on a desk in the original race, with plum and without, and on a phone in a rerouted one. It does
   so after jumps, rewinds, keys and playing, and after reaching the same pins by Undo, by Redo and by way
   of another hill. It has no list of attributes to keep up. site/src/sameness.tests also presses a theft,
   cancels a move, reloads, resizes and moves the pins in another order, and compares the text and the main

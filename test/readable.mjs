@@ -1,31 +1,23 @@
 #!/usr/bin/env node
-// Names, pins, tracks and pencil have to stand out from the pink nearly as well as from the grey.
+// Names, pins, tracks and pencil have to stand out from the plum nearly as well as from the grey.
 import assert from "node:assert/strict";
 import { withTab } from "./browser.mjs";
 
-// Runs in the page. Adds up how much some marks change the pixels that are pink, and how much they
+// Runs in the page. Adds up how much some marks change the pixels that are plum, and how much they
 // change the same pixels when those are grey.
-async function weigh(...screenshots) {
-  const pictures = [];
-  for (const png of screenshots) {
-    const bitmap = await createImageBitmap(new Blob([Uint8Array.from(atob(png), (c) => c.charCodeAt(0))]));
-    const pen = new OffscreenCanvas(bitmap.width, bitmap.height).getContext("2d");
-    pen.drawImage(bitmap, 0, 0);
-    pictures.push(pen.getImageData(0, 0, bitmap.width, bitmap.height).data);
-  }
-
-  const [markedPink, pink, markedGrey, grey] = pictures;
+function weigh(...pictures) {
+  const [markedPlum, plum, markedGrey, grey] = pictures.map((it) => it.data);
   const light = (picture, at) => 0.3 * picture[at] + 0.59 * picture[at + 1] + 0.11 * picture[at + 2];
-  const weights = { onPink: 0, onGrey: 0 };
-  for (let at = 0; at < pink.length; at += 4) {
-    if (pink[at] - grey[at] < 40) continue;
-    weights.onPink += Math.abs(light(markedPink, at) - light(pink, at));
+  const weights = { onPlum: 0, onGrey: 0 };
+  for (let at = 0; at < plum.length; at += 4) {
+    if (light(grey, at) - light(plum, at) < 40) continue;
+    weights.onPlum += Math.abs(light(markedPlum, at) - light(plum, at));
     weights.onGrey += Math.abs(light(markedGrey, at) - light(grey, at));
   }
   return weights;
 }
 
-async function expectToStandOutFromPink(tab, marks) {
+async function expectToStandOutFromPlum(tab, marks) {
   const setVisibility = (it, value) => document.querySelectorAll(it).forEach((mark) => (mark.style.visibility = value));
   const withAndWithout = async () => {
     const marked = await tab.screenshot(".stage");
@@ -37,15 +29,15 @@ async function expectToStandOutFromPink(tab, marks) {
 
   const screenshots = await withAndWithout();
   await tab.run(() => {
-    window.picked = [...document.querySelectorAll(".picked")].map((path) => [path, path.parentNode]);
-    for (const [path] of picked) path.remove();
+    window.picked = [...document.querySelectorAll(".picked, .casings > *")].map((part) => [part, part.parentNode]);
+    for (const [part] of picked) part.remove();
   });
   screenshots.push(...(await withAndWithout()));
-  await tab.run(() => picked.forEach(([path, shade]) => shade.append(path)));
+  await tab.run(() => picked.forEach(([part, parent]) => parent.append(part)));
 
-  const { onPink, onGrey } = await tab.run(weigh, ...screenshots);
-  assert.ok(onGrey > 1000, `${marks} hardly cross the pink`);
-  assert.ok(onPink > 0.8 * onGrey, `${marks} stand out by ${onPink} from the pink, and by ${onGrey} from the grey`);
+  const { onPlum, onGrey } = await tab.runOnPictures(weigh, screenshots);
+  assert.ok(onGrey > 1000, `${marks} hardly cross the plum`);
+  assert.ok(onPlum > 0.8 * onGrey, `${marks} stand out by ${onPlum} from the plum, and by ${onGrey} from the grey`);
 }
 
 await withTab(async (tab) => {
@@ -55,7 +47,17 @@ await withTab(async (tab) => {
   for (let steps = 0; steps < 3; steps += 1) await tab.pressIn("Pin 1", "ArrowDown");
   await tab.click("Any Howe");
   await tab.scrubTo(1032);
-  for (const marks of [".tag", ".pin", ".sketch path"]) await expectToStandOutFromPink(tab, marks);
+  for (const marks of [".tag", ".pin", ".sketch path"]) await expectToStandOutFromPlum(tab, marks);
   await tab.click("Out Law");
-  for (const marks of [".track, .footprint", ".old-track"]) await expectToStandOutFromPink(tab, marks);
+  for (const marks of [".track, .footprint", ".old-track"]) await expectToStandOutFromPlum(tab, marks);
+
+  await tab.click("Reset pins");
+  await tab.pressIn("Pin 1", "ArrowDown");
+  await tab.click("Tumble Down");
+  await tab.click("The hills");
+  await tab.scrubTo(1101);
+  for (const marks of [".thread", ".old-name", ".needle"]) await expectToStandOutFromPlum(tab, marks);
+  await tab.click("Reset pins");
+  await tab.click("The hills");
+  await expectToStandOutFromPlum(tab, ".note > .leader");
 });

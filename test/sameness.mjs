@@ -75,7 +75,7 @@ await withTab(async (tab) => {
   await tab.open(1440, 860);
   await expectByAnyWayThroughTheDates(tab, 1300);
 
-  // The pink is on Bye Law's shadow here, and on Any Howe's a day earlier.
+  // The plum is on Bye Law's shadow here, and on Any Howe's a day earlier.
   await tab.click("Tumble Down");
   await expectByAnyWayThroughTheDates(tab, 1161);
 

@@ -38,7 +38,7 @@ function show(stage) {
 }
 
 // For each surface, counts the pixels that are rightly dark, and those that are wrongly dark or light.
-// It does the same for the pink.
+// It does the same for the plum.
 async function compare(...screenshots) {
   const [width, height] = [innerWidth * devicePixelRatio, innerHeight * devicePixelRatio];
   const pen = new OffscreenCanvas(width, height).getContext("2d", { willReadFrequently: true });
@@ -62,7 +62,7 @@ async function compare(...screenshots) {
   }
 
   return surfaces.map(({ name, parts, path, picked }, index) => {
-    const counts = { name, dark: 0, darkOnDial: 0, missing: 0, stray: 0, pink: 0, pinkOnDial: 0, miscolored: 0 };
+    const counts = { name, dark: 0, darkOnDial: 0, missing: 0, stray: 0, plum: 0, plumOnDial: 0, miscolored: 0 };
     if (visible[index].length === 0) return counts;
 
     const [top, bottom] = [visible[index][0], visible[index].at(-1)].map((at) => Math.floor(at / width));
@@ -83,10 +83,10 @@ async function compare(...screenshots) {
     }
     for (const at of visible[index].filter((at) => isInside(stolen, at - start))) {
       // As with the dark, that's about half covered. The grey adds no redness at all.
-      const isPink = redness(usual[at]) > redness(bare[at]) + 45;
-      if (stolen[at - start] >>> 24 === (isPink ? 0 : 255)) counts.miscolored += 1;
-      if (isPink) counts.pink += 1;
-      if (isPink && channels(keyed[at])[2] === 1) counts.pinkOnDial += 1;
+      const isPlum = redness(usual[at]) > redness(bare[at]) + 45;
+      if (stolen[at - start] >>> 24 === (isPlum ? 0 : 255)) counts.miscolored += 1;
+      if (isPlum) counts.plum += 1;
+      if (isPlum && channels(keyed[at])[2] === 1) counts.plumOnDial += 1;
     }
     return counts;
   });
@@ -122,11 +122,11 @@ async function expectThreeFrozen(tab, terraces) {
 }
 
 // Two of the screen's pixels go to one of the page's each way, so 400 would fill a square of 10.
-async function expectPinkOnTumbleDown(tab, scene, showsDial) {
+async function expectPlumOnTumbleDown(tab, scene, showsDial) {
   const { table, terraces } = await expectShadowsAsCast(tab, scene);
-  assert.ok(table.pink > 400, `${scene}, only ${table.pink} pixels of the table are pink`);
-  const { pink, pinkOnDial } = terraces.find((it) => it.name === "tumble_down 0");
-  assert.ok((showsDial ? pinkOnDial : pink) > 0, `${scene}, the pink doesn't reach Tumble Down`);
+  assert.ok(table.plum > 400, `${scene}, only ${table.plum} pixels of the table are plum`);
+  const { plum, plumOnDial } = terraces.find((it) => it.name === "tumble_down 0");
+  assert.ok((showsDial ? plumOnDial : plum) > 0, `${scene}, the plum doesn't reach Tumble Down`);
 }
 
 await withTab(async (tab) => {
@@ -141,7 +141,7 @@ await withTab(async (tab) => {
     await tab.click("Tumble Down");
     for (const tick of [1101, 1161]) {
       await tab.scrubTo(tick);
-      await expectPinkOnTumbleDown(tab, `At tick ${tick}, at ${width} by ${height}`, width === 1440 && tick === 1101);
+      await expectPlumOnTumbleDown(tab, `At tick ${tick}, at ${width} by ${height}`, width === 1440 && tick === 1101);
     }
 
     // This shows the whole table, with pins, notes and pencil.

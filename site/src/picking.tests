@@ -154,8 +154,10 @@ test "with no theft pressed, any hill that's selected has its thief of the momen
   expect robbed >= 5
 }
 
-test "the general notes say what the pink means" {
+test "the general notes describe the thief's shadow by more than its color" {
   tab = open_tab("/")
-  expect tab.texts(css(".survey h3 + ul li"))
-    .has("A pink shadow is the thief’s, while it’s on the selected hill’s sundial.")
+  expect tab.texts(css(".survey h3 + ul li")).has(
+    "The thief’s shadow is plum, and far darker than any other, "
+      + "while it’s on the selected hill’s sundial."
+  )
 }

@@ -51,7 +51,10 @@ view GeneralNotes() {
   <h3>"General notes"</h3>
   <ul>
     <li>"A shadow on the middle of the sundial freezes a hill, crank and all."</li>
-    <li>"A pink shadow is the thief’s, while it’s on the selected hill’s sundial."</li>
+    <li>
+      "The thief’s shadow is plum, and far darker than any other, "
+      "while it’s on the selected hill’s sundial."
+    </li>
     <li>"Long stilts clear a shadow, but cost nearly half a hill’s speed. So does wading."</li>
     <li>"Cousins are cut from the same card."</li>
     <li>

@@ -1,12 +1,18 @@
 .track, .footprint, .leader { fill: none; vector-effect: non-scaling-stroke; }
 
-.track, .footprint { stroke: var(--red-ink); stroke-width: 1.6; stroke-linecap: round; stroke-linejoin: round; }
+.track, .footprint {
+  stroke: var(--casing, var(--red-ink));
+  stroke-width: calc(1.6px * var(--widening, 1));
+  stroke-linecap: round;
+  stroke-linejoin: round;
+}
+
 .ahead { stroke-dasharray: 0.1 6; }
 
 .note { color: var(--ink); pointer-events: none; }
 .now { color: var(--ice); }
-.leader { stroke: currentColor; stroke-width: 0.8; }
-.now .leader { stroke-width: 1.6; }
+.leader { stroke: var(--casing, currentColor); stroke-width: calc(0.8px * var(--widening, 1)); }
+.now .leader { stroke-width: calc(1.6px * var(--widening, 1)); }
 .to-come > .leader { stroke-dasharray: 4 4; }
 .scene { fill: var(--ice); stroke: #fff; }
 

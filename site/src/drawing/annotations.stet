@@ -14,9 +14,11 @@ pub view Track(hill: Hill, race: Race, tick: Tick) {
   live whole_way = line(race.track(hill, last_tick))
   live at = race.pose(hill, tick).at
 
-  <path class="track ahead" d={@whole_way}/>
-  <path class="track so-far" d={line(race.track(hill, tick))}/>
-  <circle class="footprint" cx={@at.south} cy={@at.east} r={hill.radius()}/>
+  <g id="track">
+    <path class="track ahead" d={@whole_way}/>
+    <path class="track so-far" d={line(race.track(hill, tick))}/>
+    <circle class="footprint" cx={@at.south} cy={@at.east} r={hill.radius()}/>
+  </g>
 }
 
 pub fn callouts_for(hill: Hill, thefts: [Theft], race: Race, camera: Camera) -> List<Callout> {

@@ -18,3 +18,4 @@
 .dial-rays { fill: none; stroke: #e28a00; stroke-width: 340; stroke-dasharray: 170 275; }
 .stalled .dial { fill: #fff; stroke: var(--ice); }
 .stalled .dial-rays { stroke: none; }
+.dial-rim { fill: none; stroke: #fff; stroke-width: 130; }

@@ -12,6 +12,7 @@ import ./projection { Spot, drop, polygon, project, surface }
 import ./village { Village }
 
 const card_drop = drop(card_thickness)
+const dial_radius = 550
 
 // The path data for a card's face and its cut edge, and the stretches of its rim that can be seen.
 data Cutout { face: Text, edge: Text, rim: List<(Point, Point)> }
@@ -87,6 +88,7 @@ view Card(pose: Pose, level: Int, field: Field, thief: Hill?) {
   cutout = cutouts[Int(pose.hill)][level]
   height = pose.card_top(level)
   from_rivals = shadows.falling_on(pose, field.poses, field.tick, height)
+  picked = shadows.share_of(thief, from_rivals)
   number = level * hill_count + Int(pose.hill)
 
   <g transform={surface(height, pose.at)}>
@@ -101,8 +103,12 @@ view Card(pose: Pose, level: Int, field: Field, thief: Hill?) {
         class.on-terrace={level == 0}
         d={shadow_path(from_rivals + own_shadows(pose, level, field.tick), pose.at)}
       />
-      <Picked cast={shadows.share_of(thief, from_rivals)} origin={pose.at}/>
+      <Picked cast={picked} origin={pose.at}/>
     </g>
+    // The thief's shadow is dark enough to bury a sundial.
+    if level == 0 and picked.any(it => it.covers(pose.dial())) {
+      <DialRim at={pose.dial().minus(pose.at)}/>
+    }
   </g>
 }
 
@@ -121,8 +127,12 @@ fn own_shadows(pose: Pose, level: Int, tick: Tick) -> List<Shadow> {
 
 view Dial(at: Point) {
   <circle class="dial-rays" cx={at.south} cy={at.east} r={850}/>
-  <circle class="dial" cx={at.south} cy={at.east} r={550}/>
+  <circle class="dial" cx={at.south} cy={at.east} r={dial_radius}/>
   <circle class="gnomon" cx={at.south} cy={at.east} r={130}/>
+}
+
+view DialRim(at: Point) {
+  <circle class="dial-rim" cx={at.south} cy={at.east} r={dial_radius}/>
 }
 
 pub fn shadow_path(cast: [Shadow], origin: Point = Point {}) -> Text {

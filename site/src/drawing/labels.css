@@ -4,7 +4,8 @@
 
 .old-name, .old-name text { color: #4a4b52; fill: currentColor; pointer-events: none; }
 .tag text, .old-name text { font-size: 10px; text-anchor: middle; text-rendering: geometricPrecision; }
-.name-leader { fill: none; stroke: currentColor; }
+.old-name text { stroke: var(--casing, none); stroke-width: 3; stroke-linejoin: round; paint-order: stroke; }
+.name-leader { fill: none; stroke: var(--casing, currentColor); stroke-width: calc(var(--width) * var(--widening, 1)); }
 .name-dot { fill: currentColor; }
 
 @media (width < 640px) {

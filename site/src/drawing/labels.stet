@@ -39,7 +39,7 @@ view Lettering(name: Name) {
   if name.is_moved {
     <path
       class="name-leader"
-      stroke-width={0.08 * name.size}
+      style.--width="{0.08 * name.size}px"
       d="M{name.peak.text()}L{name.leader_end().text()}M{underline.text()}h{name.length.to_fixed(1)}"
     />
     <circle class="name-dot" cx={name.peak.x} cy={name.peak.y} r={0.16 * name.size}/>

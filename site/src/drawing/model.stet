@@ -11,6 +11,7 @@ import ../studio
 import ./annotations { Note, Track, callouts_for }
 import ./callouts { balloon_scale }
 import ./camera { Camera }
+import ./casings { Casings }
 import ./figure { Figure, Picked, bulk_of, shadow_path }
 import ./labels { Names, ink_name }
 import ./name { Name, Pen }
@@ -36,6 +37,7 @@ fn measure(picture: Element) {
 
 pub view Model(field: Field, camera: Camera) {
   live on_table = field.poses.flat_map(pose => shadows.cast_by(pose, field.tick, 0))
+  live picked = shadows.share_of(studio.thief, @on_table)
   live sketched = if studio.has_pencil { old_poses(studio.pencil_race, field) } else { [] }
   live pin_size = pin_scale(camera, @is_phone)
   live note_size = balloon_scale(camera, @is_phone)
@@ -67,8 +69,9 @@ pub view Model(field: Field, camera: Camera) {
     <OnTable>
       <g class="shade">
         <path class="shadow on-table" d={shadow_path(@on_table)}/>
-        <Picked cast={shadows.share_of(studio.thief, @on_table)}/>
+        <Picked cast={@picked}/>
       </g>
+      if not @picked.is_empty() { <Casings cast={@picked}/> }
       if studio.selected is some(hill) {
         <Track hill={hill} race={studio.current_race} tick={field.tick}/>
       }
@@ -77,10 +80,18 @@ pub view Model(field: Field, camera: Camera) {
     for pose in field.poses.sorted_by(it => project(it.at).y) key pose.hill {
       <Figure pose={pose} field={field} thief={studio.thief} on.click={survey(pose.hill)}/>
     }
-    for callout in @callouts {
-      <Note callout={callout} tick={field.tick} camera={camera} scale={@note_size} heads={@heads}/>
-    }
-    <Names sheet={@names} selected={studio.selected} on.pick={survey(value)}/>
+    <g id="annotations">
+      for callout in @callouts {
+        <Note
+          callout={callout}
+          tick={field.tick}
+          camera={camera}
+          scale={@note_size}
+          heads={@heads}
+        />
+      }
+      <Names sheet={@names} selected={studio.selected} on.pick={survey(value)}/>
+    </g>
     if adoption.ward is some(ward) {
       <Pins ward={ward.hill} pins={adoption.pins} camera={camera} scale={@pin_size}/>
     }

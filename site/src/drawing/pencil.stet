@@ -9,10 +9,12 @@ import ./projection { line, polygon, project, surface }
 // Each hill has its old track, and each of these poses a sketch. The pencil is pressed harder for
 // the adopted hill.
 pub view OldRace(old_race: Race, poses: [Pose], ward: Hill?) {
-  <OldTracks old_race={old_race} ward={ward}/>
-  for pose in poses.sorted_by(it => project(it.at).y) key pose.hill {
-    <Sketch pose={pose} is_firm={ward == pose.hill}/>
-  }
+  <g id="old-race">
+    <OldTracks old_race={old_race} ward={ward}/>
+    for pose in poses.sorted_by(it => project(it.at).y) key pose.hill {
+      <Sketch pose={pose} is_firm={ward == pose.hill}/>
+    }
+  </g>
 }
 
 view OldTracks(old_race: Race, ward: Hill?) {

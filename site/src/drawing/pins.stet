@@ -59,7 +59,7 @@ pub view Pins(ward: Hill, pins: [Point], camera: Camera, scale: F64) {
     height={camera.size().y}
     fill="none"
   />
-  <g transform={surface(0)}>
+  <g id="thread" transform={surface(0)}>
     if adoption.draft is some(draft) { <Band index={draft.index}/> }
     <path class="thread" d={line([start_of(ward)] + pins + [@finish])}/>
   </g>

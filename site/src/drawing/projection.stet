@@ -15,13 +15,15 @@ const southward = Spot { x: turn.cos(), y: turn.sin() * tilt.sin() } / F64(mm)
 const eastward = Spot { x: turn.sin(), y: -turn.cos() * tilt.sin() } / F64(mm)
 const upward = Spot { y: -tilt.cos() } / F64(mm)
 
+// How much of the picture a square unit of the table covers.
+const area = southward.x * eastward.y - southward.y * eastward.x
+
 pub fn project(point: Point, height: Int = 0) -> Spot {
   southward * F64(point.south) + eastward * F64(point.east) + upward * F64(height)
 }
 
 // The point of the table that's drawn at this spot.
 pub fn unproject(spot: Spot) -> Point {
-  area = southward.x * eastward.y - southward.y * eastward.x
   south = (spot.x * eastward.y - spot.y * eastward.x) / area
   east = (spot.y * southward.x - spot.x * southward.y) / area
   Point { south: south.round().to_int_clamped(), east: east.round().to_int_clamped() }
@@ -31,6 +33,11 @@ pub fn unproject(spot: Spot) -> Point {
 pub fn surface(height: Int, origin: Point = Point {}) -> Text {
   at = project(origin, height)
   "matrix({southward.x} {southward.y} {eastward.x} {eastward.y} {at.x} {at.y})"
+}
+
+// An SVG transform that undoes `surface(0)`.
+pub fn off_table() -> Text {
+  "scale({1.0 / area}) matrix({eastward.y} {-southward.y} {-eastward.x} {southward.x} 0 0)"
 }
 
 // The step along a surface that looks the same as dropping straight down from it.

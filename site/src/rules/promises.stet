@@ -19,19 +19,19 @@ pub proof fn a_shadow_stops_a_hill(race: Race, tick: Tick, index: Size) {
   claim next.at == now.at and next.lift == now.lift and next.walked == now.walked
 }
 
-// The pink never accuses a hill whose shadow misses the sundial, and a shaded sundial always has
+// The plum never accuses a hill whose shadow misses the sundial, and a shaded sundial always has
 // it.
-pub proof fn the_pink_reaches_a_shaded_sundial(race: Race, hill: Hill, tick: Tick) {
+pub proof fn the_plum_reaches_a_shaded_sundial(race: Race, hill: Hill, tick: Tick) {
   spec pose = race.pose(hill, tick)
   spec thief = picked_out(hill, race, tick)
   spec grey = falling_on(pose, race.fields[tick].poses, tick, pose.card_top(0))
-  spec pink = share_of(thief, grey)
+  spec plum = share_of(thief, grey)
 
   // The race couldn't have been run unless `thief_of` returned.
   claim if thief_of(pose, race.fields[tick].poses, tick) returns _ {
     thief != hill
       and (thief is not none) == shades_sundial(grey, pose)
-      and (thief is not none) == shades_sundial(pink, pose)
+      and (thief is not none) == shades_sundial(plum, pose)
   }
 }
 

@@ -1,0 +1,7 @@
+/* The copies inherit these, and the originals have none. */
+.casings {
+  --casing: #fff;
+  --widening: 2.2;
+  --sunlit-white: color-mix(in srgb, var(--picked) 85%, #fff);
+  pointer-events: none;
+}
