@@ -1,7 +1,8 @@
-// Whether the keyboard shows the pins that it focuses and moves.
+// Whether the keyboard shows the pins that it focuses, moves and brings out.
 import random
 import test_tabs { BoundingBox, BrowserTab, css, open_tab, role, wait }
 import ./reading { attribute, numbers }
+import ./scheming { keep, nudge }
 
 with test_tabs
 
@@ -226,4 +227,37 @@ test "a pin that a pointer takes, or moves by Undo, changes no view even if it's
   expect tab.is_focused("Pin 1") and view_of(tab) == zoomed
   for button in ["Undo", "Redo"] { tab.click(button) }
   expect view_of(tab) == zoomed
+}
+
+fn shows_every_pin(tab: BrowserTab) -> Bool {
+  is_whole_and_unzoomed(tab) and [1, 2, 3, 4].all(pin => is_in_view(tab, pin))
+}
+
+test "adopting by a key shows the new pins, and adopting by the mouse leaves the zoom" {
+  set_time_limit(240s)
+  (button, key) = each(("Adopt instead", "enter"), ("Adopt instead", "space"), ("Adopt", "enter"))
+  tab = adopting_out_law()
+  if button == "Adopt" { tab.click("Give it up") } else { nudge(tab, 1, "down", steps: 3) }
+  for _ in 0..2 { tab.click("Zoom in") }
+  tab.click(role(:button, "Vic Tor"))
+  zoomed = view_of(tab)
+  tab.click(button)
+  expect view_of(tab) == zoomed and not is_in_view(tab, 1) and not is_in_view(tab, 4)
+
+  tab.click("Undo")
+  expect view_of(tab) == zoomed
+  tab.press_in(button, key)
+  expect shows_every_pin(tab) and tab.texts(css(".ward h2")) == ["Adopted: Vic Tor"]
+}
+
+test "taking pins away changes no view, and a key that brings them back shows them" {
+  set_time_limit(120s)
+  tab = adopting_out_law()
+  nudge(tab, 4, "down", steps: 3)
+  keep(tab)
+  tab.click("The hills")
+  tab.press_in("Give it up", "enter")
+  expect framing(tab) == "The hills" and tab.count(css(".pin")) == 0
+  if each(true, false) { tab.press("ctrl+z") } else { tab.press_in("Open scheme A", "enter") }
+  expect shows_every_pin(tab) and tab.texts(css(".date")) == ["1 September"]
 }
