@@ -261,3 +261,43 @@ test "taking pins away changes no view, and a key that brings them back shows th
   if each(true, false) { tab.press("ctrl+z") } else { tab.press_in("Open scheme A", "enter") }
   expect shows_every_pin(tab) and tab.texts(css(".date")) == ["1 September"]
 }
+
+fn places(tab: BrowserTab) -> List<(F64, F64)> {
+  List.filled_by(tab.count(css(".pin")), index => place(tab, index + 1))
+}
+
+// Every key and button that can now change the pins, as a target and the key to press in it.
+fn ways_to_change_pins(tab: BrowserTab) -> List<(Text, Text)> {
+  var ways: List<(Text, Text)> = [("Date", "ctrl+z"), ("Date", "ctrl+shift+z")]
+  buttons = tab.texts(css(".ward button:enabled:not(.primary), .adopt")) + ["Open scheme A"]
+  for i, button in buttons { ways.push((button, ["enter", "space"][i % 2])) }
+  ways
+}
+
+test "in any view, whatever keys are pressed, a pin that they move or bring out is then in view" {
+  set_time_limit(240s)
+  (width, height) = each(windows[..2])
+  tab = adopting_out_law(width: width, height: height)
+  nudge(tab, 4, "down", steps: 3)
+  keep(tab)
+  var rng = random.new(width), appeared = 0, went = 0
+  for _ in 0..24 {
+    tab.click(role(:button, ["Out Law", "Vic Tor", "Any Howe"][rng.below(3)]))
+    look_elsewhere(tab, edit rng)
+    (before, old_view, date) = (places(tab), view_of(tab), tab.value("Date"))
+    ways = ways_to_change_pins(tab)
+    (target, key) = ways[rng.below(ways.size)]
+    tab.press_in(target, key)
+
+    after = places(tab)
+    changed =
+      [1, 2, 3, 4].filter(pin => pin <= after.size and before.get(pin - 1) != after[pin - 1])
+    expect (target, key, changed.filter(pin => not is_in_view(tab, pin))) == (target, key, [])
+    expect tab.value("Date") == date
+    expect view_of(tab) == old_view or (not changed.is_empty() and is_whole_and_unzoomed(tab))
+    if before.size < after.size { appeared += 1 }
+    if before.size > after.size { went += 1 }
+  }
+
+  expect appeared >= 2 and went >= 2
+}
