@@ -153,14 +153,14 @@ and leaders read as they do without one. The date, the buttons and the panels ta
 - Only tested: test/themes.mjs compares the pixels in a dark theme and a light one, as Chromium imitates
   them. It hasn't been tried on Windows itself.
 
-**The keyboard never moves a pin without showing it.** If it focuses or moves a pin whose head isn't
-then wholly inside the model's frame, or is under the date or a button, the view becomes "Whole table",
-unzoomed. The focus and the date stay. That goes for the arrows, for Escape, Undo and Redo, and for Enter
-or Space on a button that moves pins. If the page has scrolled away from the head, it scrolls back. A
-pin that's in view, or that a pointer takes, changes no view.
-- Only tested: on random dates, views and zooms, and at the corners of the first and last pins' bands.
+**The keyboard never moves a pin without showing it.** A pin that it makes appear counts as one that it
+moved. If it focuses or moves a pin whose head isn't then wholly inside the model's frame, or is under the
+date or a button, the view becomes "Whole table", unzoomed. The focus and the date stay. That goes for the
+arrows, for Escape, Undo and Redo, and for Enter or Space on a button that adopts a hill, opens a scheme or
+moves pins. If the page has scrolled away from the head, it scrolls back. A pin that's in view, or that a
+pointer takes, changes no view, and neither does taking pins away.
+- Only tested: with random keys, dates, views and zooms, and at the corners of the first and last pins' bands.
   Also that the focused head is on top of one that it meets, for the pointer and in pixels.
-- "Adopt instead" breaks this rule while "Whole table" is zoomed in. REVIEWS.md has the steps.
 
 **Any date looks the same however you reach it.** The whole race is worked out from the pins, in
 whole numbers, and a date is looked up in it. Legs, villages, frost, names and the framing come from

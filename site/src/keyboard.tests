@@ -233,6 +233,12 @@ fn shows_every_pin(tab: BrowserTab) -> Bool {
   is_whole_and_unzoomed(tab) and [1, 2, 3, 4].all(pin => is_in_view(tab, pin))
 }
 
+// The model's box in shares of its frame, which is lower once the schemes are under it.
+fn zoom_of(tab: BrowserTab) -> (Text, List<F64>) {
+  (box, frame) = (tab.bounding_box(css(".model")), tab.bounding_box(css(".stage")))
+  (framing(tab), [box.x / frame.width, box.y / frame.height, box.width / frame.width])
+}
+
 test "adopting by a key shows the new pins, and adopting by the mouse leaves the zoom" {
   set_time_limit(240s)
   (button, key) = each(("Adopt instead", "enter"), ("Adopt instead", "space"), ("Adopt", "enter"))
@@ -240,12 +246,12 @@ test "adopting by a key shows the new pins, and adopting by the mouse leaves the
   if button == "Adopt" { tab.click("Give it up") } else { nudge(tab, 1, "down", steps: 3) }
   for _ in 0..2 { tab.click("Zoom in") }
   tab.click(role(:button, "Vic Tor"))
-  zoomed = view_of(tab)
+  zoomed = zoom_of(tab)
   tab.click(button)
-  expect view_of(tab) == zoomed and not is_in_view(tab, 1) and not is_in_view(tab, 4)
+  expect zoom_of(tab) == zoomed and not is_in_view(tab, 1) and not is_in_view(tab, 4)
 
   tab.click("Undo")
-  expect view_of(tab) == zoomed
+  expect zoom_of(tab) == zoomed
   tab.press_in(button, key)
   expect shows_every_pin(tab) and tab.texts(css(".ward h2")) == ["Adopted: Vic Tor"]
 }

@@ -2,6 +2,7 @@
 import icons { Icon }
 import ./adoption
 import ./clock
+import ./drawing/pins
 import ./losses { Losses }
 import ./rules/daylight { Theft, stolen_by, worst_thief }
 import ./rules/hills { Hill }
@@ -27,7 +28,7 @@ pub view Survey() {
       <div class="character">
         <p class="habit">{hill.temper.habit}</p>
         if adoption.ward?.hill != hill {
-          <button class="small adopt" on.click={adopt(hill)}>
+          <button class="small adopt" on.click={pins.by_button(event, () => adopt(hill))}>
             <Icon name={icons.pin}/>
             if adoption.ward is none { "Adopt" } else { "Adopt instead" }
           </button>

@@ -201,12 +201,13 @@ fn end_nudge(index: PinIndex) {
   show(index)
 }
 
-// Makes a change that a key asked for, and shows the pins that it moves, unless a pointer had them.
+// Makes a change that a key asked for, and shows the pins that it moves or brings out, unless a
+// pointer had them.
 pub fn by_keyboard(change: fn()) {
   (before, dragged) = (copy adoption.pins, if adoption.draft is none { none } else { @grip?.index })
   change()
-  for index in 0..min(before.size, adoption.pins.size) {
-    if adoption.pins[index] != before[index] and index != dragged { show(index) }
+  for index, pin in adoption.pins {
+    if before.get(index) != pin and index != dragged { show(index) }
   }
 }
 
