@@ -1,8 +1,9 @@
-import test_tabs { css, open_tab, role }
+import test_tabs { BrowserTab, css, open_tab, role }
 import ./reading { attribute, number, numbers }
 import ./rules/point { at_mm }
 import ./rules/race
 import ./rules/terrain { finish_line }
+import ./scheming { open_desk }
 
 with test_tabs
 
@@ -186,4 +187,28 @@ test "a theft's number on the model is in a square, and only a pin's is in a cir
   expect tab.count(css(".note")) == 7 and tab.count(css(".balloon > rect:not([rx])")) == 7
   expect tab.count(css(".balloon circle")) == 0 and tab.count(css(".pin circle.head")) == 4
   expect tab.bounding_boxes(css(".balloon > rect")).all(square => square.x >= 0.0)
+}
+
+// The numbers of the thefts that are highlighted in the survey, and of those on the model.
+fn lit_at(tab: BrowserTab, tick: Int) -> (List<Text>, List<Text>) {
+  tab.type("Date", "{tick}")
+  (tab.texts(css(".theft.now .balloon")), tab.texts(css(".note.now .balloon")))
+}
+
+test "where two thefts' dates overlap, only the one that's happening is highlighted" {
+  tab = open_desk()
+  tab.click(role(:button, "Tumble Down"))
+  for (tick, theft) in [(1100, "3"), (1101, "4"), (1141, "4"), (1161, "3")] {
+    expect lit_at(tab, tick) == ([theft], [theft])
+  }
+}
+
+test "no theft is highlighted while the sun is on the sundial, or at the solstice" {
+  tab = open_desk()
+  tab.click(role(:button, "Know Howe"))
+  tab.click(css("li:nth-child(3) .theft"))
+  expect tab.value("Date") == "2060" and tab.texts(css(".theft.now .balloon")) == ["3"]
+  expect lit_at(tab, 2062) == ([], [])
+  for tick in [2065, 2219] { expect lit_at(tab, tick) == (["3"], ["3"]) }
+  expect lit_at(tab, 2220) == ([], []) and tab.count(css(".on-table + .picked")) == 1
 }
