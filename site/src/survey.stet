@@ -1,7 +1,6 @@
 // The panel about the selected hill.
 import icons { Icon }
 import ./adoption
-import ./clock
 import ./drawing/pins
 import ./losses { Losses }
 import ./rules/daylight { Theft, stolen_by, worst_thief }
@@ -92,7 +91,7 @@ view Entry(number: Int, theft: Theft) {
   <li>
     <button
       class="plain theft"
-      class.now={theft.first <= clock.tick <= theft.last}
+      class.now={studio.is_lit(theft)}
       on.click={stage.show_date(theft.first)}
     >
       <span class="balloon">"{number}"</span>

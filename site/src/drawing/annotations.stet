@@ -3,6 +3,7 @@ import ../rules/daylight { Theft }
 import ../rules/hills { Hill }
 import ../rules/race { Race }
 import ../rules/season { Tick, date_range, last_tick }
+import ../studio
 import ../words { days }
 import ./callouts { Callout, arranged, balloon_side, has_slips, note_width, number_size }
 import ./camera { Camera }
@@ -36,7 +37,7 @@ pub view Note(callout: Callout, tick: Tick, camera: Camera, scale: F64, heads: [
   elbow = callout.note + Spot { y: 14.0 * camera.unit() }
   balloon = if has_slips(camera) { Spot { x: 12.0, y: -22.0 } } else { Spot {} }
 
-  <g class="note" class.now={theft.first <= tick <= theft.last} class.to-come={tick < theft.first}>
+  <g class="note" class.now={studio.is_lit(theft)} class.to-come={tick < theft.first}>
     <path class="leader" d="M{callout.note.text()}L{elbow.text()}L{callout.scene.text()}"/>
     <circle class="scene" r={max(3.5, 2.7 * scale)} transform={camera.lettering_at(callout.scene)}/>
     <g transform={camera.lettering_at(callout.note)}>

@@ -1,6 +1,6 @@
 // The brief's rules, as someone watching would put them, for any race that the page can hold.
 import ./body { Pose }
-import ./daylight { picked_out }
+import ./daylight { picked_out, record_of, thefts_in }
 import ./hills { Hill }
 import ./outline { fills }
 import ./race { Race }
@@ -37,6 +37,26 @@ pub proof fn the_plum_reaches_a_shaded_sundial(race: Race, hill: Hill, tick: Tic
 
 spec fn shades_sundial(cast: [Shadow], pose: Pose) -> Bool {
   any shadow in cast { fills(shadow.polygon(), pose.dial()) }
+}
+
+// At most one theft is highlighted, and its thief is the hill whose shadow is picked out. There's
+// one whenever a shadow is, except at the solstice's tick.
+pub proof fn only_the_present_theft_is_lit(race: Race, hill: Hill, tick: Tick) {
+  spec thief = picked_out(hill, race, tick)
+  spec thefts = thefts_in(record_of(hill, race))
+
+  claim every i, one in thefts {
+    every j in 0..i {
+      not (one.counts(tick, thief) and thefts[j].counts(tick, thief))
+    }
+  }
+
+  claim every theft in thefts {
+    if theft.counts(tick, thief) { thief == theft.thief and theft.first <= tick <= theft.last }
+  }
+
+  claim (any theft in thefts { theft.counts(tick, thief) })
+    == (thief is not none and tick < last_tick)
 }
 
 // Frost means that a hill has been robbed. Waiting behind a neighbor brings none.
