@@ -184,6 +184,9 @@ a theft's length counts only the time for which its thief was blamed.
   its thief. Nobody took more than the worst thief. A length of time is printed exactly.
 - Proved: the hills that get a sketch are those more than 10 mm from where the pencil race has them on
   that date, and each sketch stands as its hill did there.
+- Proved: at most one theft is highlighted. Its dates take in the present tick, and its thief is the hill
+  whose shadow is picked out. So none is lit in the sun. One is lit whenever a shadow is picked out, except
+  at the solstice's tick, which no theft counts. That its row and its note both show this is only tested.
 - Only tested: that a break of over three days starts a new theft, the figure for days lost "after its
   finish", the places gained and lost, and the wording of dates and results.
 - The panels, the notes, the strip of daylight and the pencil are read back in the original race and in a

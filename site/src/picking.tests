@@ -88,8 +88,7 @@ test "only the selected hill's thief is picked out, and only until the sun is ba
   expect_picked(tab, fields[1472], :impos_tor, none)
 }
 
-// The theft begins with one stolen tick. The sun is then back until 2065, which the ticket gave as
-// its start.
+// The theft begins with one stolen tick. The sun is then back until 2065.
 test "a theft after a finish is picked out, until the survey is closed" {
   set_time_limit(120s)
   (tab, fields) = (open_desk(), run(usual_routes()).fields)

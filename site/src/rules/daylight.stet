@@ -10,8 +10,11 @@ const longest_respite = 3 * ticks_per_day
 // `ticks` counts only the ticks that were spent in this thief's shadow.
 pub data Theft { thief: Hill, key first: Tick, last: Tick, ticks: Int }
 
-// Whether this is the theft to highlight at a tick when the hill's thief is `thief`.
-pub fn Theft.counts(self, tick: Tick, thief: Hill?) -> Bool { @first <= tick <= @last }
+// Whether this theft counts a tick at which the hill's thief is `thief`. Its dates may also span
+// ticks of sun, and other thieves' ticks.
+pub fn Theft.counts(self, tick: Tick, thief: Hill?) -> Bool {
+  thief == @thief and @first <= tick <= @last
+}
 
 // The thief, if there was one, for each tick of the autumn. A finisher can still be robbed.
 pub fn record_of(hill: Hill, race: Race) -> List<Hill?> {
