@@ -4,14 +4,14 @@ Twelve hills of contour card race south on dowel stilts, across an architect's w
 1 September to the solstice. A hill moves only while the sun is on the brass sundial on its south
 terrace, so they use their lengthening shadows to freeze each other.
 
-**An open question:** should pressing a theft skip a brief first touch? Know Howe's theft 3 begins with
-one stolen tick, 2060, and is unbroken from 2065, which a ticket gave as its start. Pressing it goes to 2060.
-
 - **Drag the date,** or press Play. The left and right keys move the slider by a day.
-- **Select a hill,** on the model or in the list, to see who stole its daylight. Press a theft in
-  the survey to go to the moment when it began. The survey has every theft, even after a finish,
-  so the model has notes on just the seven longest that are in view. A theft's number is in a square,
-  and a pin's in a circle. Short of a desk, selecting a hill in the list scrolls to its survey.
+- **Select a hill,** on the model or in the list, to see who stole its daylight. The survey has every
+  theft, even after a finish, so the model has notes on just the seven longest that are in view before any
+  zooming. The theft that counts the present tick is highlighted, and so is its note. A theft's number is in
+  a square, and a pin's in a circle. Short of a desk, selecting a hill in the list scrolls to its survey.
+- **Press a theft** in the survey to go to its first stolen tick, however brief. Know Howe's theft 3 begins
+  at 2060, though the sun is then back until 2065. That leaves the zoom alone, and notes are placed before
+  any zooming, so they may then be out of sight.
 - **Follow the thief's shadow.** While the selected hill's sundial is shaded, its thief's shadow is
   plum, and far darker than any other, on the table and on the other hills' terraces, even where other
   shadows overlap it. That's so after a finish too. Any date looks the same however you reach it, so the
@@ -35,7 +35,8 @@ one stolen tick, 2060, and is unbroken from 2065, which a ticket gave as its sta
   daylight too. Ties go to the hill that's listed first on 1 September.
 - **Come back to it.** One hill is adopted at a time. The browser keeps it and its pins, the same in
   every tab, and so it does the schemes. A reload, or a change of pins in another tab, forgets the steps
-  to undo. A damaged scheme is ignored, and its letter is free.
+  to undo. A damaged scheme is ignored, and its letter is free. A crash may lose the latest changes to pins
+  that aren't kept as a scheme.
 - **Zoom in** with the wheel, a pinch or the buttons.
 
 It's HTML and SVG, written in Stet. Stet's pages are experimental, and this one has been tried only
@@ -90,7 +91,7 @@ the table.**
 - Only tested: that it's plain with deuteranopia, with protanopia and with no color at all, as Chromium
   imitates them. In 16 thefts, test/colorblind.mjs finds it over twice as dark, by WCAG's contrast, as any
   other shadow, frost or lake on the table or a terrace.
-- A name, a nearer hill, the date or a button may be in front of the sundial, and hide the plum there.
+- Something may stand in front of a sundial, and hide the plum there: a name, a nearer hill, the date or a button.
 
 **A sunlit hill stands still only when it's hemmed in.** That's when it has no room for its step due
 south, south-east or south-west, because of other hills or the table's edge. Otherwise it walks,
