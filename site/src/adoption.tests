@@ -1,15 +1,9 @@
 import random
-import test_tabs { BrowserTab, css, open_tab, role, wait }
-import ./reading { attribute, numbers }
+import test_tabs { BrowserTab, css, open_tab, wait }
+import ./helpers/readings { attribute, numbers }
+import ./helpers/steps { adopt_hill, pull_pin }
 
 with test_tabs
-
-fn adopting(title: Str) -> BrowserTab {
-  tab = open_tab("/")
-  tab.click(role(:button, title))
-  tab.click("Adopt")
-  tab
-}
 
 // Where the thread meets the first pin, in millimeters south and east.
 fn first_pin(tab: BrowserTab) -> List<F64> {
@@ -18,17 +12,10 @@ fn first_pin(tab: BrowserTab) -> List<F64> {
 
 fn result(tab: BrowserTab) -> Text { tab.texts(css(".result"))[0] }
 
-// Takes the first pin by its head, and moves it by this many pixels without letting go.
-fn pull_first_pin(tab: BrowserTab, right: F64, down: F64) {
-  head = tab.bounding_box(css("[aria-label='Pin 1'] .head"))
-  tab.point_at(css(".studio"), head.x + 9.0, head.y + 9.0)
-  tab.pointer_down()
-  tab.point_at(css(".studio"), head.x + 9.0 + right, head.y + 9.0 + down)
-}
-
 test "a dragged pin stays under the pointer, and the race is run again when it's let go" {
   set_time_limit(120s)
-  tab = adopting("Specta Tor")
+  tab = open_tab("/")
+  adopt_hill(tab, "Specta Tor")
   tab.resize(1440, 840)
   if each(false, true) {
     tab.click("Zoom in")
@@ -36,7 +23,7 @@ test "a dragged pin stays under the pointer, and the race is run again when it's
   }
 
   before = tab.bounding_box("Pin 1")
-  pull_first_pin(tab, 40.0, -50.0)
+  pull_pin(tab, 1, 40.0, -50.0)
   expect result(tab) == "3rd, finished 29 Nov"
   tab.pointer_up()
   after = tab.bounding_box("Pin 1")
@@ -46,9 +33,10 @@ test "a dragged pin stays under the pointer, and the race is run again when it's
 }
 
 test "Escape puts a pin back in the middle of a drag" {
-  tab = adopting("Specta Tor")
+  tab = open_tab("/")
+  adopt_hill(tab, "Specta Tor")
   usual = first_pin(tab)
-  pull_first_pin(tab, 40.0, -50.0)
+  pull_pin(tab, 1, 40.0, -50.0)
   expect first_pin(tab) != usual
   tab.press("escape")
   tab.point_at(css(".studio"), 300.0, 300.0)
@@ -57,23 +45,26 @@ test "Escape puts a pin back in the middle of a drag" {
 }
 
 test "a pin that's dragged off the table stops at the corner of its band" {
-  tab = adopting("Specta Tor")
-  pull_first_pin(tab, 0.0, 0.0)
+  tab = open_tab("/")
+  adopt_hill(tab, "Specta Tor")
+  pull_pin(tab, 1, 0.0, 0.0)
   tab.point_at(css(".studio"), 300.0, 1.0)
   tab.pointer_up()
   expect first_pin(tab) == [570.0, 975.0]
 }
 
 test "clicking a pin without moving it changes nothing" {
-  tab = adopting("Specta Tor")
-  pull_first_pin(tab, 0.0, 0.0)
+  tab = open_tab("/")
+  adopt_hill(tab, "Specta Tor")
+  pull_pin(tab, 1, 0.0, 0.0)
   tab.pointer_up()
   expect tab.is_disabled("Reset pins") and tab.count(css(".band")) == 0
 }
 
 test "the arrow keys move a pin, and each move or reset can be undone" {
   set_time_limit(120s)
-  tab = adopting("Vic Tor")
+  tab = open_tab("/")
+  adopt_hill(tab, "Vic Tor")
   east = first_pin(tab)[1]
   tab.press_in("Pin 1", "right")
   tab.press_in("Pin 1", "up")
@@ -87,15 +78,16 @@ test "the arrow keys move a pin, and each move or reset can be undone" {
 }
 
 test "the help for pins says that a hill needn't reach one" {
-  tab = adopting("Vic Tor")
+  tab = open_tab("/")
+  adopt_hill(tab, "Vic Tor")
   expect tab.has_text(css("#pin-help"), "a hill may pass wide of one")
 }
 
 test "adopting another hill or giving one up brings back the usual race" {
-  tab = adopting("Vic Tor")
+  tab = open_tab("/")
+  adopt_hill(tab, "Vic Tor")
   tab.press_in("Pin 1", "up")
-  tab.click(role(:button, "Out Law"))
-  tab.click("Adopt instead")
+  adopt_hill(tab, "Out Law")
   expect tab.is_visible("Adopted: Out Law") and result(tab) == "10th, 95 mm short"
   expect tab.count(css(".pin")) == 4
   tab.click("Give it up")
@@ -103,7 +95,8 @@ test "adopting another hill or giving one up brings back the usual race" {
 }
 
 test "Watch it run starts from September, even if the race is already playing" {
-  tab = adopting("Vic Tor")
+  tab = open_tab("/")
+  adopt_hill(tab, "Vic Tor")
   tab.set_frame_rate(10)
   tab.type("Date", "1500")
   tab.click("Play")
@@ -115,7 +108,8 @@ test "Watch it run starts from September, even if the race is already playing" {
 
 test "a route outlasts a reload, and a button brings it back if it's given up or undone" {
   set_time_limit(120s)
-  tab = adopting("Vic Tor")
+  tab = open_tab("/")
+  adopt_hill(tab, "Vic Tor")
   tab.press_in("Pin 1", "up")
   match each(none, some(("Give it up", "Undo")), some(("Undo", "Redo"))) {
     none => tab.reload()
@@ -135,8 +129,8 @@ fn work(tab: BrowserTab) -> Text? {
 
 fn change(tab: BrowserTab, step: Step, edit rng: random.Rng) {
   if step == :adopt or work(tab) is none {
-    tab.click(role(:button, Hill.all[rng.below(12)].title))
-    if tab.count(css(".adopt")) == 1 { tab.click(css(".adopt")) }
+    title = Hill.all[rng.below(12)].title
+    if not tab.is_visible("Adopted: {title}") { adopt_hill(tab, title) }
   } else if step == :give_up {
     tab.click("Give it up")
   } else if step == :reset and tab.is_enabled("Reset pins") {
@@ -185,7 +179,8 @@ test "whatever is done, the buttons go back and forth through it, and a reload k
 }
 
 test "another tab takes up the route, and neither its Undo nor its held pin can erase that" {
-  tab = adopting("Vic Tor")
+  tab = open_tab("/")
+  adopt_hill(tab, "Vic Tor")
   tab.focus("Pin 1")
   tab.key_down("down")
   other = open_tab("/")
@@ -196,7 +191,8 @@ test "another tab takes up the route, and neither its Undo nor its held pin can 
 }
 
 test "a saved route that breaks the rules is ignored" {
-  tab = adopting("Vic Tor")
+  tab = open_tab("/")
+  adopt_hill(tab, "Vic Tor")
   text = tab.stored(:local, "ward") else panic("nothing was saved")
   (good, bad) =
     each(("73000", "1"), ("vic_tor", "ben_nevis"), (`{"south":73000,"east":37000},`, ""))
@@ -208,8 +204,7 @@ test "a saved route that breaks the rules is ignored" {
 test "pins can be moved, undone and redone when the browser won't save them" {
   tab = open_tab("/")
   tab.set_storage_full(true)
-  tab.click(role(:button, "Vic Tor"))
-  tab.click("Adopt")
+  adopt_hill(tab, "Vic Tor")
   tab.press_in("Pin 1", "up")
   tab.press("ctrl+z")
   expect first_pin(tab) == [730.0, 370.0]

@@ -1,24 +1,10 @@
 // Which pin the pointer takes, and whether it lets go.
 import random
-import test_tabs { BrowserTab, css, open_tab, role }
-import ./reading { number }
+import test_tabs { BrowserTab, css, role }
+import ./helpers/readings { number }
+import ./helpers/steps { adopt_hill, hold_key, open_desk, open_window, pull_pin }
 
 with test_tabs
-
-fn adopting_out_law(width: Int, height: Int) -> BrowserTab {
-  tab = open_tab("/")
-  tab.resize(width, height)
-  tab.click(role(:button, "Out Law"))
-  tab.click("Adopt")
-  tab
-}
-
-fn hold_key(tab: BrowserTab, pin: Int, key: Str, steps: Int) {
-  tab.focus("Pin {pin}")
-  tab.key_down(key)
-  for _ in 1..steps { tab.key_repeat(key) }
-  tab.key_up(key)
-}
 
 // The pin that a press here takes hold of, going by the band that's shown for it.
 fn pin_taken_at(tab: BrowserTab, x: F64, y: F64) -> Int {
@@ -31,10 +17,11 @@ fn pin_taken_at(tab: BrowserTab, x: F64, y: F64) -> Int {
 
 test "on a phone, a pin can be taken by its head when the next one is close by" {
   set_time_limit(120s)
-  tab = adopting_out_law(390, 800)
-  hold_key(tab, 1, "right", 6)
-  hold_key(tab, 2, "left", 6)
-  hold_key(tab, 2, "down", 2)
+  tab = open_window(390, 800)
+  adopt_hill(tab, "Out Law")
+  hold_key(tab, 1, "right", steps: 6)
+  hold_key(tab, 2, "left", steps: 6)
+  hold_key(tab, 2, "down", steps: 2)
   head = tab.bounding_boxes(css(".pin .head"))[0]
   expect pin_taken_at(tab, head.x + head.width / 2.0, head.y + head.height / 2.0) == 1
 }
@@ -43,15 +30,16 @@ test "however close two pins are, a press on a head takes the pin that's seen th
   set_time_limit(240s)
   (width, height) = each((390, 800), (1440, 860))
   var rng = random.new(1)
-  tab = adopting_out_law(width, height)
+  tab = open_window(width, height)
+  adopt_hill(tab, "Out Law")
 
   // The pins go in pairs to the edges of their bands, and each pair then passes step by step.
   for pin in 1..=4 {
-    hold_key(tab, pin, if pin % 2 == 1 { "right" } else { "left" }, 7)
+    hold_key(tab, pin, if pin % 2 == 1 { "right" } else { "left" }, steps: 7)
   }
 
   for _ in 0..5 {
-    for pin in [2, 4] { hold_key(tab, pin, "down", 2 + rng.below(2)) }
+    for pin in [2, 4] { hold_key(tab, pin, "down", steps: 2 + rng.below(2)) }
 
     heads = tab.bounding_boxes(css(".pin .head"))
     radius = heads[0].width / 2.0
@@ -74,10 +62,11 @@ test "however close two pins are, a press on a head takes the pin that's seen th
 test "where two heads meet, the focused one is on top, and Tab keeps its order" {
   set_time_limit(120s)
   (width, height) = each((390, 800), (1440, 860))
-  tab = adopting_out_law(width, height)
-  hold_key(tab, 1, "right", 7)
-  hold_key(tab, 2, "left", 7)
-  hold_key(tab, 2, "down", 9)
+  tab = open_window(width, height)
+  adopt_hill(tab, "Out Law")
+  hold_key(tab, 1, "right", steps: 7)
+  hold_key(tab, 2, "left", steps: 7)
+  hold_key(tab, 2, "down", steps: 9)
   heads = tab.bounding_boxes(css(".pin .head"))
   expect heads[0].overlaps(heads[1])
   x = (heads[0].x + heads[1].x + heads[0].width) / 2.0
@@ -93,13 +82,6 @@ test "where two heads meet, the focused one is on top, and Tab keeps its order" 
   expect pin_taken_at(tab, x, y) == 2
 }
 
-fn pull_pin(tab: BrowserTab, pin: Int) {
-  head = tab.bounding_box(css("[aria-label='Pin {pin}'] .head"))
-  tab.point_at(css(".studio"), head.x + 9.0, head.y + 9.0)
-  tab.pointer_down()
-  tab.point_at(css(".studio"), head.x + 19.0, head.y - 1.0)
-}
-
 fn let_go_elsewhere(tab: BrowserTab) {
   tab.point_at(css(".studio"), 5.0, 5.0)
   tab.pointer_up()
@@ -107,8 +89,9 @@ fn let_go_elsewhere(tab: BrowserTab) {
 
 test "a pin isn't left hanging if the view is changed while it's dragged" {
   set_time_limit(120s)
-  tab = adopting_out_law(1440, 860)
-  pull_pin(tab, 1)
+  tab = open_desk()
+  adopt_hill(tab, "Out Law")
+  pull_pin(tab, 1, 10.0, -10.0)
   tab.press_in("The hills", "enter")
   let_go_elsewhere(tab)
   expect tab.count(css(".band")) == 0
@@ -116,13 +99,14 @@ test "a pin isn't left hanging if the view is changed while it's dragged" {
 
 test "whatever is pressed during a drag, no pin is still held once the pointer is up" {
   set_time_limit(240s)
-  tab = adopting_out_law(1440, 860)
+  tab = open_desk()
+  adopt_hill(tab, "Out Law")
   for button in [
     "The hills", "Watch it run", "Zoom in", "Vic Tor", "Adopt instead", "Close the survey", "Undo",
     "Reset pins", "Give it up",
   ] {
-    hold_key(tab, 3, "up", 1)
-    pull_pin(tab, 1)
+    hold_key(tab, 3, "up")
+    pull_pin(tab, 1, 10.0, -10.0)
     expect tab.count(css(".band")) == 1
     tab.press_in(role(:button, button), "enter")
     let_go_elsewhere(tab)

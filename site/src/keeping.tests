@@ -1,12 +1,19 @@
 import random
 import test_tabs { BrowserTab, css, role }
-import ./reading { attribute, is_in_sight }
-import ./rules/scheme { Letter }
-import ./scheming {
-  adopt, keep, letters, make_a, marked, nudge, open_desk, plant, results, row_a, row_b, rows,
+import ./helpers/readings { attribute, is_in_sight, results, row_a, row_b, scheme_rows }
+import ./helpers/steps {
+  adopt_hill, hold_key, keep_scheme, open_desk, open_window, plant_scheme, reroute_out_law,
 }
+import ./rules/scheme { Letter }
 
 with test_tabs
+
+fn letters(tab: BrowserTab) -> Text { tab.texts(css(".letter")).join("") }
+
+// The letter of the scheme that's marked as the one on the table.
+fn marked(tab: BrowserTab) -> Text {
+  tab.texts(css(".scheme[aria-current=true] .letter")).join("")
+}
 
 fn expect_refusal(tab: BrowserTab, reason: Str) {
   expect tab.is_disabled("Keep this scheme") and tab.texts(css("#refusal")) == [reason]
@@ -15,19 +22,19 @@ fn expect_refusal(tab: BrowserTab, reason: Str) {
 test "two schemes are kept, outlast a reload, and open as one step for Undo" {
   set_time_limit(240s)
   tab = open_desk()
-  adopt(tab, "Out Law")
+  adopt_hill(tab, "Out Law")
   expect_refusal(tab, "These are the usual pins. Move one first.")
-  nudge(tab, 1, "down", steps: 3)
-  keep(tab)
-  expect rows(tab) == [row_a] and marked(tab) == "A"
+  hold_key(tab, 1, "down", steps: 3)
+  keep_scheme(tab)
+  expect scheme_rows(tab) == [row_a] and marked(tab) == "A"
   expect_refusal(tab, "These pins are already kept as A.")
   tab.click("Reset pins")
-  nudge(tab, 1, "left")
-  keep(tab)
-  expect rows(tab) == [row_a, row_b] and marked(tab) == "B"
+  hold_key(tab, 1, "left")
+  keep_scheme(tab)
+  expect scheme_rows(tab) == [row_a, row_b] and marked(tab) == "B"
   tab.click("Give it up")
   tab.reload()
-  expect rows(tab) == [row_a, row_b] and marked(tab) == ""
+  expect scheme_rows(tab) == [row_a, row_b] and marked(tab) == ""
   expect_refusal(tab, "Adopt a hill and move a pin first.")
 
   tab.type("Date", "1300")
@@ -36,38 +43,38 @@ test "two schemes are kept, outlast a reload, and open as one step for Undo" {
   expect tab.texts(css(".date")) == ["5 November"] and tab.is_visible("Daylight survey: Vic Tor")
   expect results(tab) == ["6th, finished 6 Dec", "was 10th, 95 mm short"] and marked(tab) == "A"
   tab.click("Undo")
-  expect tab.is_visible("Adopted: none") and rows(tab) == [row_a, row_b]
+  expect tab.is_visible("Adopted: none") and scheme_rows(tab) == [row_a, row_b]
 }
 
 test "eight schemes leave the result and the order in sight, and a ninth is refused" {
   set_time_limit(240s)
   tab = open_desk()
-  adopt(tab, "Tumble Down")
+  adopt_hill(tab, "Tumble Down")
   for _ in 0..8 {
-    nudge(tab, 1, "down")
-    keep(tab)
+    hold_key(tab, 1, "down")
+    keep_scheme(tab)
   }
 
-  eight = rows(tab)
+  eight = scheme_rows(tab)
   expect letters(tab) == "ABCDEFGH" and tab.count(css(".order tbody tr")) == 12
   expect is_in_sight(tab, ".results, .order tbody tr, .verdict", 860)
   expect tab.bounding_boxes(css(".scheme")).all(row => row.y + row.height <= 860.0)
-  nudge(tab, 1, "down")
+  hold_key(tab, 1, "down")
   expect_refusal(tab, "Eight are kept. Remove one first.")
-  expect rows(tab) == eight
+  expect scheme_rows(tab) == eight
 
   ninth = "C Tumble Down {results(tab)[0]}"
   tab.click("Remove scheme C")
   expect letters(tab) == "ABDEFGH" and tab.is_visible("Put back")
-  keep(tab)
-  expect rows(tab) == eight[..2] + [ninth] + eight[3..] and marked(tab) == "C"
+  keep_scheme(tab)
+  expect scheme_rows(tab) == eight[..2] + [ninth] + eight[3..] and marked(tab) == "C"
   expect not tab.is_visible("Put back")
 }
 
 test "a damaged scheme is ignored, the others stay, and its letter is free" {
   set_time_limit(240s)
   tab = open_desk()
-  for letter in Letter.all[..3] { plant(tab, letter) }
+  for letter in Letter.all[..3] { plant_scheme(tab, letter) }
   text = tab.stored(:unsent, "scheme/B") else panic("B wasn't stored")
   for damaged in [
     "",
@@ -81,31 +88,32 @@ test "a damaged scheme is ignored, the others stay, and its letter is free" {
     expect letters(tab) == "AC"
   }
 
-  make_a(tab)
-  keep(tab)
+  reroute_out_law(tab)
+  keep_scheme(tab)
   expect letters(tab) == "ABC" and marked(tab) == "B"
 }
 
 test "a scheme that can't be stored isn't listed, and the page says so" {
   set_time_limit(240s)
   tab = open_desk()
-  make_a(tab)
+  reroute_out_law(tab)
   tab.set_storage_full(true)
-  keep(tab)
-  expect rows(tab) == [] and tab.has_text(role(:alert), "The browser wouldn’t store that")
+  keep_scheme(tab)
+  expect scheme_rows(tab) == [] and tab.has_text(role(:alert), "The browser wouldn’t store that")
   tab.set_storage_full(false)
-  keep(tab)
-  expect rows(tab) == [row_a] and tab.count(css(".schemes [role=alert]")) == 0
+  keep_scheme(tab)
+  expect scheme_rows(tab) == [row_a] and tab.count(css(".schemes [role=alert]")) == 0
 }
 
 test "a tab that has missed another's scheme doesn't write over it" {
   set_time_limit(240s)
   tab = open_desk()
-  make_a(tab)
-  plant(tab, :a, is_heard: false)
-  expect rows(tab) == []
-  keep(tab)
-  expect rows(tab) == ["A Tumble Down 10th, finished 20 Dec", "B Out Law 6th, finished 6 Dec"]
+  reroute_out_law(tab)
+  plant_scheme(tab, :a, is_heard: false)
+  expect scheme_rows(tab) == []
+  keep_scheme(tab)
+  expect scheme_rows(tab)
+    == ["A Tumble Down 10th, finished 20 Dec", "B Out Law 6th, finished 6 Dec"]
 }
 
 test "a route that was saved before there were schemes still loads" {
@@ -114,24 +122,25 @@ test "a route that was saved before there were schemes still loads" {
     + `{"south":109000,"east":64000},{"south":145000,"east":46000},{"south":181000,"east":66000}]}}`
   tab.store(:local, "ward", route)
   tab.reload()
-  expect results(tab) == ["6th, finished 6 Dec", "was 10th, 95 mm short"] and rows(tab) == []
+  expect results(tab) == ["6th, finished 6 Dec", "was 10th, 95 mm short"] and scheme_rows(tab) == []
 }
 
 test "a tab that has missed a change can't remove or put back over a scheme that it hasn't shown" {
   set_time_limit(240s)
   tab = open_desk()
-  make_a(tab)
-  keep(tab)
+  reroute_out_law(tab)
+  keep_scheme(tab)
   button = each("Remove scheme A", "Put back")
   if button == "Put back" { tab.click("Remove scheme A") }
-  plant(tab, :a, is_heard: false)
+  plant_scheme(tab, :a, is_heard: false)
   tab.click(button)
-  expect rows(tab) == ["A Tumble Down 10th, finished 20 Dec"] and not tab.is_visible("Put back")
+  expect scheme_rows(tab) == ["A Tumble Down 10th, finished 20 Dec"]
+    and not tab.is_visible("Put back")
 }
 
 test "a scheme that can't be put back yet can be put back later" {
   tab = open_desk()
-  plant(tab, :a)
+  plant_scheme(tab, :a)
   tab.click("Remove scheme A")
   tab.set_storage_full(true)
   tab.click("Put back")
@@ -143,7 +152,7 @@ test "a scheme that can't be put back yet can be put back later" {
 
 test "a double click removes just one scheme" {
   tab = open_desk()
-  for letter in Letter.all { plant(tab, letter) }
+  for letter in Letter.all { plant_scheme(tab, letter) }
   tab.double_click("Remove scheme B")
   expect letters(tab) == "ACDEFGH"
 }
@@ -151,15 +160,16 @@ test "a double click removes just one scheme" {
 test "the keyboard keeps, removes, puts back and opens a scheme, on a desk or a phone" {
   set_time_limit(240s)
   (width, height) = each((1440, 860), (320, 568))
-  tab = open_desk()
-  tab.resize(width, height)
-  make_a(tab)
+  tab = open_window(width, height)
+  reroute_out_law(tab)
   tab.press_in("Keep this scheme", "enter")
   expect tab.is_focused("Open scheme A")
   for key in ["tab", "enter"] { tab.press(key) }
-  expect rows(tab) == [] and tab.is_focused("Put back") and results(tab)[0] == "6th, finished 6 Dec"
+  expect scheme_rows(tab) == []
+    and tab.is_focused("Put back")
+    and results(tab)[0] == "6th, finished 6 Dec"
   tab.press("space")
-  expect rows(tab) == [row_a] and tab.is_focused("Open scheme A")
+  expect scheme_rows(tab) == [row_a] and tab.is_focused("Open scheme A")
   expect not tab.overflows_horizontally(css(".notes, .schemes, .summary"))
 
   // In December, "The hills" has left the first pin behind.
@@ -199,12 +209,12 @@ test "whatever two tabs do, a scheme stays as it was kept until it's removed" {
     pick = taken.get(rng.below(max(taken.size, 1)))
     match step {
       :keep_another => {
-        tab.click(role(:button, ["Out Law", "Vic Tor"][rng.below(2)]))
-        if tab.count(css(".adopt")) == 1 { tab.click(css(".adopt")) }
-        nudge(tab, 1 + rng.below(4), "down")
+        title = ["Out Law", "Vic Tor"][rng.below(2)]
+        if not tab.is_visible("Adopted: {title}") { adopt_hill(tab, title) }
+        hold_key(tab, 1 + rng.below(4), "down")
         expect tab.is_disabled("Keep this scheme") == model.has(on_table(tab))
         if model.has(on_table(tab)) { continue }
-        keep(tab)
+        keep_scheme(tab)
         model[model.find(none) else panic("the list is full")] = on_table(tab)
         removed = none
       }
@@ -233,7 +243,7 @@ test "whatever two tabs do, a scheme stays as it was kept until it's removed" {
 
     expected = Letter.all.filter_map(it => model[Int(it)].map(kept => "{it.title} {kept.row}"))
     for i, other in tabs {
-      expect rows(other) == expected
+      expect scheme_rows(other) == expected
       expect other.is_visible("Put back") == (removed is some(it) and it.0 == i)
     }
   }
@@ -242,7 +252,7 @@ test "whatever two tabs do, a scheme stays as it was kept until it's removed" {
 test "in any window, eight schemes fit across, and a selected hill's total can be seen" {
   set_time_limit(240s)
   tab = open_desk()
-  for letter in Letter.all { plant(tab, letter) }
+  for letter in Letter.all { plant_scheme(tab, letter) }
   for (width, height) in [
     (320, 568), (568, 320), (800, 390), (768, 1024), (1180, 820), (1366, 650), (1260, 700),
   ] {

@@ -1,28 +1,18 @@
 // Whether the keyboard shows the pins that it focuses, moves and brings out.
 import random
 import test_tabs { BoundingBox, BrowserTab, css, open_tab, role, wait }
-import ./reading { attribute, numbers }
-import ./scheming { keep, nudge }
+import ./helpers/readings { attribute, numbers, pin_head }
+import ./helpers/steps { adopt_hill, hold_key, keep_scheme, open_desk, open_window }
 
 with test_tabs
-
-fn adopting_out_law(width: Int = 1440, height: Int = 860) -> BrowserTab {
-  tab = open_tab("/")
-  tab.resize(width, height)
-  tab.click(role(:button, "Out Law"))
-  tab.click("Adopt")
-  tab
-}
 
 fn result(tab: BrowserTab) -> Text { tab.texts(css(".result"))[0] }
 
 fn framing(tab: BrowserTab) -> Text { tab.texts(css(".views [aria-pressed=true]"))[0] }
 
-fn head_of(pin: Int) -> Text { css("[aria-label='Pin {pin}'] .head") }
-
 // The head is wholly inside the model's frame and the window, and no control lies over it.
 fn is_in_view(tab: BrowserTab, pin: Int) -> Bool {
-  (head, frame) = (tab.bounding_box(head_of(pin)), tab.bounding_box(css(".stage")))
+  (head, frame) = (tab.bounding_box(pin_head(pin)), tab.bounding_box(css(".stage")))
   frame.x <= head.x
     and head.x + head.width <= frame.x + frame.width
     and max(frame.y, 0.0) <= head.y
@@ -32,7 +22,8 @@ fn is_in_view(tab: BrowserTab, pin: Int) -> Bool {
 
 test "tabbing to a pin that's off the screen shows the whole table" {
   set_time_limit(120s)
-  tab = adopting_out_law()
+  tab = open_desk()
+  adopt_hill(tab, "Out Law")
   tab.click("The hills")
   expect not is_in_view(tab, 4)
   tab.focus("The table")
@@ -48,7 +39,8 @@ test "tabbing to a pin that's off the screen shows the whole table" {
 
 test "focusing a pin that's in view leaves the view alone" {
   set_time_limit(120s)
-  tab = adopting_out_law()
+  tab = open_desk()
+  adopt_hill(tab, "Out Law")
   for _ in 0..3 { tab.press_in("Pin 1", "down") }
 
   tab.type("Date", "1300")
@@ -62,7 +54,8 @@ test "focusing a pin that's in view leaves the view alone" {
 
 test "an arrow with Alt, Ctrl or Meta moves no pin" {
   set_time_limit(120s)
-  tab = adopting_out_law()
+  tab = open_desk()
+  adopt_hill(tab, "Out Law")
   route = attribute(tab, ".thread", "d")
   for modifier in ["alt", "ctrl", "meta"] {
     for arrow in ["left", "up", "right", "down"] {
@@ -111,7 +104,8 @@ const windows = [(1440, 860), (390, 800), (800, 390), (568, 320)]
 test "in any view, focusing a pin shows it, and changes the view only if it has to" {
   set_time_limit(240s)
   (width, height) = each(windows)
-  tab = adopting_out_law(width: width, height: height)
+  tab = open_window(width, height)
+  adopt_hill(tab, "Out Law")
   var rng = random.new(1), kept = 0
   for _ in 0..12 {
     look_elsewhere(tab, edit rng)
@@ -129,7 +123,8 @@ test "in any view, focusing a pin shows it, and changes the view only if it has 
 test "whichever key moves a pin, in any view, the pin is then in view" {
   set_time_limit(240s)
   (width, height) = each(windows[..2])
-  tab = adopting_out_law(width: width, height: height)
+  tab = open_window(width, height)
+  adopt_hill(tab, "Out Law")
   var rng = random.new(2)
   for _ in 0..2 {
     pin = 1 + rng.below(4)
@@ -154,7 +149,8 @@ test "whichever key moves a pin, in any view, the pin is then in view" {
 test "a held arrow takes a pin to each corner of its band, a step at a time and always in view" {
   set_time_limit(240s)
   (width, height, pin) = each((1440, 860, 1), (320, 568, 4), (800, 390, 4), (568, 320, 1))
-  tab = adopting_out_law(width: width, height: height)
+  tab = open_window(width, height)
+  adopt_hill(tab, "Out Law")
   tab.type("Date", if pin == 1 { "400" } else { "1700" })
   tab.click("The hills")
   tab.focus("Pin {pin}")
@@ -176,7 +172,8 @@ test "a held arrow takes a pin to each corner of its band, a step at a time and 
 
 test "a focused pin that has been zoomed or scrolled away comes back when it's moved" {
   set_time_limit(120s)
-  tab = adopting_out_law(width: 667, height: 375)
+  tab = open_window(667, 375)
+  adopt_hill(tab, "Out Law")
   tab.focus("Pin 4")
   away = each(("The table", -400.0), (css(".timeline"), 400.0))
   for _ in 0..8 {
@@ -195,11 +192,12 @@ test "a focused pin that has been zoomed or scrolled away comes back when it's m
 
 test "a pin that a pointer takes, or moves by Undo, changes no view even if it's half hidden" {
   set_time_limit(120s)
-  tab = adopting_out_law()
+  tab = open_desk()
+  adopt_hill(tab, "Out Law")
   tab.click("The hills")
   tab.type("Date", "400")
   old_view = view_of(tab)
-  head = tab.bounding_box(head_of(1))
+  head = tab.bounding_box(pin_head(1))
   tab.point_at(css(".studio"), head.x + head.width / 2.0, head.y + head.height / 2.0)
   tab.pointer_down()
   tab.point_at(css(".studio"), head.x - 200.0, head.y + 40.0)
@@ -209,9 +207,9 @@ test "a pin that a pointer takes, or moves by Undo, changes no view even if it's
   tab.click("Zoom in")
   tab.point_at(css(".studio"), 1000.0, 220.0)
   tab.pointer_down()
-  tab.point_at(css(".studio"), 1000.0 - tab.bounding_box(head_of(1)).x - 10.0, 20.0)
+  tab.point_at(css(".studio"), 1000.0 - tab.bounding_box(pin_head(1)).x - 10.0, 20.0)
   tab.pointer_up()
-  (cut, zoomed) = (tab.bounding_box(head_of(1)), view_of(tab))
+  (cut, zoomed) = (tab.bounding_box(pin_head(1)), view_of(tab))
   expect cut.x < 0.0 < cut.x + cut.width and zoomed.0 == old_view.0
   expect cut.y + cut.height < tab.bounding_box(css(".almanac")).y
   if each(false, true) {
@@ -242,8 +240,9 @@ fn zoom_of(tab: BrowserTab) -> (Text, List<F64>) {
 test "adopting by a key shows the new pins, and adopting by the mouse leaves the zoom" {
   set_time_limit(240s)
   (button, key) = each(("Adopt instead", "enter"), ("Adopt instead", "space"), ("Adopt", "enter"))
-  tab = adopting_out_law()
-  if button == "Adopt" { tab.click("Give it up") } else { nudge(tab, 1, "down", steps: 3) }
+  tab = open_desk()
+  adopt_hill(tab, "Out Law")
+  if button == "Adopt" { tab.click("Give it up") } else { hold_key(tab, 1, "down", steps: 3) }
   for _ in 0..2 { tab.click("Zoom in") }
   tab.click(role(:button, "Vic Tor"))
   zoomed = zoom_of(tab)
@@ -258,9 +257,10 @@ test "adopting by a key shows the new pins, and adopting by the mouse leaves the
 
 test "taking pins away changes no view, and a key that brings them back shows them" {
   set_time_limit(120s)
-  tab = adopting_out_law()
-  nudge(tab, 4, "down", steps: 3)
-  keep(tab)
+  tab = open_desk()
+  adopt_hill(tab, "Out Law")
+  hold_key(tab, 4, "down", steps: 3)
+  keep_scheme(tab)
   tab.click("The hills")
   tab.press_in("Give it up", "enter")
   expect framing(tab) == "The hills" and tab.count(css(".pin")) == 0
@@ -283,9 +283,10 @@ fn ways_to_change_pins(tab: BrowserTab) -> List<(Text, Text)> {
 test "in any view, whatever keys are pressed, a pin that they move or bring out is then in view" {
   set_time_limit(240s)
   (width, height) = each(windows[..2])
-  tab = adopting_out_law(width: width, height: height)
-  nudge(tab, 4, "down", steps: 3)
-  keep(tab)
+  tab = open_window(width, height)
+  adopt_hill(tab, "Out Law")
+  hold_key(tab, 4, "down", steps: 3)
+  keep_scheme(tab)
   var rng = random.new(width), appeared = 0, went = 0
   for _ in 0..24 {
     tab.click(role(:button, ["Out Law", "Vic Tor", "Any Howe"][rng.below(3)]))

@@ -1,5 +1,6 @@
-import test_tabs { BrowserTab, css, open_tab, role, wait }
-import ./reading { attribute, is_filled, number, numbers }
+import test_tabs { BrowserTab, css, open_tab, wait }
+import ./helpers/readings { attribute, is_filled, number, numbers }
+import ./helpers/steps { adopt_hill }
 import ./rules/body { Pose }
 import ./rules/hills { Hill }
 import ./rules/point { Point, at_mm }
@@ -99,8 +100,7 @@ test "with the pins moved or not, the drawn shadows stop the hills right up to t
   run = race.run(routes)
 
   tab = open_tab("/")
-  tab.click(role(:button, ward.title))
-  tab.click("Adopt")
+  adopt_hill(tab, ward.title)
 
   // The date stays put while the pin moves, so a shadow that was left from the old race would show.
   tab.type("Date", "{last_tick - 1}")

@@ -1,6 +1,8 @@
 // Measures the names on the model, as the browser has drawn them.
 import random
 import test_tabs { BrowserTab, css, open_tab, role, wait }
+import ./helpers/readings { pin_head }
+import ./helpers/steps { adopt_hill, open_desk, reroute_out_law }
 import ./rules/hills { Hill }
 
 with test_tabs
@@ -13,18 +15,10 @@ fn expect_no_overlaps(tab: BrowserTab) {
   }
 }
 
-fn with_out_law_rerouted() -> BrowserTab {
-  tab = open_tab("/")
-  tab.click(role(:button, "Out Law"))
-  tab.click("Adopt")
-  for _ in 0..3 { tab.press_in("Pin 1", "down") }
-
-  tab
-}
-
 test "with two races to compare, no name overlaps another or a pin's head" {
   set_time_limit(120s)
-  tab = with_out_law_rerouted()
+  tab = open_tab("/")
+  reroute_out_law(tab)
   for (width, height) in [(1440, 860), (390, 800)] {
     tab.resize(width, height)
     for date in ["1300", "2220"] {
@@ -47,7 +41,8 @@ fn expect_legible(tab: BrowserTab) {
 
 test "on a phone, held either way, the names, notes and pins are large enough to read" {
   set_time_limit(240s)
-  tab = with_out_law_rerouted()
+  tab = open_tab("/")
+  reroute_out_law(tab)
   for (width, height) in [(390, 800), (800, 390), (320, 568), (568, 320)] {
     tab.resize(width, height)
     for date in ["1300", "2220"] {
@@ -64,8 +59,7 @@ test "on a phone, held either way, the names, notes and pins are large enough to
 }
 
 test "all twelve names are there on 1 September" {
-  tab = open_tab("/")
-  tab.resize(1440, 860)
+  tab = open_desk()
   for framing in ["The hills", "Whole table"] {
     tab.click(framing)
     expect tab.texts(css(".tag")) == tab.texts(css(".order .name"))
@@ -96,8 +90,7 @@ test "on any date and in any window, names are apart, and the chosen hills keep 
   var rng = random.new(each(1, 2, 3))
   ward = Hill.all[rng.below(12)]
   tab = open_tab("/")
-  tab.click(role(:button, ward.title))
-  tab.click("Adopt")
+  adopt_hill(tab, ward.title)
   tab.press_in("Pin 1", ["up", "down"][rng.below(2)])
   for (width, height) in windows {
     selected = Hill.all[rng.below(12)]
@@ -117,15 +110,13 @@ test "on any date and in any window, names are apart, and the chosen hills keep 
 
 test "names give way to a pin while it's dragged, even the one on a theft's note" {
   set_time_limit(120s)
-  tab = open_tab("/")
-  tab.resize(1440, 860)
-  tab.click(role(:button, "Bye Law"))
-  tab.click("Adopt")
+  tab = open_desk()
+  adopt_hill(tab, "Bye Law")
   tab.click("The hills")
   for (date, pin, target) in [("400", 1, ".tag.selected text"), ("2000", 3, ".who")] {
     tab.type("Date", date)
     name = tab.bounding_boxes(css(target)).last() else panic("there's no such name")
-    head = css("[aria-label='Pin {pin}'] .head")
+    head = pin_head(pin)
     tab.point_at(css(".studio"), tab.bounding_box(head).x + 9.0, tab.bounding_box(head).y + 9.0)
     tab.pointer_down()
     tab.point_at(css(".studio"), name.x, name.y + 12.0)
@@ -139,7 +130,8 @@ test "names give way to a pin while it's dragged, even the one on a theft's note
 
 test "the names are the same after a spell of playing, a rewind or a jump" {
   set_time_limit(120s)
-  tab = with_out_law_rerouted()
+  tab = open_tab("/")
+  reroute_out_law(tab)
   tab.resize(390, 800)
   tab.set_frame_rate(7)
   tab.type("Date", "1240")
@@ -161,8 +153,7 @@ test "in a window of any size, all lettering can be read, and no name lies on a 
   var rng = random.new(each(1, 2, 3))
   ward = Hill.all[rng.below(12)]
   tab = open_tab("/")
-  tab.click(role(:button, ward.title))
-  tab.click("Adopt")
+  adopt_hill(tab, ward.title)
   tab.press_in("Pin 1", "down")
 
   // Most are small, and the rest are on both sides of the size at which the notes get their slips.
@@ -198,7 +189,8 @@ test "in a window of any size, all lettering can be read, and no name lies on a 
 
 test "on a desk, lettering isn't enlarged" {
   set_time_limit(120s)
-  tab = with_out_law_rerouted()
+  tab = open_tab("/")
+  reroute_out_law(tab)
   tab.resize(1440, 860)
   tab.type("Date", "1300")
   for (framing, ink, pencil) in [("The hills", 11.0, 11.5), ("Whole table", 8.3, 8.7)] {

@@ -1,5 +1,6 @@
 import test_tabs { css, open_tab, role }
-import ./reading { is_in_sight }
+import ./helpers/readings { is_in_sight }
+import ./helpers/steps { adopt_hill, open_desk, open_window }
 
 with test_tabs
 
@@ -48,8 +49,7 @@ test "a hill wears its place once it has finished" {
 test "a blocker's whole name can be read beside the old places, and isn't colored as a theft" {
   set_time_limit(120s)
   tab = open_tab("/")
-  tab.click(role(:button, "Out Law"))
-  tab.click("Adopt")
+  adopt_hill(tab, "Out Law")
   tab.press_in("Pin 1", "down")
   tab.type("Date", "990")
   expect tab.texts(css(".doing:not(.frozen)")).has("blocked by Tumble Down")
@@ -61,10 +61,8 @@ test "a blocker's whole name can be read beside the old places, and isn't colore
 
 test "a thief's whole name can be read beside the old places, on a small phone" {
   set_time_limit(120s)
-  tab = open_tab("/")
-  tab.resize(360, 740)
-  tab.click(role(:button, "Out Law"))
-  tab.click("Adopt")
+  tab = open_window(360, 740)
+  adopt_hill(tab, "Out Law")
   tab.press_in("Pin 1", "down")
   tab.type("Date", "1400")
   expect not tab.overflows_horizontally(css("td", text: "frozen by Know Howe"))
@@ -73,8 +71,7 @@ test "a thief's whole name can be read beside the old places, on a small phone" 
 test "no cell of the list is cut off, on any date or in any window" {
   set_time_limit(120s)
   tab = open_tab("/")
-  tab.click(role(:button, "Out Law"))
-  tab.click("Adopt")
+  adopt_hill(tab, "Out Law")
   tab.press_in("Pin 1", "down")
   for i, (width, height) in [(320, 640), (360, 740), (390, 800), (800, 390), (1440, 860)] {
     tab.resize(width, height)
@@ -98,8 +95,7 @@ test "on a phone, selecting a hill in the list brings its survey into view" {
 }
 
 test "on a desk, selecting a hill leaves the list where it is" {
-  tab = open_tab("/")
-  tab.resize(1440, 860)
+  tab = open_desk()
   list = tab.bounding_box(css(".order"))
   tab.click(role(:button, "Out Law"))
   expect tab.bounding_box(css(".order")) == list

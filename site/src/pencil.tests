@@ -1,18 +1,16 @@
 import test_tabs { BrowserTab, css, open_tab, role }
-import ./reading { attribute }
-import ./rules/hills { Hill }
-import ./scheming {
-  adopt, in_pencil, keep, lay_in_pencil, losses, make_a, nudge, open_desk, places, plant, results,
-  row_a, row_b, rows,
+import ./helpers/readings { attribute, losses, results, row_a, row_b, scheme_rows }
+import ./helpers/steps {
+  adopt_hill, hold_key, keep_scheme, lay_in_pencil, open_desk, plant_scheme, reroute_out_law,
 }
+import ./rules/hills { Hill }
 
 with test_tabs
 
 test "moving a pin upsets the order, and leaves the old race in pencil" {
   tab = open_tab("/")
   tab.type("Date", "2220")
-  tab.click(role(:button, "Out Law"))
-  tab.click("Adopt")
+  adopt_hill(tab, "Out Law")
   old_order = tab.texts(css(".order .name"))
   old_track = attribute(tab, ".track.ahead", "d")
   old_place = attribute(tab, ".hill-out_law > g:has(.dial)", "transform")
@@ -50,8 +48,7 @@ test "partway through, the sketches and the old places are the original race's o
   tab.type("Date", date)
   (old_order, old_cards) = (tab.texts(css(".order .name")), bottom_cards(tab))
   tab.type("Date", "0")
-  tab.click(role(:button, "Out Law"))
-  tab.click("Adopt")
+  adopt_hill(tab, "Out Law")
   for _ in 0..3 { tab.press_in("Pin 1", "down") }
 
   // No hill has left its old place yet.
@@ -74,10 +71,18 @@ test "partway through, the sketches and the old places are the original race's o
 const any_pencil =
   ".sketch, .old-name, .old-track, .old-place, .was, .parting, .losses, .old-daylight"
 
+fn in_pencil(tab: BrowserTab) -> Text { tab.value("In pencil") }
+
+// A hill's place on this date, and then its place in pencil if there is one.
+fn places(tab: BrowserTab, title: Str) -> List<Text> {
+  row = tab.texts(css(".order .name")).find(title) else panic("{title} isn't listed")
+  tab.texts(css(".order tr:nth-child({row + 1}) :is(td.place, .old-place)"))
+}
+
 fn with_a_in_pencil() -> BrowserTab {
   tab = open_desk()
-  make_a(tab)
-  keep(tab)
+  reroute_out_law(tab)
+  keep_scheme(tab)
   lay_in_pencil(tab, "Scheme A, Out Law")
   tab
 }
@@ -85,12 +90,11 @@ fn with_a_in_pencil() -> BrowserTab {
 test "a scheme in pencil leaves none over itself, and is what another is compared with" {
   set_time_limit(300s)
   tab = open_desk()
-  adopt(tab, "Out Law")
-  nudge(tab, 1, "down", steps: 3)
-  keep(tab)
+  reroute_out_law(tab)
+  keep_scheme(tab)
   tab.click("Reset pins")
-  nudge(tab, 1, "left")
-  keep(tab)
+  hold_key(tab, 1, "left")
+  keep_scheme(tab)
   tab.click("Open scheme A")
   tab.type("Date", "2220")
   shade = attribute(tab, ".shaded", "d")
@@ -119,8 +123,8 @@ test "a scheme in pencil leaves none over itself, and is what another is compare
 test "another hill's scheme stays in pencil with no hill adopted, until it's removed" {
   set_time_limit(300s)
   tab = with_a_in_pencil()
-  adopt(tab, "Vic Tor")
-  nudge(tab, 1, "up")
+  adopt_hill(tab, "Vic Tor")
+  hold_key(tab, 1, "up")
   expect results(tab) == ["2nd, finished 22 Nov", "was 2nd, finished 21 Nov"]
   expect losses(tab) == ["In all 0.00 0.00 0.00"]
   tab.click("Give it up")
@@ -133,7 +137,7 @@ test "another hill's scheme stays in pencil with no hill adopted, until it's rem
   tab.click("The races part on 18 Sep, at Out Law")
   expect tab.value("Date") == "358"
   tab.click("Put back")
-  expect rows(tab) == [row_a] and in_pencil(tab) == "original"
+  expect scheme_rows(tab) == [row_a] and in_pencil(tab) == "original"
   expect results(tab)[1] == "was 4th, finished 1 Dec"
 }
 
@@ -172,25 +176,25 @@ test "all that's in pencil is what was in ink when that scheme was on the table"
 test "two tabs share the list but not the pencil, which goes when its scheme is removed in either" {
   set_time_limit(300s)
   (first, second) = (open_desk(), open_desk())
-  make_a(first)
-  keep(first)
+  reroute_out_law(first)
+  keep_scheme(first)
   second.click("Reset pins")
-  nudge(second, 1, "left")
-  keep(second)
-  expect rows(first) == [row_a, row_b] and rows(second) == [row_a, row_b]
+  hold_key(second, 1, "left")
+  keep_scheme(second)
+  expect scheme_rows(first) == [row_a, row_b] and scheme_rows(second) == [row_a, row_b]
   lay_in_pencil(first, "Scheme A, Out Law")
   expect in_pencil(first) == "a" and results(first)[1] == "was 6th, finished 6 Dec"
   expect in_pencil(second) == "original" and results(second)[1] == "was 10th, 95 mm short"
   second.click("Remove scheme A")
-  expect rows(first) == [row_b] and in_pencil(first) == "original"
+  expect scheme_rows(first) == [row_b] and in_pencil(first) == "original"
   expect results(first)[1] == "was 10th, 95 mm short"
 }
 
 test "the pencil doesn't pass to another scheme that takes the same letter" {
   set_time_limit(300s)
   tab = with_a_in_pencil()
-  plant(tab, :b)
+  plant_scheme(tab, :b)
   expect in_pencil(tab) == "a"
-  plant(tab, :a)
+  plant_scheme(tab, :a)
   expect in_pencil(tab) == "original" and results(tab)[1] == "was 10th, 95 mm short"
 }

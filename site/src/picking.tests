@@ -1,14 +1,14 @@
 // Whose shadow is picked out.
 import test_tabs { BrowserTab, css, open_tab, role, wait }
 import ./drawing/figure { shadow_path }
-import ./reading { attribute, is_filled, number }
+import ./helpers/readings { attribute, is_filled, number }
+import ./helpers/steps { open_desk, open_window, reroute_out_law }
 import ./rules/field { Field }
 import ./rules/hills { Hill }
 import ./rules/point { at_mm }
 import ./rules/race { Race, run, usual_routes }
 import ./rules/season { last_tick }
 import ./rules/shadows { cast_by, falling_on }
-import ./scheming { make_a, open_desk }
 
 with test_tabs
 
@@ -66,8 +66,7 @@ test "pressing a theft picks out the thief's shadow, on the table and on the sun
 test "the color passes to the hill that takes over as the thief, on a desk or a phone" {
   set_time_limit(120s)
   (width, height) = each((1440, 860), (390, 800))
-  (tab, fields) = (open_tab("/"), run(usual_routes()).fields)
-  tab.resize(width, height)
+  (tab, fields) = (open_window(width, height), run(usual_routes()).fields)
   press_theft(tab, :tumble_down, 4)
   expect_picked(tab, fields[1101], :tumble_down, :any_howe)
   step_on(tab, 2)
@@ -105,7 +104,7 @@ test "a theft after a finish is picked out, until the survey is closed" {
 test "the thief is the one in the race on the table, and not the one in pencil" {
   set_time_limit(120s)
   tab = open_desk()
-  make_a(tab)
+  reroute_out_law(tab)
   press_theft(tab, :out_law, 4)
   expect tab.count(css(".sketch-impos_tor")) == 1
   expect_picked(tab, race_a().fields[1032], :out_law, :impos_tor)

@@ -1,5 +1,6 @@
 // Reads the whole page once, and then reaches the same date and pins in other ways.
-import test_tabs { BrowserTab, css, open_tab, role, wait }
+import test_tabs { BrowserTab, css, role, wait }
+import ./helpers/steps { adopt_hill, open_window }
 
 with test_tabs
 
@@ -53,11 +54,6 @@ fn expect_look(tab: BrowserTab, look: Look) {
     changed: List<Text> = if is_whole { [] } else { batch.filter(it => tab.count(css(it)) != 1) }
     expect changed == []
   }
-}
-
-fn adopt(tab: BrowserTab, title: Str, button: Str = "Adopt") {
-  tab.click(role(:button, title))
-  tab.click(button)
 }
 
 fn expect_it_by_any_way_through_the_dates(tab: BrowserTab, look: Look, date: Int) {
@@ -118,9 +114,9 @@ fn expect_it_by_any_way_to_the_pins(tab: BrowserTab, look: Look, date: Int, fram
   tab.click("Give it up")
   tab.reload()
   tab.type("Date", "{date}")
-  adopt(tab, "Vic Tor")
+  adopt_hill(tab, "Vic Tor")
   tab.press_in("Pin 1", "left")
-  adopt(tab, "Out Law", button: "Adopt instead")
+  adopt_hill(tab, "Out Law")
   for key in ["right", "right", "left"] { tab.press_in("Pin 4", key) }
   tab.press_in("Pin 1", "down")
   tab.click(framing)
@@ -130,9 +126,8 @@ fn expect_it_by_any_way_to_the_pins(tab: BrowserTab, look: Look, date: Int, fram
 test "the whole page looks the same, however its date and its pins were reached" {
   set_time_limit(400s)
   (framing, width, height) = each(("The hills", 1440, 860), ("Whole table", 390, 800))
-  tab = open_tab("/")
-  tab.resize(width, height)
-  adopt(tab, "Out Law")
+  tab = open_window(width, height)
+  adopt_hill(tab, "Out Law")
   tab.press_in("Pin 1", "down")
   tab.press_in("Pin 4", "right")
   tab.click(framing)

@@ -1,9 +1,9 @@
 import test_tabs { BrowserTab, css, open_tab, role }
-import ./reading { attribute, number, numbers }
+import ./helpers/readings { attribute, number, numbers }
+import ./helpers/steps { adopt_hill, open_desk, open_window }
 import ./rules/point { at_mm }
 import ./rules/race
 import ./rules/terrain { finish_line }
-import ./scheming { open_desk }
 
 with test_tabs
 
@@ -84,8 +84,7 @@ test "in a rerouted race, the survey and its notes tell of that race's thefts" {
   routes[Int(Hill.out_law)].move_pin(0, at_mm(730, 395))
   rerouted = race.run(routes)
   tab = open_tab("/")
-  tab.click(role(:button, "Out Law"))
-  tab.click("Adopt")
+  adopt_hill(tab, "Out Law")
   tab.press_in("Pin 1", "down")
 
   // Out Law never finishes, so every tick but the last counts.
@@ -121,8 +120,7 @@ test "Some Howe's rows and Know Howe's come to their totals" {
 }
 
 test "a note whose dates span two months fits its slip" {
-  tab = open_tab("/")
-  tab.resize(1440, 860)
+  tab = open_desk()
   tab.click("Whole table")
   tab.click(role(:button, "Out Law"))
   index = tab.texts(css(".detail")).find("29 Nov–3 Dec · 2.55 days") else panic("it has no note")
@@ -147,10 +145,8 @@ fn lengths_in(text: Str) -> List<Int> {
 
 test "in any race, a survey's rows add up as they're printed, and each note fits its slip" {
   set_time_limit(240s)
-  tab = open_tab("/")
-  tab.resize(1440, 860)
-  tab.click(role(:button, each("Out Law", "Vic Tor", "Any Howe")))
-  tab.click("Adopt")
+  tab = open_desk()
+  adopt_hill(tab, each("Out Law", "Vic Tor", "Any Howe"))
   for _ in 0..each(0, 2) { tab.press_in("Pin 1", "down") }
 
   for hill in Hill.all {
@@ -179,11 +175,9 @@ test "in any race, a survey's rows add up as they're printed, and each note fits
 }
 
 test "a theft's number on the model is in a square, and only a pin's is in a circle" {
-  tab = open_tab("/")
   (width, height) = each((390, 800), (1440, 860))
-  tab.resize(width, height)
-  tab.click(role(:button, "Out Law"))
-  tab.click("Adopt")
+  tab = open_window(width, height)
+  adopt_hill(tab, "Out Law")
   expect tab.count(css(".note")) == 7 and tab.count(css(".balloon > rect:not([rx])")) == 7
   expect tab.count(css(".balloon circle")) == 0 and tab.count(css(".pin circle.head")) == 4
   expect tab.bounding_boxes(css(".balloon > rect")).all(square => square.x >= 0.0)

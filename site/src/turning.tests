@@ -1,18 +1,20 @@
 // Where the race turned, as the page tells it.
-import test_tabs { BrowserTab, css, role }
-import ./reading { is_in_sight }
+import test_tabs { css, role }
+import ./helpers/readings { is_in_sight, losses, results }
+import ./helpers/steps {
+  adopt_hill, hold_key, keep_scheme, lay_in_pencil, open_desk, reroute_out_law,
+}
 import ./rules/hills { Hill }
 import ./rules/point { at_mm }
 import ./rules/race { Race }
 import ./rules/terrain { finish_line }
-import ./scheming { adopt, keep, lay_in_pencil, losses, make_a, nudge, open_desk, results }
 
 with test_tabs
 
 test "the races part at the first tick that has a sketch" {
   set_time_limit(240s)
   tab = open_desk()
-  make_a(tab)
+  reroute_out_law(tab)
   tab.click("Play")
   tab.press_in("The races part on 3 Sep, at Out Law", "enter")
   expect tab.value("Date") == "53" and tab.is_visible("Play")
@@ -24,13 +26,13 @@ test "the races part at the first tick that has a sketch" {
 test "races with different pins may part late, or never" {
   set_time_limit(240s)
   tab = open_desk()
-  adopt(tab, "Impos Tor")
-  nudge(tab, 4, "right")
+  adopt_hill(tab, "Impos Tor")
+  hold_key(tab, 4, "right")
   expect results(tab) == ["6th, finished 6 Dec", "was 6th, finished 6 Dec"]
   expect tab.texts(css(".parting")) == ["The races never part"]
 
-  adopt(tab, "Out Law")
-  nudge(tab, 4, "down")
+  adopt_hill(tab, "Out Law")
+  hold_key(tab, 4, "down")
   tab.click("The races part on 27 Nov, at Out Law")
   expect tab.value("Date") == "1743"
   expect losses(tab) == [
@@ -46,7 +48,7 @@ test "ties can go by the hills' numbers, since that's how they're listed on 1 Se
 test "the table counts to the finish, though the survey goes on, and it fits a phone" {
   set_time_limit(240s)
   tab = open_desk()
-  make_a(tab)
+  reroute_out_law(tab)
   expect losses(tab) == [
     "Bye Law 0.00 14.65 −14.65", "Vic Tor 2.20 8.85 −6.65", "Impos Tor 5.05 0.70 +4.35",
     "Sod’s Law 4.50 5.65 −1.15", "In all 11.75 29.85 −18.10",
@@ -90,11 +92,11 @@ test "every hill's table agrees with a plain count of both races, and adds up as
   set_time_limit(300s)
   (now, was) = (race_with_first_pin(:vic_tor, 395), race_with_first_pin(:out_law, 345))
   tab = open_desk()
-  make_a(tab)
-  keep(tab)
+  reroute_out_law(tab)
+  keep_scheme(tab)
   lay_in_pencil(tab, "Scheme A, Out Law")
-  adopt(tab, "Vic Tor")
-  nudge(tab, 1, "up")
+  adopt_hill(tab, "Vic Tor")
+  hold_key(tab, 1, "up")
   for hill in Hill.all {
     tab.click(role(:button, hill.title))
     var printed = tab.texts(css(".losses td"))

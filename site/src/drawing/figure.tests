@@ -1,4 +1,4 @@
-import ../reading { is_filled }
+import ../helpers/readings { is_filled }
 import ../rules/body { Lift }
 import ../rules/outline { fills }
 

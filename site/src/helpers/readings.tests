@@ -1,4 +1,4 @@
-// Helpers that read the drawing back from the page, without any of the page's own geometry.
+// What the page tests read back from the page. None of it uses the page's own geometry.
 import test_tabs { BrowserTab, css }
 
 pub fn attribute(tab: BrowserTab, selector: Str, name: Str) -> Text {
@@ -40,4 +40,24 @@ pub fn is_in_sight(tab: BrowserTab, selector: Str, window_height: Int) -> Bool {
   (top, bottom) = (max(notes.y, 0.0), min(notes.y + notes.height, F64(window_height)))
   boxes = tab.bounding_boxes(css(selector))
   not boxes.is_empty() and boxes.all(it => top - 1.0 <= it.y and it.y + it.height <= bottom + 1.0)
+}
+
+pub fn pin_head(pin: Int) -> Text { css("[aria-label='Pin {pin}'] .head") }
+
+// The adopted hill's result, and then the one in pencil if there is one.
+pub fn results(tab: BrowserTab) -> List<Text> { tab.texts(css(".result, .was")) }
+
+// The rows of the survey's table, with its totals last.
+pub fn losses(tab: BrowserTab) -> List<Text> {
+  tab.texts(css(".losses td")).chunks(4).map(cells => cells.join(" "))
+}
+
+// The rows that Out Law's first pin makes, when it's three steps down and when it's one step left.
+pub const row_a = "A Out Law 6th, finished 6 Dec"
+pub const row_b = "B Out Law 7th, finished 18 Dec"
+
+pub fn scheme_rows(tab: BrowserTab) -> List<Text> {
+  (hills, outcomes) = (tab.texts(css(".whose")), tab.texts(css(".outcome")))
+  letters = tab.texts(css(".letter"))
+  List.filled_by(letters.size, i => "{letters[i]} {hills[i]} {outcomes[i]}")
 }
