@@ -1,16 +1,9 @@
 import random
 import test_tabs { BrowserTab, css, open_tab, wait }
-import ./helpers/readings { attribute, numbers }
+import ./helpers/readings { attribute, pin_spot, result }
 import ./helpers/steps { adopt_hill, pull_pin }
 
 with test_tabs
-
-// Where the thread meets the first pin, in millimeters south and east.
-fn first_pin(tab: BrowserTab) -> List<F64> {
-  numbers(attribute(tab, ".thread", "d"))[2..4].map(length => length / 100.0)
-}
-
-fn result(tab: BrowserTab) -> Text { tab.texts(css(".result"))[0] }
 
 test "a dragged pin stays under the pointer, and the race is run again when it's let go" {
   set_time_limit(120s)
@@ -35,13 +28,13 @@ test "a dragged pin stays under the pointer, and the race is run again when it's
 test "Escape puts a pin back in the middle of a drag" {
   tab = open_tab("/")
   adopt_hill(tab, "Specta Tor")
-  usual = first_pin(tab)
+  usual = pin_spot(tab, 1)
   pull_pin(tab, 1, 40.0, -50.0)
-  expect first_pin(tab) != usual
+  expect pin_spot(tab, 1) != usual
   tab.press("escape")
   tab.point_at(css(".studio"), 300.0, 300.0)
   tab.pointer_up()
-  expect first_pin(tab) == usual and tab.is_disabled("Reset pins")
+  expect pin_spot(tab, 1) == usual and tab.is_disabled("Reset pins")
 }
 
 test "a pin that's dragged off the table stops at the corner of its band" {
@@ -50,7 +43,7 @@ test "a pin that's dragged off the table stops at the corner of its band" {
   pull_pin(tab, 1, 0.0, 0.0)
   tab.point_at(css(".studio"), 300.0, 1.0)
   tab.pointer_up()
-  expect first_pin(tab) == [570.0, 975.0]
+  expect pin_spot(tab, 1) == (570.0, 975.0)
 }
 
 test "clicking a pin without moving it changes nothing" {
@@ -65,16 +58,16 @@ test "the arrow keys move a pin, and each move or reset can be undone" {
   set_time_limit(120s)
   tab = open_tab("/")
   adopt_hill(tab, "Vic Tor")
-  east = first_pin(tab)[1]
+  east = pin_spot(tab, 1).1
   tab.press_in("Pin 1", "right")
   tab.press_in("Pin 1", "up")
-  expect first_pin(tab) == [755.0, east + 25.0]
+  expect pin_spot(tab, 1) == (755.0, east + 25.0)
   tab.click("Reset pins")
-  expect first_pin(tab) == [730.0, east] and result(tab) == "4th, finished 1 Dec"
+  expect pin_spot(tab, 1) == (730.0, east) and result(tab) == "4th, finished 1 Dec"
   tab.click("Undo")
-  expect first_pin(tab) == [755.0, east + 25.0]
+  expect pin_spot(tab, 1) == (755.0, east + 25.0)
   tab.press("ctrl+z")
-  expect first_pin(tab) == [755.0, east]
+  expect pin_spot(tab, 1) == (755.0, east)
 }
 
 test "the help for pins says that a hill needn't reach one" {
@@ -116,7 +109,7 @@ test "a route outlasts a reload, and a button brings it back if it's given up or
     some((slip, remedy)) => for button in [slip, remedy] { tab.click(button) }
   }
 
-  expect tab.is_visible("Adopted: Vic Tor") and first_pin(tab) == [730.0, 395.0]
+  expect tab.is_visible("Adopted: Vic Tor") and pin_spot(tab, 1) == (730.0, 395.0)
 }
 
 type Step = adopt | nudge | reset | give_up | undo | redo | reload
@@ -187,7 +180,7 @@ test "another tab takes up the route, and neither its Undo nor its held pin can 
   other.press_in("Pin 1", "up")
   tab.key_up("down")
   tab.press("ctrl+z")
-  expect first_pin(tab) == [730.0, 395.0] and work(other) == work(tab)
+  expect pin_spot(tab, 1) == (730.0, 395.0) and work(other) == work(tab)
 }
 
 test "a saved route that breaks the rules is ignored" {
@@ -207,7 +200,7 @@ test "pins can be moved, undone and redone when the browser won't save them" {
   adopt_hill(tab, "Vic Tor")
   tab.press_in("Pin 1", "up")
   tab.press("ctrl+z")
-  expect first_pin(tab) == [730.0, 370.0]
+  expect pin_spot(tab, 1) == (730.0, 370.0)
   tab.press("ctrl+shift+z")
-  expect first_pin(tab) == [730.0, 395.0]
+  expect pin_spot(tab, 1) == (730.0, 395.0)
 }

@@ -1,6 +1,8 @@
 import random
 import test_tabs { BrowserTab, css, role }
-import ./helpers/readings { attribute, is_in_sight, results, row_a, row_b, scheme_rows }
+import ./helpers/readings {
+  attribute, chosen_view, is_in_sight, result, results, row_a, row_b, scheme_rows,
+}
 import ./helpers/steps {
   adopt_hill, hold_key, keep_scheme, open_desk, open_window, plant_scheme, reroute_out_law,
 }
@@ -63,7 +65,7 @@ test "eight schemes leave the result and the order in sight, and a ninth is refu
   expect_refusal(tab, "Eight are kept. Remove one first.")
   expect scheme_rows(tab) == eight
 
-  ninth = "C Tumble Down {results(tab)[0]}"
+  ninth = "C Tumble Down {result(tab)}"
   tab.click("Remove scheme C")
   expect letters(tab) == "ABDEFGH" and tab.is_visible("Put back")
   keep_scheme(tab)
@@ -167,7 +169,7 @@ test "the keyboard keeps, removes, puts back and opens a scheme, on a desk or a 
   for key in ["tab", "enter"] { tab.press(key) }
   expect scheme_rows(tab) == []
     and tab.is_focused("Put back")
-    and results(tab)[0] == "6th, finished 6 Dec"
+    and result(tab) == "6th, finished 6 Dec"
   tab.press("space")
   expect scheme_rows(tab) == [row_a] and tab.is_focused("Open scheme A")
   expect not tab.overflows_horizontally(css(".notes, .schemes, .summary"))
@@ -177,7 +179,7 @@ test "the keyboard keeps, removes, puts back and opens a scheme, on a desk or a 
   tab.type("Date", "2200")
   tab.click("The hills")
   tab.press_in("Open scheme A", "enter")
-  expect marked(tab) == "A" and tab.texts(css(".views [aria-pressed=true]")) == ["Whole table"]
+  expect marked(tab) == "A" and chosen_view(tab) == "Whole table"
 }
 
 // The adopted hill's route, which begins where that hill starts, and its row as the list would give
@@ -187,7 +189,7 @@ data Attempt { thread: Text, row: Text }
 fn on_table(tab: BrowserTab) -> Attempt? {
   if tab.count(css(".thread")) == 0 { return none }
   hill = tab.texts(css(".ward h2"))[0].replace("Adopted: ", "")
-  Attempt { thread: attribute(tab, ".thread", "d"), row: "{hill} {results(tab)[0]}" }
+  Attempt { thread: attribute(tab, ".thread", "d"), row: "{hill} {result(tab)}" }
 }
 
 type Step = keep_another | open | remove | put_back | undo | redo | reload

@@ -1,14 +1,10 @@
 // Whether the keyboard shows the pins that it focuses, moves and brings out.
 import random
 import test_tabs { BoundingBox, BrowserTab, css, open_tab, role, wait }
-import ./helpers/readings { attribute, numbers, pin_head }
+import ./helpers/readings { attribute, chosen_view, pin_head, pin_spot, result }
 import ./helpers/steps { adopt_hill, hold_key, keep_scheme, open_desk, open_window }
 
 with test_tabs
-
-fn result(tab: BrowserTab) -> Text { tab.texts(css(".result"))[0] }
-
-fn framing(tab: BrowserTab) -> Text { tab.texts(css(".views [aria-pressed=true]"))[0] }
 
 // The head is wholly inside the model's frame and the window, and no control lies over it.
 fn is_in_view(tab: BrowserTab, pin: Int) -> Bool {
@@ -29,7 +25,7 @@ test "tabbing to a pin that's off the screen shows the whole table" {
   tab.focus("The table")
   for _ in 0..4 { tab.press("tab") }
 
-  expect framing(tab) == "Whole table" and is_in_view(tab, 4) and tab.is_focused("Pin 4")
+  expect chosen_view(tab) == "Whole table" and is_in_view(tab, 4) and tab.is_focused("Pin 4")
   expect tab.texts(css(".date")) == ["1 September"] and result(tab) == "10th, 95 mm short"
   tab.press("down")
   expect result(tab) == "10th, 54 mm short"
@@ -46,9 +42,9 @@ test "focusing a pin that's in view leaves the view alone" {
   tab.type("Date", "1300")
   tab.click("The hills")
   tab.focus("Pin 3")
-  expect framing(tab) == "The hills"
+  expect chosen_view(tab) == "The hills"
   tab.focus("Pin 1")
-  expect framing(tab) == "Whole table" and tab.is_focused("Pin 1")
+  expect chosen_view(tab) == "Whole table" and tab.is_focused("Pin 1")
   expect result(tab) == "6th, finished 6 Dec" and tab.value("Date") == "1300"
 }
 
@@ -76,19 +72,13 @@ test "an arrow with Alt, Ctrl or Meta doesn't move the date by a day either" {
   expect tab.texts(css(".date")) == ["1 October"]
 }
 
-// Where a pin is, in millimeters south and east.
-fn place(tab: BrowserTab, pin: Int) -> (F64, F64) {
-  thread = numbers(attribute(tab, ".thread", "d"))
-  (thread[2 * pin] / 100.0, thread[2 * pin + 1] / 100.0)
-}
-
 // This changes with the zoom, and with the choice of view.
 fn view_of(tab: BrowserTab) -> (Text, BoundingBox) {
-  (framing(tab), tab.bounding_box(css(".model")))
+  (chosen_view(tab), tab.bounding_box(css(".model")))
 }
 
 fn is_whole_and_unzoomed(tab: BrowserTab) -> Bool {
-  framing(tab) == "Whole table"
+  chosen_view(tab) == "Whole table"
     and tab.bounding_box(css(".model")).width == tab.bounding_box(css(".stage")).width
 }
 
@@ -96,7 +86,7 @@ fn is_whole_and_unzoomed(tab: BrowserTab) -> Bool {
 fn look_elsewhere(tab: BrowserTab, edit rng: random.Rng) {
   tab.type("Date", "{rng.below(2221)}")
   tab.click(["The hills", "The hills", "Whole table"][rng.below(3)])
-  if framing(tab) == "Whole table" or rng.below(3) == 0 { tab.press_in("The table", "+") }
+  if chosen_view(tab) == "Whole table" or rng.below(3) == 0 { tab.press_in("The table", "+") }
 }
 
 const windows = [(1440, 860), (390, 800), (800, 390), (568, 320)]
@@ -128,7 +118,7 @@ test "whichever key moves a pin, in any view, the pin is then in view" {
   var rng = random.new(2)
   for _ in 0..2 {
     pin = 1 + rng.below(4)
-    (south, east) = place(tab, pin)
+    (south, east) = pin_spot(tab, pin)
     for (target, key, step) in [
       ("Pin {pin}", "up", 25.0),
       ("Date", "ctrl+z", 0.0),
@@ -141,7 +131,7 @@ test "whichever key moves a pin, in any view, the pin is then in view" {
       date = tab.value("Date")
       tab.press_in(target, key)
       expect is_in_view(tab, pin) and tab.value("Date") == date
-      expect place(tab, pin) == (south, east + step)
+      expect pin_spot(tab, pin) == (south, east + step)
     }
   }
 }
@@ -155,13 +145,13 @@ test "a held arrow takes a pin to each corner of its band, a step at a time and 
   tab.click("The hills")
   tab.focus("Pin {pin}")
   for (key, steps) in [("down", 24), ("left", 7), ("up", 36), ("right", 13), ("down", 36)] {
-    (_, east) = place(tab, pin)
+    (_, east) = pin_spot(tab, pin)
     for step in 1..=steps {
       if step == 1 { tab.key_down(key) } else { tab.key_repeat(key) }
       if step % 6 != 0 { continue }
       expect is_in_view(tab, pin)
       if key == "down" {
-        expect place(tab, pin).1 == max(east - 25.0 * F64(step), 75.0)
+        expect pin_spot(tab, pin).1 == max(east - 25.0 * F64(step), 75.0)
       }
     }
 
@@ -187,7 +177,7 @@ test "a focused pin that has been zoomed or scrolled away comes back when it's m
   for event in ["blur", "focus"] { tab.fire_event("Pin 4", event) }
   expect not is_in_view(tab, 4)
   tab.press("up")
-  expect is_in_view(tab, 4) and tab.is_focused("Pin 4") and place(tab, 4) == (1810.0, 685.0)
+  expect is_in_view(tab, 4) and tab.is_focused("Pin 4") and pin_spot(tab, 4) == (1810.0, 685.0)
 }
 
 test "a pin that a pointer takes, or moves by Undo, changes no view even if it's half hidden" {
@@ -234,7 +224,7 @@ fn shows_every_pin(tab: BrowserTab) -> Bool {
 // The model's box in shares of its frame, which is lower once the schemes are under it.
 fn zoom_of(tab: BrowserTab) -> (Text, List<F64>) {
   (box, frame) = (tab.bounding_box(css(".model")), tab.bounding_box(css(".stage")))
-  (framing(tab), [box.x / frame.width, box.y / frame.height, box.width / frame.width])
+  (chosen_view(tab), [box.x / frame.width, box.y / frame.height, box.width / frame.width])
 }
 
 test "adopting by a key shows the new pins, and adopting by the mouse leaves the zoom" {
@@ -263,13 +253,13 @@ test "taking pins away changes no view, and a key that brings them back shows th
   keep_scheme(tab)
   tab.click("The hills")
   tab.press_in("Give it up", "enter")
-  expect framing(tab) == "The hills" and tab.count(css(".pin")) == 0
+  expect chosen_view(tab) == "The hills" and tab.count(css(".pin")) == 0
   if each(true, false) { tab.press("ctrl+z") } else { tab.press_in("Open scheme A", "enter") }
   expect shows_every_pin(tab) and tab.texts(css(".date")) == ["1 September"]
 }
 
-fn places(tab: BrowserTab) -> List<(F64, F64)> {
-  List.filled_by(tab.count(css(".pin")), index => place(tab, index + 1))
+fn pin_spots(tab: BrowserTab) -> List<(F64, F64)> {
+  List.filled_by(tab.count(css(".pin")), index => pin_spot(tab, index + 1))
 }
 
 // Every key and button that can now change the pins, as a target and the key to press in it.
@@ -291,12 +281,12 @@ test "in any view, whatever keys are pressed, a pin that they move or bring out 
   for _ in 0..24 {
     tab.click(role(:button, ["Out Law", "Vic Tor", "Any Howe"][rng.below(3)]))
     look_elsewhere(tab, edit rng)
-    (before, old_view, date) = (places(tab), view_of(tab), tab.value("Date"))
+    (before, old_view, date) = (pin_spots(tab), view_of(tab), tab.value("Date"))
     ways = ways_to_change_pins(tab)
     (target, key) = ways[rng.below(ways.size)]
     tab.press_in(target, key)
 
-    after = places(tab)
+    after = pin_spots(tab)
     changed =
       [1, 2, 3, 4].filter(pin => pin <= after.size and before.get(pin - 1) != after[pin - 1])
     expect (target, key, changed.filter(pin => not is_in_view(tab, pin))) == (target, key, [])

@@ -1,4 +1,5 @@
 import test_tabs { BrowserTab, css, open_tab, wait }
+import ./helpers/races { original_race, rerouted_race }
 import ./helpers/readings { attribute, is_filled, number, numbers }
 import ./helpers/steps { adopt_hill }
 import ./rules/body { Pose }
@@ -70,7 +71,7 @@ fn close_calls(run: Race) -> List<Int> {
 
 // How far across the picture a hill stands. A blocked hill may crank its stilts, which leaves this
 // as it is.
-fn place(tab: BrowserTab, hill: Hill) -> F64 {
+fn picture_x(tab: BrowserTab, hill: Hill) -> F64 {
   numbers(attribute(tab, ".hill-{hill.name} > g:has(.dial)", "transform"))[4]
 }
 
@@ -91,26 +92,24 @@ fn expect_terrace_at(tab: BrowserTab, pose: Pose) {
 test "with the pins moved or not, the drawn shadows stop the hills right up to the solstice" {
   set_time_limit(240s)
   (ward, pin, key, step) = each<(Hill, Int, Text?, Point)>(
-    (Hill.out_law, 0, "down", at_mm(0, -25)),
-    (Hill.vic_tor, 1, "left", at_mm(-25, 0)),
-    (Hill.eider_down, 0, none, at_mm(0, 0)),
+    (Hill.out_law, 1, "down", at_mm(0, -25)),
+    (Hill.vic_tor, 2, "left", at_mm(-25, 0)),
+    (Hill.eider_down, 1, none, at_mm(0, 0)),
   )
-  var routes = race.usual_routes()
-  routes[Int(ward)].move_pin(pin, routes[Int(ward)].pins[pin].plus(step))
-  run = race.run(routes)
+  run = rerouted_race(ward, pin, step)
 
   tab = open_tab("/")
   adopt_hill(tab, ward.title)
 
   // The date stays put while the pin moves, so a shadow that was left from the old race would show.
   tab.type("Date", "{last_tick - 1}")
-  if key is some(arrow) { tab.press_in("Pin {pin + 1}", arrow) }
+  if key is some(arrow) { tab.press_in("Pin {pin}", arrow) }
 
   var shaded_in_december = 0
   for tick in [last_tick - 1] + close_calls(run) {
     tab.type("Date", "{tick}")
     before =
-      Hill.all.map(hill => (stance(tab, hill), is_drawn_in_shadow(tab, hill), place(tab, hill)))
+      Hill.all.map(hill => (stance(tab, hill), is_drawn_in_shadow(tab, hill), picture_x(tab, hill)))
     on_table = attribute(tab, ".on-table", "d")
     (names, doings) = (tab.texts(css(".order .name")), tab.texts(css(".doing")))
     for i, pose in run.fields[tick].poses {
@@ -132,7 +131,7 @@ test "with the pins moved or not, the drawn shadows stop the hills right up to t
 
     tab.type("Date", "{tick + 1}")
     for i, hill in Hill.all {
-      (old_stance, is_shaded, old_place) = before[i]
+      (old_stance, is_shaded, old_x) = before[i]
       if is_shaded { expect stance(tab, hill) == old_stance }
       if is_shaded and tick >= 1820 { shaded_in_december += 1 }
 
@@ -140,7 +139,7 @@ test "with the pins moved or not, the drawn shadows stop the hills right up to t
       if doing.starts_with("finished ") { continue }
       expect doing.strip_prefix("frozen by ") == run.thief(hill, tick)?.title
       expect doing.strip_prefix("blocked by ") == run.blocker(hill, tick)?.title
-      expect (place(tab, hill) == old_place) == (is_shaded or doing.starts_with("blocked by "))
+      expect (picture_x(tab, hill) == old_x) == (is_shaded or doing.starts_with("blocked by "))
     }
   }
 
@@ -186,7 +185,7 @@ test "in October, the table's shadows reach behind each summit and each frozen s
   tab = open_tab("/")
   tab.type("Date", "900")
   on_table = attribute(tab, ".on-table", "d")
-  field = race.run(race.usual_routes()).fields[900]
+  field = original_race().fields[900]
   frozen = field.poses.filter(pose => is_drawn_in_shadow(tab, pose.hill))
   expect frozen.size == 2
   for pose in frozen {

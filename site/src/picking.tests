@@ -1,12 +1,12 @@
 // Whose shadow is picked out.
 import test_tabs { BrowserTab, css, open_tab, role, wait }
 import ./drawing/figure { shadow_path }
+import ./helpers/races { original_race, rerouted_race }
 import ./helpers/readings { attribute, is_filled, number }
 import ./helpers/steps { open_desk, open_window, reroute_out_law }
 import ./rules/field { Field }
 import ./rules/hills { Hill }
 import ./rules/point { at_mm }
-import ./rules/race { Race, run, usual_routes }
 import ./rules/season { last_tick }
 import ./rules/shadows { cast_by, falling_on }
 
@@ -47,16 +47,9 @@ fn expect_picked(tab: BrowserTab, field: Field, robbed: Hill, thief: Hill?) {
   expect is_filled(on_terrace, number(tab, dial, "cx"), number(tab, dial, "cy"))
 }
 
-fn race_a() -> Race {
-  var routes = usual_routes()
-  route = routes[Int(Hill.out_law)]
-  routes[Int(Hill.out_law)].move_pin(0, route.pins[0].plus(at_mm(0, -75)))
-  run(routes)
-}
-
 test "pressing a theft picks out the thief's shadow, on the table and on the sundial" {
   set_time_limit(120s)
-  (tab, fields) = (open_desk(), run(usual_routes()).fields)
+  (tab, fields) = (open_desk(), original_race().fields)
   tab.click(role(:button, "Out Law"))
   expect_picked(tab, fields[0], :out_law, none)
   press_theft(tab, :out_law, 1)
@@ -66,7 +59,7 @@ test "pressing a theft picks out the thief's shadow, on the table and on the sun
 test "the color passes to the hill that takes over as the thief, on a desk or a phone" {
   set_time_limit(120s)
   (width, height) = each((1440, 860), (390, 800))
-  (tab, fields) = (open_window(width, height), run(usual_routes()).fields)
+  (tab, fields) = (open_window(width, height), original_race().fields)
   press_theft(tab, :tumble_down, 4)
   expect_picked(tab, fields[1101], :tumble_down, :any_howe)
   step_on(tab, 2)
@@ -77,7 +70,7 @@ test "the color passes to the hill that takes over as the thief, on a desk or a 
 
 test "only the selected hill's thief is picked out, and only until the sun is back" {
   set_time_limit(120s)
-  (tab, fields) = (open_desk(), run(usual_routes()).fields)
+  (tab, fields) = (open_desk(), original_race().fields)
   press_theft(tab, :impos_tor, 4)
   expect tab.texts(css(".frozen")).count(it => it == "frozen by Bye Law") == 2
   expect_picked(tab, fields[1292], :impos_tor, :vic_tor)
@@ -90,7 +83,7 @@ test "only the selected hill's thief is picked out, and only until the sun is ba
 // The theft begins with one stolen tick. The sun is then back until 2065.
 test "a theft after a finish is picked out, until the survey is closed" {
   set_time_limit(120s)
-  (tab, fields) = (open_desk(), run(usual_routes()).fields)
+  (tab, fields) = (open_desk(), original_race().fields)
   press_theft(tab, :know_howe, 3)
   expect_picked(tab, fields[2060], :know_howe, :sun_down)
   tab.type("Date", "2064")
@@ -107,16 +100,16 @@ test "the thief is the one in the race on the table, and not the one in pencil" 
   reroute_out_law(tab)
   press_theft(tab, :out_law, 4)
   expect tab.count(css(".sketch-impos_tor")) == 1
-  expect_picked(tab, race_a().fields[1032], :out_law, :impos_tor)
+  expect_picked(tab, rerouted_race(:out_law, 1, at_mm(0, -75)).fields[1032], :out_law, :impos_tor)
 
   // The date stays, and the race that was in pencil is now on the table.
   tab.click("Reset pins")
-  expect_picked(tab, run(usual_routes()).fields[1032], :out_law, :bye_law)
+  expect_picked(tab, original_race().fields[1032], :out_law, :bye_law)
 }
 
 test "the color follows the thief while the race plays" {
   set_time_limit(120s)
-  (tab, fields) = (open_desk(), run(usual_routes()).fields)
+  (tab, fields) = (open_desk(), original_race().fields)
   tab.set_frame_rate(4)
   press_theft(tab, :tumble_down, 4)
   tab.click("Play")
@@ -135,7 +128,7 @@ test "the color follows the thief while the race plays" {
 // Tick 1321 is in a gap of Know Howe's second theft, when the sun is briefly back.
 test "with no theft pressed, any hill that's selected has its thief of the moment picked out" {
   set_time_limit(120s)
-  (tab, usual) = (open_desk(), run(usual_routes()))
+  (tab, usual) = (open_desk(), original_race())
   expect [1320, 1321, 1322].map(it => usual.thief(:know_howe, it))
     == [Hill.sun_down, none, Hill.sun_down]
   var robbed = 0

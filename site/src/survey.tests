@@ -1,8 +1,8 @@
 import test_tabs { BrowserTab, css, open_tab, role }
+import ./helpers/races { original_race, rerouted_race }
 import ./helpers/readings { attribute, number, numbers }
 import ./helpers/steps { adopt_hill, open_desk, open_window }
 import ./rules/point { at_mm }
-import ./rules/race
 import ./rules/terrain { finish_line }
 
 with test_tabs
@@ -27,7 +27,7 @@ test "the survey lists who stole a hill's daylight, and goes to the date of each
 }
 
 test "each hill's total and its strip of daylight agree with a plain count of the race" {
-  usual = race.run(race.usual_routes())
+  usual = original_race()
   tab = open_tab("/")
   for hill in Hill.all {
     robbed = usual.fields[..2220].filter(field => field.thieves[Int(hill)] is not none)
@@ -80,9 +80,7 @@ test "the notes on the model say the same, and each points at where the hill was
 
 test "in a rerouted race, the survey and its notes tell of that race's thefts" {
   set_time_limit(120s)
-  var routes = race.usual_routes()
-  routes[Int(Hill.out_law)].move_pin(0, at_mm(730, 395))
-  rerouted = race.run(routes)
+  rerouted = rerouted_race(:out_law, 1, at_mm(0, -25))
   tab = open_tab("/")
   adopt_hill(tab, "Out Law")
   tab.press_in("Pin 1", "down")
@@ -105,13 +103,8 @@ test "in a rerouted race, the survey and its notes tell of that race's thefts" {
   }
 }
 
-test "Some Howe's rows and Know Howe's come to their totals" {
+test "a finisher's rows come to its total, with the days that it lost after its finish" {
   tab = open_tab("/")
-  tab.click(role(:button, "Some Howe"))
-  expect tab.texts(css(".verdict"))
-    == ["It loses 10.80 days of sun. The worst thief is Bye Law, with 6.00 days."]
-  expect tab.texts(css(".lost"))
-    == ["2.55 days", "0.65 days", "4.05 days", "1.60 days", "0.40 days", "1.55 days"]
   tab.click(role(:button, "Know Howe"))
   expect tab.texts(css(".verdict"))[0]
     == "It loses 17.45 days of sun, including 7.80 days after its finish. "

@@ -1,5 +1,6 @@
 // Where the race turned, as the page tells it.
 import test_tabs { css, role }
+import ./helpers/races { rerouted_race }
 import ./helpers/readings { is_in_sight, losses, results }
 import ./helpers/steps {
   adopt_hill, hold_key, keep_scheme, lay_in_pencil, open_desk, reroute_out_law,
@@ -71,7 +72,7 @@ fn hundredths(figure: Str) -> Int {
   figure.replace("−", "-").replace(".", "").to_int() else panic("{figure} isn't a number")
 }
 
-// This counts the ticks one at a time, from the ticket's words.
+// A plain model of the table, which counts the ticks one at a time until the hill's finish.
 fn hundredths_lost(hill: Hill, thief: Hill, run: Race) -> Int {
   var lost = 0
   for field in run.fields[..2220] {
@@ -82,15 +83,10 @@ fn hundredths_lost(hill: Hill, thief: Hill, run: Race) -> Int {
   lost
 }
 
-fn race_with_first_pin(hill: Hill, east: Int) -> Race {
-  var routes = race.usual_routes()
-  routes[Int(hill)].move_pin(0, at_mm(730, east))
-  race.run(routes)
-}
-
 test "every hill's table agrees with a plain count of both races, and adds up as it's printed" {
   set_time_limit(300s)
-  (now, was) = (race_with_first_pin(:vic_tor, 395), race_with_first_pin(:out_law, 345))
+  now = rerouted_race(:vic_tor, 1, at_mm(0, 25))
+  was = rerouted_race(:out_law, 1, at_mm(0, -75))
   tab = open_desk()
   reroute_out_law(tab)
   keep_scheme(tab)

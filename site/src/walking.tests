@@ -1,4 +1,5 @@
 // Watches for a hill that stands in the sun, and for what the list says of it.
+import ./helpers/races { rerouted_race }
 import ./rules/body { Pose }
 import ./rules/field { Field, Move }
 import ./rules/hills { Hill }
@@ -165,9 +166,7 @@ fn expect_a_reason_for_every_stop(race: Race) {
 test "a racing hill keeps its place just when it reads as frozen, or as blocked with no way south" {
   (ward, nudge) =
     each((Hill.vic_tor, Point {}), (Hill.vic_tor, at_mm(-25, 0)), (Hill.tumble_down, at_mm(0, 25)))
-  var routes = usual_routes()
-  routes[Int(ward)].move_pin(0, Route.usual(ward).pins[0].plus(nudge))
-  expect_a_reason_for_every_stop(run(routes))
+  expect_a_reason_for_every_stop(rerouted_race(ward, 1, nudge))
 }
 
 // A hill may double back when it changes its plan or meets a neighbor, but not over and over.

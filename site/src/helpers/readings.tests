@@ -44,6 +44,16 @@ pub fn is_in_sight(tab: BrowserTab, selector: Str, window_height: Int) -> Bool {
 
 pub fn pin_head(pin: Int) -> Text { css("[aria-label='Pin {pin}'] .head") }
 
+// Where the thread meets a pin, in millimeters south and east.
+pub fn pin_spot(tab: BrowserTab, pin: Int) -> (F64, F64) {
+  thread = numbers(attribute(tab, ".thread", "d"))
+  (thread[2 * pin] / 100.0, thread[2 * pin + 1] / 100.0)
+}
+
+pub fn chosen_view(tab: BrowserTab) -> Text { tab.texts(css(".views [aria-pressed=true]"))[0] }
+
+pub fn result(tab: BrowserTab) -> Text { tab.texts(css(".result"))[0] }
+
 // The adopted hill's result, and then the one in pencil if there is one.
 pub fn results(tab: BrowserTab) -> List<Text> { tab.texts(css(".result, .was")) }
 
