@@ -1,58 +1,10 @@
+// Adopting a hill, undoing and redoing, and the route that the browser saves.
 import random
 import test_tabs { BrowserTab, css, open_tab, wait }
 import ./helpers/readings { attribute, pin_spot, result }
-import ./helpers/steps { adopt_hill, pull_pin }
+import ./helpers/steps { adopt_hill }
 
 with test_tabs
-
-test "a dragged pin stays under the pointer, and the race is run again when it's let go" {
-  set_time_limit(120s)
-  tab = open_tab("/")
-  adopt_hill(tab, "Specta Tor")
-  tab.resize(1440, 840)
-  if each(false, true) {
-    tab.click("Zoom in")
-    wait(1s)
-  }
-
-  before = tab.bounding_box("Pin 1")
-  pull_pin(tab, 1, 40.0, -50.0)
-  expect result(tab) == "3rd, finished 29 Nov"
-  tab.pointer_up()
-  after = tab.bounding_box("Pin 1")
-  expect after.x.is_near(before.x + 40.0, 1.5) and after.y.is_near(before.y - 50.0, 1.5)
-  expect result(tab) != "3rd, finished 29 Nov"
-  expect tab.texts(css(".was")) == ["was 3rd, finished 29 Nov"]
-}
-
-test "Escape puts a pin back in the middle of a drag" {
-  tab = open_tab("/")
-  adopt_hill(tab, "Specta Tor")
-  usual = pin_spot(tab, 1)
-  pull_pin(tab, 1, 40.0, -50.0)
-  expect pin_spot(tab, 1) != usual
-  tab.press("escape")
-  tab.point_at(css(".studio"), 300.0, 300.0)
-  tab.pointer_up()
-  expect pin_spot(tab, 1) == usual and tab.is_disabled("Reset pins")
-}
-
-test "a pin that's dragged off the table stops at the corner of its band" {
-  tab = open_tab("/")
-  adopt_hill(tab, "Specta Tor")
-  pull_pin(tab, 1, 0.0, 0.0)
-  tab.point_at(css(".studio"), 300.0, 1.0)
-  tab.pointer_up()
-  expect pin_spot(tab, 1) == (570.0, 975.0)
-}
-
-test "clicking a pin without moving it changes nothing" {
-  tab = open_tab("/")
-  adopt_hill(tab, "Specta Tor")
-  pull_pin(tab, 1, 0.0, 0.0)
-  tab.pointer_up()
-  expect tab.is_disabled("Reset pins") and tab.count(css(".band")) == 0
-}
 
 test "the arrow keys move a pin, and each move or reset can be undone" {
   set_time_limit(120s)

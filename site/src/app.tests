@@ -1,3 +1,4 @@
+// The date and its playing, and the page as a whole.
 import test_tabs { css, open_tab, role, wait }
 
 with test_tabs

@@ -1,3 +1,4 @@
+// Keeping, opening and removing schemes, in one tab and in two.
 import random
 import test_tabs { BrowserTab, css, role }
 import ./helpers/readings {

@@ -1,3 +1,4 @@
+// Whether the shadows that are drawn are the ones that stop the hills.
 import test_tabs { BrowserTab, css, open_tab, wait }
 import ./helpers/races { original_race, rerouted_race }
 import ./helpers/readings { attribute, is_filled, number, numbers }

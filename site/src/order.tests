@@ -1,3 +1,4 @@
+// The list of who is where.
 import test_tabs { css, open_tab, role }
 import ./helpers/readings { is_in_sight }
 import ./helpers/steps { adopt_hill, open_desk, open_window }

@@ -1,3 +1,4 @@
+// Whether all that's in pencil comes from the race that the page names.
 import test_tabs { BrowserTab, css, open_tab, role }
 import ./helpers/readings { attribute, losses, results, row_a, row_b, scheme_rows }
 import ./helpers/steps {

@@ -1,3 +1,4 @@
+// The selected hill's thefts, in the survey and in the notes on the model.
 import test_tabs { BrowserTab, css, open_tab, role }
 import ./helpers/races { original_race, rerouted_race }
 import ./helpers/readings { attribute, number, numbers }

@@ -1,4 +1,4 @@
-// Whose shadow is picked out.
+// Whose shadow is plum.
 import test_tabs { BrowserTab, css, open_tab, role, wait }
 import ./drawing/figure { shadow_path }
 import ./helpers/races { original_race, rerouted_race }
