@@ -85,7 +85,7 @@ the table.**
   that takes the plum, all of the thief's shadows get it, and no others do. The plum covers the middle of
   the selected hill's sundial exactly when that's shaded.
 - Only tested: site/src/picking.tests reads the plum's paths from the table and the terraces, and
-  test/shadows.mjs checks that the pixels are plum just there. In a few scenes, test/readable.mjs checks that
+  test/shadows.mjs checks that the pixels are plum just there. In a few scenes, test/contrast_on_plum.mjs checks that
   names, pins, tracks, leaders and pencil keep four fifths of the contrast that they have over the grey.
   A thread or a leader that crosses a plum terrace has no white edge there.
 - Only tested: that it's plain with deuteranopia, with protanopia and with no color at all, as Chromium

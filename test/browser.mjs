@@ -52,15 +52,16 @@ class Tab {
     return result.value;
   }
 
-  // Runs a function in the page, on these screenshots as ImageData.
-  runOnPictures(work, screenshots) {
+  // Runs a function in the page, on these screenshots as ImageData, and then any other values.
+  runOnPictures(work, screenshots, ...values) {
     const decode = async (png) => {
       const bitmap = await createImageBitmap(new Blob([Uint8Array.from(atob(png), (c) => c.charCodeAt(0))]));
       const pen = new OffscreenCanvas(bitmap.width, bitmap.height).getContext("2d");
       pen.drawImage(bitmap, 0, 0);
       return pen.getImageData(0, 0, bitmap.width, bitmap.height);
     };
-    return this.run(`async (...pngs) => (${work})(...(await Promise.all(pngs.map(${decode}))))`, ...screenshots);
+    const onPictures = `async (pngs, values) => (${work})(...(await Promise.all(pngs.map(${decode}))), ...values)`;
+    return this.run(onPictures, screenshots, values);
   }
 
   settle() {

@@ -39,22 +39,17 @@ function show(stage) {
 
 // For each surface, counts the pixels that are rightly dark, and those that are wrongly dark or light.
 // It does the same for the plum.
-async function compare(...screenshots) {
-  const [width, height] = [innerWidth * devicePixelRatio, innerHeight * devicePixelRatio];
+function compare(...pictures) {
+  const [usual, bare, keyed] = pictures.map((it) => new Uint32Array(it.data.buffer));
+  const { width, height } = pictures[0];
   const pen = new OffscreenCanvas(width, height).getContext("2d", { willReadFrequently: true });
   const rows = (top, count) => new Uint32Array(pen.getImageData(0, top, width, count).data.buffer);
   const channels = (pixel) => [pixel & 255, (pixel >> 8) & 255, (pixel >> 16) & 255];
   const light = (pixel) => channels(pixel).reduce((a, b) => a + b);
   const redness = (pixel) => channels(pixel)[0] - channels(pixel)[1];
-  const pictures = [];
-  for (const png of screenshots) {
-    pen.drawImage(await createImageBitmap(new Blob([Uint8Array.from(atob(png), (c) => c.charCodeAt(0))])), 0, 0);
-    pictures.push(rows(0, height));
-  }
 
   // A pixel at an edge is a blend, so only those that are like their neighbors are judged.
   const isInside = (picture, at) => [-width, -1, 1, width].every((step) => picture[at + step] === picture[at]);
-  const [usual, bare, keyed] = pictures;
   const visible = surfaces.map(() => []);
   for (let at = 0; at < keyed.length; at += 1) {
     const [red, green, blue] = channels(keyed[at]);
@@ -101,7 +96,7 @@ async function expectShadowsAsCast(tab, scene) {
   }
 
   await tab.run(show, "usual");
-  const [table, ...terraces] = await tab.run(compare, ...screenshots);
+  const [table, ...terraces] = await tab.runOnPictures(compare, screenshots);
   const wrong = [table, ...terraces].filter((it) => it.missing + it.stray + it.miscolored > 0);
   assert.equal(wrong.length, 0, `${scene}, shadows aren't seen as they're cast: ${JSON.stringify(wrong.slice(0, 3))}`);
   assert.ok(table.dark > 1000, `${scene}, no shadow is seen on the table`);

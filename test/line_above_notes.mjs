@@ -4,16 +4,14 @@ import assert from "node:assert/strict";
 import { withTab } from "./browser.mjs";
 
 // Runs in the page. How many pixels of ink run across the notes, just where they meet this neighbor.
-async function lineUnder(neighbor, png) {
-  const bitmap = await createImageBitmap(new Blob([Uint8Array.from(atob(png), (c) => c.charCodeAt(0))]));
-  const pen = new OffscreenCanvas(bitmap.width, bitmap.height).getContext("2d");
-  pen.drawImage(bitmap, 0, 0);
+function lineUnder(picture, neighbor) {
   const notes = document.querySelector(".notes");
   const [left, width, foot] = [notes.offsetLeft, notes.clientWidth, document.querySelector(neighbor).getBoundingClientRect().bottom]
     .map((it) => Math.round(it * devicePixelRatio));
   let rows = 0;
   for (let y = foot - 6; y < foot + 6; y += 1) {
-    if (pen.getImageData(left, y, width, 1).data.every((channel, i) => i % 4 === 3 || channel < 80)) rows += 1;
+    const start = 4 * (y * picture.width + left);
+    if (picture.data.subarray(start, start + 4 * width).every((channel, i) => i % 4 === 3 || channel < 80)) rows += 1;
   }
   return rows / devicePixelRatio;
 }
@@ -21,7 +19,7 @@ async function lineUnder(neighbor, png) {
 await withTab(async (tab) => {
   for (const [width, height, neighbor] of [[390, 800, ".timeline"], [1024, 768, ".title-block"], [800, 390, ".title-block"]]) {
     const expectOneLine = async (when) =>
-      assert.equal(await tab.run(lineUnder, neighbor, await tab.screenshot()), 1, `At ${width} by ${height}, ${when}`);
+      assert.equal(await tab.runOnPictures(lineUnder, [await tab.screenshot()], neighbor), 1, `At ${width} by ${height}, ${when}`);
 
     await tab.open(width, height);
     await expectOneLine("before scrolling");
