@@ -146,8 +146,8 @@ button prints over another, and nothing scrolls sideways.** Every button that is
 at its middle, once it's scrolled to. A larger font arranges the panels as a smaller window would, so at 24
 pixels a desk is 1890 by 1050, and on a phone each hill's doing goes under its name. The headings, tables
 and date grow with the font. The model's lettering, most buttons' and some prose keep their size.
-- Only tested, in the test machine's fonts: test/fitting.mjs measures every panel, control and line of text,
-  with fonts and windows at those limits and at random within them. test/fonts.mjs clicks with a mouse.
+- Only tested, in the test machine's fonts: test/large_fonts.mjs measures every panel, control and line of text,
+  with fonts and windows at those limits and at random within them. It also clicks with a mouse.
 
 **A high-contrast theme doesn't change the model.** It and its floor keep their own colors, so names, notes
 and leaders read as they do without one. The date, the buttons and the panels take the theme's.
@@ -204,7 +204,7 @@ result's wording, would have to work those out afresh.
   is taken.
 - Checked as it's read: a scheme's letter, its pins' bands, and a checksum of all that it holds.
 - Only tested: the storing, opening, removing and putting back, in two tabs against a plain model, and in
-  a tab that has missed another's change. test/schemes.mjs times the opening of the page with eight.
+  a tab that has missed another's change. test/opening_with_schemes.mjs times the opening of the page with eight.
 - A browser has no lock on its storage, so two tabs that kept a scheme within a few milliseconds could
   take the same letter. And a tab that sleeps through both a removal and its "Put back" keeps its pencil.
 

@@ -150,9 +150,13 @@ class Tab {
     await this.settle();
   }
 
+  async adopt(hill) {
+    await this.click(hill);
+    await this.click((await this.texts(".pin")).length === 0 ? "Adopt" : "Adopt instead");
+  }
+
   async keepEightSchemes() {
-    await this.click("Out Law");
-    await this.click("Adopt");
+    await this.adopt("Out Law");
     for (let kept = 0; kept < 8; kept += 1) {
       await this.pressIn("Pin 1", "ArrowDown");
       await this.click("Keep this scheme");

@@ -42,8 +42,7 @@ async function expectToStandOutFromPlum(tab, marks) {
 
 await withTab(async (tab) => {
   await tab.open(1440, 860);
-  await tab.click("Out Law");
-  await tab.click("Adopt");
+  await tab.adopt("Out Law");
   for (let steps = 0; steps < 3; steps += 1) await tab.pressIn("Pin 1", "ArrowDown");
   await tab.click("Any Howe");
   await tab.scrubTo(1032);

@@ -81,8 +81,7 @@ await withTab(async (tab) => {
 
   // This has pins, notes, pencil and finishers too.
   await tab.open(390, 800);
-  await tab.click("Out Law");
-  await tab.click("Adopt");
+  await tab.adopt("Out Law");
   await tab.pressIn("Pin 1", "ArrowDown");
   await expectAfterPlaying(tab, 1800);
   await expectByAnyWayThroughTheDates(tab, 1900);

@@ -140,8 +140,7 @@ await withTab(async (tab) => {
     }
 
     // This shows the whole table, with pins, notes and pencil.
-    await tab.click("Out Law");
-    await tab.click("Adopt");
+    await tab.adopt("Out Law");
     await tab.pressIn("Pin 1", "ArrowDown");
     await tab.scrubTo(2100);
     await expectShadowsAsCast(tab, `On 15 December, rerouted, at ${width} by ${height}`);

@@ -98,7 +98,46 @@ async function expectLetteringToGrow(tab) {
   }
 }
 
-await withTab(async (tab) => {
+async function expectSchemesToOpenAndGo(tab, scene) {
+  await tab.click("Give it up");
+  await tab.clickMiddle("[aria-label='Open scheme E']");
+  assert.deepEqual(await tab.texts(".result"), ["6th, finished 5 Dec"], `${scene}, scheme E doesn't open`);
+  await tab.clickMiddle("[aria-label='Remove scheme H']");
+  assert.equal((await tab.texts(".letter")).join(""), "ABCDEFG", `${scene}, scheme H isn't removed`);
+  await tab.click("Put back");
+}
+
+async function expectToZoomIn(tab, scene) {
+  const width = (selector) => tab.run((it) => document.querySelector(it).getBoundingClientRect().width, selector);
+  await tab.clickMiddle("[aria-label='Zoom in']");
+  assert.deepEqual(await tab.texts(".views [aria-pressed=true]"), ["The hills"], `${scene}, the view changes`);
+  await tab.until(async () => (await width(".model")) > 1.9 * (await width(".stage")));
+}
+
+// These presses are a real mouse's, on the buttons that a large font is likeliest to cover.
+async function expectClicksToLand(tab) {
+  await tab.setFont(24);
+  await tab.open(1366, 768);
+  await tab.keepEightSchemes();
+  for (const [font, width, height] of [[24, 1366, 768], [24, 1280, 720], [24, 1440, 860], [20, 1280, 720]]) {
+    await tab.setFont(font);
+    await tab.resize(width, height);
+    await expectSchemesToOpenAndGo(tab, `With ${font} pixels at ${width} by ${height}`);
+  }
+
+  await tab.setFont(24);
+  await tab.resize(390, 800);
+  await tab.click("Give it up");
+  const spills = (selector) => [...document.querySelectorAll(selector)].map((it) => it.scrollWidth - it.clientWidth);
+  assert.deepEqual(await tab.run(spills, "html, .notes"), [0, 0], "On a phone, the page or the notes scroll sideways");
+
+  for (const [width, height] of [[1920, 1080], [390, 800], [844, 390]]) {
+    await tab.open(width, height);
+    await expectToZoomIn(tab, `At ${width} by ${height}`);
+  }
+}
+
+async function expectEveryScreenToFit(tab) {
   await tab.open(1440, 860);
   await expectAllToFit(tab, "On opening", 1);
 
@@ -108,8 +147,7 @@ await withTab(async (tab) => {
   await expectLetteringToGrow(tab);
 
   // This has the longest name and date, "Adopt instead" and "Put back".
-  await tab.click("Tumble Down");
-  await tab.click("Adopt instead");
+  await tab.adopt("Tumble Down");
   for (const [pin, key] of [[1, "Down"], [1, "Left"], [4, "Down"], [4, "Right"]]) await tab.holdKey(`Pin ${pin}`, `Arrow${key}`, 30);
   await tab.clickMiddle("[aria-label='Remove scheme A']");
   await tab.click("Keep this scheme");
@@ -117,4 +155,7 @@ await withTab(async (tab) => {
   await tab.click("Know Howe");
   await tab.scrubTo(580);
   await expectAllToFit(tab, "With pins in the table's near corners", 3);
-});
+}
+
+await withTab(expectEveryScreenToFit);
+await withTab(expectClicksToLand);
