@@ -98,6 +98,21 @@ async function expectLetteringToGrow(tab) {
   }
 }
 
+// A larger font arranges the panels as a smaller window would.
+async function expectSchemesToMoveSooner(tab) {
+  await tab.setFont(24);
+  for (const [width, height, place] of [
+    [1890, 1050, ".timeline + .schemes.drawer"],
+    [1889, 1050, ".order + .schemes + .survey"],
+    [1290, 840, ".order + .schemes + .survey"],
+    [1289, 840, ".schemes + .order"],
+  ]) {
+    await tab.resize(width, height);
+    assert.equal((await tab.texts(".schemes")).length, 1);
+    assert.equal((await tab.texts(place)).length, 1, `At ${width} by ${height}, there's no ${place}`);
+  }
+}
+
 async function expectSchemesToOpenAndGo(tab, scene) {
   await tab.click("Give it up");
   await tab.clickMiddle("[aria-label='Open scheme E']");
@@ -145,6 +160,7 @@ async function expectEveryScreenToFit(tab) {
   await tab.scrubTo(1032);
   await expectAllToFit(tab, "With eight schemes and pencil", 2);
   await expectLetteringToGrow(tab);
+  await expectSchemesToMoveSooner(tab);
 
   // This has the longest name and date, "Adopt instead" and "Put back".
   await tab.adopt("Tumble Down");

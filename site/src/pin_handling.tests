@@ -1,7 +1,7 @@
 // How a pin is taken hold of, moved and let go, and which one a press takes.
 import random
 import test_tabs { BrowserTab, css, open_tab, role, wait }
-import ./helpers/readings { number, pin_spot, result }
+import ./helpers/readings { attribute, number, pin_head, pin_spot, result }
 import ./helpers/steps { adopt_hill, hold_key, open_desk, open_window, pull_pin }
 
 with test_tabs
@@ -163,4 +163,66 @@ test "whatever is pressed during a drag, no pin is still held once the pointer i
     for framing in ["The hills", "Whole table"] { tab.click(framing) }
     tab.type("Date", "0")
   }
+}
+
+test "a held arrow moves its pin at once, but reruns the race only when it's let go, as one step" {
+  set_time_limit(120s)
+  tab = open_desk()
+  adopt_hill(tab, "Out Law")
+  tab.focus("Pin 1")
+  for step, east in [395.0, 370.0, 345.0] {
+    if step == 0 { tab.key_down("down") } else { tab.key_repeat("down") }
+    expect pin_spot(tab, 1) == (730.0, east) and result(tab) == "10th, 95 mm short"
+  }
+
+  tab.key_up("down")
+  expect result(tab) == "6th, finished 6 Dec"
+  tab.click("Undo")
+  expect result(tab) == "10th, 95 mm short" and tab.is_disabled("Reset pins")
+  tab.click("Redo")
+  expect result(tab) == "6th, finished 6 Dec"
+}
+
+test "tabbing away from a pin pushes it in, though its arrow is still held" {
+  set_time_limit(120s)
+  tab = open_desk()
+  adopt_hill(tab, "Out Law")
+  tab.focus("Pin 1")
+  tab.key_down("down")
+  tab.press("tab")
+  expect tab.is_focused("Pin 2") and result(tab) == "10th, 272 mm short"
+  (screen, route) = (tab.screen(), attribute(tab, ".thread", "d"))
+  tab.key_up("down")
+  expect tab.is_focused("Pin 2") and tab.screen() == screen
+  expect attribute(tab, ".thread", "d") == route
+}
+
+test "a pin follows a finger, and goes back if the browser cancels the touch" {
+  set_time_limit(120s)
+  tab = open_window(390, 800)
+  adopt_hill(tab, "Out Law")
+  head = tab.bounding_box(pin_head(1))
+  (x, y) = (head.x + head.width / 2.0, head.y + head.height / 2.0)
+  tab.finger_down(css(".studio"), x, y)
+  tab.finger_move(css(".studio"), x + 20.0, y - 30.0)
+  pulled = tab.bounding_box(pin_head(1))
+  expect pulled.x.is_near(head.x + 20.0, 1.0) and pulled.y.is_near(head.y - 30.0, 1.0)
+  expect result(tab) == "10th, 95 mm short" and tab.is_disabled("Reset pins")
+  tab.cancel_touch()
+  expect tab.bounding_box(pin_head(1)) == head and tab.count(css(".band")) == 0
+  expect result(tab) == "10th, 95 mm short" and tab.is_disabled("Reset pins")
+}
+
+test "an arrow takes a pin over from the pointer, which then neither moves it nor pushes it in" {
+  set_time_limit(120s)
+  tab = open_desk()
+  adopt_hill(tab, "Out Law")
+  pull_pin(tab, 1, 10.0, -10.0)
+  (south, east) = pin_spot(tab, 1)
+  tab.key_down("down")
+  let_go_elsewhere(tab)
+  expect pin_spot(tab, 1).0 == south and pin_spot(tab, 1).1.is_near(east - 25.0, 0.001)
+  expect tab.count(css(".band")) == 1 and tab.is_disabled("Reset pins")
+  tab.key_up("down")
+  expect tab.count(css(".band")) == 0 and tab.is_enabled("Reset pins")
 }

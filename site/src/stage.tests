@@ -1,5 +1,6 @@
 // Whether the model, its notes and its controls have room, in windows of every shape.
-import test_tabs { BrowserTab, css, open_tab, role }
+import test_tabs { BrowserTab, css, open_tab, role, wait }
+import ./helpers/steps { open_desk }
 
 with test_tabs
 
@@ -56,5 +57,17 @@ test "where the whole page scrolls, a button that has something to show brings b
     expect tab.bounding_box(css(".stage")).y < -100.0
     tab.click(button)
     expect -1.0 < tab.bounding_box(css(".stage")).y < 100.0
+  }
+}
+
+test "choosing the other view undoes the zoom, and choosing the same one leaves it" {
+  tab = open_desk()
+  for (button, zoom) in [
+    ("Zoom in", 2.0), ("The hills", 2.0), ("Whole table", 1.0), ("Zoom in", 2.0),
+    ("Whole table", 2.0),
+  ] {
+    tab.click(button)
+    wait(1s)
+    expect tab.bounding_box(css(".model")).width == zoom * tab.bounding_box(css(".stage")).width
   }
 }

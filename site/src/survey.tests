@@ -1,5 +1,5 @@
 // The selected hill's thefts, in the survey and in the notes on the model.
-import test_tabs { BrowserTab, css, open_tab, role }
+import test_tabs { BrowserTab, css, open_tab, role, wait }
 import ./helpers/races { original_race, rerouted_race }
 import ./helpers/readings { attribute, number, numbers }
 import ./helpers/steps { adopt_hill, open_desk, open_window }
@@ -199,4 +199,17 @@ test "no theft is highlighted while the sun is on the sundial, or at the solstic
   expect lit_at(tab, 2062) == ([], [])
   for tick in [2065, 2219] { expect lit_at(tab, tick) == (["3"], ["3"]) }
   expect lit_at(tab, 2220) == ([], []) and tab.count(css(".on-table + .picked")) == 1
+}
+
+test "pressing a theft stops a race that's playing, at the theft's first tick" {
+  tab = open_desk()
+  tab.set_frame_rate(10)
+  tab.click(role(:button, "Out Law"))
+  tab.click("Play")
+  wait(500ms)
+  expect tab.is_visible("Pause") and tab.value("Date") != "0"
+  tab.click(css("li:nth-child(1) .theft"))
+  wait(1s)
+  expect tab.value("Date") == "321" and tab.texts(css(".date")) == ["17 September"]
+  expect tab.is_visible("Play")
 }
