@@ -48,14 +48,14 @@ await withTab(async (tab) => {
   await tab.scrubTo(1032);
   for (const marks of [".tag", ".pin", ".sketch path"]) await expectToStandOutFromPlum(tab, marks);
   await tab.click("Out Law");
-  for (const marks of [".track, .footprint", ".old-track"]) await expectToStandOutFromPlum(tab, marks);
+  for (const marks of [".track, .footprint", ".pencil-track"]) await expectToStandOutFromPlum(tab, marks);
 
   await tab.click("Reset pins");
   await tab.pressIn("Pin 1", "ArrowDown");
   await tab.click("Tumble Down");
   await tab.click("The hills");
   await tab.scrubTo(1101);
-  for (const marks of [".thread", ".old-name", ".needle"]) await expectToStandOutFromPlum(tab, marks);
+  for (const marks of [".thread", ".pencil-name", ".needle"]) await expectToStandOutFromPlum(tab, marks);
   await tab.click("Reset pins");
   await tab.click("The hills");
   await expectToStandOutFromPlum(tab, ".note > .leader");

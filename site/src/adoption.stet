@@ -22,10 +22,16 @@ pub live has_moved_pins = @ward is some(ward) and ward.route != Route.usual(ward
 pub live can_undo = @history.can_undo()
 pub live can_redo = @history.can_redo()
 
+// This is one step for Undo.
+pub fn change_to(next: Ward?) {
+  @draft = none
+  if next == @ward { return }
+  @history.record(@ward)
+  @saved.set(next)
+}
+
 // One hill is adopted at a time, so any other goes back to its usual route.
 pub fn adopt(hill: Hill) { change_to(Ward { hill, route: Route.usual(hill) }) }
-
-pub fn take_up(take ward: Ward) { change_to(ward) }
 
 pub fn give_up() { change_to(none) }
 
@@ -59,13 +65,6 @@ pub fn redo_last() {
   @draft = none
   var restored = copy @ward
   if @history.redo(edit restored) { @saved.set(restored) }
-}
-
-fn change_to(next: Ward?) {
-  @draft = none
-  if next == @ward { return }
-  @history.record(@ward)
-  @saved.set(next)
 }
 
 // Undo would otherwise erase the other tab's work, and so would a pin that's on the move.

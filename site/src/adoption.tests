@@ -28,7 +28,7 @@ test "the help for pins says that a hill needn't reach one" {
   expect tab.has_text(css("#pin-help"), "a hill may pass wide of one")
 }
 
-test "adopting another hill or giving one up brings back the usual race" {
+test "adopting another hill or giving one up brings back the original race" {
   tab = open_tab("/")
   adopt_hill(tab, "Vic Tor")
   tab.press_in("Pin 1", "up")

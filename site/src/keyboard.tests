@@ -60,9 +60,9 @@ test "an arrow with Alt, Ctrl or Meta moves no pin" {
     }
   }
 
-  expect tab.count(css(".old-track")) == 0 and result(tab) == "10th, 95 mm short"
+  expect tab.count(css(".pencil-track")) == 0 and result(tab) == "10th, 95 mm short"
   tab.press("left")
-  expect tab.count(css(".old-track")) == 12 and result(tab) == "7th, finished 18 Dec"
+  expect tab.count(css(".pencil-track")) == 12 and result(tab) == "7th, finished 18 Dec"
 }
 
 test "an arrow with Alt, Ctrl or Meta doesn't move the date by a day either" {

@@ -70,8 +70,12 @@ test "every hill's table agrees with a plain count of both races, and adds up as
       == ("In all", printed.sum(it => it.1), printed.sum(it => it.2), printed.sum(it => it.3))
 
     counted = Hill.all.filter_map(thief => {
-      (lost, old_lost) = (hundredths_lost(hill, thief, now), hundredths_lost(hill, thief, was))
-      if lost + old_lost == 0 { none } else { ("{thief.title}", lost, old_lost, lost - old_lost) }
+      (lost, pencil_lost) = (hundredths_lost(hill, thief, now), hundredths_lost(hill, thief, was))
+      if lost + pencil_lost == 0 {
+        none
+      } else {
+        ("{thief.title}", lost, pencil_lost, lost - pencil_lost)
+      }
     })
 
     expect printed == counted.sorted_by(it => -it.3.abs())

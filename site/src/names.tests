@@ -138,7 +138,7 @@ test "the names are the same after a spell of playing, a rewind or a jump" {
   tab.click("Play")
   wait(1s)
   tab.click("Pause")
-  names = css(".tag, .old-name")
+  names = css(".tag, .pencil-name")
   (date, texts, boxes) = (tab.value("Date"), tab.texts(names), tab.bounding_boxes(names))
   expect date != "1240" and tab.count(css(".name-leader")) > 0
   for elsewhere in ["2220", "0"] {
@@ -195,9 +195,9 @@ test "on a desk, lettering isn't enlarged" {
   tab.type("Date", "1300")
   for (framing, ink, pencil) in [("The hills", 11.0, 11.5), ("Whole table", 8.3, 8.7)] {
     tab.click(framing)
-    heights = [".tag text", ".old-name text", ".who", ".detail", ".balloon text", ".pin text"].map(
-      it => tab.bounding_boxes(css(it))[0].height
-    )
+    heights = [
+      ".tag text", ".pencil-name text", ".who", ".detail", ".balloon text", ".pin text",
+    ].map(it => tab.bounding_boxes(css(it))[0].height)
     expect heights.map(it => (10.0 * it).round() / 10.0) == [ink, pencil, 12.6, 11.5, 10.5, 12.6]
   }
 }

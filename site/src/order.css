@@ -23,9 +23,9 @@
 
 .order :global(th:nth-child(4)) { width: 3.5rem; }
 
-/* Beside the old places, "blocked by Tumble Down" needs smaller type to fit on a line. */
-.order:has(.old-place) .doing { font-size: 0.73rem; }
-.old-place { display: inline-block; width: 1.3em; }
+/* Beside the pencil places, "blocked by Tumble Down" needs smaller type to fit on a line. */
+.order:has(.pencil-place) .doing { font-size: 0.73rem; }
+.pencil-place { display: inline-block; width: 1.3em; }
 .gain, .loss { font-size: 0.66rem; }
 .gain { color: #27703a; }
 .loss { color: var(--red-ink); }

@@ -9,10 +9,10 @@ import ./rules/standings { Standing, place_of }
 import ./studio
 import ./words
 
-data Row { place: Int, old_place: Int, hill: Hill, status: Text, is_frozen: Bool }
+data Row { place: Int, pencil_place: Int, hill: Hill, status: Text, is_frozen: Bool }
 Row is fields.Fields
 
-live old_order = if studio.has_pencil {
+live pencil_order = if studio.has_pencil {
   standings.standings(studio.pencil_race, clock.tick)
 } else {
   studio.order
@@ -21,7 +21,7 @@ live old_order = if studio.has_pencil {
 fn row_for(entry: Standing) -> Row {
   Row {
     place: place_of(entry.hill, studio.order),
-    old_place: place_of(entry.hill, @old_order),
+    pencil_place: place_of(entry.hill, @pencil_order),
     hill: entry.hill,
     status: words.status(entry, studio.current_race, clock.tick),
     is_frozen: entry.finish is none
@@ -35,7 +35,7 @@ pub view Order() {
     data_table.column("place", "Place", sortable: false, cell_class: "place"),
     data_table.column("hill", "Hill", sortable: false),
     data_table.column("status", "Doing", sortable: false),
-    data_table.column("old_place", "Was", sortable: false, hidden: not studio.has_pencil),
+    data_table.column("pencil_place", "Was", sortable: false, hidden: not studio.has_pencil),
   ]
   live table =
     data_table.table(studio.order.map(entry => row_for(entry)), row => row.hill.name, @columns)
@@ -47,7 +47,7 @@ pub view Order() {
         match field {
           "place" => "{row.place}"
           "hill" => <Name hill={row.hill}/>
-          "old_place" => <OldPlace row={row}/>
+          "pencil_place" => <PencilPlace row={row}/>
           else => <span class="doing" class.frozen={row.is_frozen}>{row.status}</span>
         }
       }
@@ -55,12 +55,12 @@ pub view Order() {
   </section>
 }
 
-view OldPlace(row: Row) {
-  gain = row.old_place - row.place
+view PencilPlace(row: Row) {
+  gain = row.pencil_place - row.place
 
   if gain > 0 { <span class="gain">"▲{gain}"</span> }
   if gain < 0 { <span class="loss">"▼{-gain}"</span> }
-  <span class="pencil old-place">"{row.old_place}"</span>
+  <span class="pencil pencil-place">"{row.pencil_place}"</span>
 }
 
 view Name(hill: Hill) {

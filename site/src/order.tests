@@ -47,7 +47,7 @@ test "a hill wears its place once it has finished" {
     == ["1st Eider Down", "2nd Sun Down", "3rd Specta Tor"]
 }
 
-test "a blocker's whole name can be read beside the old places, and isn't colored as a theft" {
+test "a blocker's whole name can be read beside the pencil places, and isn't colored as a theft" {
   set_time_limit(120s)
   tab = open_tab("/")
   adopt_hill(tab, "Out Law")
@@ -60,7 +60,7 @@ test "a blocker's whole name can be read beside the old places, and isn't colore
   }
 }
 
-test "a thief's whole name can be read beside the old places, on a small phone" {
+test "a thief's whole name can be read beside the pencil places, on a small phone" {
   set_time_limit(120s)
   tab = open_window(360, 740)
   adopt_hill(tab, "Out Law")

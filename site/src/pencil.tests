@@ -8,76 +8,76 @@ import ./rules/hills { Hill }
 
 with test_tabs
 
-test "moving a pin upsets the order, and leaves the old race in pencil" {
+test "moving a pin upsets the order, and leaves the original race in pencil" {
   tab = open_tab("/")
   tab.type("Date", "2220")
   adopt_hill(tab, "Out Law")
-  old_order = tab.texts(css(".order .name"))
-  old_track = attribute(tab, ".track.ahead", "d")
-  old_place = attribute(tab, ".hill-out_law > g:has(.dial)", "transform")
-  old_verdict = tab.texts(css(".verdict"))
-  pencil = css(".sketch, .old-track, .old-place")
+  original_order = tab.texts(css(".order .name"))
+  original_track = attribute(tab, ".track.ahead", "d")
+  original_place = attribute(tab, ".hill-out_law > g:has(.dial)", "transform")
+  original_verdict = tab.texts(css(".verdict"))
+  pencil = css(".sketch, .pencil-track, .pencil-place")
   expect tab.count(pencil) == 0
 
   for _ in 0..3 { tab.press_in("Pin 1", "down") }
 
   new_order = tab.texts(css(".order .name"))
-  expect new_order != old_order and attribute(tab, ".track.ahead", "d") != old_track
-  expect tab.texts(css(".verdict")) != old_verdict
-  expect attribute(tab, ".old-out_law", "d") == old_track
-  expect attribute(tab, ".sketch-out_law > :nth-child(2)", "transform") == old_place
+  expect new_order != original_order and attribute(tab, ".track.ahead", "d") != original_track
+  expect tab.texts(css(".verdict")) != original_verdict
+  expect attribute(tab, ".pencil-out_law", "d") == original_track
+  expect attribute(tab, ".sketch-out_law > :nth-child(2)", "transform") == original_place
   for now, name in new_order {
-    was = old_order.find(name) else panic("a hill is missing")
+    was = original_order.find(name) else panic("a hill is missing")
     row = "tbody tr:nth-child({now + 1})"
-    expect tab.texts(css("{row} .old-place")) == ["{was + 1}"]
+    expect tab.texts(css("{row} .pencil-place")) == ["{was + 1}"]
     arrow = if now < was { "▲{was - now}" } else if now > was { "▼{now - was}" } else { "" }
     expect tab.texts(css("{row} .gain, {row} .loss")).join("") == arrow
   }
 
   tab.click("Reset pins")
-  expect tab.texts(css(".order .name")) == old_order and tab.count(pencil) == 0
+  expect tab.texts(css(".order .name")) == original_order and tab.count(pencil) == 0
 }
 
 fn bottom_cards(tab: BrowserTab) -> List<Text> {
   Hill.all.map(hill => attribute(tab, ".hill-{hill.name} > g:has(.dial)", "transform"))
 }
 
-test "partway through, the sketches and the old places are the original race's on that date" {
+test "partway through, the sketches and the pencil places are the original race's on that date" {
   set_time_limit(120s)
   date = each("900", "1790")
   tab = open_tab("/")
   tab.type("Date", date)
-  (old_order, old_cards) = (tab.texts(css(".order .name")), bottom_cards(tab))
+  (original_order, original_cards) = (tab.texts(css(".order .name")), bottom_cards(tab))
   tab.type("Date", "0")
   adopt_hill(tab, "Out Law")
   for _ in 0..3 { tab.press_in("Pin 1", "down") }
 
-  // No hill has left its old place yet.
-  expect tab.count(css(".sketch")) == 0 and tab.count(css(".old-track")) == 12
+  // No hill has left its original place yet.
+  expect tab.count(css(".sketch")) == 0 and tab.count(css(".pencil-track")) == 12
 
   tab.type("Date", date)
   sketched = Hill.all.filter(hill => tab.count(css(".sketch-{hill.name}")) == 1)
   expect sketched.size >= 3
   for hill in sketched {
     sketch = attribute(tab, ".sketch-{hill.name} > :nth-child(2)", "transform")
-    expect sketch == old_cards[Int(hill)]
+    expect sketch == original_cards[Int(hill)]
   }
 
   new_order = tab.texts(css(".order .name"))
-  expect new_order != old_order
-  expect tab.texts(css(".old-place"))
-    == new_order.filter_map(name => old_order.find(name)).map(was => "{was + 1}")
+  expect new_order != original_order
+  expect tab.texts(css(".pencil-place"))
+    == new_order.filter_map(name => original_order.find(name)).map(was => "{was + 1}")
 }
 
 const any_pencil =
-  ".sketch, .old-name, .old-track, .old-place, .was, .parting, .losses, .old-daylight"
+  ".sketch, .pencil-name, .pencil-track, .pencil-place, .was, .parting, .losses, .pencil-daylight"
 
 fn in_pencil(tab: BrowserTab) -> Text { tab.value("In pencil") }
 
 // A hill's place on this date, and then its place in pencil if there is one.
 fn places(tab: BrowserTab, title: Str) -> List<Text> {
   row = tab.texts(css(".order .name")).find(title) else panic("{title} isn't listed")
-  tab.texts(css(".order tr:nth-child({row + 1}) :is(td.place, .old-place)"))
+  tab.texts(css(".order tr:nth-child({row + 1}) :is(td.place, .pencil-place)"))
 }
 
 fn with_a_in_pencil() -> BrowserTab {
@@ -108,9 +108,9 @@ test "a scheme in pencil leaves none over itself, and is what another is compare
   expect in_pencil(tab) == "a" and places(tab, "Eider Down") == ["1", "3"]
   tab.click(css(".parting"))
   expect tab.value("Date") == "50"
-  expect attribute(tab, ".old-shaded", "d") == shade and attribute(tab, ".shaded", "d") != shade
+  expect attribute(tab, ".pencil-shaded", "d") == shade and attribute(tab, ".shaded", "d") != shade
   (ink, pencil) =
-    (tab.bounding_box(css(".daylight:has(.shaded)")), tab.bounding_box(css(".old-daylight")))
+    (tab.bounding_box(css(".daylight:has(.shaded)")), tab.bounding_box(css(".pencil-daylight")))
   expect pencil.y >= ink.y + ink.height and pencil.x == ink.x and pencil.width == ink.width
   expect tab.is_visible("Days lost before its finish, against scheme A")
   expect losses(tab) == [
@@ -130,7 +130,7 @@ test "another hill's scheme stays in pencil with no hill adopted, until it's rem
   expect losses(tab) == ["In all 0.00 0.00 0.00"]
   tab.click("Give it up")
   tab.type("Date", "2220")
-  expect places(tab, "Out Law") == ["10", "6"] and tab.count(css(".old-track")) == 12
+  expect places(tab, "Out Law") == ["10", "6"] and tab.count(css(".pencil-track")) == 12
 
   tab.click("Undo")
   tab.click("Remove scheme A")
@@ -156,21 +156,21 @@ test "all that's in pencil is what was in ink when that scheme was on the table"
 
   for button in ["Reset pins", "Give it up"] {
     tab.click(button)
-    expect Hill.all.map(hill => attribute(tab, ".old-{hill.name}", "d")) == tracks
+    expect Hill.all.map(hill => attribute(tab, ".pencil-{hill.name}", "d")) == tracks
     sketched = Hill.all.filter(hill => tab.count(css(".sketch-{hill.name}")) == 1)
-    names = tab.texts(css(".old-name"))
+    names = tab.texts(css(".pencil-name"))
     expect not names.is_empty() and names.all(name => sketched.any(hill => hill.title == name))
     for hill in sketched {
       expect attribute(tab, ".sketch-{hill.name} > :nth-child(2)", "transform") == cards[Int(hill)]
     }
 
-    expect tab.texts(css(".old-place"))
+    expect tab.texts(css(".pencil-place"))
       == tab.texts(css(".order .name")).filter_map(name => order.find(name)).map(was => "{was + 1}")
   }
 
   for hill in Hill.all {
     tab.click(role(:button, hill.title))
-    expect attribute(tab, ".old-shaded", "d") == shades[Int(hill)]
+    expect attribute(tab, ".pencil-shaded", "d") == shades[Int(hill)]
   }
 }
 

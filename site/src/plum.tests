@@ -128,16 +128,16 @@ test "the color follows the thief while the race plays" {
 // Tick 1321 is in a gap of Know Howe's second theft, when the sun is briefly back.
 test "with no theft pressed, any hill that's selected has its thief of the moment picked out" {
   set_time_limit(120s)
-  (tab, usual) = (open_desk(), original_race())
-  expect [1320, 1321, 1322].map(it => usual.thief(:know_howe, it))
+  (tab, original) = (open_desk(), original_race())
+  expect [1320, 1321, 1322].map(it => original.thief(:know_howe, it))
     == [Hill.sun_down, none, Hill.sun_down]
   var robbed = 0
   for tick in [1101, 1321, last_tick] {
     tab.type("Date", "{tick}")
     for hill in Hill.all {
       tab.click(role(:button, hill.title))
-      thief = usual.thief(hill, tick)
-      expect_picked(tab, usual.fields[tick], hill, thief)
+      thief = original.thief(hill, tick)
+      expect_picked(tab, original.fields[tick], hill, thief)
       if thief is not none { robbed += 1 }
     }
   }

@@ -110,7 +110,7 @@ view Row(scheme: Scheme) {
       aria-label="Open scheme {scheme.letter.title}"
       aria-description="{scheme.hill.title}, {scheme.outcome}"
       title="Open this scheme"
-      on.click={pins.by_button(event, () => adoption.take_up(schemes.ward_of(scheme)))}
+      on.click={pins.by_button(event, () => adoption.change_to(schemes.ward_of(scheme)))}
     >
       <b class="letter">{scheme.letter.title}</b>
       <span class="whose">{scheme.hill.title}</span>

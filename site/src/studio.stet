@@ -10,14 +10,14 @@ import ./schemes
 
 live table_routes = routes_with(adoption.ward)
 live pencil_routes = routes_with(schemes.in_pencil.map(schemes.ward_of))
-live usual_race = run(usual_routes())
+live original_race = run(usual_routes())
 
-pub live current_race = if adoption.has_moved_pins { run(@table_routes) } else { @usual_race }
+pub live current_race = if adoption.has_moved_pins { run(@table_routes) } else { @original_race }
 pub live order = standings.standings(@current_race, clock.tick)
 
 // All that's in pencil, and every comparison, comes from this race. It's read only if there's
 // pencil.
-pub live pencil_race = if schemes.in_pencil is none { @usual_race } else { run(@pencil_routes) }
+pub live pencil_race = if schemes.in_pencil is none { @original_race } else { run(@pencil_routes) }
 pub live has_pencil = @pencil_routes != @table_routes
 
 fn routes_with(ward: Ward?) -> List<Route> {

@@ -28,10 +28,10 @@ test "the survey lists who stole a hill's daylight, and goes to the date of each
 }
 
 test "each hill's total and its strip of daylight agree with a plain count of the race" {
-  usual = original_race()
+  original = original_race()
   tab = open_tab("/")
   for hill in Hill.all {
-    robbed = usual.fields[..2220].filter(field => field.thieves[Int(hill)] is not none)
+    robbed = original.fields[..2220].filter(field => field.thieves[Int(hill)] is not none)
     shaded = robbed.map(field => F64(field.tick))
     tab.click(role(:button, hill.title))
     expect number(tab, ".sunlit", "width") == 2220.0

@@ -71,8 +71,8 @@ input::-moz-range-thumb {
 .shaded { fill: var(--ice); }
 
 /* Its autumn in the pencil race runs under that. */
-.old-daylight { top: calc(100% + 15px); height: 7px; outline: 1px solid #b4b4b6; }
-.old-shaded { fill: var(--pencil); }
+.pencil-daylight { top: calc(100% + 15px); height: 7px; outline: 1px solid #b4b4b6; }
+.pencil-shaded { fill: var(--pencil); }
 
 @media (width < max(1000px, 62.5em)) {
   .timeline { gap: 4px; padding: 6px 12px; }

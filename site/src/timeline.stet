@@ -25,7 +25,7 @@ pub view Timeline() {
           </span>
         }
         <Daylight/>
-        if studio.has_pencil and studio.selected is some(hill) { <OldDaylight hill={hill}/> }
+        if studio.has_pencil and studio.selected is some(hill) { <PencilDaylight hill={hill}/> }
       </div>
       <input
         type="range"
@@ -55,9 +55,9 @@ view Daylight() {
   </svg>
 }
 
-view OldDaylight(hill: Hill) {
-  <svg class="daylight old-daylight" viewBox="0 0 {last_tick} 1" preserveAspectRatio="none">
-    <path class="old-shaded" d={shaded_ticks(record_of(hill, studio.pencil_race))}/>
+view PencilDaylight(hill: Hill) {
+  <svg class="daylight pencil-daylight" viewBox="0 0 {last_tick} 1" preserveAspectRatio="none">
+    <path class="pencil-shaded" d={shaded_ticks(record_of(hill, studio.pencil_race))}/>
   </svg>
 }
 

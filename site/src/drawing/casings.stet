@@ -9,7 +9,7 @@ pub view Casings(cast: [Shadow]) {
   <clipPath id="thiefs-shadow"><path d={shadow_path(cast)}/></clipPath>
   <g class="casings" clip-path="url(#thiefs-shadow)" aria-hidden="true">
     <g transform={off_table()}>
-      <use href="#old-race"/>
+      <use href="#pencil-race"/>
       <use href="#thread"/>
       <use href="#annotations"/>
     </g>

@@ -2,9 +2,9 @@
 .rosette { fill: #9a6400; font-weight: 700; }
 .selected { color: var(--red-ink); font-weight: 700; }
 
-.old-name, .old-name text { color: #4a4b52; fill: currentColor; pointer-events: none; }
-.tag text, .old-name text { font-size: 10px; text-anchor: middle; text-rendering: geometricPrecision; }
-.old-name text { stroke: var(--casing, none); stroke-width: 3; stroke-linejoin: round; paint-order: stroke; }
+.pencil-name, .pencil-name text { color: #4a4b52; fill: currentColor; pointer-events: none; }
+.tag text, .pencil-name text { font-size: 10px; text-anchor: middle; text-rendering: geometricPrecision; }
+.pencil-name text { stroke: var(--casing, none); stroke-width: 3; stroke-linejoin: round; paint-order: stroke; }
 .name-leader { fill: none; stroke: var(--casing, currentColor); stroke-width: calc(var(--width) * var(--widening, 1)); }
 .name-dot { fill: currentColor; }
 

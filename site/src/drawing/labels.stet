@@ -16,7 +16,7 @@ pub fn ink_name(pose: Pose, order: [Standing], pen: Pen, camera: Camera) -> Name
 
 pub view Names(sheet: Sheet, selected: Hill?, on.pick: Hill) {
   for name in sheet.names.filter(it => it.is_pencil).sorted_by(it => Int(it.hill)) key name.hill {
-    <g class="old-name"><Lettering name={name}/></g>
+    <g class="pencil-name"><Lettering name={name}/></g>
   }
   for name in sheet.names.filter(it => not it.is_pencil).sorted_by(it => Int(it.hill))
       key name.hill {

@@ -2,7 +2,7 @@
 import browser
 import viewport
 import ../adoption
-import ../rules/comparison { old_poses }
+import ../rules/comparison { sketches_of }
 import ../rules/field { Field }
 import ../rules/hills { Hill }
 import ../rules/season { last_tick }
@@ -15,7 +15,7 @@ import ./casings { Casings }
 import ./figure { Figure, Picked, bulk_of, shadow_path }
 import ./labels { Names, ink_name }
 import ./name { Name, Pen }
-import ./pencil { OldRace }
+import ./pencil { PencilRace }
 import ./pins { Pins, head_of, pin_scale }
 import ./projection { Spot, project }
 import ./sheet
@@ -38,7 +38,7 @@ fn measure(picture: Element) {
 pub view Model(field: Field, camera: Camera) {
   live on_table = field.poses.flat_map(pose => shadows.cast_by(pose, field.tick, 0))
   live picked = shadows.share_of(studio.thief, @on_table)
-  live sketched = if studio.has_pencil { old_poses(studio.pencil_race, field) } else { [] }
+  live sketched = if studio.has_pencil { sketches_of(studio.pencil_race, field) } else { [] }
   live pin_size = pin_scale(camera, @is_phone)
   live note_size = balloon_scale(camera, @is_phone)
   live heads = adoption.pins.map(pin => head_of(pin, camera, @pin_size))
@@ -64,7 +64,7 @@ pub view Model(field: Field, camera: Camera) {
   >
     <Tabletop/>
     if studio.has_pencil {
-      <OldRace old_race={studio.pencil_race} poses={@sketched} ward={adoption.ward?.hill}/>
+      <PencilRace pencil_race={studio.pencil_race} poses={@sketched} ward={adoption.ward?.hill}/>
     }
     <OnTable>
       <g class="shade">

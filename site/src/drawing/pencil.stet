@@ -1,4 +1,4 @@
-// The old race, left in pencil under the new one.
+// The pencil race, drawn under the one on the table.
 import ../rules/body { Pose }
 import ../rules/contours
 import ../rules/hills { Hill }
@@ -6,24 +6,24 @@ import ../rules/race { Race }
 import ../rules/season { last_tick }
 import ./projection { line, polygon, project, surface }
 
-// Each hill has its old track, and each of these poses a sketch. The pencil is pressed harder for
+// Each hill has its track, and each of these poses a sketch. The pencil is pressed harder for
 // the adopted hill.
-pub view OldRace(old_race: Race, poses: [Pose], ward: Hill?) {
-  <g id="old-race">
-    <OldTracks old_race={old_race} ward={ward}/>
+pub view PencilRace(pencil_race: Race, poses: [Pose], ward: Hill?) {
+  <g id="pencil-race">
+    <PencilTracks pencil_race={pencil_race} ward={ward}/>
     for pose in poses.sorted_by(it => project(it.at).y) key pose.hill {
       <Sketch pose={pose} is_firm={ward == pose.hill}/>
     }
   </g>
 }
 
-view OldTracks(old_race: Race, ward: Hill?) {
+view PencilTracks(pencil_race: Race, ward: Hill?) {
   <g transform={surface(0)}>
     for hill in Hill.all {
       <path
-        class="old-track old-{hill.name}"
+        class="pencil-track pencil-{hill.name}"
         class.firm={ward == hill}
-        d={line(old_race.track(hill, last_tick))}
+        d={line(pencil_race.track(hill, last_tick))}
       />
     }
   </g>

@@ -9,10 +9,10 @@ import ./season { Tick, last_tick }
 import ./standings { standing_of }
 import ./terrain { finish_line }
 
-// Where each hill used to be on this date, unless it's still there.
-pub fn old_poses(old_race: Race, field: Field) -> List<Pose> {
-  claim every sketch in result { sketch == old_race.pose(sketch.hill, field.tick) }
-  claim every i, pose in old_race.fields[field.tick].poses {
+// How each hill stands in the pencil race on this date, unless it's in the same place on the table.
+pub fn sketches_of(pencil_race: Race, field: Field) -> List<Pose> {
+  claim every sketch in result { sketch == pencil_race.pose(sketch.hill, field.tick) }
+  claim every i, pose in pencil_race.fields[field.tick].poses {
     if i < field.poses.size {
       (south, east) =
         (pose.at.south - field.poses[i].at.south, pose.at.east - field.poses[i].at.east)
@@ -20,7 +20,7 @@ pub fn old_poses(old_race: Race, field: Field) -> List<Pose> {
     }
   }
 
-  old_race.fields[field.tick].poses.filter(
+  pencil_race.fields[field.tick].poses.filter(
     pose => pose.at.minus(field.poses[Int(pose.hill)].at).length_squared() > (10 * mm).pow(2)
   )
 }
@@ -28,26 +28,27 @@ pub fn old_poses(old_race: Race, field: Field) -> List<Pose> {
 pub data Parting { tick: Tick, hill: Hill }
 
 // The first tick at which any hill has a sketch, and the hill that's then furthest from its own.
-pub fn parting_of(race: Race, old_race: Race) -> Parting? {
+pub fn parting_of(race: Race, pencil_race: Race) -> Parting? {
   claim every tick in 0..=last_tick {
-    (result is some(parting) and parting.tick <= tick)
-      or every hill: Hill { gap_squared(hill, tick, race, old_race) <= 10 * mm * 10 * mm }
+    (result is some(parting) and parting.tick <= tick) or every hill: Hill {
+      gap_squared(hill, tick, race, pencil_race) <= 10 * mm * 10 * mm
+    }
   }
 
   claim if result is some(parting) {
-    widest = gap_squared(parting.hill, parting.tick, race, old_race)
+    widest = gap_squared(parting.hill, parting.tick, race, pencil_race)
     widest > 10 * mm * 10 * mm and every hill: Hill {
-      gap = gap_squared(hill, parting.tick, race, old_race)
+      gap = gap_squared(hill, parting.tick, race, pencil_race)
       gap < widest or (gap == widest and Int(hill) >= Int(parting.hill))
     }
   }
 
   for tick in 0..=last_tick {
-    if old_poses(old_race, race.fields[tick]).is_empty() { continue }
-    spec sketch = old_poses(old_race, race.fields[tick])[0]
-    prove gap_squared(sketch.hill, tick, race, old_race) > 10 * mm * 10 * mm
+    if sketches_of(pencil_race, race.fields[tick]).is_empty() { continue }
+    spec sketch = sketches_of(pencil_race, race.fields[tick])[0]
+    prove gap_squared(sketch.hill, tick, race, pencil_race) > 10 * mm * 10 * mm
     furthest = Hill.all.max_by(
-      hill => race.pose(hill, tick).at.minus(old_race.pose(hill, tick).at).length_squared()
+      hill => race.pose(hill, tick).at.minus(pencil_race.pose(hill, tick).at).length_squared()
     )
     return Parting { tick, hill: furthest else panic("there are no hills") }
   }
@@ -55,8 +56,8 @@ pub fn parting_of(race: Race, old_race: Race) -> Parting? {
   none
 }
 
-spec fn gap_squared(hill: Hill, tick: Tick, race: Race, old_race: Race) -> Int {
-  (now, was) = (race.pose(hill, tick).at, old_race.pose(hill, tick).at)
+spec fn gap_squared(hill: Hill, tick: Tick, race: Race, pencil_race: Race) -> Int {
+  (now, was) = (race.pose(hill, tick).at, pencil_race.pose(hill, tick).at)
   (was.south - now.south) * (was.south - now.south) + (was.east - now.east) * (was.east - now.east)
 }
 
@@ -82,20 +83,20 @@ pub fn Loss.change(self) -> Int { @now - @was }
 pub data Charge { thief: Hill, loss: Loss }
 pub data Account { charges: List<Charge>, total: Loss }
 
-pub fn account_of(record: [Hill?], old_record: [Hill?]) -> Account {
+pub fn account_of(record: [Hill?], pencil_record: [Hill?]) -> Account {
   claim every charge in result.charges {
     charge.loss.now == record.count(it => it == charge.thief)
-      and charge.loss.was == old_record.count(it => it == charge.thief)
+      and charge.loss.was == pencil_record.count(it => it == charge.thief)
   }
 
   claim every hill: Hill {
     (any charge in result.charges { charge.thief == hill })
-      == (record.has(hill) or old_record.has(hill))
+      == (record.has(hill) or pencil_record.has(hill))
   }
 
   claim every i in 1..result.charges.size { comes_before(result.charges[i - 1], result.charges[i]) }
   claim result.total.now == record.count(it => it is not none)
-  claim result.total.was == old_record.count(it => it is not none)
+  claim result.total.was == pencil_record.count(it => it is not none)
 
   // Each column adds up to its total.
   claim result.charges.sum(it => it.loss.now) == result.total.now
@@ -103,42 +104,46 @@ pub fn account_of(record: [Hill?], old_record: [Hill?]) -> Account {
   claim result.charges.sum(it => it.loss.change()) == result.total.change()
 
   proof thieves_add_up(record)
-  proof thieves_add_up(old_record)
+  proof thieves_add_up(pencil_record)
   Account {
-    charges: ranked(charges_in(record, old_record)),
+    charges: ranked(charges_in(record, pencil_record)),
     total: Loss {
       now: record.count(it => it is not none),
-      was: old_record.count(it => it is not none),
+      was: pencil_record.count(it => it is not none),
     },
   }
 }
 
-fn charges_in(record: [Hill?], old_record: [Hill?]) -> List<Charge> {
+fn charges_in(record: [Hill?], pencil_record: [Hill?]) -> List<Charge> {
   claim every charge in result {
     charge.loss.now == record.count(it => it == charge.thief)
-      and charge.loss.was == old_record.count(it => it == charge.thief)
+      and charge.loss.was == pencil_record.count(it => it == charge.thief)
   }
 
   claim every hill: Hill {
-    (any charge in result { charge.thief == hill }) == (record.has(hill) or old_record.has(hill))
+    (any charge in result { charge.thief == hill }) == (record.has(hill) or pencil_record.has(hill))
   }
 
   claim are_in_hills_order(result)
   claim result.sum(it => it.loss.now) == taken_by(Hill.all, record)
-  claim result.sum(it => it.loss.was) == taken_by(Hill.all, old_record)
+  claim result.sum(it => it.loss.was) == taken_by(Hill.all, pencil_record)
 
   var charges = List<Charge>()
   for i, thief in Hill.all {
     invariant every hill: Hill {
       (any charge in charges { charge.thief == hill })
-        == (Int(hill) < i and (record.has(hill) or old_record.has(hill)))
+        == (Int(hill) < i and (record.has(hill) or pencil_record.has(hill)))
     }
 
     invariant charges.sum(it => it.loss.now) == taken_by(Hill.all[..i], record)
-    invariant charges.sum(it => it.loss.was) == taken_by(Hill.all[..i], old_record)
+    invariant charges.sum(it => it.loss.was) == taken_by(Hill.all[..i], pencil_record)
 
-    if not record.has(thief) and not old_record.has(thief) { continue }
-    loss = Loss { now: record.count(it => it == thief), was: old_record.count(it => it == thief) }
+    if not record.has(thief) and not pencil_record.has(thief) { continue }
+    loss = Loss {
+      now: record.count(it => it == thief),
+      was: pencil_record.count(it => it == thief),
+    }
+
     charges.push(Charge { thief, loss })
   }
 

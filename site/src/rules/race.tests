@@ -9,7 +9,7 @@ test "every hill starts in the sun, and gets past its first pin" {
   }
 }
 
-test "the usual race has some of everything in it" {
+test "the original race has some of everything in it" {
   race = run(usual_routes())
   var swerves = 0, peers = 0, cousins_caught = 0, frozen = 0
   for tick in 0..=last_tick {
@@ -25,7 +25,7 @@ test "the usual race has some of everything in it" {
   expect [swerves, peers, cousins_caught, frozen].all(ticks => ticks > 7 * season.ticks_per_day)
 }
 
-test "the usual race has a close finish, and most hills get home" {
+test "the original race has a close finish, and most hills get home" {
   finishes = standings(run(usual_routes()), last_tick).filter_map(entry => entry.finish)
   expect finishes.size >= 9
   expect finishes[2] - finishes[0] <= 4 * season.ticks_per_day

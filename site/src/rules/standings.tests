@@ -11,10 +11,10 @@ test "finishers go by date and then by distance, and the rest come after them" {
 }
 
 test "a hill finishes at the first tick when its middle is over the line" {
-  usual = race.run(race.usual_routes())
-  tick = standing_of(usual, :eider_down, last_tick).finish else panic("it never finishes")
-  expect usual.pose(:eider_down, tick - 1).at.south < finish_line
-  expect usual.pose(:eider_down, tick).at.south >= finish_line
-  expect standing_of(usual, :eider_down, tick - 1).finish is none
-  expect standing_of(usual, :eider_down, tick).finish == tick
+  original = race.run(race.usual_routes())
+  tick = standing_of(original, :eider_down, last_tick).finish else panic("it never finishes")
+  expect original.pose(:eider_down, tick - 1).at.south < finish_line
+  expect original.pose(:eider_down, tick).at.south >= finish_line
+  expect standing_of(original, :eider_down, tick - 1).finish is none
+  expect standing_of(original, :eider_down, tick).finish == tick
 }
