@@ -12,7 +12,7 @@
   --paper: #fbfaf6;
   --sun: #ffc433;
   --ice: #2c62a0;
-  --picked: #6e0048;
+  --plum: #6e0048;
 }
 
 .studio {
@@ -76,12 +76,12 @@ h2, h3 { font-size: 0.74rem; font-weight: 700; }
 }
 
 .shadow { fill: #1d2f63; fill-opacity: 0.37; pointer-events: none; }
-.picked { fill: var(--picked); pointer-events: none; }
+.plum { fill: var(--plum); pointer-events: none; }
 
 /* The plum and the grey are thinned as one wash, which leaves the grey as it is elsewhere. So the plum
    is the same where shadows overlap. */
-.shade:has(> .picked) { opacity: 0.85; }
-.shade:has(> .picked) > .shadow { fill-opacity: calc(0.37 / 0.85); }
+.shade:has(> .plum) { opacity: 0.85; }
+.shade:has(> .plum) > .shadow { fill-opacity: calc(0.37 / 0.85); }
 
 .family-tor { --material: #bdb6aa; }
 .family-law { --material: #d9a070; }

@@ -8,7 +8,7 @@ const key = (where) => `
   .model .table, .model .water, .model .face { fill: #00f !important }
   .shade { opacity: 1 !important }
   .shade > .shadow { visibility: hidden }
-  .picked { fill: #f00 !important }
+  .plum { fill: #f00 !important }
   ${where} { fill: #0f0 !important }`;
 
 // Runs in the page. Gives WCAG's contrast between the lightest of the green's pixels and the darkest of
@@ -47,7 +47,7 @@ await withTab(async (tab) => {
     await tab.click("Tumble Down");
     await tab.clickMiddle("li:nth-child(4) .theft");
     assert.equal(await tab.tick(), 1101);
-    for (const where of [".on-table + .picked", ".hill-tumble_down .picked"]) {
+    for (const where of [".on-table + .plum", ".hill-tumble_down .plum"]) {
       await expectToBePlain(tab, `At ${width} by ${height}`, where, eyes);
     }
   }
@@ -61,7 +61,7 @@ await withTab(async (tab) => {
     for (const theft of new Set(count > 0 ? [1, count] : [])) {
       await tab.run((theft) => document.querySelector(`li:nth-child(${theft}) .theft`).click(), theft);
       await tab.settle();
-      await expectToBePlain(tab, `At ${hill}'s theft ${theft}`, ".picked", [eyes[tried++ % eyes.length]]);
+      await expectToBePlain(tab, `At ${hill}'s theft ${theft}`, ".plum", [eyes[tried++ % eyes.length]]);
     }
   }
   assert.ok(tried >= 12);

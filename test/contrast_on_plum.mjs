@@ -29,11 +29,11 @@ async function expectToStandOutFromPlum(tab, marks) {
 
   const screenshots = await withAndWithout();
   await tab.run(() => {
-    window.picked = [...document.querySelectorAll(".picked, .casings > *")].map((part) => [part, part.parentNode]);
-    for (const [part] of picked) part.remove();
+    window.plumParts = [...document.querySelectorAll(".plum, .casings > *")].map((part) => [part, part.parentNode]);
+    for (const [part] of plumParts) part.remove();
   });
   screenshots.push(...(await withAndWithout()));
-  await tab.run(() => picked.forEach(([part, parent]) => parent.append(part)));
+  await tab.run(() => plumParts.forEach(([part, parent]) => parent.append(part)));
 
   const { onPlum, onGrey } = await tab.runOnPictures(weigh, screenshots);
   assert.ok(onGrey > 1000, `${marks} hardly cross the plum`);

@@ -11,8 +11,8 @@ import { withTab } from "./browser.mjs";
 function findSurfaces() {
   const all = (selector, within = document) => [...within.querySelectorAll(selector)];
   const surface = (name, parts, shadow) => {
-    const picked = all(".picked", shadow.parentNode)[0]?.getAttribute("d") ?? "";
-    return { name, parts, shadow, path: shadow.getAttribute("d"), picked };
+    const plumPath = all(".plum", shadow.parentNode)[0]?.getAttribute("d") ?? "";
+    return { name, parts, shadow, path: shadow.getAttribute("d"), plumPath };
   };
   window.surfaces = [
     surface("the table", all(".model .table, .model .water"), all(".on-table")[0]),
@@ -56,7 +56,7 @@ function compare(...pictures) {
     if (red + green === 255 && blue <= 1 && isInside(keyed, at)) visible[red]?.push(at);
   }
 
-  return surfaces.map(({ name, parts, path, picked }, index) => {
+  return surfaces.map(({ name, parts, path, plumPath }, index) => {
     const counts = { name, dark: 0, darkOnDial: 0, missing: 0, stray: 0, plum: 0, plumOnDial: 0, miscolored: 0 };
     if (visible[index].length === 0) return counts;
 
@@ -68,7 +68,7 @@ function compare(...pictures) {
       pen.fill(new Path2D(path));
       return rows(top - 1, bottom - top + 3);
     };
-    const [cast, stolen, start] = [filled(path), filled(picked), (top - 1) * width];
+    const [cast, stolen, start] = [filled(path), filled(plumPath), (top - 1) * width];
     for (const at of visible[index].filter((at) => isInside(cast, at - start))) {
       const isDark = light(usual[at]) < 0.85 * light(bare[at]);
       const cover = cast[at - start] >>> 24;

@@ -102,8 +102,7 @@ test "with the pins moved or not, the drawn shadows stop the hills right up to t
   tab = open_tab("/")
   adopt_hill(tab, ward.title)
 
-  // The date stays put while the pin moves, so a shadow that was left from the last race would
-  // show.
+  // The date stays put while the pin moves, so a shadow left over from the last race would show.
   tab.type("Date", "{last_tick - 1}")
   if key is some(arrow) { tab.press_in("Pin {pin}", arrow) }
 

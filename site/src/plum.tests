@@ -21,39 +21,39 @@ fn step_on(tab: BrowserTab, days: Int) {
   for _ in 0..days { tab.press_in("Date", "right") }
 }
 
-// The page is at this field's tick, and has picked out all of this thief's shadow and nothing else.
-fn expect_picked(tab: BrowserTab, field: Field, robbed: Hill, thief: Hill?) {
+// The page is at this field's tick, and all of this thief's shadow is plum, and nothing else is.
+fn expect_plum(tab: BrowserTab, field: Field, robbed: Hill, thief: Hill?) {
   expect tab.value("Date") == "{field.tick}"
   caster = field.poses.first_where(it => thief == it.hill) else {
-    expect tab.count(css(".picked")) == 0
+    expect tab.count(css(".plum")) == 0
     return
   }
 
-  expect attribute(tab, ".on-table + .picked", "d") == shadow_path(cast_by(caster, field.tick, 0))
+  expect attribute(tab, ".on-table + .plum", "d") == shadow_path(cast_by(caster, field.tick, 0))
   var surfaces = 1
   for pose in field.poses {
     for level in 0..pose.hill.cards {
       cast = falling_on(pose, [caster], field.tick, pose.card_top(level))
       if cast.is_empty() { continue }
       card = ".hill-{pose.hill.name} > :nth-child({level + 1} of :has(.face))"
-      expect attribute(tab, "{card} .picked", "d") == shadow_path(cast, pose.at)
+      expect attribute(tab, "{card} .plum", "d") == shadow_path(cast, pose.at)
       surfaces += 1
     }
   }
 
-  expect tab.count(css(".picked")) == surfaces
+  expect tab.count(css(".plum")) == surfaces
   dial = ".hill-{robbed.name} .dial"
-  on_terrace = attribute(tab, ".hill-{robbed.name} .on-terrace + .picked", "d")
+  on_terrace = attribute(tab, ".hill-{robbed.name} .on-terrace + .plum", "d")
   expect is_filled(on_terrace, number(tab, dial, "cx"), number(tab, dial, "cy"))
 }
 
-test "pressing a theft picks out the thief's shadow, on the table and on the sundial" {
+test "pressing a theft turns the thief's shadow plum, on the table and on the sundial" {
   set_time_limit(120s)
   (tab, fields) = (open_desk(), original_race().fields)
   tab.click(role(:button, "Out Law"))
-  expect_picked(tab, fields[0], :out_law, none)
+  expect_plum(tab, fields[0], :out_law, none)
   press_theft(tab, :out_law, 1)
-  expect_picked(tab, fields[321], :out_law, :sods_law)
+  expect_plum(tab, fields[321], :out_law, :sods_law)
 }
 
 test "the color passes to the hill that takes over as the thief, on a desk or a phone" {
@@ -61,37 +61,37 @@ test "the color passes to the hill that takes over as the thief, on a desk or a 
   (width, height) = each((1440, 860), (390, 800))
   (tab, fields) = (open_window(width, height), original_race().fields)
   press_theft(tab, :tumble_down, 4)
-  expect_picked(tab, fields[1101], :tumble_down, :any_howe)
+  expect_plum(tab, fields[1101], :tumble_down, :any_howe)
   step_on(tab, 2)
-  expect_picked(tab, fields[1141], :tumble_down, :any_howe)
+  expect_plum(tab, fields[1141], :tumble_down, :any_howe)
   step_on(tab, 1)
-  expect_picked(tab, fields[1161], :tumble_down, :bye_law)
+  expect_plum(tab, fields[1161], :tumble_down, :bye_law)
 }
 
-test "only the selected hill's thief is picked out, and only until the sun is back" {
+test "only the selected hill's thief has a plum shadow, and only until the sun is back" {
   set_time_limit(120s)
   (tab, fields) = (open_desk(), original_race().fields)
   press_theft(tab, :impos_tor, 4)
   expect tab.texts(css(".frozen")).count(it => it == "frozen by Bye Law") == 2
-  expect_picked(tab, fields[1292], :impos_tor, :vic_tor)
+  expect_plum(tab, fields[1292], :impos_tor, :vic_tor)
   step_on(tab, 8)
-  expect_picked(tab, fields[1452], :impos_tor, :vic_tor)
+  expect_plum(tab, fields[1452], :impos_tor, :vic_tor)
   step_on(tab, 1)
-  expect_picked(tab, fields[1472], :impos_tor, none)
+  expect_plum(tab, fields[1472], :impos_tor, none)
 }
 
 // The theft begins with one stolen tick. The sun is then back until 2065.
-test "a theft after a finish is picked out, until the survey is closed" {
+test "a theft after a finish is plum, until the survey is closed" {
   set_time_limit(120s)
   (tab, fields) = (open_desk(), original_race().fields)
   press_theft(tab, :know_howe, 3)
-  expect_picked(tab, fields[2060], :know_howe, :sun_down)
+  expect_plum(tab, fields[2060], :know_howe, :sun_down)
   tab.type("Date", "2064")
-  expect_picked(tab, fields[2064], :know_howe, none)
+  expect_plum(tab, fields[2064], :know_howe, none)
   tab.type("Date", "2065")
-  expect_picked(tab, fields[2065], :know_howe, :sun_down)
+  expect_plum(tab, fields[2065], :know_howe, :sun_down)
   tab.click("Close the survey")
-  expect_picked(tab, fields[2065], :know_howe, none)
+  expect_plum(tab, fields[2065], :know_howe, none)
 }
 
 test "the thief is the one in the race on the table, and not the one in pencil" {
@@ -100,11 +100,11 @@ test "the thief is the one in the race on the table, and not the one in pencil" 
   reroute_out_law(tab)
   press_theft(tab, :out_law, 4)
   expect tab.count(css(".sketch-impos_tor")) == 1
-  expect_picked(tab, rerouted_race(:out_law, 1, at_mm(0, -75)).fields[1032], :out_law, :impos_tor)
+  expect_plum(tab, rerouted_race(:out_law, 1, at_mm(0, -75)).fields[1032], :out_law, :impos_tor)
 
   // The date stays, and the race that was in pencil is now on the table.
   tab.click("Reset pins")
-  expect_picked(tab, original_race().fields[1032], :out_law, :bye_law)
+  expect_plum(tab, original_race().fields[1032], :out_law, :bye_law)
 }
 
 test "the color follows the thief while the race plays" {
@@ -118,7 +118,7 @@ test "the color follows the thief while the race plays" {
     wait(250ms)
     field = fields[tab.value("Date").to_int() else panic("the date isn't a number")]
     thief = field.thieves[Int(Hill.tumble_down)]
-    expect_picked(tab, field, :tumble_down, thief)
+    expect_plum(tab, field, :tumble_down, thief)
     if not thieves.has(thief) { thieves.push(thief) }
   }
 
@@ -126,7 +126,7 @@ test "the color follows the thief while the race plays" {
 }
 
 // Tick 1321 is in a gap of Know Howe's second theft, when the sun is briefly back.
-test "with no theft pressed, any hill that's selected has its thief of the moment picked out" {
+test "with no theft pressed, the plum goes to the present thief of any hill that's selected" {
   set_time_limit(120s)
   (tab, original) = (open_desk(), original_race())
   expect [1320, 1321, 1322].map(it => original.thief(:know_howe, it))
@@ -137,7 +137,7 @@ test "with no theft pressed, any hill that's selected has its thief of the momen
     for hill in Hill.all {
       tab.click(role(:button, hill.title))
       thief = original.thief(hill, tick)
-      expect_picked(tab, original.fields[tick], hill, thief)
+      expect_plum(tab, original.fields[tick], hill, thief)
       if thief is not none { robbed += 1 }
     }
   }

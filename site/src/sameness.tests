@@ -138,7 +138,7 @@ test "the whole page looks the same, however its date and its pins were reached"
   // Every element has been read, and they include some of everything.
   expect look.elements.size == look.counts[0]
   for part in [
-    ".sketch", ".pencil-track", ".note.now", ".icicles", ".rosette", ".was", ".gain", ".picked",
+    ".sketch", ".pencil-track", ".note.now", ".icicles", ".rosette", ".was", ".gain", ".plum",
   ] {
     expect tab.count(css(part)) > 0
   }

@@ -1,7 +1,7 @@
 // The race that's on the table, the one in pencil, and the hill that's being looked at.
 import ./adoption { Ward }
 import ./clock
-import ./rules/daylight { Theft, picked_out, record_of, thefts_in }
+import ./rules/daylight { Theft, plum_thief, record_of, thefts_in }
 import ./rules/hills { Hill }
 import ./rules/race { run, usual_routes }
 import ./rules/route { Route }
@@ -30,7 +30,7 @@ pub var selected: Hill? = none
 
 pub live record = @selected.map(hill => record_of(hill, @current_race)) else []
 pub live thefts = thefts_in(@record)
-pub live thief = picked_out(@selected, @current_race, clock.tick)
+pub live thief = plum_thief(@selected, @current_race, clock.tick)
 
 pub fn is_lit(theft: Theft) -> Bool { theft.counts(clock.tick, @thief) }
 

@@ -198,7 +198,7 @@ test "no theft is highlighted while the sun is on the sundial, or at the solstic
   expect tab.value("Date") == "2060" and tab.texts(css(".theft.now .balloon")) == ["3"]
   expect lit_at(tab, 2062) == ([], [])
   for tick in [2065, 2219] { expect lit_at(tab, tick) == (["3"], ["3"]) }
-  expect lit_at(tab, 2220) == ([], []) and tab.count(css(".on-table + .picked")) == 1
+  expect lit_at(tab, 2220) == ([], []) and tab.count(css(".on-table + .plum")) == 1
 }
 
 test "pressing a theft stops a race that's playing, at the theft's first tick" {

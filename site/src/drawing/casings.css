@@ -2,6 +2,6 @@
 .casings {
   --casing: #fff;
   --widening: 2.2;
-  --sunlit-white: color-mix(in srgb, var(--picked) 85%, #fff);
+  --sunlit-white: color-mix(in srgb, var(--plum) 85%, #fff);
   pointer-events: none;
 }

@@ -6,8 +6,8 @@ import ./projection { off_table }
 
 // This is drawn on the table's surface, just over the shade.
 pub view Casings(cast: [Shadow]) {
-  <clipPath id="thiefs-shadow"><path d={shadow_path(cast)}/></clipPath>
-  <g class="casings" clip-path="url(#thiefs-shadow)" aria-hidden="true">
+  <clipPath id="plum"><path d={shadow_path(cast)}/></clipPath>
+  <g class="casings" clip-path="url(#plum)" aria-hidden="true">
     <g transform={off_table()}>
       <use href="#pencil-race"/>
       <use href="#thread"/>

@@ -88,7 +88,7 @@ view Card(pose: Pose, level: Int, field: Field, thief: Hill?) {
   cutout = cutouts[Int(pose.hill)][level]
   height = pose.card_top(level)
   from_rivals = shadows.falling_on(pose, field.poses, field.tick, height)
-  picked = shadows.share_of(thief, from_rivals)
+  plum = shadows.share_of(thief, from_rivals)
   number = level * hill_count + Int(pose.hill)
 
   <g transform={surface(height, pose.at)}>
@@ -103,18 +103,18 @@ view Card(pose: Pose, level: Int, field: Field, thief: Hill?) {
         class.on-terrace={level == 0}
         d={shadow_path(from_rivals + own_shadows(pose, level, field.tick), pose.at)}
       />
-      <Picked cast={picked} origin={pose.at}/>
+      <Plum cast={plum} origin={pose.at}/>
     </g>
     // The thief's shadow is dark enough to bury a sundial.
-    if level == 0 and picked.any(it => it.covers(pose.dial())) {
+    if level == 0 and plum.any(it => it.covers(pose.dial())) {
       <DialRim at={pose.dial().minus(pose.at)}/>
     }
   </g>
 }
 
 // The thief's shadow, which goes over the grey.
-pub view Picked(cast: [Shadow], origin: Point = Point {}) {
-  if not cast.is_empty() { <path class="picked" d={shadow_path(cast, origin)}/> }
+pub view Plum(cast: [Shadow], origin: Point = Point {}) {
+  if not cast.is_empty() { <path class="plum" d={shadow_path(cast, origin)}/> }
 }
 
 // A terrace is narrow, so the shadows of the next two cards hide those of the higher ones. Leaving

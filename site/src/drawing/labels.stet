@@ -14,7 +14,7 @@ pub fn ink_name(pose: Pose, order: [Standing], pen: Pen, camera: Camera) -> Name
   Name.above(pose, pen, camera, rosette: rosette)
 }
 
-pub view Names(sheet: Sheet, selected: Hill?, on.pick: Hill) {
+pub view Names(sheet: Sheet, selected: Hill?, on.select: Hill) {
   for name in sheet.names.filter(it => it.is_pencil).sorted_by(it => Int(it.hill)) key name.hill {
     <g class="pencil-name"><Lettering name={name}/></g>
   }
@@ -24,7 +24,7 @@ pub view Names(sheet: Sheet, selected: Hill?, on.pick: Hill) {
       class="tag"
       class.selected={selected == name.hill}
       role="presentation"
-      on.click={on.pick(name.hill)}
+      on.click={on.select(name.hill)}
     >
       <Lettering name={name}/>
     </g>

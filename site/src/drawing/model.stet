@@ -12,7 +12,7 @@ import ./annotations { Note, Track, callouts_for }
 import ./callouts { balloon_scale }
 import ./camera { Camera }
 import ./casings { Casings }
-import ./figure { Figure, Picked, bulk_of, shadow_path }
+import ./figure { Figure, Plum, bulk_of, shadow_path }
 import ./labels { Names, ink_name }
 import ./name { Name, Pen }
 import ./pencil { PencilRace }
@@ -37,7 +37,7 @@ fn measure(picture: Element) {
 
 pub view Model(field: Field, camera: Camera) {
   live on_table = field.poses.flat_map(pose => shadows.cast_by(pose, field.tick, 0))
-  live picked = shadows.share_of(studio.thief, @on_table)
+  live plum = shadows.share_of(studio.thief, @on_table)
   live sketched = if studio.has_pencil { sketches_of(studio.pencil_race, field) } else { [] }
   live pin_size = pin_scale(camera, @is_phone)
   live note_size = balloon_scale(camera, @is_phone)
@@ -69,9 +69,9 @@ pub view Model(field: Field, camera: Camera) {
     <OnTable>
       <g class="shade">
         <path class="shadow on-table" d={shadow_path(@on_table)}/>
-        <Picked cast={@picked}/>
+        <Plum cast={@plum}/>
       </g>
-      if not @picked.is_empty() { <Casings cast={@picked}/> }
+      if not @plum.is_empty() { <Casings cast={@plum}/> }
       if studio.selected is some(hill) {
         <Track hill={hill} race={studio.current_race} tick={field.tick}/>
       }
@@ -90,7 +90,7 @@ pub view Model(field: Field, camera: Camera) {
           heads={@heads}
         />
       }
-      <Names sheet={@names} selected={studio.selected} on.pick={survey(value)}/>
+      <Names sheet={@names} selected={studio.selected} on.select={survey(value)}/>
     </g>
     if adoption.ward is some(ward) {
       <Pins ward={ward.hill} pins={adoption.pins} camera={camera} scale={@pin_size}/>

@@ -31,9 +31,9 @@ pub fn record_of(hill: Hill, race: Race) -> List<Hill?> {
   List.filled_by(last_tick, tick => race.thief(hill, tick))
 }
 
-// The hill whose shadow is picked out. It goes by the date, and not by which theft was pressed, so
-// that a date looks the same however it's reached.
-pub fn picked_out(selected: Hill?, race: Race, tick: Tick) -> Hill? {
+// The hill whose shadow is plum. It goes by the date, and not by which theft was pressed, so that
+// a date looks the same however it's reached.
+pub fn plum_thief(selected: Hill?, race: Race, tick: Tick) -> Hill? {
   claim if selected is some(hill) { result == race.thief(hill, tick) } else { result is none }
 
   race.thief(try selected, tick)

@@ -1,6 +1,6 @@
 // The brief's rules, as someone watching would put them, for any race that the page can hold.
 import ./body { Pose }
-import ./daylight { picked_out, record_of, thefts_in }
+import ./daylight { plum_thief, record_of, thefts_in }
 import ./hills { Hill }
 import ./outline { fills }
 import ./race { Race }
@@ -23,7 +23,7 @@ pub proof fn a_shadow_stops_a_hill(race: Race, tick: Tick, index: Size) {
 // it.
 pub proof fn the_plum_reaches_a_shaded_sundial(race: Race, hill: Hill, tick: Tick) {
   spec pose = race.pose(hill, tick)
-  spec thief = picked_out(hill, race, tick)
+  spec thief = plum_thief(hill, race, tick)
   spec grey = falling_on(pose, race.fields[tick].poses, tick, pose.card_top(0))
   spec plum = share_of(thief, grey)
 
@@ -39,10 +39,10 @@ spec fn shades_sundial(cast: [Shadow], pose: Pose) -> Bool {
   any shadow in cast { fills(shadow.polygon(), pose.dial()) }
 }
 
-// At most one theft is highlighted, and its thief is the hill whose shadow is picked out. There's
-// one whenever a shadow is, except at the solstice's tick.
+// At most one theft is highlighted, and its thief is the hill whose shadow is plum. There's one
+// whenever a shadow is, except at the solstice's tick.
 pub proof fn only_the_present_theft_is_lit(race: Race, hill: Hill, tick: Tick) {
-  spec thief = picked_out(hill, race, tick)
+  spec thief = plum_thief(hill, race, tick)
   spec thefts = thefts_in(record_of(hill, race))
 
   claim every i, one in thefts {
