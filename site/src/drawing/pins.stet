@@ -11,11 +11,6 @@ import ./camera { Camera }
 import ./patch { Patch }
 import ./projection { Spot, line, project, surface, unproject }
 
-// The pointer that's dragging a pin, and the step from where it points to the pin's tip.
-data Grip { pointer: Int, index: PinIndex, to_tip: Point }
-
-var grip: Grip? = none
-
 const head_height = 27.0
 const head_radius = 10.0
 const rim = 1.5
@@ -60,7 +55,7 @@ pub view Pins(ward: Hill, pins: [Point], camera: Camera, scale: F64) {
     fill="none"
   />
   <g id="thread" transform={surface(0)}>
-    if adoption.draft is some(draft) { <Band index={draft.index}/> }
+    if adoption.held is some(held) { <Band index={held.index}/> }
     <path class="thread" d={line([start_of(ward)] + pins + [@finish])}/>
   </g>
   for index in 0..pin_count {
@@ -127,8 +122,8 @@ view Pin(
     aria-describedby="pin-help"
     on.pointerdown={take_hold(event, index, at, camera)}
     on.pointermove={drag(event, camera)}
-    on.pointerup={if let_go(event) { adoption.push_pin_in() }}
-    on.pointercancel={if let_go(event) { adoption.put_pin_back() }}
+    on.pointerup={if is_dragging(event) { adoption.push_pin_in() }}
+    on.pointercancel={if is_dragging(event) { adoption.put_pin_back() }}
     on.keydown={nudge(event, index)}
     on.keyup={end_nudge(index)}
     on.mousedown={@expects_focus = true}
@@ -155,26 +150,22 @@ view Pin(
 fn take_hold(event: PointerEvent, index: PinIndex, at: Point, camera: Camera) {
   // The frame around the model would otherwise begin to pan.
   event.stop_propagation()
-  if event.button != 0 or adoption.draft is not none { return }
+  if event.button != 0 or adoption.held is not none { return }
   spot = point_under(event, camera) else return
-  @grip = Grip { pointer: event.id, index, to_tip: at.minus(spot) }
-  adoption.hold_pin(index, at)
+  adoption.hold_pin(index, at, :pointer(event.id, at.minus(spot)))
 }
 
 fn drag(event: PointerEvent, camera: Camera) {
-  held = @grip else return
-
-  // Escape or Undo may have ended the drag while the pointer is still down.
-  if held.pointer != event.id or adoption.draft is none { return }
+  held = adoption.held else return
+  :pointer(id, to_tip) = held.holder else return
+  if id != event.id { return }
   spot = point_under(event, camera) else return
-  adoption.hold_pin(held.index, spot.plus(held.to_tip))
+  adoption.hold_pin(held.index, spot.plus(to_tip), held.holder)
 }
 
-// Returns false if this pointer wasn't holding a pin.
-fn let_go(event: PointerEvent) -> Bool {
-  if @grip?.pointer != event.id { return false }
-  @grip = none
-  true
+// Escape, Undo or an arrow may have ended the drag while the pointer is still down.
+fn is_dragging(event: PointerEvent) -> Bool {
+  adoption.held?.holder is some(:pointer(id, _)) and id == event.id
 }
 
 fn nudge(event: KeyEvent, index: PinIndex) {
@@ -189,14 +180,13 @@ fn nudge(event: KeyEvent, index: PinIndex) {
 
   event.prevent_default()
   event.stop_propagation()
-  @grip = none
   adoption.nudge_pin(index, step)
   show(index)
 }
 
 // "The hills" follows the new race, which may take the view off the pin.
 fn end_nudge(index: PinIndex) {
-  if @grip is not none or adoption.draft is none { return }
+  if adoption.held?.holder != :arrow_keys { return }
   adoption.push_pin_in()
   show(index)
 }
@@ -204,7 +194,7 @@ fn end_nudge(index: PinIndex) {
 // Makes a change that a key asked for, and shows the pins that it moves or brings out, unless a
 // pointer had them.
 pub fn by_keyboard(change: fn()) {
-  (before, dragged) = (copy adoption.pins, if adoption.draft is none { none } else { @grip?.index })
+  (before, dragged) = (copy adoption.pins, adoption.dragged_pin)
   change()
   for index, pin in adoption.pins {
     if before.get(index) != pin and index != dragged { show(index) }
@@ -222,7 +212,7 @@ action show(index: PinIndex) {
   await next_draw()
   head = page.rect("#pin-{index} .head") else return
   if not stage.shows(head) {
-    if @grip is not none { adoption.put_pin_back() }
+    if adoption.dragged_pin is not none { adoption.put_pin_back() }
     stage.show_everything()
     stage.bring_into_view()
   } else if head.y < 0.0 or head.y + head.height > F64(viewport.height) {
