@@ -1,7 +1,7 @@
 // The page: a model, a date to drag, and notes beside them.
 import widgets/shortcuts { Command }
 import ./adoption
-import ./drawing/pins
+import ./keyboard
 import ./layout
 import ./order { Order }
 import ./scheme_notes { SchemeNotes }
@@ -23,7 +23,7 @@ view Page() {
 
   fn press(key: KeyEvent) {
     shortcut = @listener.press(key, commands) else return
-    pins.by_keyboard(() => match shortcut {
+    keyboard.showing_pins(() => match shortcut {
       :undo => adoption.undo_last()
       :redo => adoption.redo_last()
       :cancel => adoption.put_pin_back()

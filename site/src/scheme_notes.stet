@@ -1,13 +1,13 @@
 // The panel of kept schemes.
 import icons { Icon }
 import ./adoption
-import ./drawing/pins
+import ./framing
+import ./keyboard
 import ./layout
 import ./rules/comparison { parting_of }
 import ./rules/scheme { Letter, Scheme, filing_for }
 import ./rules/season { short_date }
 import ./schemes
-import ./stage
 import ./studio
 import ./words
 
@@ -92,7 +92,7 @@ view PartingLine() {
   live parting = parting_of(studio.current_race, studio.pencil_race)
 
   if @parting is some(parting) {
-    <button class="link parting" on.click={stage.show_date(parting.tick)}>
+    <button class="link parting" on.click={framing.show_date(parting.tick)}>
       "The races part on {short_date(parting.tick)}, at {parting.hill.title}"
     </button>
   } else {
@@ -110,7 +110,7 @@ view Row(scheme: Scheme) {
       aria-label="Open scheme {scheme.letter.title}"
       aria-description="{scheme.hill.title}, {scheme.outcome}"
       title="Open this scheme"
-      on.click={pins.by_button(event, () => adoption.change_to(schemes.ward_of(scheme)))}
+      on.click={keyboard.press_button(event, () => adoption.change_to(schemes.ward_of(scheme)))}
     >
       <b class="letter">{scheme.letter.title}</b>
       <span class="whose">{scheme.hill.title}</span>

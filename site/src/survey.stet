@@ -1,13 +1,13 @@
 // The panel about the selected hill.
 import icons { Icon }
 import ./adoption
-import ./drawing/pins
+import ./framing
+import ./keyboard
 import ./losses { Losses }
 import ./rules/daylight { Theft, stolen_by, worst_thief }
 import ./rules/hills { Hill }
 import ./rules/season { date_range, last_tick }
 import ./rules/standings { standing_of }
-import ./stage
 import ./studio
 import ./words { days }
 
@@ -27,7 +27,7 @@ pub view Survey() {
       <div class="character">
         <p class="habit">{hill.temper.habit}</p>
         if adoption.ward?.hill != hill {
-          <button class="small adopt" on.click={pins.by_button(event, () => adopt(hill))}>
+          <button class="small adopt" on.click={keyboard.press_button(event, () => adopt(hill))}>
             <Icon name={icons.pin}/>
             if adoption.ward is none { "Adopt" } else { "Adopt instead" }
           </button>
@@ -65,9 +65,9 @@ view GeneralNotes() {
 
 fn adopt(hill: Hill) {
   adoption.adopt(hill)
-  stage.show_whole_table(true)
+  framing.choose(:whole_table)
   Window.scroll_into_view("ward")
-  stage.bring_into_view()
+  framing.bring_into_view()
 }
 
 view Verdict(hill: Hill) {
@@ -92,7 +92,7 @@ view Entry(number: Int, theft: Theft) {
     <button
       class="plain theft"
       class.now={studio.is_lit(theft)}
-      on.click={stage.show_date(theft.first)}
+      on.click={framing.show_date(theft.first)}
     >
       <span class="balloon">"{number}"</span>
       <span class="thief">{theft.thief.title}</span>

@@ -1,9 +1,9 @@
 // The panel about the adopted hill.
 import ./adoption
 import ./clock
-import ./drawing/pins
+import ./framing
+import ./keyboard
 import ./rules/hills { Hill }
-import ./stage
 import ./studio
 import ./words
 
@@ -14,14 +14,14 @@ pub view WardNotes() {
       <button
         class="small"
         disabled={not adoption.can_undo}
-        on.click={pins.by_button(event, () => adoption.undo_last())}
+        on.click={keyboard.press_button(event, () => adoption.undo_last())}
       >
         "Undo"
       </button>
       <button
         class="small redo"
         disabled={not adoption.can_redo}
-        on.click={pins.by_button(event, () => adoption.redo_last())}
+        on.click={keyboard.press_button(event, () => adoption.redo_last())}
       >
         "Redo"
       </button>
@@ -48,7 +48,7 @@ view Prospects(hill: Hill) {
     <button
       class="small"
       disabled={not adoption.has_moved_pins}
-      on.click={pins.by_button(event, () => adoption.adopt(hill))}
+      on.click={keyboard.press_button(event, () => adoption.adopt(hill))}
     >
       "Reset pins"
     </button>
@@ -57,8 +57,8 @@ view Prospects(hill: Hill) {
 }
 
 fn watch() {
-  stage.show_whole_table(false)
+  framing.choose(:hills)
   clock.scrub_to(0)
   clock.play_or_pause()
-  stage.bring_into_view()
+  framing.bring_into_view()
 }

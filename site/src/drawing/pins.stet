@@ -1,15 +1,14 @@
-// The adopted hill's route: a thread, and pins to move by dragging or with the arrow keys.
-import page
-import viewport
+// The adopted hill's route, drawn as a thread and four pins.
 import ../adoption
+import ../keyboard
+import ../pin_handling { cancel_drag, drag, end_nudge, let_go, nudge, take_hold }
 import ../rules/hills { Hill }
-import ../rules/point { Point, at_mm }
+import ../rules/point { Point }
 import ../rules/route { PinIndex, band, pin_count, start_of }
 import ../rules/terrain { finish_line }
-import ../stage
 import ./camera { Camera }
 import ./patch { Patch }
-import ./projection { Spot, line, project, surface, unproject }
+import ./projection { Spot, line, project, surface }
 
 const head_height = 27.0
 const head_radius = 10.0
@@ -45,7 +44,7 @@ pub view Pins(ward: Hill, pins: [Point], camera: Camera, scale: F64) {
   var focused: PinIndex? = none
   live finish = Point { ..pins[pin_count - 1], south: finish_line }
 
-  // Measuring this gives the picture's place on the screen, however it's zoomed or letterboxed.
+  // A drag measures this for the picture's place on the screen, however it's zoomed or letterboxed.
   <rect
     id="view-frame"
     x={camera.corner().x}
@@ -122,14 +121,14 @@ view Pin(
     aria-describedby="pin-help"
     on.pointerdown={take_hold(event, index, at, camera)}
     on.pointermove={drag(event, camera)}
-    on.pointerup={if is_dragging(event) { adoption.push_pin_in() }}
-    on.pointercancel={if is_dragging(event) { adoption.put_pin_back() }}
+    on.pointerup={let_go(event)}
+    on.pointercancel={cancel_drag(event)}
     on.keydown={nudge(event, index)}
     on.keyup={end_nudge(index)}
     on.mousedown={@expects_focus = true}
     on.focus={
       on.focus_change(true)
-      if not @expects_focus { show(index) }
+      if not @expects_focus { keyboard.show_pin(index) }
     }
     on.blur={
       @expects_focus = Window.find("#pin-{index}", "id").any(((_, is_focused)) => is_focused)
@@ -145,83 +144,4 @@ view Pin(
       <text y="-23" font-size={number_size}>"{index + 1}"</text>
     </g>
   </g>
-}
-
-fn take_hold(event: PointerEvent, index: PinIndex, at: Point, camera: Camera) {
-  // The frame around the model would otherwise begin to pan.
-  event.stop_propagation()
-  if event.button != 0 or adoption.held is not none { return }
-  spot = point_under(event, camera) else return
-  adoption.hold_pin(index, at, :pointer(event.id, at.minus(spot)))
-}
-
-fn drag(event: PointerEvent, camera: Camera) {
-  held = adoption.held else return
-  :pointer(id, to_tip) = held.holder else return
-  if id != event.id { return }
-  spot = point_under(event, camera) else return
-  adoption.hold_pin(held.index, spot.plus(to_tip), held.holder)
-}
-
-// Escape, Undo or an arrow may have ended the drag while the pointer is still down.
-fn is_dragging(event: PointerEvent) -> Bool {
-  adoption.held?.holder is some(:pointer(id, _)) and id == event.id
-}
-
-fn nudge(event: KeyEvent, index: PinIndex) {
-  if event.alt or event.ctrl or event.meta { return }
-  step = match event.key {
-    "ArrowRight" => at_mm(25, 0)
-    "ArrowLeft" => at_mm(-25, 0)
-    "ArrowUp" => at_mm(0, 25)
-    "ArrowDown" => at_mm(0, -25)
-    else => return
-  }
-
-  event.prevent_default()
-  event.stop_propagation()
-  adoption.nudge_pin(index, step)
-  show(index)
-}
-
-// "The hills" follows the new race, which may take the view off the pin.
-fn end_nudge(index: PinIndex) {
-  if adoption.held?.holder != :arrow_keys { return }
-  adoption.push_pin_in()
-  show(index)
-}
-
-// Makes a change that a key asked for, and shows the pins that it moves or brings out, unless a
-// pointer had them.
-pub fn by_keyboard(change: fn()) {
-  (before, dragged) = (copy adoption.pins, adoption.dragged_pin)
-  change()
-  for index, pin in adoption.pins {
-    if before.get(index) != pin and index != dragged { show(index) }
-  }
-}
-
-// Enter and Space press a button with no clicks.
-pub fn by_button(event: PointerEvent, change: fn()) {
-  if event.click_count == 0 { by_keyboard(change) } else { change() }
-}
-
-action show(index: PinIndex) {
-  overlap if running
-
-  await next_draw()
-  head = page.rect("#pin-{index} .head") else return
-  if not stage.shows(head) {
-    if adoption.dragged_pin is not none { adoption.put_pin_back() }
-    stage.show_everything()
-    stage.bring_into_view()
-  } else if head.y < 0.0 or head.y + head.height > F64(viewport.height) {
-    stage.bring_into_view()
-  }
-}
-
-fn point_under(event: PointerEvent, camera: Camera) -> Point? {
-  frame = try page.rect("#view-frame")
-  pixels = Spot { x: event.client_x - frame.x, y: event.client_y - frame.y }
-  unproject(camera.corner() + pixels * (camera.width / frame.width))
 }
