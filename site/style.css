@@ -21,7 +21,7 @@
     "stage title" auto
     "stage notes" minmax(0, 1fr)
     "timeline notes" auto
-    "drawer notes" auto / minmax(0, 1fr) 24.5rem;
+    "schemes notes" auto / minmax(0, 1fr) 24.5rem;
   height: 100dvh;
   color: var(--ink);
   background: var(--paper);

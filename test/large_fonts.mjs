@@ -102,7 +102,7 @@ async function expectLetteringToGrow(tab) {
 async function expectSchemesToMoveSooner(tab) {
   await tab.setFont(24);
   for (const [width, height, place] of [
-    [1890, 1050, ".timeline + .schemes.drawer"],
+    [1890, 1050, ".timeline + .schemes.under-ruler"],
     [1889, 1050, ".order + .schemes + .survey"],
     [1290, 840, ".order + .schemes + .survey"],
     [1289, 840, ".schemes + .order"],

@@ -2,7 +2,6 @@
 import widgets/shortcuts { Command }
 import ./adoption
 import ./keyboard
-import ./layout
 import ./order { Order }
 import ./scheme_notes { SchemeNotes }
 import ./stage { Stage }
@@ -39,12 +38,12 @@ view Page() {
     </header>
     <Stage/>
     <Timeline/>
-    if layout.has_drawer { <SchemeNotes/> }
+    <SchemeNotes place={:under_ruler}/>
     <aside class="notes">
       if adoption.ward is not none or adoption.can_undo or adoption.can_redo { <WardNotes/> }
-      if layout.is_small { <SchemeNotes/> }
+      <SchemeNotes place={:above_order}/>
       <Order/>
-      if not layout.is_small and not layout.has_drawer { <SchemeNotes/> }
+      <SchemeNotes place={:below_order}/>
       <Survey/>
     </aside>
   </main>

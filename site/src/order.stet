@@ -2,11 +2,11 @@
 import fields
 import extra/data_table
 import ./clock
-import ./layout
 import ./rules/hills { Hill }
 import ./rules/season { last_tick }
 import ./rules/standings { Standing, place_of }
 import ./studio
+import ./survey
 import ./words
 
 data Row { place: Int, pencil_place: Int, hill: Hill, status: Text, is_frozen: Bool }
@@ -67,16 +67,8 @@ view Name(hill: Hill) {
   <button
     class="plain name family-{hill.family.name}"
     aria-pressed={studio.selected == hill}
-    on.click={survey(hill)}
+    on.click={survey.open_from_list(hill)}
   >
     {hill.title}
   </button>
-}
-
-fn survey(hill: Hill) {
-  studio.select(hill)
-
-  // A phone shows as much of the survey as will fit. Short of a desk, any window shows its total.
-  if layout.is_small { Window.scroll_into_view("survey") }
-  if not layout.has_drawer { Window.scroll_into_view("verdict") }
 }

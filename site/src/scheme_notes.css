@@ -38,9 +38,9 @@ ul { display: contents; list-style: none; }
 
 .removed { display: flex; align-items: center; gap: 8px; padding-left: 4px; }
 
-/* Under the table, the list is in two columns of four. */
-.drawer {
-  grid-area: drawer;
+/* Under the ruler, the list is in two columns of four. */
+.under-ruler {
+  grid-area: schemes;
   display: grid;
   grid-template-columns: 16.5rem minmax(0, 1fr);
   gap: 10px;
@@ -48,7 +48,7 @@ ul { display: contents; list-style: none; }
   border-top: 1px solid var(--ink);
 }
 
-.drawer .rows {
+.under-ruler .rows {
   grid-auto-flow: column;
   grid-template: repeat(4, minmax(1.5rem, auto)) / 1fr 1fr;
   column-gap: 10px;
@@ -56,5 +56,5 @@ ul { display: contents; list-style: none; }
   border-left: 1px solid #d8d4ca;
 }
 
-.drawer :is(button.small, select) { min-height: 1.5rem; height: 1.5rem; padding-block: 0; font-size: inherit; }
-.drawer .remove { width: 1.5rem; min-width: 0; }
+.under-ruler :is(button.small, select) { min-height: 1.5rem; height: 1.5rem; padding-block: 0; font-size: inherit; }
+.under-ruler .remove { width: 1.5rem; min-width: 0; }

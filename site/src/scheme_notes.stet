@@ -3,7 +3,7 @@ import icons { Icon }
 import ./adoption
 import ./framing
 import ./keyboard
-import ./layout
+import ./layout { SchemesPlace }
 import ./rules/comparison { parting_of }
 import ./rules/scheme { Letter, Scheme, filing_for }
 import ./rules/season { short_date }
@@ -11,9 +11,13 @@ import ./schemes
 import ./studio
 import ./words
 
-pub view SchemeNotes() {
-  if adoption.ward is not none or not schemes.kept.is_empty() or schemes.removed is not none {
-    <section class="schemes" class.drawer={layout.has_drawer} tabindex="-1">
+live is_needed =
+  adoption.ward is not none or not schemes.kept.is_empty() or schemes.removed is not none
+
+// The page offers each of the places, and the window's size chooses one.
+pub view SchemeNotes(place: SchemesPlace) {
+  if @is_needed and place == layout.size.schemes {
+    <section class="schemes" class.under-ruler={place == :under_ruler} tabindex="-1">
       <div class="controls">
         <Keeping/>
         <PencilChoice/>

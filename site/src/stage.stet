@@ -5,6 +5,7 @@ import ./drawing/model { Model }
 import ./framing { Subject, ZoomingFrame }
 import ./rules/season { long_date, post_height, post_shadow }
 import ./studio
+import ./survey
 
 pub view Stage() {
   live field = studio.current_race.fields[clock.tick]
@@ -15,7 +16,11 @@ pub view Stage() {
 
   <section id="stage" class="stage">
     <ZoomingFrame>
-      <Model field={@field} camera={@shot.fitted(model.room)}/>
+      <Model
+        field={@field}
+        camera={@shot.fitted(model.room)}
+        on.select={survey.open_from_model(value)}
+      />
     </ZoomingFrame>
     <Almanac/>
     <div class="segmented views" role="group" aria-label="View">

@@ -3,6 +3,7 @@ import icons { Icon }
 import ./adoption
 import ./framing
 import ./keyboard
+import ./layout
 import ./losses { Losses }
 import ./rules/daylight { Theft, stolen_by, worst_thief }
 import ./rules/hills { Hill }
@@ -10,6 +11,20 @@ import ./rules/season { date_range, last_tick }
 import ./rules/standings { standing_of }
 import ./studio
 import ./words { days }
+
+// On a desk the list keeps still under the pointer. Any other window scrolls to the survey's total,
+// and a phone to as much of the survey as will fit.
+pub fn open_from_list(hill: Hill) {
+  studio.select(hill)
+  if layout.size == :phone { Window.scroll_into_view("survey") }
+  if layout.size != :desk { Window.scroll_into_view("verdict") }
+}
+
+// The pointer isn't on the notes, so even a desk scrolls them, but only as far as the total.
+pub fn open_from_model(hill: Hill) {
+  studio.select(hill)
+  Window.scroll_into_view("verdict")
+}
 
 pub view Survey() {
   <section id="survey" class="survey" tabindex="-1">

@@ -28,8 +28,8 @@ pub fn Callout.slip(self, camera: Camera) -> Patch {
 // Where a slip couldn't be read, a note is just its number, which the survey explains.
 pub fn has_slips(camera: Camera) -> Bool { camera.least_scale(detail_size) <= 1.0 }
 
-pub fn balloon_scale(camera: Camera, is_phone: Bool) -> F64 {
-  max(if is_phone { 3.0 } else { 1.0 }, camera.least_scale(number_size))
+pub fn balloon_scale(camera: Camera, is_large: Bool) -> F64 {
+  max(if is_large { 3.0 } else { 1.0 }, camera.least_scale(number_size))
 }
 
 // The patch that the note covers, with a slip or without.

@@ -7,7 +7,4 @@
 .pencil-name text { stroke: var(--casing, none); stroke-width: 3; stroke-linejoin: round; paint-order: stroke; }
 .name-leader { fill: none; stroke: var(--casing, currentColor); stroke-width: calc(var(--width) * var(--widening, 1)); }
 .name-dot { fill: currentColor; }
-
-@media (width < 640px) {
-  .tag .lettering { stroke-width: 2.6; letter-spacing: 0; }
-}
+.large .lettering { stroke-width: 2.6; letter-spacing: 0; }

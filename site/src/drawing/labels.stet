@@ -1,4 +1,5 @@
 // The hills' names, in ink and in pencil, with the places of those that have finished.
+import ../layout
 import ../rules/body { Pose }
 import ../rules/hills { Hill }
 import ../rules/standings { Standing, place_of }
@@ -22,6 +23,7 @@ pub view Names(sheet: Sheet, selected: Hill?, on.select: Hill) {
       key name.hill {
     <g
       class="tag"
+      class.large={layout.has_large_lettering}
       class.selected={selected == name.hill}
       role="presentation"
       on.click={on.select(name.hill)}

@@ -1,7 +1,7 @@
 // The model at one tick, layer by layer.
 import browser
-import viewport
 import ../adoption
+import ../layout
 import ../rules/comparison { sketches_of }
 import ../rules/field { Field }
 import ../rules/hills { Hill }
@@ -21,9 +21,7 @@ import ./projection { Spot, project }
 import ./sheet
 import ./tabletop { OnTable, Tabletop }
 
-// The whole picture is small on a phone, so its names, notes and pins are drawn larger there.
-live is_phone = viewport.width < 640
-live pen: Pen = if @is_phone { :large_ink } else { :ink }
+live pen: Pen = if layout.has_large_lettering { :large_ink } else { :ink }
 
 // The room that the picture has, in pixels. Zooming doesn't change it.
 pub var room = Spot { x: 1000.0, y: 1000.0 }
@@ -35,12 +33,12 @@ fn measure(picture: Element) {
   }).observe(picture)
 }
 
-pub view Model(field: Field, camera: Camera) {
+pub view Model(field: Field, camera: Camera, on.select: Hill) {
   live on_table = field.poses.flat_map(pose => shadows.cast_by(pose, field.tick, 0))
   live plum = shadows.share_of(studio.thief, @on_table)
   live sketched = if studio.has_pencil { sketches_of(studio.pencil_race, field) } else { [] }
-  live pin_size = pin_scale(camera, @is_phone)
-  live note_size = balloon_scale(camera, @is_phone)
+  live pin_size = pin_scale(camera, layout.has_large_lettering)
+  live note_size = balloon_scale(camera, layout.has_large_lettering)
   live heads = adoption.pins.map(pin => head_of(pin, camera, @pin_size))
   live callouts = studio.selected.map(
     hill => callouts_for(hill, studio.thefts, studio.current_race, camera)
@@ -78,7 +76,7 @@ pub view Model(field: Field, camera: Camera) {
     </OnTable>
     // The hills' circles never overlap, so it's enough to paint them from the back to the front.
     for pose in field.poses.sorted_by(it => project(it.at).y) key pose.hill {
-      <Figure pose={pose} field={field} thief={studio.thief} on.click={survey(pose.hill)}/>
+      <Figure pose={pose} field={field} thief={studio.thief} on.click={on.select(pose.hill)}/>
     }
     <g id="annotations">
       for callout in @callouts {
@@ -90,16 +88,10 @@ pub view Model(field: Field, camera: Camera) {
           heads={@heads}
         />
       }
-      <Names sheet={@names} selected={studio.selected} on.select={survey(value)}/>
+      <Names sheet={@names} selected={studio.selected} on.select={on.select(value)}/>
     </g>
     if adoption.ward is some(ward) {
       <Pins ward={ward.hill} pins={adoption.pins} camera={camera} scale={@pin_size}/>
     }
   </svg>
-}
-
-// On a small screen, the survey may be out of sight below the running order.
-fn survey(hill: Hill) {
-  studio.select(hill)
-  Window.scroll_into_view("verdict")
 }

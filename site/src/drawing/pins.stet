@@ -17,8 +17,8 @@ const target_height = 20.0
 const widest_target = 22.0
 const number_size = 11.0
 
-pub fn pin_scale(camera: Camera, is_phone: Bool) -> F64 {
-  max(if is_phone { 2.4 } else { 1.0 }, camera.least_scale(number_size))
+pub fn pin_scale(camera: Camera, is_large: Bool) -> F64 {
+  max(if is_large { 2.4 } else { 1.0 }, camera.least_scale(number_size))
 }
 
 // The patch that a pin's head covers, rim and all.

@@ -42,7 +42,7 @@ test "in any crowd, the chosen names are in view, and no pencil name takes an in
   corner: (South, East),
   offsets: [(Nearby, Nearby); 28],
   chosen: [Hill; 2],
-  is_phone: Bool,
+  is_large: Bool,
   pixels: Across,
   is_whole_table: Bool,
 ) {
@@ -50,7 +50,7 @@ test "in any crowd, the chosen names are in view, and no pencil name takes an in
   poses = List.filled_by(24, i => Pose { hill: Hill.all[i % 12], at: places[i] })
   framing = if is_whole_table { whole_table() } else { following(poses[..12]) }
   view = Camera { ..framing, pixels: F64(pixels) }
-  (pen, scale) = (if is_phone { Pen.large_ink } else { Pen.ink }, pin_scale(view, is_phone))
+  (pen, scale) = (if is_large { Pen.large_ink } else { Pen.ink }, pin_scale(view, is_large))
   ink = poses[..12].map(pose => Name.above(pose, pen, view, rosette: "10th "))
   pencil = poses[12..].map(pose => Name.above(pose, :pencil, view))
   heads = places[24..].map(pin => head_of(pin, view, scale))
