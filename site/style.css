@@ -13,6 +13,8 @@
   --sun: #ffc433;
   --ice: #2c62a0;
   --plum: #6e0048;
+  --plum-opacity: 0.85;
+  --grey-opacity: 0.37;
 }
 
 .studio {
@@ -75,13 +77,13 @@ h2, h3 { font-size: 0.74rem; font-weight: 700; }
   text-rendering: geometricPrecision;
 }
 
-.shadow { fill: #1d2f63; fill-opacity: 0.37; pointer-events: none; }
+.shadow { fill: #1d2f63; fill-opacity: var(--grey-opacity); pointer-events: none; }
 .plum { fill: var(--plum); pointer-events: none; }
 
 /* The plum and the grey are thinned as one wash, which leaves the grey as it is elsewhere. So the plum
    is the same where shadows overlap. */
-.shade:has(> .plum) { opacity: 0.85; }
-.shade:has(> .plum) > .shadow { fill-opacity: calc(0.37 / 0.85); }
+.shade:has(> .plum) { opacity: var(--plum-opacity); }
+.shade:has(> .plum) > .shadow { fill-opacity: calc(var(--grey-opacity) / var(--plum-opacity)); }
 
 .family-tor { --material: #bdb6aa; }
 .family-law { --material: #d9a070; }

@@ -1,6 +1,6 @@
 // Whose shadow is plum.
 import test_tabs { BrowserTab, css, open_tab, role, wait }
-import ./drawing/figure { shadow_path }
+import ./drawing/shade { shadow_path }
 import ./helpers/races { original_race, rerouted_race }
 import ./helpers/readings { attribute, is_filled, number }
 import ./helpers/steps { open_desk, open_window, reroute_out_law }

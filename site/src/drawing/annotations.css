@@ -1,3 +1,4 @@
+/* --casing and --widening are set only in the white copies that cross the plum. See casings.css. */
 .track, .footprint, .leader { fill: none; vector-effect: non-scaling-stroke; }
 
 .track, .footprint {

@@ -7,6 +7,7 @@ import ../studio
 import ../words { days }
 import ./callouts { Callout, arranged, balloon_side, has_slips, note_width, number_size }
 import ./camera { Camera }
+import ./casings
 import ./patch { Patch }
 import ./projection { Spot, line, project }
 
@@ -15,7 +16,7 @@ pub view Track(hill: Hill, race: Race, tick: Tick) {
   live whole_way = line(race.track(hill, last_tick))
   live at = race.pose(hill, tick).at
 
-  <g id="track">
+  <g id={casings.track_id}>
     <path class="track ahead" d={@whole_way}/>
     <path class="track so-far" d={line(race.track(hill, tick))}/>
     <circle class="footprint" cx={@at.south} cy={@at.east} r={hill.radius()}/>

@@ -9,6 +9,7 @@ import ../rules/season { Tick, post_shadow }
 import ../rules/shadows { Shadow }
 import ./patch { Patch }
 import ./projection { Spot, drop, polygon, project, surface }
+import ./shade { Plum, shadow_path }
 import ./village { Village }
 
 const card_drop = drop(card_thickness)
@@ -112,11 +113,6 @@ view Card(pose: Pose, level: Int, field: Field, thief: Hill?) {
   </g>
 }
 
-// The thief's shadow, which goes over the grey.
-pub view Plum(cast: [Shadow], origin: Point = Point {}) {
-  if not cast.is_empty() { <path class="plum" d={shadow_path(cast, origin)}/> }
-}
-
 // A terrace is narrow, so the shadows of the next two cards hide those of the higher ones. Leaving
 // those out halves what has to be drawn. No hill's own shadow ever reaches its sundial.
 fn own_shadows(pose: Pose, level: Int, tick: Tick) -> List<Shadow> {
@@ -133,10 +129,6 @@ view Dial(at: Point) {
 
 view DialRim(at: Point) {
   <circle class="dial-rim" cx={at.south} cy={at.east} r={dial_radius}/>
-}
-
-pub fn shadow_path(cast: [Shadow], origin: Point = Point {}) -> Text {
-  cast.map(shadow => polygon(shadow.polygon(), origin)).join("")
 }
 
 // A stretch of the rim is dark if it faces away from the sun, or if its middle is in a shadow.

@@ -1,3 +1,4 @@
+/* --casing and --widening are set only in the white copies that cross the plum. See casings.css. */
 .tag { cursor: pointer; }
 .rosette { fill: #9a6400; font-weight: 700; }
 .selected { color: var(--red-ink); font-weight: 700; }

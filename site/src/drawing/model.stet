@@ -6,18 +6,18 @@ import ../rules/comparison { sketches_of }
 import ../rules/field { Field }
 import ../rules/hills { Hill }
 import ../rules/season { last_tick }
-import ../rules/shadows
 import ../studio
 import ./annotations { Note, Track, callouts_for }
 import ./callouts { balloon_scale }
 import ./camera { Camera }
-import ./casings { Casings }
-import ./figure { Figure, Plum, bulk_of, shadow_path }
+import ./casings
+import ./figure { Figure, bulk_of }
 import ./labels { Names, ink_name }
 import ./name { Name, Pen }
 import ./pencil { PencilRace }
 import ./pins { Pins, head_of, pin_scale }
 import ./projection { Spot, project }
+import ./shade { TableShade }
 import ./sheet
 import ./tabletop { OnTable, Tabletop }
 
@@ -34,8 +34,6 @@ fn measure(picture: Element) {
 }
 
 pub view Model(field: Field, camera: Camera, on.select: Hill) {
-  live on_table = field.poses.flat_map(pose => shadows.cast_by(pose, field.tick, 0))
-  live plum = shadows.share_of(studio.thief, @on_table)
   live sketched = if studio.has_pencil { sketches_of(studio.pencil_race, field) } else { [] }
   live pin_size = pin_scale(camera, layout.has_large_lettering)
   live note_size = balloon_scale(camera, layout.has_large_lettering)
@@ -65,11 +63,7 @@ pub view Model(field: Field, camera: Camera, on.select: Hill) {
       <PencilRace pencil_race={studio.pencil_race} poses={@sketched} ward={adoption.ward?.hill}/>
     }
     <OnTable>
-      <g class="shade">
-        <path class="shadow on-table" d={shadow_path(@on_table)}/>
-        <Plum cast={@plum}/>
-      </g>
-      if not @plum.is_empty() { <Casings cast={@plum}/> }
+      <TableShade field={field} thief={studio.thief}/>
       if studio.selected is some(hill) {
         <Track hill={hill} race={studio.current_race} tick={field.tick}/>
       }
@@ -78,7 +72,7 @@ pub view Model(field: Field, camera: Camera, on.select: Hill) {
     for pose in field.poses.sorted_by(it => project(it.at).y) key pose.hill {
       <Figure pose={pose} field={field} thief={studio.thief} on.click={on.select(pose.hill)}/>
     }
-    <g id="annotations">
+    <g id={casings.annotations_id}>
       for callout in @callouts {
         <Note
           callout={callout}

@@ -4,12 +4,13 @@ import ../rules/contours
 import ../rules/hills { Hill }
 import ../rules/race { Race }
 import ../rules/season { last_tick }
+import ./casings
 import ./projection { line, polygon, project, surface }
 
 // Each hill has its track, and each of these poses a sketch. The pencil is pressed harder for
 // the adopted hill.
 pub view PencilRace(pencil_race: Race, poses: [Pose], ward: Hill?) {
-  <g id="pencil-race">
+  <g id={casings.pencil_id}>
     <PencilTracks pencil_race={pencil_race} ward={ward}/>
     for pose in poses.sorted_by(it => project(it.at).y) key pose.hill {
       <Sketch pose={pose} is_firm={ward == pose.hill}/>

@@ -1,3 +1,4 @@
+/* --casing and --widening are set only in the white copies that cross the plum. See casings.css. */
 .thread, .band { stroke: var(--casing, var(--red-ink)); vector-effect: non-scaling-stroke; pointer-events: none; }
 .thread { fill: none; stroke-width: calc(1px * var(--widening, 1)); stroke-dasharray: 12 3 2 3; }
 .band { fill: #b9362012; stroke-width: 0.6; }

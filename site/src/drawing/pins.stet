@@ -7,6 +7,7 @@ import ../rules/point { Point }
 import ../rules/route { PinIndex, band, pin_count, start_of }
 import ../rules/terrain { finish_line }
 import ./camera { Camera }
+import ./casings
 import ./patch { Patch }
 import ./projection { Spot, line, project, surface }
 
@@ -53,7 +54,7 @@ pub view Pins(ward: Hill, pins: [Point], camera: Camera, scale: F64) {
     height={camera.size().y}
     fill="none"
   />
-  <g id="thread" transform={surface(0)}>
+  <g id={casings.thread_id} transform={surface(0)}>
     if adoption.held is some(held) { <Band index={held.index}/> }
     <path class="thread" d={line([start_of(ward)] + pins + [@finish])}/>
   </g>

@@ -1,6 +1,8 @@
 import ../helpers/readings { is_filled }
-import ../rules/body { Lift }
+import ../rules/body { Lift, Pose }
+import ../rules/contours
 import ../rules/outline { fills }
+import ../rules/season { Tick }
 
 type Small = Int where -6 <= it <= 6
 
