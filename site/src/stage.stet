@@ -1,26 +1,14 @@
 // The model in its frame, with the date and the choice of view.
 import ./clock
-import ./drawing/camera
 import ./drawing/model { Model }
 import ./framing { Subject, ZoomingFrame }
 import ./rules/season { long_date, post_height, post_shadow }
-import ./studio
 import ./survey
 
 pub view Stage() {
-  live field = studio.current_race.fields[clock.tick]
-  live shot = match framing.subject {
-    :hills => camera.following(@field.poses)
-    :whole_table => camera.whole_table()
-  }
-
   <section id="stage" class="stage">
     <ZoomingFrame>
-      <Model
-        field={@field}
-        camera={@shot.fitted(model.room)}
-        on.select={survey.open_from_model(value)}
-      />
+      <Model on.select={survey.open_from_model(value)}/>
     </ZoomingFrame>
     <Almanac/>
     <div class="segmented views" role="group" aria-label="View">

@@ -5,7 +5,9 @@ import ../rules/race { Race }
 import ../rules/season { Tick, date_range, last_tick }
 import ../studio
 import ../words { days }
-import ./callouts { Callout, arranged, balloon_side, has_slips, note_width, number_size }
+import ./callouts {
+  Callout, arranged, balloon_side, has_slips, number_size, slip_height, slip_width,
+}
 import ./camera { Camera }
 import ./casings
 import ./patch { Patch }
@@ -62,8 +64,8 @@ pub view Note(callout: Callout, tick: Tick, camera: Camera, scale: F64, heads: [
 // Under a pin's head, the thief's name is left to the survey.
 view Slip(theft: Theft, is_under_pin: Bool) {
   <g class="slip">
-    <rect y="-32" width={note_width - 8} height="32"/>
-    <path class="leader" d="M0 0H{note_width - 8}"/>
+    <rect y={-slip_height} width={slip_width} height={slip_height}/>
+    <path class="leader" d="M0 0H{slip_width}"/>
     if not is_under_pin {
       <text class="lettering who" x="24" y="-18">{theft.thief.title}</text>
     }

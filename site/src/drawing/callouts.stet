@@ -5,7 +5,9 @@ import ./patch { Patch }
 import ./projection { Spot }
 
 // These are in thousandths of the view's width.
-pub const note_width = 138
+const note_width = 138
+pub const slip_width = note_width - 8
+pub const slip_height = 32
 const margin = 16
 const row_top = 42.0
 
@@ -22,7 +24,7 @@ pub data Callout { key number: Int, theft: Theft, scene: Spot, note: Spot = Spot
 
 // The slip of paper that the note is written on.
 pub fn Callout.slip(self, camera: Camera) -> Patch {
-  Patch.between(@note, @note + Spot { x: F64(note_width - 8), y: -32.0 } * camera.unit())
+  Patch.between(@note, @note + Spot { x: F64(slip_width), y: -F64(slip_height) } * camera.unit())
 }
 
 // Where a slip couldn't be read, a note is just its number, which the survey explains.

@@ -9,22 +9,22 @@ import ./projection { line, polygon, project, surface }
 
 // Each hill has its track, and each of these poses a sketch. The pencil is pressed harder for
 // the adopted hill.
-pub view PencilRace(pencil_race: Race, poses: [Pose], ward: Hill?) {
+pub view PencilRace(race: Race, poses: [Pose], ward: Hill?) {
   <g id={casings.pencil_id}>
-    <PencilTracks pencil_race={pencil_race} ward={ward}/>
+    <PencilTracks race={race} ward={ward}/>
     for pose in poses.sorted_by(it => project(it.at).y) key pose.hill {
       <Sketch pose={pose} is_firm={ward == pose.hill}/>
     }
   </g>
 }
 
-view PencilTracks(pencil_race: Race, ward: Hill?) {
+view PencilTracks(race: Race, ward: Hill?) {
   <g transform={surface(0)}>
     for hill in Hill.all {
       <path
         class="pencil-track pencil-{hill.name}"
         class.firm={ward == hill}
-        d={line(pencil_race.track(hill, last_tick))}
+        d={line(race.track(hill, last_tick))}
       />
     }
   </g>
