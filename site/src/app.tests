@@ -1,7 +1,35 @@
 // The date and its playing, and the page as a whole.
 import test_tabs { css, open_tab, role, wait }
+import ./helpers/readings { result, row_a, scheme_rows }
+import ./helpers/steps { keep_scheme, lay_in_pencil, open_desk }
 
 with test_tabs
+
+test "the README's example runs as it's shown" {
+  set_time_limit(120s)
+  tab = open_desk()
+  tab.type("Date", "2220")
+  order = tab.texts(css(".order .name"))
+  expect order[0] == "Eider Down" and order[9] == "Out Law"
+  expect tab.texts(css(".doing"))[9] == "95 mm short"
+  tab.click(role(:button, "Out Law"))
+  expect tab.has_text(css(".verdict"), "It loses 29.85 days of sun.")
+  tab.click(css("li:nth-child(1) .theft"))
+  expect tab.texts(css(".date")) == ["17 September"] and tab.count(css(".on-table + .plum")) == 1
+  expect tab.texts(css(".theft.now .thief")) == ["Sod’s Law"]
+
+  tab.click("Adopt")
+  expect tab.count(css(".pin")) == 4
+  tab.click("Pin 1")
+  for _ in 0..3 { tab.press("down") }
+  expect result(tab) == "6th, finished 6 Dec"
+  tab.type("Date", "2220")
+  expect tab.texts(css("tr:has([aria-pressed=true]) .gain")) == ["▲4"]
+  expect tab.texts(css(".order .name"))[2] == "Eider Down"
+  keep_scheme(tab)
+  lay_in_pencil(tab, "Scheme A, Out Law")
+  expect scheme_rows(tab) == [row_a] and tab.value("In pencil") == "a"
+}
 
 test "dragging the date goes from September to the solstice" {
   tab = open_tab("/")
